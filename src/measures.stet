@@ -1,0 +1,69 @@
+// What gets counted.
+//
+// The input is one stream of bits, which takes each byte's least significant bit first. A bit's
+// position is its index in the stream, modulo the width of a word. So for little-endian words,
+// position 0 is the least significant bit.
+
+pub type Width = Int where it is 8 | 16 | 32 | 64, "must be 8, 16, 32 or 64"
+pub type Position = Int where 0 <= it < 64
+
+// A distance in words.
+pub type Lag = Int where 1 <= it <= 1 << 32
+
+// A distance in bits. A distance of 1 is left to the count of transitions.
+pub type Distance = Int where 2 <= it <= 1 << 38
+
+pub type Measure =
+  | balance              // bits that are 1
+  | transitions          // bits that differ from the bit before, and so begin a new run
+  | agreement(Distance)  // bits that equal an earlier bit
+
+const every_lag_up_to = 32
+const longest_standard_lag = 1 << 16
+
+// Returns how many bits back the measure looks.
+pub fn Measure.distance(self) -> Size {
+  match self {
+    :balance => 0
+    :transitions => 1
+    :agreement(distance) => distance
+  }
+}
+
+// Returns the position of the earlier bit that a bit at `position` is compared with. Balance makes
+// no comparison, so there it's the position itself.
+pub fn Measure.partner(self, position: Position, width: Width) -> Position {
+  claim result < width and (result + @distance()) % width == position % width
+
+  (position - @distance()).floor_mod(width)
+}
+
+// The measures to take, in order of distance.
+pub data Plan { width: Width, measures: List<Measure> }
+
+pub fn Plan.new(width: Width, extra_lags: [Lag] = []) -> Plan {
+  // These distances pair each bit with every bit of its own word and of the word before.
+  var distances = List<Distance>()
+  for distance in 2..2 * width { distances.push(distance) }
+
+  // The longer ones pair it with its own position. Powers of two show up short periods.
+  for lag in 2..=every_lag_up_to { distances.push(lag * width) }
+  var lag = 2 * every_lag_up_to
+  while lag <= longest_standard_lag {
+    distances.push(lag * width)
+    lag *= 2
+  }
+
+  for extra in extra_lags { distances.push(extra * width) }
+  distances.sort()
+  distances.dedup()
+
+  var measures: List<Measure> = [:balance, :transitions]
+  for distance in distances { measures.push(:agreement(distance)) }
+  Plan { width, measures }
+}
+
+// Returns how many bytes of earlier input the measures look back over.
+pub fn Plan.history_bytes(self) -> Size {
+  (@measures.map(measure => measure.distance()).max() else 0).ceil_div(8)
+}
