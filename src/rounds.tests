@@ -1,0 +1,57 @@
+import ./samples
+
+test "a good generator passes, and the distances that are out of reach are skipped" {
+  inspection = samples.inspected(samples.good(512))
+  round = inspection.rounds[0]
+
+  expect inspection.verdict() == :passed and inspection.first_trouble() is none
+  for test in round.tests {
+    expect round.verdict(test)
+      == if test.measure.distance() > 256 * 32 { :skipped } else { :passed }
+  }
+
+  // Each measure has 32 positions and a pooled test. Eight of the 106 are for 512 words or more.
+  expect round.tried() == 98 * 33 and round.count(:skipped) == 8 * 33
+  expect round.limit.strictness == 24  // 2 * 1000 * 2 * 3234 is about 2^23.6.
+}
+
+test "nothing is tested on fewer than 256 words, and that isn't a pass" {
+  inspection = samples.inspected(samples.good(each(0, 1, 255)))
+
+  expect inspection.verdict() == :skipped and inspection.rounds[0].tried() == 0
+}
+
+test "a pooled test has the sum of its positions' tallies" {
+  tests = samples.inspected([0xff, 0x01, 0x00, 0x80, 0x03]).rounds[0].tests
+
+  expect tests[0]
+    == Test { measure: :balance, position: none, tally: Tally { trials: 40, hits: 12 } }
+  expect tests[1] == Test { measure: :balance, position: 0, tally: Tally { trials: 2, hits: 2 } }
+}
+
+test "the lengths double, and the limit rises with them" {
+  var inspection = Inspection.new(Plan { width: 32, measures: [:balance] }, 1000)
+  for _ in 0..4 {
+    samples.add_round(edit inspection, samples.good(inspection.next_length() / 4))
+  }
+
+  expect inspection.rounds.map(round => Int(round.bytes)) == [2048, 4096, 8192, 16_384]
+  expect inspection.rounds.map(round => Int(round.limit.strictness)) == [18, 19, 20, 21]
+}
+
+test "passing later doesn't clear a failure" {
+  // Bit 0 is fair, then stuck at 1, and then stuck at 0 for long enough to cancel that out.
+  input = samples.words(2048, 1, (word, earlier) => match earlier.size {
+    512..=1023 => word | 1
+    1024..=1535 => word & ~1
+    else => word
+  })
+
+  var inspection = Inspection.new(Plan { width: 32, measures: [:balance] }, 1000)
+  for _ in 0..3 {
+    samples.add_round(edit inspection, input[..inspection.next_length()])
+  }
+
+  expect inspection.rounds.map(round => round.has(:failed)) == [false, true, false]
+  expect inspection.first_trouble() == 1 and inspection.verdict() == :failed
+}
