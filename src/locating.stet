@@ -1,0 +1,49 @@
+// Finds the bit positions behind a round's failures.
+import ./measures { Position, Width }
+import ./rounds { Round, Test }
+
+// A comparison can't tell which of its two bits is at fault, so it involves both. A pooled test
+// singles out no position.
+pub fn involves(test: Test, position: Int, width: Width) -> Bool {
+  test.position is some(own) and (position == own or position == test.measure.partner(own, width))
+}
+
+pub fn failures(round: Round) -> List<Test> {
+  round.tests.filter(test => round.verdict(test) == :failed)
+}
+
+// Returns the positions that a failed test looked at, in order.
+pub fn involved(round: Round) -> List<Position> {
+  claim every position in 0..round.width {
+    result.has(position) == any test in round.tests {
+      round.verdict(test) == :failed and involves(test, position, round.width)
+    }
+  }
+
+  claim every position in result { position < round.width }
+
+  positions_in(failures(round), round.width)
+}
+
+// Returns the other positions that look bad by a measure that has failed, and would fail too if
+// they went on as they are for twice the length. When several bits share a fault, only the
+// unluckiest may have crossed the limit so far.
+pub fn suspects(round: Round) -> List<Position> {
+  failed_measures = Set.of(failures(round).map(test => test.measure))
+  close_calls = round.tests.filter(test => {
+    if round.verdict(test) != :passed or not failed_measures.has(test.measure) { return false }
+    round.verdict(Test { ..test, tally: test.tally.plus(test.tally) }) == :failed
+  })
+
+  known = involved(round)
+  positions_in(close_calls, round.width).filter(position => not known.has(position))
+}
+
+fn positions_in(tests: [Test], width: Width) -> List<Position> {
+  var positions = List<Position>()
+  for position in 0..width {
+    if tests.any(test => involves(test, position, width)) { positions.push(position) }
+  }
+
+  positions
+}
