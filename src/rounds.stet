@@ -81,6 +81,12 @@ pub fn Inspection.next_length(self) -> Size {
   (2 * verdicts.min_trials * @plan.width / 8) << @rounds.size
 }
 
+pub fn Inspection.latest(self) -> read Round {
+  require @rounds.size > 0
+
+  @rounds[@rounds.size - 1]
+}
+
 // Returns the index of the first round in which a test failed.
 pub fn Inspection.first_trouble(self) -> Size? {
   claim match result {

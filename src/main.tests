@@ -1,0 +1,80 @@
+// These tests run the real main on a simulated machine.
+import server/scenarios { CommandResult, run_command }
+import ./samples
+
+fn with_tool(scene: fn()) {
+  scenarios.run(main, autostart: false, files: [("good.bin", samples.good(1024))], scene)
+}
+
+// Returns the lengths in the table's first column.
+fn lengths(report: Str) -> List<Text> {
+  rows = report.lines().filter(line => line.size == 73 and line.starts_with("    "))
+  rows[1..].map(row => copy row[..19].trim())
+}
+
+test "a good generator passes, from a file or from standard input" with scenarios {
+  expected = """
+    Testing 32-bit words by 106 measures. A good generator fails at most 1 run in 1,000.
+    The limit and the worst result are in standard deviations (sd).
+
+                 length   passed   failed  skipped    tried    limit    worst
+                  2 KiB     3234        0      264     3234     5.77     3.76
+                  4 KiB     3267        0      231     6501     6.01     3.78
+
+    PASSED: no trouble in 4 KiB (1,024 words).
+    Skipped for lack of data: 231 tests, starting with agreement at 1,024 words.
+
+    """
+
+  with_tool(() => {
+    expect run_command("good.bin") == CommandResult { stdout: expected }
+    expect run_command(each("", "-"), input: samples.good(1024))
+      == CommandResult { stdout: expected }
+  })
+}
+
+test "the last length is the whole input, even if it ends inside a word" with scenarios {
+  with_tool(() => {
+    input = samples.good(1025)[..4097]
+
+    expect lengths(run_command("", input).stdout) == ["2 KiB", "4 KiB", "4,097 B"]
+    expect lengths(run_command("-w 64", input).stdout) == ["4 KiB", "4,097 B"]
+    expect lengths(run_command("-w 8", input[..1500]).stdout) == ["512 B", "1 KiB", "1,500 B"]
+  })
+}
+
+test "too little data isn't a pass" with scenarios {
+  with_tool(() => {
+    result = run_command("", input: samples.good(each(0, 255)))
+
+    expect result.exit_code == 3 and not result.stdout.contains("PASSED")
+    expect result.stdout.ends_with("B is too little to test. It takes at least 256 words.\n")
+  })
+}
+
+test "it reports the length at which trouble first appears" with scenarios {
+  with_tool(() => {
+    input =
+      samples.words(4096, 1, (word, earlier) => if earlier.size < 1024 { word } else { word | 8 })
+    result = run_command("", input)
+
+    expect result.exit_code == 1
+    expect result.stdout.contains("\nFAILED: trouble first appears at 8 KiB (2,048 words).\n")
+  })
+}
+
+test "longer odds raise the limit" with scenarios {
+  with_tool(() => {
+    expect run_command("good.bin --odds 1000000000").stdout.contains("     3234     7.81 ")
+  })
+}
+
+test "errors exit with 2, and give no verdict" with scenarios {
+  with_tool(() => {
+    expect run_command("x")
+      == CommandResult { exit_code: 2, stderr: "bit-inspector: \"x\": no such file or folder\n" }
+
+    result = run_command(each("-w 7", "-w 128", "--odds 1", "good.bin good.bin"))
+    expect result.exit_code == 2 and result.stdout == ""
+  })
+}
