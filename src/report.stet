@@ -1,6 +1,7 @@
 // The report for people: a table with a row for each length, and then the conclusion.
-import ./measures { Measure, Width }
-import ./rounds { Inspection, Round }
+import ./locating
+import ./measures { Measure, Position, Width }
+import ./rounds { Inspection, Round, Test }
 import ./verdicts
 
 pub fn heading(inspection: Inspection) -> Text {
@@ -43,9 +44,77 @@ pub fn conclusion(inspection: Inspection) -> Text {
   }
 }
 
+// Explains the first round that failed, and the last round too if the inspection went on.
 fn trouble(inspection: Inspection) -> Text {
-  first = inspection.first_trouble() else panic("a failed inspection has a failed round")
-  "FAILED: trouble first appears at {length_and_words(inspection.rounds[first])}.\n"
+  index = inspection.first_trouble() else panic("a failed inspection has a failed round")
+  first = inspection.rounds[index]
+  var text = "FAILED: trouble first appears at {length_and_words(first)}.\n\n{findings(first)}"
+  if index < inspection.rounds.size - 1 { text.add("\n{findings(inspection.latest())}") }
+  text
+}
+
+fn findings(round: Round) -> Text {
+  failures = locating.failures(round)
+  if failures.is_empty() { return "At {length(round.bytes)}, no test fails.\n" }
+
+  var text = "At {length(round.bytes)}, {failures.size.with_noun("test fails", "tests fail")}.\n"
+  involved = locating.involved(round)
+  if involved.is_empty() {
+    text.add("No bit position fails by itself.\n")
+  } else {
+    text.add("Bit positions involved: {ranges(involved)}\n")
+  }
+
+  suspects = locating.suspects(round)
+  if not suspects.is_empty() {
+    text.add("Suspects, still within the limit: {ranges(suspects)}\n")
+  }
+
+  text.add("     bit   failed    worst  the worst test\n")
+  for position in involved {
+    own = failures.filter(test => locating.involves(test, position, round.width))
+    text.add(evidence("{position}", own, round.width))
+  }
+
+  text + evidence("pooled", failures.filter(test => test.position is none), round.width)
+}
+
+// Returns a row about the worst of `failures`, or nothing if there are none.
+fn evidence(label: Str, failures: [Test], width: Width) -> Text {
+  worst = failures.min_by(test => -verdicts.sigmas(test.tally)) else return ""
+  tally = worst.tally
+  percent = 100.0 * F64(tally.hits) / F64(tally.trials)
+  cells = [copy label, "{failures.size}", verdicts.sigmas(tally).to_fixed(2)]
+
+  "{cells.map(cell => cell.pad_start(8)).join(" ")}  {event(worst, width)}: "
+    + "{tally.hits.with_commas()} of {tally.trials.with_commas()} ({percent.to_fixed(3)}%)\n"
+}
+
+// Says what a test counts.
+fn event(test: Test, width: Width) -> Text {
+  position = test.position else return name(test.measure, width)
+  words_back = -(position - test.measure.distance()).floor_div(width)
+  place = if words_back == 0 { "in the same word" } else { "from {words(words_back)} earlier" }
+  partner = test.measure.partner(position, width)
+  other = if partner == position { "itself {place}" } else { "bit {partner} {place}" }
+
+  match test.measure {
+    :balance => "bit {position} is 1"
+    :transitions => "bit {position} differs from {other}"
+    :agreement(_) => "bit {position} equals {other}"
+  }
+}
+
+// Writes positions that are in order as "0-3, 7".
+fn ranges(positions: [Position]) -> Text {
+  var parts = List<Text>(), start = 0
+  for index, position in positions {
+    if positions.get(index + 1) == position + 1 { continue }
+    parts.push(if start == index { "{position}" } else { "{positions[start]}-{position}" })
+    start = index + 1
+  }
+
+  parts.join(", ")
 }
 
 // The tests are in order of distance, and the longer ones need more data.
