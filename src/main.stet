@@ -3,6 +3,8 @@
 // Tests a random generator's output at doubling lengths, and reports where it goes wrong.
 import cli
 import io
+import settings
+import ./locating
 import ./measures { Plan, Width }
 import ./reading { Input }
 import ./report
@@ -16,9 +18,30 @@ data Options {
   file: cli.FileOrDash?,
   word_bits: Width = 32,  // the size of a little-endian word: 8, 16, 32 or 64
   odds: Odds = 1000,      // let a good generator fail at most 1 run in N
+  max_bytes: ByteCount?,  // stop after this much input, such as 4096, 64M or 1G
+  keep_going: Bool,       // don't stop once a failure has been traced to a bit position
 }
 
-Options is cli.Cli { file as "FILE", word_bits as "-w --word-bits" }
+Options is cli.Cli {
+  file as "FILE",
+  word_bits as "-w --word-bits",
+  max_bytes as "-n --max-bytes SIZE",
+  keep_going as "-k --keep-going"
+}
+
+data ByteCount { bytes: Size }
+
+ByteCount is Shown {
+  fn text(self) -> Text { "{@bytes}" }
+}
+
+ByteCount is FromText {
+  misfit = "must be a size, such as 4096, 64M or 1G"
+
+  fn read(text: Str) -> ByteCount? {
+    ByteCount { bytes: try Size.of(try settings.SizeBase.binary.parse_size(text)) }
+  }
+}
 
 table exit_code(verdict: Verdict) -> u8 {
   :passed  => 0
@@ -34,7 +57,8 @@ fn inspect(options: Options) -> Verdict {
 
   loop {
     length = inspection.next_length()
-    (more, rest) = input.count_up_to(plan, length)
+    goal = if options.max_bytes is some(most) { min(length, most.bytes) } else { length }
+    (more, rest) = input.count_up_to(plan, goal)
     input = rest
 
     // An input that ends just where the last round did has nothing new to test.
@@ -45,6 +69,9 @@ fn inspect(options: Options) -> Verdict {
     if inspection.rounds.size == 1 { io.write_stdout(report.heading(inspection)) }
     io.write_stdout(report.row(inspection))
     if input.bytes_read < length { break }
+
+    // If only pooled tests have failed, more data may yet show which positions are to blame.
+    if not options.keep_going and not locating.involved(inspection.latest()).is_empty() { break }
   }
 
   io.write_stdout(report.conclusion(inspection))

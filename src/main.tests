@@ -1,4 +1,5 @@
 // These tests run the real main on a simulated machine.
+import random
 import server/scenarios { CommandResult, run_command }
 import ./samples
 
@@ -63,6 +64,51 @@ test "it reports the length at which trouble first appears" with scenarios {
   })
 }
 
+test "it stops once a position is to blame, unless it's told to keep going" with scenarios {
+  with_tool(() => {
+    input = samples.words(2048, 1, (word, _) => word | 8)
+    stopped = run_command("", input)
+    finished = run_command("--keep-going", input)
+
+    expect lengths(stopped.stdout) == ["2 KiB"]
+    expect lengths(finished.stdout) == ["2 KiB", "4 KiB", "8 KiB"]
+    for result in [stopped, finished] {
+      expect result.exit_code == 1
+      expect result.stdout.contains("trouble first appears at 2 KiB (512 words).\n")
+      expect result.stdout.contains("Bit positions involved: 3\n")
+    }
+  })
+}
+
+test "it reads on after a pooled test fails, to find the positions" with scenarios {
+  with_tool(() => {
+    // Every bit is 1 about 53% of the time.
+    var rng = random.new(7)
+    input = samples.words(1 << 15, 1, (word, _) => {
+      var extra = u32.max_value()
+      for _ in 0..4 { extra &= u32.wrap(rng.next()) }
+      word | extra
+    })
+
+    report = run_command("", input).stdout
+    (first, some(last)) =
+      report.cut_text("No bit position fails by itself.\n") else panic("{report}")
+
+    expect first.contains("trouble first appears at 2 KiB")
+    expect last.contains("Bit positions involved: ")
+    expect not lengths(report).has("128 KiB")
+  })
+}
+
+test "--max-bytes sets the last length" with scenarios {
+  with_tool(() => {
+    expect lengths(run_command("good.bin -n 2K").stdout) == ["2 KiB"]
+    expect lengths(run_command("good.bin -n 3000").stdout) == ["2 KiB", "3,000 B"]
+    expect lengths(run_command("good.bin -n 1G").stdout) == ["2 KiB", "4 KiB"]
+    expect run_command("good.bin -n 0").exit_code == 3
+  })
+}
+
 test "longer odds raise the limit" with scenarios {
   with_tool(() => {
     expect run_command("good.bin --odds 1000000000").stdout.contains("     3234     7.81 ")
@@ -74,7 +120,8 @@ test "errors exit with 2, and give no verdict" with scenarios {
     expect run_command("x")
       == CommandResult { exit_code: 2, stderr: "bit-inspector: \"x\": no such file or folder\n" }
 
-    result = run_command(each("-w 7", "-w 128", "--odds 1", "good.bin good.bin"))
+    result =
+      run_command(each("-w 7", "-w 128", "--odds 1", "-n lots", "-n -1", "good.bin good.bin"))
     expect result.exit_code == 2 and result.stdout == ""
   })
 }
