@@ -5,7 +5,7 @@ import cli
 import io
 import settings
 import ./locating
-import ./measures { Plan, Width }
+import ./measures { Lag, Plan, Width }
 import ./reading { Input }
 import ./report
 import ./rounds { Inspection }
@@ -18,6 +18,7 @@ data Options {
   file: cli.FileOrDash?,
   word_bits: Width = 32,  // the size of a little-endian word: 8, 16, 32 or 64
   odds: Odds = 1000,      // let a good generator fail at most 1 run in N
+  lags: List<Lag>,        // also test agreement at this many words, such as a suspected period
   max_bytes: ByteCount?,  // stop after this much input, such as 4096, 64M or 1G
   keep_going: Bool,       // don't stop once a failure has been traced to a bit position
 }
@@ -25,6 +26,7 @@ data Options {
 Options is cli.Cli {
   file as "FILE",
   word_bits as "-w --word-bits",
+  lags as "--lag WORDS",
   max_bytes as "-n --max-bytes SIZE",
   keep_going as "-k --keep-going"
 }
@@ -51,7 +53,7 @@ table exit_code(verdict: Verdict) -> u8 {
 
 // Each row is written as soon as it's known, since the input may never end.
 fn inspect(options: Options) -> Verdict {
-  plan = Plan.new(options.word_bits)
+  plan = Plan.new(options.word_bits, options.lags)
   var input = Input.new(io.reader_or_stdin(options.file?.path()), plan)
   var inspection = Inspection.new(plan, options.odds), totals = Tallies.new(plan)
 

@@ -109,6 +109,20 @@ test "--max-bytes sets the last length" with scenarios {
   })
 }
 
+test "--lag finds a repeat at a distance that isn't a standard one" with scenarios {
+  with_tool(() => {
+    input = samples.words(1024, 1, (word, earlier) => {
+      if earlier.size < 607 { word } else { (word & ~4) | (earlier[earlier.size - 607] & 4) }
+    })
+
+    expect run_command("", input).exit_code == 0
+
+    report = run_command("--lag 607 --lag 4294967296", input).stdout
+    expect report.contains("Bit positions involved: 2\n")
+    expect report.contains("bit 2 equals itself from 607 words earlier: 417 of 417 (100.000%)\n")
+  })
+}
+
 test "longer odds raise the limit" with scenarios {
   with_tool(() => {
     expect run_command("good.bin --odds 1000000000").stdout.contains("     3234     7.81 ")
@@ -120,8 +134,9 @@ test "errors exit with 2, and give no verdict" with scenarios {
     expect run_command("x")
       == CommandResult { exit_code: 2, stderr: "bit-inspector: \"x\": no such file or folder\n" }
 
-    result =
-      run_command(each("-w 7", "-w 128", "--odds 1", "-n lots", "-n -1", "good.bin good.bin"))
+    result = run_command(
+      each("-w 7", "-w 128", "--odds 1", "--lag 0", "-n lots", "-n -1", "good.bin good.bin")
+    )
     expect result.exit_code == 2 and result.stdout == ""
   })
 }
