@@ -4,6 +4,7 @@
 import cli
 import io
 import settings
+import ./listing
 import ./locating
 import ./measures { Lag, Plan, Width }
 import ./reading { Input }
@@ -21,6 +22,7 @@ data Options {
   lags: List<Lag>,        // also test agreement at this many words, such as a suspected period
   max_bytes: ByteCount?,  // stop after this much input, such as 4096, 64M or 1G
   keep_going: Bool,       // don't stop once a failure has been traced to a bit position
+  tallies: Bool,          // list every test as tab-separated values, in place of the report
 }
 
 Options is cli.Cli {
@@ -51,7 +53,18 @@ table exit_code(verdict: Verdict) -> u8 {
   :skipped => 3
 }
 
-// Each row is written as soon as it's known, since the input may never end.
+// Returns what to print about the latest round.
+fn progress(inspection: Inspection, options: Options) -> Text {
+  (heading, rows) = if options.tallies {
+    (copy listing.heading, listing.rows(inspection.latest()))
+  } else {
+    (report.heading(inspection), report.row(inspection))
+  }
+
+  if inspection.rounds.size == 1 { heading + rows } else { rows }
+}
+
+// Each round is written as soon as it's known, since the input may never end.
 fn inspect(options: Options) -> Verdict {
   plan = Plan.new(options.word_bits, options.lags)
   var input = Input.new(io.reader_or_stdin(options.file?.path()), plan)
@@ -68,15 +81,14 @@ fn inspect(options: Options) -> Verdict {
 
     totals.add(more)
     inspection.add_round(input.bytes_read, totals)
-    if inspection.rounds.size == 1 { io.write_stdout(report.heading(inspection)) }
-    io.write_stdout(report.row(inspection))
+    io.write_stdout(progress(inspection, options))
     if input.bytes_read < length { break }
 
     // If only pooled tests have failed, more data may yet show which positions are to blame.
     if not options.keep_going and not locating.involved(inspection.latest()).is_empty() { break }
   }
 
-  io.write_stdout(report.conclusion(inspection))
+  if not options.tallies { io.write_stdout(report.conclusion(inspection)) }
   inspection.verdict()
 }
 

@@ -123,6 +123,20 @@ test "--lag finds a repeat at a distance that isn't a standard one" with scenari
   })
 }
 
+test "--tallies lists every test" with scenarios {
+  with_tool(() => {
+    result = run_command("--tallies -w 8", input: List.filled(256, u8(0b0000_0001)))
+    lines = result.stdout.lines()
+
+    expect result.exit_code == 1 and lines.size == 1 + 58 * 9
+    expect lines[0] == "bytes\tmeasure\tdistance\tposition\ttrials\thits\tverdict"
+    expect lines[1] == "256\tbalance\t0\tpooled\t2048\t256\tfailed"
+    expect lines[2] == "256\tbalance\t0\t0\t256\t256\tfailed"
+    expect lines[11] == "256\ttransitions\t1\t0\t255\t255\tskipped"
+    expect lines.last() == "256\tagreement\t524288\t7\t0\t0\tskipped"
+  })
+}
+
 test "longer odds raise the limit" with scenarios {
   with_tool(() => {
     expect run_command("good.bin --odds 1000000000").stdout.contains("     3234     7.81 ")
