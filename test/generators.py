@@ -1,0 +1,52 @@
+#!/usr/bin/env python3
+"""Feeds the built program real generators, good and bad, through files and pipes."""
+import os
+import random
+import struct
+import subprocess
+
+PROGRAM = os.environ["PROGRAM"]
+
+
+def inspect(data, *options):
+    result = subprocess.run([PROGRAM, *options], input=data, stdout=subprocess.PIPE, timeout=60)
+    return result.returncode, result.stdout.decode()
+
+
+def expect_failure(words, *lines):
+    code, report = inspect(struct.pack(f"<{len(words)}I", *words))
+    assert code == 1 and all(line in report for line in lines), report
+
+
+def iterate(step, state, count):
+    return [state := step(state) for _ in range(count)]
+
+
+# A linear congruential generator's bit n repeats every 2^(n + 1) words.
+lcg = iterate(lambda x: (1664525 * x + 1013904223) % 2**32, 1, 4096)
+expect_failure(lcg, "first appears at 2 KiB", "Bit positions involved: 0-8\n")
+
+# This one makes only 31 bits.
+minstd = iterate(lambda x: 48271 * x % (2**31 - 1), 1, 4096)
+expect_failure(minstd, "Bit positions involved: 31\n", "bit 31 is 1: 0 of 512")
+
+# A shift register that's read after each step hands most of its bits on to the next word.
+lfsr = iterate(lambda x: (x >> 1) | ((x & 0xC0000401).bit_count() % 2 << 31), 0x9E3779B9, 4096)
+expect_failure(lfsr, "Bit positions involved: 0-31\n", "bit 0 equals bit 1 from 1 word earlier")
+
+# A period of 65,536 words can't show before the second time around.
+rng = random.Random(1)
+cycle = [rng.getrandbits(32) for _ in range(1 << 16)]
+expect_failure(cycle * 3, "first appears at 512 KiB", "itself from 65,536 words earlier")
+
+# Even at odds that are this short, at most 1 good run in 10 may fail.
+codes = [inspect(rng.randbytes(1 << 16), "--odds", "10")[0] for _ in range(100)]
+assert set(codes) <= {0, 1} and sum(codes) <= 10, codes
+
+# An endless input is left as soon as it's found out.
+code, report = inspect(b"", "/dev/zero")
+assert code == 1 and "Bit positions involved: 0-31\n" in report, report
+
+# Over a gibibyte of zeros, the pooled counts go past 2^32.
+code, listing = inspect(b"", "/dev/zero", "-w", "8", "-k", "-n", "1G", "--tallies")
+assert code == 1 and f"{2**30}\tagreement\t8\tpooled\t{2**33 - 8}\t{2**33 - 8}\tfailed\n" in listing
