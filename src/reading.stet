@@ -31,6 +31,7 @@ pub fn Input.count_up_to(take self, plan: Plan, goal: Size) -> (Tallies, Input) 
     Input.next_block,
     :any_order,
     Tallies.new(plan),
+    // allow(slow-guard): it looks at each measure once for a whole block.
     block => tallies.count(plan, block),
     (edit total, take part) => total.add(part),
   )

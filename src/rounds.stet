@@ -33,6 +33,10 @@ fn Round.new(
 }
 
 pub fn Round.verdict(self, test: Test) -> Verdict {
+  claim (result == :skipped)
+    == (test.tally.trials < if test.position is none { 256 * @width } else { 256 })
+  claim if result != :skipped { (result == :failed) == @limit.is_exceeded_by(test.tally) }
+
   @limit.judge(test.tally, test.positions_covered(@width))
 }
 
