@@ -35,6 +35,8 @@ pub fn Limit.adjusted(odds: Odds, round: RoundNumber, tests: Size) -> Limit {
   var strictness = 1, power: i128 = 2
   while power < needed {
     invariant 1 <= strictness <= 111 and power == power_of_two(strictness)
+
+    // Every looser limit has been tried, and wasn't enough.
     invariant strictness == 1 or power_of_two(strictness - 1) < needed
 
     strictness += 1
