@@ -13,6 +13,17 @@
    skipped, I'm not told that my generator passed.
 3. Every failure is judged against a limit that allows for the number of tests, so a good generator
    isn't condemned just because many were tried.
-4. A bit that never changes never passes.
+4. A bit that never changes never passes the balance test.
 5. I'm told the first length at which a test failed, and passing later doesn't clear it.
-6. The bit positions that I'm told are involved are just those that a failed test looked at.
+6. The bit positions that I'm told are involved are just those whose own tests failed, and
+   those that these tests compared them with.
+
+## Other rules
+- If only pooled tests have failed, it reads on until a single position fails too, or the input
+  ends. The report then explains both the first length that failed and the last one.
+- The bytes of an unfinished last word are counted, at their own positions.
+- The bit before bit 0 is the top bit of the word before.
+- "Tried" counts the tests that weren't skipped, at this length and all the earlier ones.
+- A run can pass although some tests were skipped. The report says how many.
+- If the input can't be read to its end or the output can't be written, it exits with 2 and gives no
+  overall verdict.
