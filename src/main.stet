@@ -10,7 +10,6 @@ import ./measures { Lag, Plan, Width }
 import ./reading { Input }
 import ./report
 import ./rounds { Inspection }
-import ./tallies { Tallies }
 import ./verdicts { Odds, Verdict }
 
 // Tests a random generator's raw binary output, from FILE or standard input.
@@ -68,18 +67,17 @@ fn progress(inspection: Inspection, options: Options) -> Text {
 fn inspect(options: Options) -> Verdict {
   plan = Plan.new(options.word_bits, options.lags)
   var input = Input.new(io.reader_or_stdin(options.file?.path()), plan)
-  var inspection = Inspection.new(plan, options.odds), totals = Tallies.new(plan)
+  var inspection = Inspection.new(plan, options.odds)
 
   loop {
     length = inspection.next_length()
     goal = if options.max_bytes is some(most) { min(length, most.bytes) } else { length }
-    (more, rest) = input.count_up_to(plan, goal)
+    (totals, rest) = input.count_up_to(goal)
     input = rest
 
     // An input that ends just where the last round did has nothing new to test.
     if inspection.rounds.last()?.bytes == input.bytes_read { break }
 
-    totals.add(more)
     inspection.add_round(input.bytes_read, totals)
     io.write_stdout(progress(inspection, options))
     if input.bytes_read < length { break }

@@ -2,12 +2,16 @@
 //
 // An ordinary population count forgets where the bits were. So these loops use the Harley-Seal
 // method, which keeps a binary counter for every bit of a vector, with one vector for each digit.
+// They make four comparisons at once, since a load that all four share costs a quarter as much.
 
-// The functions here take whole groups of 16 vectors.
-pub const group_bytes = 1024
+pub const row_bytes = 64
 
-// A group adds at most 1 to a counter that's a byte wide.
-pub const max_bytes = 255 * group_bytes
+// A counter takes this much at a time, which leaves room in the first cache for several copies.
+pub const tile_bytes = 64 * row_bytes
+
+// The digits that a tile's rows are added into, and the ones above them, which change less often.
+const low_digits = 6
+const high_digits = 7
 
 // Item p is the count for the bits whose index in the input, modulo 64, is p.
 pub type Counts = [Int; 64]
@@ -15,122 +19,214 @@ pub type Shift = Int where 1 <= it <= 7
 
 type Row = [u64; 8]
 
-const low_bits: u64 = 0x0101_0101_0101_0101
-const even_bytes: u64 = 0x00ff_00ff_00ff_00ff
+// A row for each of the four comparisons.
+type Rows = [Row; 4]
 
-// Counts the bits that are set.
-pub simd fn ones(bytes: [u8]) -> Counts {
-  require bytes.size % group_bytes == 0, bytes.size <= max_bytes
+// Running counts of the places where bits differ, in each of four comparisons.
+pub type Counter {
+  low: [Rows; low_digits] = [[[0; 8]; 4]; low_digits],
+  high: [Rows; high_digits] = [[[0; 8]; 4]; high_digits],
 
-  count_rows(bytes.size / group_bytes, at => load(bytes, at))
+  // An adder takes two carries at once, so the first waits here for the second. There's one waiting
+  // at each level whose bit is set in `tiles`.
+  waiting: [Rows; high_digits] = [[[0; 8]; 4]; high_digits],
+
+  // What has been carried out of the top digit.
+  overflow: [Counts; 4] = [[0; 64]; 4],
+  tiles: Size = 0,
+
+  // This keeps every row of a list of counters within one cache line.
+  padding: [u64; 7] = [0; 7],
 }
 
-// Counts the places where bit i of `later` differs from bit i of `earlier`.
-pub simd fn differences(later: [u8], earlier: [u8]) -> Counts {
-  require later.size % group_bytes == 0, later.size <= max_bytes, earlier.size == later.size
+pub fn Counter.new() -> Counter { Counter {} }
 
-  count_rows(later.size / group_bytes, at => {
-    var row = load(later, at)
-    other = load(earlier, at)
-    for k in 0..8 { row[k] ^= other[k] }
-    row
+// Compares `shared` with each of the four others. It's fastest if those begin on cache lines.
+pub simd fn Counter.add_four(edit self, shared: [u8], a: [u8], b: [u8], c: [u8], d: [u8]) {
+  require shared.size == tile_bytes
+  require a.size == tile_bytes, b.size == tile_bytes, c.size == tile_bytes, d.size == tile_bytes
+
+  @add_tile(at => (load(shared, at), [load(a, at), load(b, at), load(c, at), load(d, at)]))
+}
+
+// Compares `shared` with the start of `a`, with the end of `a`, and then likewise with `b`. Those
+// are a row apart, so each load serves twice.
+pub simd fn Counter.add_pairs(edit self, shared: [u8], a: [u8], b: [u8]) {
+  require shared.size == tile_bytes
+  require a.size == tile_bytes + row_bytes, b.size == tile_bytes + row_bytes
+
+  @add_tile(at => {
+    next = at + row_bytes
+    (load(shared, at), [load(a, at), load(a, next), load(b, at), load(b, next)])
   })
 }
 
-// Counts the places where bit i of `later` differs from bit i + shift of `earlier`.
-pub simd fn shifted_differences(later: [u8], earlier: [u8], shift: Shift) -> Counts {
-  require later.size % group_bytes == 0, later.size <= max_bytes, earlier.size == later.size + 1
+// Returns the counts so far for one of the four comparisons.
+pub simd fn Counter.counts(self, lane: Size) -> Counts {
+  require lane < 4
 
-  count_rows(later.size / group_bytes, at => {
-    var row = load(later, at)
+  var counts = @overflow[lane]
+  for digit in 0..low_digits { add_row(edit counts, @low[digit][lane], digit) }
+  for level in 0..high_digits {
+    add_row(edit counts, @high[level][lane], low_digits + level)
+    if ((@tiles >> level) & 1) == 1 {
+      add_row(edit counts, @waiting[level][lane], low_digits + level)
+    }
+  }
 
-    // The second load supplies the bits that shifting the first one leaves empty. They agree
-    // wherever they overlap.
-    low = load(earlier, at)
-    high = load(earlier, at + 1)
-    for k in 0..8 { row[k] ^= (low[k] >> shift) | (high[k] <<% (8 - shift)) }
-    row
-  })
+  counts
+}
+
+// Sets bit i of `delayed` to the bit that's `shift` before bit i of bytes[8..].
+pub simd fn delay(bytes: [u8], shift: Shift, edit delayed: [u8]) {
+  require delayed.size % row_bytes == 0, bytes.size == delayed.size + 8
+
+  for row in 0..delayed.size / row_bytes {
+    at = row * row_bytes
+    before = load(bytes, at)
+    var words = load(bytes, at + 8)
+    for k in 0..8 {
+      words[k] = (words[k] <<% shift) | (before[k] >> (64 - shift))
+    }
+
+    for k in 0..8 { delayed.store_le64(at + 8 * k, words[k]) }
+  }
+}
+
+// Counts the set bits of words one at a time, for stretches that don't fill a tile.
+pub simd fn add_words(edit counts: Counts, words: [u64]) {
+  var found = [u64(0); 64]
+  for word in words {
+    // A count can't pass the number of words, so it doesn't wrap.
+    for bit in 0..64 { found[bit] = found[bit] +% ((word >> bit) & 1) }
+  }
+
+  for bit in 0..64 { counts[bit] += Int(found[bit]) }
+}
+
+// Counts each set bit of the row as 2^digit.
+inline fn add_row(edit counts: Counts, row: Row, digit: Int) {
+  require 0 <= digit <= low_digits + high_digits
+
+  // Each byte of a sum counts one bit of that byte in the eight words, so it's at most 8.
+  var sums = [u64(0); 8]
+  for word in row {
+    for bit in 0..8 {
+      sums[bit] = sums[bit] +% ((word >> bit) & 0x0101_0101_0101_0101)
+    }
+  }
+
+  for byte in 0..8 {
+    for bit in 0..8 {
+      counts[8 * byte + bit] += Int((sums[bit] >> (8 * byte)) & 0xff) << digit
+    }
+  }
 }
 
 inline fn load(bytes: [u8], at: Size) -> Row {
-  require at + 64 <= bytes.size
+  require at + row_bytes <= bytes.size
 
   var row = [u64(0); 8]
   for k in 0..8 { row[k] = bytes.load_le64(at + 8 * k) }
   row
 }
 
+// Rows that are copied whole would be kept in memory, so these two go lane by lane.
+inline fn assign(edit to: Rows, from: Rows) {
+  for lane in 0..4 {
+    for k in 0..8 { to[lane][k] = from[lane][k] }
+  }
+}
+
+inline fn fetch(rows: Rows) -> Rows {
+  var fetched = [[u64(0); 8]; 4]
+  assign(edit fetched, rows)
+  fetched
+}
+
 // Adds each bit of a and b to the same bit of `digit`, and returns the carries.
-inline fn add(edit digit: Row, a: Row, b: Row) -> Row {
-  var carry = [u64(0); 8]
-  for k in 0..8 {
-    either = a[k] ^ b[k]
-    carry[k] = (a[k] & b[k]) | (either & digit[k])
-    digit[k] ^= either
+inline fn add(edit digit: Rows, a: Rows, b: Rows) -> Rows {
+  var carry = [[u64(0); 8]; 4]
+  for lane in 0..4 {
+    for k in 0..8 {
+      sum = digit[lane][k] ^ a[lane][k] ^ b[lane][k]
+      carry[lane][k] = (a[lane][k] & b[lane][k]) | ((a[lane][k] ^ b[lane][k]) & ~sum)
+      digit[lane][k] = sum
+    }
   }
 
   carry
 }
 
-// Moves the given bit of each byte to the bottom of that byte, and clears the rest.
-inline fn pick(word: u64, bit: Int) -> u64 {
-  require 0 <= bit < 8
+// Adds the differences in two rows to the units, and returns the carries. There's a carry just when
+// a unit falls from 1 to 0, so the differences themselves are never needed. With AVX-512 that makes
+// three instructions in place of four.
+inline fn add_2(edit units: Rows, at: Size, rows_at: fn(Size) -> (Row, Rows)) -> Rows {
+  (first, first_others) = rows_at(at)
+  (second, second_others) = rows_at(at + row_bytes)
+  var carry = [[u64(0); 8]; 4]
+  for lane in 0..4 {
+    for k in 0..8 {
+      between = units[lane][k] ^ first[k] ^ first_others[lane][k]
+      after = between ^ second[k] ^ second_others[lane][k]
+      carry[lane][k] = (units[lane][k] & ~between) | (between & ~after)
+      units[lane][k] = after
+    }
+  }
 
-  (word >> bit) & low_bits
+  carry
 }
 
-// Counts the set bits of the rows that `row_at` returns for the offsets 0, 64, 128 and so on.
-// The sums use +% only to do without guards. The comments say why none of them wraps.
-inline fn count_rows(groups: Size, row_at: fn(Size) -> Row) -> Counts {
-  require groups <= 255
+// Each of these adds that many rows, and returns the carries out of the last digit that it uses.
+inline fn add_4(edit low: [Rows; 4], at: Size, rows_at: fn(Size) -> (Row, Rows)) -> Rows {
+  first = add_2(edit low[0], at, rows_at)
+  second = add_2(edit low[0], at + 2 * row_bytes, rows_at)
+  add(edit low[1], first, second)
+}
 
-  var units = [u64(0); 8], twos = [u64(0); 8], fours = [u64(0); 8], eights = [u64(0); 8]
+inline fn add_8(edit low: [Rows; 4], at: Size, rows_at: fn(Size) -> (Row, Rows)) -> Rows {
+  first = add_4(edit low, at, rows_at)
+  second = add_4(edit low, at + 4 * row_bytes, rows_at)
+  add(edit low[2], first, second)
+}
 
-  // Each byte of sixteens[bit] counts the carries out of `eights` at that bit of the byte. It gains
-  // at most 1 for each group.
-  var sixteens = [[u64(0); 8]; 8]
-  for group in 0..groups {
-    at = group * group_bytes
-    a = add(edit units, row_at(at), row_at(at + 64))
-    b = add(edit units, row_at(at + 128), row_at(at + 192))
-    ab = add(edit twos, a, b)
-    c = add(edit units, row_at(at + 256), row_at(at + 320))
-    d = add(edit units, row_at(at + 384), row_at(at + 448))
-    cd = add(edit twos, c, d)
-    first_half = add(edit fours, ab, cd)
-    e = add(edit units, row_at(at + 512), row_at(at + 576))
-    f = add(edit units, row_at(at + 640), row_at(at + 704))
-    ef = add(edit twos, e, f)
-    g = add(edit units, row_at(at + 768), row_at(at + 832))
-    h = add(edit units, row_at(at + 896), row_at(at + 960))
-    gh = add(edit twos, g, h)
-    second_half = add(edit fours, ef, gh)
-    carry = add(edit eights, first_half, second_half)
-    for bit in 0..8 {
-      for k in 0..8 { sixteens[bit][k] = sixteens[bit][k] +% pick(carry[k], bit) }
-    }
+inline fn add_16(edit low: [Rows; 4], at: Size, rows_at: fn(Size) -> (Row, Rows)) -> Rows {
+  first = add_8(edit low, at, rows_at)
+  second = add_8(edit low, at + 8 * row_bytes, rows_at)
+  add(edit low[3], first, second)
+}
+
+// `rows_at` returns the shared row at an offset in the tile, and the four to compare it with.
+inline fn Counter.add_tile(edit self, rows_at: fn(Size) -> (Row, Rows)) {
+  // The registers have room for four digits.
+  var low = [[[u64(0); 8]; 4]; 4], sixteens = [[[u64(0); 8]; 4]; 4]
+  for digit in 0..4 { assign(edit low[digit], @low[digit]) }
+  for part in 0..4 {
+    assign(edit sixteens[part], add_16(edit low, part * 16 * row_bytes, rows_at))
   }
 
-  var counts = [0; 64]
-  for bit in 0..8 {
-    // Add up the eight lanes. Each byte of `rest` reaches at most 8 * 15. The sixteens can reach
-    // 8 * 255, so their even and odd bytes are added apart, in 16 bits each.
-    var rest: u64 = 0, even: u64 = 0, odd: u64 = 0
-    for k in 0..8 {
-      low_digits = pick(units[k], bit) | (pick(twos[k], bit) <<% 1)
-      high_digits = (pick(fours[k], bit) <<% 2) | (pick(eights[k], bit) <<% 3)
-      rest = rest +% (low_digits | high_digits)
-      even = even +% (sixteens[bit][k] & even_bytes)
-      odd = odd +% ((sixteens[bit][k] >> 8) & even_bytes)
+  for digit in 0..4 { assign(edit @low[digit], low[digit]) }
+
+  first = add(edit @low[4], sixteens[0], sixteens[1])
+  second = add(edit @low[4], sixteens[2], sixteens[3])
+  var carry = fetch(add(edit @low[5], first, second))
+
+  earlier_tiles = @tiles
+  @tiles += 1
+  for level in 0..high_digits {
+    if ((earlier_tiles >> level) & 1) == 0 {
+      assign(edit @waiting[level], carry)
+      return
     }
 
-    for pair in 0..4 {
-      at = 16 * pair
-      counts[at + bit] = 16 * Int((even >> at) & 0xffff) + Int((rest >> at) & 0xff)
-      counts[at + 8 + bit] = 16 * Int((odd >> at) & 0xffff) + Int((rest >> (at + 8)) & 0xff)
-    }
+    assign(edit carry, add(edit @high[level], @waiting[level], carry))
   }
 
-  counts
+  @add_overflow(fetch(carry))
+}
+
+simd fn Counter.add_overflow(edit self, carry: Rows) {
+  for lane in 0..4 {
+    add_row(edit @overflow[lane], carry[lane], low_digits + high_digits)
+  }
 }

@@ -6,9 +6,9 @@ import ./model
 with Fs, Disk, FileInfo, FileControl = FakeDisk.new()
 
 type Near = Int where 2 <= it <= 130
-type Far = Int where 2 <= it <= 10_000
-type Length = Int where 0 <= it <= 3000
-type SmallBlock = Int where 1 <= it <= 1500
+type Far = Int where 2 <= it <= 80_000
+type Length = Int where 0 <= it <= 14_000
+type SmallBlock = Int where 1 <= it <= 6000
 
 test "at each length, the tallies equal a bit-by-bit count of all that has been read" (
   width: Width,
@@ -23,11 +23,10 @@ test "at each length, the tallies equal a bit-by-bit count of all that has been 
   Fs.files["in"] = bytes
   plan = Plan { width, measures: [:balance, :transitions, :agreement(near), :agreement(far)] }
 
-  var input = Input.new(io.reader("in"), plan, block_bytes), totals = Tallies.new(plan)
+  var input = Input.new(io.reader("in"), plan, block_bytes)
   for goal in goals.sorted() {
-    (more, rest) = input.count_up_to(plan, goal)
+    (totals, rest) = input.count_up_to(goal)
     input = rest
-    totals.add(more)
 
     expect input.bytes_read == min(goal, size)
     expect totals == model.bit_by_bit(plan, bytes[..min(goal, size)])

@@ -2,7 +2,11 @@
 import random
 import ./measures { Plan }
 import ./rounds { Inspection }
-import ./tallies { Block }
+import ./counting { Counting }
+import ./groups { Arrangement }
+import ./popcount { tile_bytes }
+import ./tallies { Tallies }
+import ./window { Window }
 
 // Returns good 32-bit words that have each been through `spoil`, which also gets the words so far.
 pub fn words(count: Size, seed: Int, spoil: fn(u32, [u32]) -> u32) -> List<u8> {
@@ -18,10 +22,20 @@ pub fn words(count: Size, seed: Int, spoil: fn(u32, [u32]) -> u32) -> List<u8> {
 
 pub fn good(count: Size, seed: Int = 1) -> List<u8> { words(count, seed, (word, _) => word) }
 
+// Counts the whole of `input` in one go.
+pub fn tallies_of(plan: Plan, input: [u8]) -> Tallies {
+  arrangement = Arrangement.new(plan)
+  whole = Window { held: input, offset: 0 }
+  var counted = Counting.new(arrangement)
+  counted.add(arrangement, whole, 0, input.size.round_down(tile_bytes))
+  var differences = counted.finish(arrangement)
+  differences.add_tail(arrangement, whole, input.size)
+  Tallies.of(plan, input.size, differences)
+}
+
 // Adds a round for the whole of `input`.
 pub fn add_round(edit inspection: Inspection, input: [u8]) {
-  totals = tallies.count(inspection.plan, Block { bytes: input, offset: 0, history: 0 })
-  inspection.add_round(input.size, totals)
+  inspection.add_round(input.size, tallies_of(inspection.plan, input))
 }
 
 // Returns a standard inspection of 32-bit words, with a single round.

@@ -1,0 +1,164 @@
+// Counts, for each of a plan's measures, the bits that differ from the bit at its distance.
+//
+// The input is cut into tiles, which any counter can take in any order. The counts for the first n
+// bytes are those of the whole tiles among them, plus those of the tail that's left.
+import ./groups { Arrangement, Share }
+import ./popcount { Counter, Counts, row_bytes, tile_bytes }
+import ./window { Window }
+
+// A delayed copy of a tile includes the row before it.
+const copy_bytes = row_bytes + tile_bytes
+
+// The counts for each of a plan's measures.
+pub data Differences { rows: List<Counts> }
+
+pub fn Differences.new(arrangement: Arrangement) -> Differences {
+  Differences { rows: List.filled(arrangement.shares.size, [0; 64]) }
+}
+
+pub fn Differences.add(edit self, other: Differences) {
+  require other.rows.size == @rows.size
+
+  for index, edit row in @rows {
+    for bit in 0..64 { row[bit] += other.rows[index][bit] }
+  }
+}
+
+// Adds what the whole tiles leave out of the input's first `size` bytes.
+pub fn Differences.add_tail(edit self, arrangement: Arrangement, window: Window, size: Size) {
+  for index, share in arrangement.shares {
+    count_words(window, share, 8 * size.round_down(tile_bytes), 8 * size, edit @rows[index])
+  }
+}
+
+// One core's counts, of the tiles that it has been given so far.
+pub type Counting {
+  counters: List<Counter>,  // one for each group
+  by_words: Differences,    // what the counters couldn't take
+  copies: List<u8>,         // the current tile delayed by 1, 2, 3 and 4 bits, and a tile of zeros
+}
+
+pub fn Counting.new(arrangement: Arrangement) -> Counting {
+  Counting {
+    counters: List.filled(arrangement.groups.size, Counter.new()),
+    by_words: Differences.new(arrangement),
+    copies: List.filled(4 * copy_bytes + tile_bytes, 0),
+  }
+}
+
+// Counts the tiles from offset `from` up to `to`.
+pub fn Counting.add(edit self, arrangement: Arrangement, window: Window, from: Size, to: Size) {
+  require from % tile_bytes == 0, to % tile_bytes == 0
+
+  for at in from..to by tile_bytes {
+    if at > 0 { @add_groups(arrangement, window, at) }
+  }
+
+  // The groups leave out the first tile, and any in which a measure only begins.
+  for index, share in arrangement.shares {
+    first_whole = max(share.distance.ceil_div(8), 1).round_up(tile_bytes)
+    end = if share.is_grouped { min(first_whole, to) } else { to }
+    for at in max(from, first_whole - tile_bytes)..end by tile_bytes {
+      end_bit = 8 * (at + tile_bytes) - share.delay
+      count_words(window, share, 8 * at, end_bit, edit @by_words.rows[index])
+    }
+  }
+}
+
+pub fn Counting.finish(take self, arrangement: Arrangement) -> Differences {
+  var differences = take @by_words
+  for number, group in arrangement.groups {
+    for lane, measure in group.measures {
+      index = measure else continue
+      delay = arrangement.shares[index].delay
+      for bit, count in @counters[number].counts(lane) {
+        differences.rows[index][(bit - delay).floor_mod(64)] += count
+      }
+    }
+  }
+
+  differences
+}
+
+fn Counting.add_groups(edit self, arrangement: Arrangement, window: Window, at: Size) {
+  require at >= tile_bytes
+
+  // This tile and the one before it.
+  near = window.bytes(at - tile_bytes, at + tile_bytes)
+  for shift in 1..=4 {
+    source = near[tile_bytes - row_bytes - 8..]
+    popcount.delay(source, shift, edit @copies.chunk(shift - 1, copy_bytes))
+  }
+
+  tile = near[tile_bytes..]
+  zeros = @copies[4 * copy_bytes..]
+  by_1 = @copies[row_bytes..][..tile_bytes]
+  by_2 = @copies[copy_bytes + row_bytes..][..tile_bytes]
+  by_3 = @copies[2 * copy_bytes + row_bytes..][..tile_bytes]
+  by_4 = @copies[3 * copy_bytes..][..copy_bytes]
+
+  for number, group in arrangement.groups {
+    edit counter = @counters[number]
+    match group.shape {
+      :short(bits) => {
+        back = bits / 8
+        earlier = if bits % 8 == 0 { near[tile_bytes - back..] } else { by_4[row_bytes - back..] }
+        counter.add_four(earlier[..tile_bytes], tile, by_1, by_2, by_3)
+      }
+      :pairs(a, b) => counter.add_pairs(
+        tile,
+        near[tile_bytes - a..][..copy_bytes],
+        near[tile_bytes - b..][..copy_bytes],
+      )
+      :lags([a, b, c, d]) => counter.add_four(
+        tile,
+        partner(window, at, a, zeros),
+        partner(window, at, b, zeros),
+        partner(window, at, c, zeros),
+        partner(window, at, d, zeros),
+      )
+    }
+  }
+}
+
+// Returns what to compare the tile at `at` with. Until the input reaches back far enough, that's
+// the tile itself, which counts nothing.
+inline fn partner(window: Window, at: Size, lag: Size, zeros: [u8]) -> [u8] {
+  if lag == 0 { return zeros }
+
+  from = if lag <= at { at - lag } else { at }
+  window.bytes(from, from + tile_bytes)
+}
+
+// Counts a measure a word at a time, from where the tile at bit `tile` would begin, up to bit `to`.
+fn count_words(window: Window, share: Share, tile: Size, to: Size, edit counts: Counts) {
+  // The first bits of the input have nothing to be compared with.
+  from = max(tile - share.delay, share.distance)
+  if from >= to { return }
+
+  var words = words_of(window, from, to)
+  if share.distance > 0 {
+    for index, word in words_of(window, from - share.distance, to - share.distance) {
+      words[index] ^= word
+    }
+  }
+
+  for edit word in words { word = word.rotate_left(from % 64) }
+  popcount.add_words(edit counts, words)
+}
+
+// Returns the input's bits from `from` up to `to`, with zeros to fill the last word.
+fn words_of(window: Window, from: Size, to: Size) -> List<u64> {
+  require from < to
+
+  bytes = concat([window.bytes(from / 8, to.ceil_div(8)), [u8(0); 8]])
+  shift = from % 8
+  var words = List.filled_by((to - from).ceil_div(64), index => {
+    // The second load supplies the bits that shifting the first one leaves empty. They agree
+    // wherever they overlap.
+    (bytes.load_le64(8 * index) >> shift) | (bytes.load_le64(8 * index + 1) <<% (8 - shift))
+  })
+
+  words[words.size - 1] &= u64.max_value() >> (64 * words.size - (to - from))
+  words
+}

@@ -1,0 +1,55 @@
+import random
+import ./measures { Plan, Width }
+import ./model
+import ./samples
+import ./tallies { Tallies }
+
+type Near = Int where 2 <= it <= 520
+type Far = Int where 2 <= it <= 80_000
+type FarBytes = Int where 1 <= it <= 10_000
+type BlockSize = Int where 0 <= it <= 7000
+
+test "however the tiles are shared out, the tallies equal a bit-by-bit count" (
+  seed: u32,
+  width: Width,
+  near: Near,
+  far: Far,
+  lag: FarBytes,
+  sizes: [BlockSize; 3],
+) {
+  distances = [near, far, 8 * lag, 8 * (lag + row_bytes)]
+  agreements = distances.map(distance => measures.Measure.agreement(distance))
+  plan = Plan { width, measures: [:balance, :transitions] + agreements }
+  arrangement = Arrangement.new(plan)
+  var rng = random.new(seed), input = List<u8>(), total = Differences.new(arrangement)
+  for size in sizes {
+    from = input.size.round_down(tile_bytes)
+    offset = max(from - window.history_bytes(plan), 0)
+    input.append(rng.bytes(size))
+
+    var counted = Counting.new(arrangement)
+    recent = Window { held: input[offset..], offset }
+    counted.add(arrangement, recent, from, input.size.round_down(tile_bytes))
+    total.add(counted.finish(arrangement))
+  }
+
+  total.add_tail(arrangement, Window { held: input, offset: 0 }, input.size)
+  expect Tallies.of(plan, input.size, total) == model.bit_by_bit(plan, input)
+}
+
+test "every standard measure equals a bit-by-bit count" {
+  plan = Plan.new(each(8, 16, 32, 64))
+  var rng = random.new(1)
+  input = rng.bytes(2 * tile_bytes + 1301)
+
+  expect samples.tallies_of(plan, input) == model.bit_by_bit(plan, input)
+}
+
+test "comparisons reach from one tile into the next" {
+  past_a_tile = 8 * tile_bytes + each(-8, -3, 0, 3, 8)
+  plan = Plan { width: 32, measures: [:transitions, :agreement(64), :agreement(past_a_tile)] }
+  var rng = random.new(2)
+  input = rng.bytes(3 * tile_bytes + each(0, 1, 2055))
+
+  expect samples.tallies_of(plan, input) == model.bit_by_bit(plan, input)
+}

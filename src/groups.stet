@@ -1,0 +1,92 @@
+// Arranges a plan's measures in groups of four that can share their loads.
+//
+// Balance has a distance of 0, and is counted as the places where the input differs from zeros.
+import ./measures { Plan }
+import ./popcount { row_bytes, tile_bytes }
+
+// The farthest that the groups of short distances and of pairs look back.
+const max_short_bits = 8 * row_bytes
+const max_pair_bytes = tile_bytes
+
+pub type ShortBits = Int where 4 <= it <= max_short_bits
+pub type PairBytes = Int where row_bytes < it <= max_pair_bytes
+
+// What a group's four lanes compare.
+pub type Shape =
+  // Lane j has a distance of this many bits, less j. The number is a multiple of 4.
+  | short(ShortBits)
+  // The lanes look back by the first number of bytes, by a row less, and likewise for the second.
+  | pairs(PairBytes, PairBytes)
+  // The lanes look back by any numbers of bytes.
+  | lags([Size; 4])
+
+// `measures` has the index in the plan of each lane's measure, or none if the lane is spare.
+pub data Group { shape: Shape, measures: [Size?; 4] }
+
+// A measure's place in the arrangement.
+//
+// A short group's lane j gets its distance by delaying the later bits, and not the earlier ones. So
+// each tile counts that measure for a stretch that begins and ends j bits before its own.
+pub data Share { distance: Size, delay: Size = 0, is_grouped: Bool = false }
+
+pub data Arrangement { groups: List<Group>, shares: List<Share> }
+
+pub fn Arrangement.new(plan: Plan) -> Arrangement {
+  shares = plan.measures.map(measure => Share { distance: measure.distance() })
+  var arrangement = Arrangement { groups: [], shares }
+  arrangement.add_short_groups()
+  arrangement.add_pairs()
+  arrangement.add_lags()
+  arrangement
+}
+
+// Finds a measure at this distance that isn't in a group yet, marks it and returns its index.
+fn Arrangement.recruit(edit self, distance: Int, delay: Size = 0) -> Size? {
+  index = try @shares.find_where(share => share.distance == distance and not share.is_grouped)
+  @shares[index] = Share { distance, delay, is_grouped: true }
+  index
+}
+
+// Only a short group can take a distance that isn't a whole number of bytes.
+fn Arrangement.add_short_groups(edit self) {
+  for index in 0..@shares.size {
+    share = @shares[index]
+    if share.is_grouped or share.distance % 8 == 0 or share.distance > max_short_bits { continue }
+
+    bits = share.distance.round_up(4)
+    var lanes: [Size?; 4] = [none; 4]
+    for lane in 0..4 { lanes[lane] = @recruit(bits - lane, delay: lane) }
+    @groups.push(Group { shape: :short(bits), measures: lanes })
+  }
+}
+
+fn Arrangement.add_pairs(edit self) {
+  var pairs = List<(PairBytes, Size?, Size?)>()
+  for index in 0..@shares.size {
+    share = @shares[index]
+    if share.is_grouped or share.distance % 8 != 0 { continue }
+
+    bytes = PairBytes.of(share.distance / 8) else continue
+    near = @recruit(share.distance - 8 * row_bytes) else continue
+    pairs.push((bytes, @recruit(share.distance), near))
+  }
+
+  for two in pairs.chunks(2) {
+    (a, a_far, a_near) = two[0]
+    (b, b_far, b_near) = two.get(1) else (a, none, none)
+    @groups.push(Group { shape: :pairs(a, b), measures: [a_far, a_near, b_far, b_near] })
+  }
+}
+
+fn Arrangement.add_lags(edit self) {
+  left = @shares.filter(share => not share.is_grouped and share.distance % 8 == 0)
+  for four in left.chunks(4) {
+    var lags: [Size; 4] = [0; 4], lanes: [Size?; 4] = [none; 4]
+    for lane, share in four {
+      lags[lane] = share.distance / 8
+      lanes[lane] = @recruit(share.distance)
+    }
+
+    @groups.push(Group { shape: :lags(lags), measures: lanes })
+  }
+}
