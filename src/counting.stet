@@ -24,8 +24,9 @@ pub fn Differences.add(edit self, other: Differences) {
   }
 }
 
-// Adds what the whole tiles leave out of the input's first `size` bytes.
-pub fn Differences.add_tail(edit self, arrangement: Arrangement, window: Window, size: Size) {
+// Adds what the whole tiles leave out of the input up to the window's end.
+pub fn Differences.add_tail(edit self, arrangement: Arrangement, window: Window) {
+  size = window.end
   for index, share in arrangement.shares {
     count_words(window, share, 8 * size.round_down(tile_bytes), 8 * size, edit @rows[index])
   }

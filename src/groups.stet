@@ -40,6 +40,11 @@ pub fn Arrangement.new(plan: Plan) -> Arrangement {
   arrangement
 }
 
+// Returns how many bytes before a tile have to be at hand for it to be counted.
+pub fn Arrangement.history_bytes(self) -> Size {
+  max((@shares.map(share => share.distance).max() else 0).ceil_div(8), tile_bytes)
+}
+
 // Finds a measure at this distance that isn't in a group yet, marks it and returns its index.
 fn Arrangement.recruit(edit self, distance: Int, delay: Size = 0) -> Size? {
   index = try @shares.find_where(share => share.distance == distance and not share.is_grouped)

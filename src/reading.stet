@@ -1,78 +1,44 @@
-// Reads the input in blocks, and counts them on all cores.
-import cores
+// Reads the input up to each length in turn, and returns its tallies.
 import io
-import ./counting { Counting, Differences }
+import ./counting { Differences }
 import ./groups { Arrangement }
 import ./measures { Plan }
-import ./popcount { tile_bytes }
+import ./streaming { Source, Stream }
 import ./tallies { Tallies }
-import ./window { Window }
-
-pub type BlockSize = Size where it > 0
+import ./window { ChunkSize }
 
 pub type Input {
-  reader: io.Reader,
   plan: Plan,
-  block_bytes: BlockSize,
-  recent: Window = Window { held: [], offset: 0 },  // the unfinished tile, and its history
-  in_tiles: Differences,
-  pub readonly bytes_read: Size = 0,
-  goal: Size = 0,
+  arrangement: Arrangement,
+  stream: Stream,
+  in_tiles: Differences,  // the counts of the whole tiles that have been read
 }
 
-// The whole tiles from `from` up to `to`, with their history.
-data Block { window: Window, from: Size, to: Size }
-
-pub fn Input.new(take reader: io.Reader, plan: Plan, block_bytes: BlockSize = 1 << 20) -> Input {
-  // Each block has its own copy of the history, which mustn't dwarf it.
-  Input {
-    reader,
-    plan,
-    block_bytes: max(block_bytes, plan.history_bytes()),
-    in_tiles: Differences.new(Arrangement.new(plan)),
-  }
+// Reads standard input if there's no path.
+pub fn Input.open(path: Path?, plan: Plan, chunk_bytes: ChunkSize = 128 << 10) -> Input {
+  arrangement = Arrangement.new(plan)
+  reader = io.reader_or_stdin(path)
+  source: Source = if path is none and reader.size() is none { :piped } else { :other(reader) }
+  stream = Stream.new(source, arrangement, chunk_bytes)
+  Input { plan, arrangement, stream, in_tiles: Differences.new(arrangement) }
 }
+
+pub fn Input.bytes_read(self) -> Size { @stream.window.end }
 
 // Reads on until `goal` bytes have been read in all, or the input ends. Returns the tallies of all
 // that has been read.
 pub fn Input.count_up_to(take self, goal: Size) -> (Tallies, Input) {
-  require goal >= @bytes_read
+  require goal >= @bytes_read()
 
-  arrangement = Arrangement.new(@plan)
-  in_tiles = @in_tiles
-  (more, rest) = cores.fold_stream(
-    Input { ..self, goal },
-    Input.next_block,
-    :any_order,
-    in_tiles,
-    block => {
-      var counted = Counting.new(arrangement)
-      counted.add(arrangement, block.window, block.from, block.to)
-      counted.finish(arrangement)
-    },
-    (edit total, take part) => total.add(part),
+  Input { plan, arrangement, stream, in_tiles } = take self
+  (more, rest) = stream.count_up_to(arrangement, goal)
+  var total = in_tiles
+  total.add(more)
+
+  var all = copy total
+  all.add_tail(arrangement, rest.window)
+  (
+    Tallies.of(plan, rest.window.end, all),
+    Input { plan, arrangement, stream: rest, in_tiles: total },
   )
-
-  var all = copy more
-  all.add_tail(arrangement, rest.recent, rest.bytes_read)
-  (Tallies.of(rest.plan, rest.bytes_read, all), Input { ..rest, in_tiles: more })
-}
-
-fn Input.next_block(edit self) -> Block? {
-  wanted = min(@block_bytes, @goal - @bytes_read)
-  size = min(@reader.fill(wanted), wanted)
-  if size == 0 { return none }
-
-  held = concat([@recent.held, @reader.buffered()[..size]])
-  block = Block {
-    window: Window { held, offset: @recent.offset },
-    from: @bytes_read.round_down(tile_bytes),
-    to: (@bytes_read + size).round_down(tile_bytes),
-  }
-
-  @reader.skip(size)
-  @bytes_read += size
-  offset = max(block.to - window.history_bytes(@plan), 0)
-  @recent = Window { held: block.window.bytes(offset, @bytes_read), offset }
-  block
 }

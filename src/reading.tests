@@ -1,34 +1,60 @@
 import random
-import system { FakeDisk }
+import system { FakeDisk, FakeStdin }
 import ./measures { Distance, Width }
 import ./model
+import ./popcount { tile_bytes }
 
-with Fs, Disk, FileInfo, FileControl = FakeDisk.new()
+with Fs, Disk, FileInfo, FileControl = FakeDisk.new(), Stdin = FakeStdin.new([])
 
 type Near = Int where 2 <= it <= 130
 type Far = Int where 2 <= it <= 80_000
 type Length = Int where 0 <= it <= 14_000
-type SmallBlock = Int where 1 <= it <= 6000
+type ChunkTiles = Int where 1 <= it <= 2
 
 test "at each length, the tallies equal a bit-by-bit count of all that has been read" (
   width: Width,
   near: Near,
   far: Far,
   size: Length,
-  block_bytes: SmallBlock,
+  chunk_tiles: ChunkTiles,
+  is_piped: Bool,
   goals: [Length; 3],
 ) {
   var rng = random.new(size)
   bytes = rng.bytes(size)
   Fs.files["in"] = bytes
+  Stdin.input = bytes
   plan = Plan { width, measures: [:balance, :transitions, :agreement(near), :agreement(far)] }
 
-  var input = Input.new(io.reader("in"), plan, block_bytes)
+  var input = Input.open(if is_piped { none } else { "in" }, plan, chunk_tiles * tile_bytes)
   for goal in goals.sorted() {
     (totals, rest) = input.count_up_to(goal)
     input = rest
 
-    expect input.bytes_read == min(goal, size)
+    expect input.bytes_read() == min(goal, size)
     expect totals == model.bit_by_bit(plan, bytes[..min(goal, size)])
+  }
+}
+
+test "cores that share a pipe count each tile once, however they take turns" {
+  var rng = random.new(3)
+  bytes = rng.bytes(9 * tile_bytes + 5)
+  plan = Plan { width: 32, measures: [:transitions, :agreement(8 * tile_bytes)] }
+  expected = model.bit_by_bit(plan, bytes)
+  Stdin.input = bytes
+
+  simulate(only: [], () => {
+    (totals, _) = Input.open(none, plan, tile_bytes).count_up_to(1 << 20)
+    expect totals == expected
+  })
+}
+
+test "a read that fails isn't taken for the end of the input" {
+  Stdin.read_into.answer_next(:failed(:other))
+
+  expect Input.open(none, Plan.new(32)).count_up_to(1 << 20) fails io.Error {
+    path: "standard input",
+    reason: :other,
+    ..,
   }
 }

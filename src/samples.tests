@@ -22,14 +22,25 @@ pub fn words(count: Size, seed: Int, spoil: fn(u32, [u32]) -> u32) -> List<u8> {
 
 pub fn good(count: Size, seed: Int = 1) -> List<u8> { words(count, seed, (word, _) => word) }
 
+// Reads `input` into the window, as far as `goal`.
+pub fn feed(edit window: Window, input: [u8], goal: Size) {
+  while window.end < goal {
+    _ = window.advance(goal, (at, edit buffer) => {
+      buffer.copy_from(input[at..][..buffer.size])
+      buffer.size
+    })
+  }
+}
+
 // Counts the whole of `input` in one go.
 pub fn tallies_of(plan: Plan, input: [u8]) -> Tallies {
   arrangement = Arrangement.new(plan)
-  whole = Window { held: input, offset: 0 }
+  var whole = Window.new((input.size + 1).round_up(tile_bytes), 0)
+  feed(edit whole, input, input.size)
   var counted = Counting.new(arrangement)
   counted.add(arrangement, whole, 0, input.size.round_down(tile_bytes))
   var differences = counted.finish(arrangement)
-  differences.add_tail(arrangement, whole, input.size)
+  differences.add_tail(arrangement, whole)
   Tallies.of(plan, input.size, differences)
 }
 

@@ -1,0 +1,140 @@
+// Counts an input that has to be read in order, such as a pipe. One core reads, and the rest count.
+import cores
+import io
+import queue
+import ./counting { Counting, Differences }
+import ./groups { Arrangement }
+import ./popcount { tile_bytes }
+import ./window { ChunkSize, Window }
+
+// How often a core that's out of work asks for more before it sleeps, which is about a millisecond.
+//
+// Linux wakes a pipe's writer on an idle core if there is one, and otherwise beside its reader.
+// There the pipe's pages stay in one cache, and it carries about twice as much.
+const polls_before_sleep = 5000
+
+const largest_chunk = 4 << 20
+
+// One reader can't keep more than this many busy.
+fn useful_cores() -> Size { min(cores.count(), 8) }
+
+// The whole tiles from `from` up to `to`, with their history.
+data Job { window: Window, from: Size, to: Size }
+
+locked port Jobs = queue.Queue<Job> { handle }
+locked port Desk = Handover { take_stream, return_stream, add, take_total }
+
+fn jobs(take request: queue.Request<Job>) -> queue.Response<Job> { Jobs.handle(request) }
+
+// A core's closure can't edit what it captures, so the stream and the counts are passed through
+// here.
+type Handover { stream: Stream?, total: Differences }
+
+fn Handover.take_stream(edit self) -> Stream { @stream.take() else panic("only one core reads") }
+fn Handover.return_stream(edit self, take stream: Stream) { @stream = stream }
+fn Handover.add(edit self, take part: Differences) { @total.add(part) }
+fn Handover.take_total(edit self) -> Differences { replace(edit @total, Differences { rows: [] }) }
+
+// A pipe on standard input is read straight into the window, which saves a Reader's copy.
+pub type Source = piped | other(io.Reader)
+
+pub type Stream { source: Source, pub readonly window: Window }
+
+pub fn Stream.new(take source: Source, arrangement: Arrangement, chunk_bytes: ChunkSize) -> Stream {
+  // Each job takes a share of every chunk in its history, so a long history needs larger ones.
+  history = arrangement.history_bytes()
+  size = max(chunk_bytes, min(history / 64, largest_chunk).round_down(tile_bytes))
+
+  // A chunk isn't due to be reused until every job that's waiting or under way is done with it.
+  Stream { source, window: Window.new(size, history + 2 * useful_cores() * size) }
+}
+
+// Reads on until `goal` bytes have been read in all, or the input ends. Returns the counts of the
+// tiles that this completes.
+pub fn Stream.count_up_to(
+  take self,
+  arrangement: Arrangement,
+  goal: Size,
+) -> (Differences, Stream) {
+  core_count = if goal - @window.end > @window.chunk_bytes { useful_cores() } else { 1 }
+  desk = Handover { stream: self, total: Differences.new(arrangement) }
+  with Jobs = queue.Queue<Job>.new(core_count), Desk = take desk {
+    cores.each(core_count, core => {
+      var counted = Counting.new(arrangement)
+      if core == 0 {
+        var stream = Desk.take_stream()
+        stream.lead(arrangement, goal, edit counted)
+        Desk.return_stream(stream)
+      }
+
+      while next_job() is some(job) { counted.add(arrangement, job.window, job.from, job.to) }
+      Desk.add(counted.finish(arrangement))
+    })
+
+    (Desk.take_total(), Desk.take_stream())
+  }
+}
+
+// Reads the input and hands out jobs. It does one itself whenever the others have fallen behind.
+fn Stream.lead(edit self, arrangement: Arrangement, goal: Size, edit counted: Counting) {
+  var is_open = true
+  while is_open and @window.end < goal {
+    from = @window.end.round_down(tile_bytes)
+    is_open = @window.advance(goal, (_, edit buffer) => @source.fill(edit buffer))
+    to = @window.end.round_down(tile_bytes)
+    shared = @window.since(max(from - arrangement.history_bytes(), 0))
+    if not queue.try_put(jobs, Job { window: shared, from, to }) {
+      counted.add(arrangement, @window, from, to)
+    }
+  }
+
+  queue.close(jobs)
+}
+
+fn next_job() -> Job? {
+  for _ in 0..polls_before_sleep {
+    match take queue.try_pop(jobs) {
+      :ok(job) => return job
+      :done => return none
+      :not_yet => {}
+    }
+  }
+
+  if take queue.pop(jobs) is :ok(job) { job } else { none }
+}
+
+// Fills as much of the buffer as there's input for, and returns how much that is.
+fn Source.fill(edit self, edit buffer: [u8]) -> Size {
+  var filled = 0
+  while filled < buffer.size {
+    size = match edit self {
+      :piped => read_piped(edit buffer[filled..])
+      :other(reader) => read_buffered(edit reader, edit buffer[filled..])
+    }
+
+    if size == 0 { break }
+    filled += size
+  }
+
+  filled
+}
+
+fn read_piped(edit buffer: [u8]) -> Size {
+  require buffer.size > 0
+
+  match Stdin.read_into(edit buffer) {
+    :ok(size) => size
+    :closed => 0
+    :failed(reason) => fail io.Error { path: "standard input", reason }
+    :canceled => fail io.Error { path: "standard input", reason: :canceled }
+    :timed_out => fail io.Error { path: "standard input", reason: :busy }
+    :malformed => fail io.Error { path: "standard input", reason: :other }
+  }
+}
+
+fn read_buffered(edit reader: io.Reader, edit buffer: [u8]) -> Size {
+  size = min(reader.fill(1), buffer.size)
+  buffer[..size].copy_from(reader.buffered()[..size])
+  reader.skip(size)
+  size
+}
