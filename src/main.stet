@@ -76,11 +76,11 @@ fn inspect(options: Options) -> Verdict {
     input = rest
 
     // An input that ends just where the last round did has nothing new to test.
-    if inspection.rounds.last()?.bytes == input.bytes_read() { break }
+    if inspection.rounds.last()?.bytes == input.bytes_read { break }
 
-    inspection.add_round(input.bytes_read(), totals)
+    inspection.add_round(input.bytes_read, totals)
     io.write_stdout(progress(inspection, options))
-    if input.bytes_read() < length { break }
+    if input.bytes_read < length { break }
 
     // If only pooled tests have failed, more data may yet show which positions are to blame.
     if not options.keep_going and not locating.involved(inspection.latest()).is_empty() { break }

@@ -31,7 +31,7 @@ test "at each length, the tallies equal a bit-by-bit count of all that has been 
     (totals, rest) = input.count_up_to(goal)
     input = rest
 
-    expect input.bytes_read() == min(goal, size)
+    expect input.bytes_read == min(goal, size)
     expect totals == model.bit_by_bit(plan, bytes[..min(goal, size)])
   }
 }
@@ -57,4 +57,39 @@ test "a read that fails isn't taken for the end of the input" {
     reason: :other,
     ..,
   }
+}
+
+// With chunks of one tile, this is enough for several spans.
+const long_file_bytes = 75 * tile_bytes + 77
+
+test "a file that's split among cores has the tallies of a bit-by-bit count" {
+  var rng = random.new(4)
+  bytes = rng.bytes(long_file_bytes)
+  Fs.files["in"] = bytes
+  plan = Plan { width: 32, measures: [:agreement(each(3, 8 * 5000))] }
+
+  var input = Input.open("in", plan, tile_bytes)
+  expect input.method is :split(_)
+
+  for goal in [0, 5001, 1 << 20] {
+    (totals, rest) = input.count_up_to(goal)
+    input = rest
+
+    expect input.bytes_read == min(goal, bytes.size)
+    expect totals == model.bit_by_bit(plan, bytes[..input.bytes_read])
+  }
+}
+
+test "a file that grows is read as far as it first went, and one that shrinks is an error" {
+  size = each(3 * tile_bytes, long_file_bytes)
+  plan = Plan { width: 32, measures: [:balance] }
+  Fs.files["in"] = List.filled(size, 1)
+  growing = Input.open("in", plan, tile_bytes)
+  shrinking = Input.open("in", plan, tile_bytes)
+
+  io.open_to_write("in").resize(size + 1)
+  expect growing.count_up_to(1 << 20).1.bytes_read == size
+
+  io.open_to_write("in").resize(size - 1)
+  expect shrinking.count_up_to(1 << 20) fails io.Error { reason: :busy, .. }
 }
