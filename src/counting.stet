@@ -2,12 +2,10 @@
 //
 // The input is cut into tiles, which any counter can take in any order. The counts for the first n
 // bytes are those of the whole tiles among them, plus those of the tail that's left.
-import ./groups { Arrangement, Share }
-import ./popcount { Counter, Counts, row_bytes, tile_bytes }
+import ./folding { Folding }
+import ./groups { Arrangement, Share, near_bytes }
+import ./popcount { Counter, Counts, tile_bytes }
 import ./window { Window }
-
-// A delayed copy of a tile includes the row before it.
-const copy_bytes = row_bytes + tile_bytes
 
 // The counts for each of a plan's measures.
 pub data Differences { rows: List<Counts> }
@@ -34,16 +32,17 @@ pub fn Differences.add_tail(edit self, arrangement: Arrangement, window: Window)
 
 // One core's counts, of the tiles that it has been given so far.
 pub type Counting {
-  counters: List<Counter>,  // one for each group
-  by_words: Differences,    // what the counters couldn't take
-  copies: List<u8>,         // the current tile delayed by 1, 2, 3 and 4 bits, and a tile of zeros
+  near: Folding,
+  far: List<Counter>,     // one for each far group
+  by_words: Differences,  // what the counters couldn't take
+  zeros: List<u8> = List.filled(tile_bytes, 0),
 }
 
 pub fn Counting.new(arrangement: Arrangement) -> Counting {
   Counting {
-    counters: List.filled(arrangement.groups.size, Counter.new()),
+    near: Folding.new(arrangement),
+    far: List.filled(arrangement.far.size, Counter.new()),
     by_words: Differences.new(arrangement),
-    copies: List.filled(4 * copy_bytes + tile_bytes, 0),
   }
 }
 
@@ -51,8 +50,12 @@ pub fn Counting.new(arrangement: Arrangement) -> Counting {
 pub fn Counting.add(edit self, arrangement: Arrangement, window: Window, from: Size, to: Size) {
   require from % tile_bytes == 0, to % tile_bytes == 0
 
-  for at in from..to by tile_bytes {
-    if at > 0 { @add_groups(arrangement, window, at) }
+  var start = max(from, tile_bytes)
+  while start < to {
+    end = min((start + 1).round_up(window.chunk_bytes), to)
+    @near.add(arrangement, window.bytes(start - near_bytes, end), @zeros)
+    for at in start..end by tile_bytes { @add_far(arrangement, window, at) }
+    start = end
   }
 
   // The groups leave out the first tile, and any in which a measure only begins.
@@ -68,57 +71,28 @@ pub fn Counting.add(edit self, arrangement: Arrangement, window: Window, from: S
 
 pub fn Counting.finish(take self, arrangement: Arrangement) -> Differences {
   var differences = take @by_words
-  for number, group in arrangement.groups {
+  @near.finish(arrangement, edit differences.rows)
+  for number, group in arrangement.far {
     for lane, measure in group.measures {
       index = measure else continue
-      delay = arrangement.shares[index].delay
-      for bit, count in @counters[number].counts(lane) {
-        differences.rows[index][(bit - delay).floor_mod(64)] += count
-      }
+      for bit, count in @far[number].counts(lane) { differences.rows[index][bit] += count }
     }
   }
 
   differences
 }
 
-fn Counting.add_groups(edit self, arrangement: Arrangement, window: Window, at: Size) {
-  require at >= tile_bytes
-
-  // This tile and the one before it.
-  near = window.bytes(at - tile_bytes, at + tile_bytes)
-  for shift in 1..=4 {
-    source = near[tile_bytes - row_bytes - 8..]
-    popcount.delay(source, shift, edit @copies.chunk(shift - 1, copy_bytes))
-  }
-
-  tile = near[tile_bytes..]
-  zeros = @copies[4 * copy_bytes..]
-  by_1 = @copies[row_bytes..][..tile_bytes]
-  by_2 = @copies[copy_bytes + row_bytes..][..tile_bytes]
-  by_3 = @copies[2 * copy_bytes + row_bytes..][..tile_bytes]
-  by_4 = @copies[3 * copy_bytes..][..copy_bytes]
-
-  for number, group in arrangement.groups {
-    edit counter = @counters[number]
-    match group.shape {
-      :short(bits) => {
-        back = bits / 8
-        earlier = if bits % 8 == 0 { near[tile_bytes - back..] } else { by_4[row_bytes - back..] }
-        counter.add_four(earlier[..tile_bytes], tile, by_1, by_2, by_3)
-      }
-      :pairs(a, b) => counter.add_pairs(
-        tile,
-        near[tile_bytes - a..][..copy_bytes],
-        near[tile_bytes - b..][..copy_bytes],
-      )
-      :lags([a, b, c, d]) => counter.add_four(
-        tile,
-        partner(window, at, a, zeros),
-        partner(window, at, b, zeros),
-        partner(window, at, c, zeros),
-        partner(window, at, d, zeros),
-      )
-    }
+fn Counting.add_far(edit self, arrangement: Arrangement, window: Window, at: Size) {
+  tile = window.bytes(at, at + tile_bytes)
+  for number, group in arrangement.far {
+    [a, b, c, d] = group.lags
+    @far[number].add_four(
+      tile,
+      partner(window, at, a, @zeros),
+      partner(window, at, b, @zeros),
+      partner(window, at, c, @zeros),
+      partner(window, at, d, @zeros),
+    )
   }
 }
 

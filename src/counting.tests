@@ -1,12 +1,14 @@
 import random
 import ./measures { Plan, Width }
 import ./model
+import ./popcount { row_bytes }
 import ./samples
 import ./tallies { Tallies }
 
 type Near = Int where 2 <= it <= 520
 type Far = Int where 2 <= it <= 80_000
 type FarBytes = Int where 1 <= it <= 10_000
+type CloseBytes = Int where 1 <= it <= 260
 type BlockSize = Int where 0 <= it <= 7000
 
 test "however the tiles are shared out, the tallies equal a bit-by-bit count" (
@@ -15,9 +17,10 @@ test "however the tiles are shared out, the tallies equal a bit-by-bit count" (
   near: Near,
   far: Far,
   lag: FarBytes,
+  close: CloseBytes,
   sizes: [BlockSize; 3],
 ) {
-  distances = [near, far, 8 * lag, 8 * (lag + row_bytes)]
+  distances = [near, far, 8 * lag, 8 * (lag + row_bytes), 8 * close, 8 * (close + row_bytes)]
   agreements = distances.map(distance => measures.Measure.agreement(distance))
   plan = Plan { width, measures: [:balance, :transitions] + agreements }
   arrangement = Arrangement.new(plan)

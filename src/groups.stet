@@ -4,24 +4,30 @@
 import ./measures { Plan }
 import ./popcount { row_bytes, tile_bytes }
 
-// The farthest that the groups of short distances and of pairs look back.
+// How far back a near group can look. That's 32 words of 64 bits.
+pub const near_bytes = 4 * row_bytes
 const max_short_bits = 8 * row_bytes
-const max_pair_bytes = tile_bytes
 
 pub type ShortBits = Int where 4 <= it <= max_short_bits
-pub type PairBytes = Int where row_bytes < it <= max_pair_bytes
+pub type PairBytes = Int where row_bytes < it <= near_bytes
+pub type NearBytes = Int where 0 <= it <= near_bytes
 
-// What a group's four lanes compare.
+// What a near group's four lanes compare.
 pub type Shape =
   // Lane j has a distance of this many bits, less j. The number is a multiple of 4.
   | short(ShortBits)
   // The lanes look back by the first number of bytes, by a row less, and likewise for the second.
   | pairs(PairBytes, PairBytes)
-  // The lanes look back by any numbers of bytes.
-  | lags([Size; 4])
+  // The lanes look back by any numbers of bytes. A spare one has 0, and counts a fold's odd bits.
+  | lags([NearBytes; 4])
 
-// `measures` has the index in the plan of each lane's measure, or none if the lane is spare.
-pub data Group { shape: Shape, measures: [Size?; 4] }
+// The index in the plan of each lane's measure, or none if the lane is spare.
+pub type Lanes = [Size?; 4]
+
+pub data NearGroup { shape: Shape, measures: Lanes }
+
+// The lanes look back by these numbers of bytes.
+pub data FarGroup { lags: [Size; 4], measures: Lanes }
 
 // A measure's place in the arrangement.
 //
@@ -29,14 +35,16 @@ pub data Group { shape: Shape, measures: [Size?; 4] }
 // each tile counts that measure for a stretch that begins and ends j bits before its own.
 pub data Share { distance: Size, delay: Size = 0, is_grouped: Bool = false }
 
-pub data Arrangement { groups: List<Group>, shares: List<Share> }
+// The last near group is always of lags, and its last lane is spare.
+pub data Arrangement { near: List<NearGroup>, far: List<FarGroup>, shares: List<Share> }
 
 pub fn Arrangement.new(plan: Plan) -> Arrangement {
   shares = plan.measures.map(measure => Share { distance: measure.distance() })
-  var arrangement = Arrangement { groups: [], shares }
+  var arrangement = Arrangement { near: [], far: [], shares }
   arrangement.add_short_groups()
   arrangement.add_pairs()
-  arrangement.add_lags()
+  arrangement.add_near_lags()
+  arrangement.add_far_lags()
   arrangement
 }
 
@@ -59,9 +67,9 @@ fn Arrangement.add_short_groups(edit self) {
     if share.is_grouped or share.distance % 8 == 0 or share.distance > max_short_bits { continue }
 
     bits = share.distance.round_up(4)
-    var lanes: [Size?; 4] = [none; 4]
+    var lanes: Lanes = [none; 4]
     for lane in 0..4 { lanes[lane] = @recruit(bits - lane, delay: lane) }
-    @groups.push(Group { shape: :short(bits), measures: lanes })
+    @near.push(NearGroup { shape: :short(bits), measures: lanes })
   }
 }
 
@@ -79,19 +87,38 @@ fn Arrangement.add_pairs(edit self) {
   for two in pairs.chunks(2) {
     (a, a_far, a_near) = two[0]
     (b, b_far, b_near) = two.get(1) else (a, none, none)
-    @groups.push(Group { shape: :pairs(a, b), measures: [a_far, a_near, b_far, b_near] })
+    @near.push(NearGroup { shape: :pairs(a, b), measures: [a_far, a_near, b_far, b_near] })
   }
 }
 
-fn Arrangement.add_lags(edit self) {
+// Returns the distances in bytes of the measures that aren't in a group yet, if they're whole.
+fn Arrangement.lags_left(self) -> List<Size> {
   left = @shares.filter(share => not share.is_grouped and share.distance % 8 == 0)
-  for four in left.chunks(4) {
-    var lags: [Size; 4] = [0; 4], lanes: [Size?; 4] = [none; 4]
-    for lane, share in four {
-      lags[lane] = share.distance / 8
-      lanes[lane] = @recruit(share.distance)
+  left.map(share => share.distance / 8)
+}
+
+fn Arrangement.add_near_lags(edit self) {
+  left = @lags_left().filter(lag => 0 < lag <= near_bytes)
+  for first in 0..=left.size by 4 {
+    var lags: [NearBytes; 4] = [0; 4], lanes: Lanes = [none; 4]
+    for lane, lag in left[first..].first_items(4) {
+      lags[lane] = lag
+      lanes[lane] = @recruit(8 * lag)
     }
 
-    @groups.push(Group { shape: :lags(lags), measures: lanes })
+    @near.push(NearGroup { shape: :lags(lags), measures: lanes })
+  }
+}
+
+fn Arrangement.add_far_lags(edit self) {
+  left = @lags_left()
+  for four in left.chunks(4) {
+    var lags: [Size; 4] = [0; 4], lanes: Lanes = [none; 4]
+    for lane, lag in four {
+      lags[lane] = lag
+      lanes[lane] = @recruit(8 * lag)
+    }
+
+    @far.push(FarGroup { lags, measures: lanes })
   }
 }

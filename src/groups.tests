@@ -11,7 +11,7 @@ fn distance_of(shape: Shape, lane: Size) -> Int {
 fn check_lanes(plan: Plan) {
   arrangement = Arrangement.new(plan)
   var lanes = List.filled(plan.measures.size, 0)
-  for group in arrangement.groups {
+  for group in arrangement.near {
     for lane, measure in group.measures {
       index = measure else continue
       lanes[index] += 1
@@ -20,6 +20,16 @@ fn check_lanes(plan: Plan) {
     }
   }
 
+  for group in arrangement.far {
+    for lane, measure in group.measures {
+      index = measure else continue
+      lanes[index] += 1
+      expect 8 * group.lags[lane] == plan.measures[index].distance()
+      expect arrangement.shares[index].delay == 0
+    }
+  }
+
+  expect arrangement.near.last() is some(NearGroup { shape: :lags([_, _, _, 0]), .. })
   expect lanes == arrangement.shares.map(share => Int(share.is_grouped))
 }
 
@@ -29,7 +39,8 @@ test "the standard measures leave only two lanes spare" {
   check_lanes(plan)
 
   expect arrangement.shares.all(share => share.is_grouped)
-  expect plan.width < 32 or 4 * arrangement.groups.size == plan.measures.size + 2
+  groups = arrangement.near.size + arrangement.far.size
+  expect plan.width < 32 or 4 * groups == plan.measures.size + 2
 }
 
 test "a grouped measure has one lane, which is at its distance" (steps: List<u8>, unit: u8) {

@@ -9,13 +9,24 @@ pub const row_bytes = 64
 // A counter takes this much at a time, which leaves room in the first cache for several copies.
 pub const tile_bytes = 64 * row_bytes
 
-// The digits that a tile's rows are added into, and the ones above them, which change less often.
-const low_digits = 6
+// A tile that has been folded in half.
+pub const fold_bytes = tile_bytes / 2
+
+// Above the units are the digits that each tile is added into, and then ones that change less
+// often.
+const low_digits = 5
 const high_digits = 7
 
 // Item p is the count for the bits whose index in the input, modulo 64, is p.
 pub type Counts = [Int; 64]
-pub type Shift = Int where 1 <= it <= 7
+
+// Two stretches of input, kept as the first and the places where the second differs from it. Those
+// are the places where an odd number of the two bits is set.
+pub data Fold { first: [u8], odd: [u8] } where first.size == odd.size
+
+pub inline fn Fold.part(self, from: Size, size: Size) -> Fold {
+  Fold { first: @first[from..][..size], odd: @odd[from..][..size] }
+}
 
 type Row = [u64; 8]
 
@@ -24,6 +35,7 @@ type Rows = [Row; 4]
 
 // Running counts of the places where bits differ, in each of four comparisons.
 pub type Counter {
+  units: Rows = [[0; 8]; 4],
   low: [Rows; low_digits] = [[[0; 8]; 4]; low_digits],
   high: [Rows; high_digits] = [[[0; 8]; 4]; high_digits],
 
@@ -46,18 +58,46 @@ pub simd fn Counter.add_four(edit self, shared: [u8], a: [u8], b: [u8], c: [u8],
   require shared.size == tile_bytes
   require a.size == tile_bytes, b.size == tile_bytes, c.size == tile_bytes, d.size == tile_bytes
 
-  @add_tile(at => (load(shared, at), [load(a, at), load(b, at), load(c, at), load(d, at)]))
+  var units = fetch(@units)
+  @add_twos(at => {
+    first = 2 * at
+    second = first + row_bytes
+    between = toggled(units, load(shared, first), load_four(a, b, c, d, first))
+    after = toggled(between, load(shared, second), load_four(a, b, c, d, second))
+    twos = falls(units, between, after)
+    assign(edit units, after)
+    twos
+  })
+
+  assign(edit @units, units)
 }
 
-// Compares `shared` with the start of `a`, with the end of `a`, and then likewise with `b`. Those
-// are a row apart, so each load serves twice.
-pub simd fn Counter.add_pairs(edit self, shared: [u8], a: [u8], b: [u8]) {
-  require shared.size == tile_bytes
-  require a.size == tile_bytes + row_bytes, b.size == tile_bytes + row_bytes
+// Compares a fold with each of four others, in four fifths of the instructions that `add_four`
+// takes. What's counted is the differences in both halves, plus the odd bits of `shared`, less the
+// odd bits of the other fold.
+pub simd fn Counter.add_folds(edit self, shared: Fold, a: Fold, b: Fold, c: Fold, d: Fold) {
+  require shared.first.size == fold_bytes
+  require a.first.size == fold_bytes, b.first.size == fold_bytes
+  require c.first.size == fold_bytes, d.first.size == fold_bytes
 
-  @add_tile(at => {
+  @add_twos(at => {
+    firsts = load_four(a.first, b.first, c.first, d.first, at)
+    odds = load_four(a.odd, b.odd, c.odd, d.odd, at)
+    halves(load(shared.first, at), load(shared.odd, at), firsts, odds)
+  })
+}
+
+// Like `add_folds`, for the start of `a`, the end of `a`, and then likewise for `b`. Those are a
+// row apart, so each load serves twice.
+pub simd fn Counter.add_pairs(edit self, shared: Fold, a: Fold, b: Fold) {
+  require shared.first.size == fold_bytes
+  require a.first.size == fold_bytes + row_bytes, b.first.size == fold_bytes + row_bytes
+
+  @add_twos(at => {
     next = at + row_bytes
-    (load(shared, at), [load(a, at), load(a, next), load(b, at), load(b, next)])
+    firsts = [load(a.first, at), load(a.first, next), load(b.first, at), load(b.first, next)]
+    odds = [load(a.odd, at), load(a.odd, next), load(b.odd, at), load(b.odd, next)]
+    halves(load(shared.first, at), load(shared.odd, at), firsts, odds)
   })
 }
 
@@ -66,30 +106,64 @@ pub simd fn Counter.counts(self, lane: Size) -> Counts {
   require lane < 4
 
   var counts = @overflow[lane]
-  for digit in 0..low_digits { add_row(edit counts, @low[digit][lane], digit) }
+  add_row(edit counts, @units[lane], 0)
+  for digit in 0..low_digits { add_row(edit counts, @low[digit][lane], 1 + digit) }
   for level in 0..high_digits {
-    add_row(edit counts, @high[level][lane], low_digits + level)
+    add_row(edit counts, @high[level][lane], 1 + low_digits + level)
     if ((@tiles >> level) & 1) == 1 {
-      add_row(edit counts, @waiting[level][lane], low_digits + level)
+      add_row(edit counts, @waiting[level][lane], 1 + low_digits + level)
     }
   }
 
   counts
 }
 
-// Sets bit i of `delayed` to the bit that's `shift` before bit i of bytes[8..].
-pub simd fn delay(bytes: [u8], shift: Shift, edit delayed: [u8]) {
-  require delayed.size % row_bytes == 0, bytes.size == delayed.size + 8
+// Sets each bit of `odd` to whether `first` and `second` differ there.
+pub simd fn fold(first: [u8], second: [u8], edit odd: [u8]) {
+  require odd.size % row_bytes == 0, first.size == odd.size, second.size == odd.size
 
-  for row in 0..delayed.size / row_bytes {
+  for row in 0..odd.size / row_bytes {
     at = row * row_bytes
-    before = load(bytes, at)
-    var words = load(bytes, at + 8)
-    for k in 0..8 {
-      words[k] = (words[k] <<% shift) | (before[k] >> (64 - shift))
-    }
+    (a, b) = (load(first, at), load(second, at))
+    for k in 0..8 { odd.store_le64(at + 8 * k, a[k] ^ b[k]) }
+  }
+}
 
-    for k in 0..8 { delayed.store_le64(at + 8 * k, words[k]) }
+// A delayed copy of a fold's half includes the row before it.
+pub const copy_bytes = row_bytes + fold_bytes
+
+// Makes four copies of bytes[8..], which are delayed by 1, 2, 3 and 4 bits.
+pub simd fn delay(bytes: [u8], edit copies: [u8]) {
+  require bytes.size == 8 + copy_bytes, copies.size == 4 * copy_bytes
+
+  for row in 0..copy_bytes / row_bytes {
+    at = row * row_bytes
+    (before, words) = (load(bytes, at), load(bytes, at + 8))
+    for shift in 1..5 {
+      // Choosing the bits and then rotating takes one instruction less than two shifts do.
+      kept = u64.max_value() >> shift
+      var delayed = [u64(0); 8]
+      for k in 0..8 {
+        delayed[k] = ((words[k] & kept) | (before[k] & ~kept)).rotate_left(shift)
+      }
+
+      for k in 0..8 {
+        copies.store_le64((shift - 1) * copy_bytes + at + 8 * k, delayed[k])
+      }
+    }
+  }
+}
+
+// Adds 1 to an item of `counts` for each bit that's set.
+pub simd fn add_bits(edit counts: [Int], bytes: [u8]) {
+  require bytes.size % 8 == 0, counts.size == 8 * bytes.size
+
+  for index in 0..bytes.size / 8 {
+    word = bytes.load_le64(8 * index)
+    edit own = counts.chunk(index, 64)
+
+    // A count can't pass the number of calls, so it doesn't wrap.
+    for bit in 0..64 { own[bit] = own[bit] +% Int((word >> bit) & 1) }
   }
 }
 
@@ -106,7 +180,7 @@ pub simd fn add_words(edit counts: Counts, words: [u64]) {
 
 // Counts each set bit of the row as 2^digit.
 inline fn add_row(edit counts: Counts, row: Row, digit: Int) {
-  require 0 <= digit <= low_digits + high_digits
+  require 0 <= digit <= 1 + low_digits + high_digits
 
   // Each byte of a sum counts one bit of that byte in the eight words, so it's at most 8.
   var sums = [u64(0); 8]
@@ -129,6 +203,10 @@ inline fn load(bytes: [u8], at: Size) -> Row {
   var row = [u64(0); 8]
   for k in 0..8 { row[k] = bytes.load_le64(at + 8 * k) }
   row
+}
+
+inline fn load_four(a: [u8], b: [u8], c: [u8], d: [u8], at: Size) -> Rows {
+  [load(a, at), load(b, at), load(c, at), load(d, at)]
 }
 
 // Rows that are copied whole would be kept in memory, so these two go lane by lane.
@@ -158,58 +236,80 @@ inline fn add(edit digit: Rows, a: Rows, b: Rows) -> Rows {
   carry
 }
 
-// Adds the differences in two rows to the units, and returns the carries. There's a carry just when
-// a unit falls from 1 to 0, so the differences themselves are never needed. With AVX-512 that makes
-// three instructions in place of four.
-inline fn add_2(edit units: Rows, at: Size, rows_at: fn(Size) -> (Row, Rows)) -> Rows {
-  (first, first_others) = rows_at(at)
-  (second, second_others) = rows_at(at + row_bytes)
+// Returns the units after the differences between `shared` and each of `others` are added to them.
+inline fn toggled(units: Rows, shared: Row, others: Rows) -> Rows {
+  var after = [[u64(0); 8]; 4]
+  for lane in 0..4 {
+    for k in 0..8 {
+      after[lane][k] = units[lane][k] ^ shared[k] ^ others[lane][k]
+    }
+  }
+
+  after
+}
+
+// There's a carry just when a unit falls from 1 to 0, so the differences themselves are never
+// needed. With AVX-512, two rows then take three instructions in place of four.
+inline fn falls(before: Rows, between: Rows, after: Rows) -> Rows {
   var carry = [[u64(0); 8]; 4]
   for lane in 0..4 {
     for k in 0..8 {
-      between = units[lane][k] ^ first[k] ^ first_others[lane][k]
-      after = between ^ second[k] ^ second_others[lane][k]
-      carry[lane][k] = (units[lane][k] & ~between) | (between & ~after)
-      units[lane][k] = after
+      carry[lane][k] = (before[lane][k] & ~between[lane][k]) | (between[lane][k] & ~after[lane][k])
     }
   }
 
   carry
 }
 
+// Returns half of: the differences between two folds, plus `odd`, less the other's odd bit.
+//
+// If their odd bits are equal, then either both halves differ or neither does. Otherwise just one
+// does, and the odd bits make that 2 or 0. So two rows take two instructions, and need no units.
+inline fn halves(first: Row, odd: Row, firsts: Rows, odds: Rows) -> Rows {
+  var twos = [[u64(0); 8]; 4]
+  for lane in 0..4 {
+    for k in 0..8 {
+      differs = first[k] ^ firsts[lane][k]
+      twos[lane][k] = (differs & ~(odd[k] ^ odds[lane][k])) | (odd[k] & ~odds[lane][k])
+    }
+  }
+
+  twos
+}
+
 // Each of these adds that many rows, and returns the carries out of the last digit that it uses.
-inline fn add_4(edit low: [Rows; 4], at: Size, rows_at: fn(Size) -> (Row, Rows)) -> Rows {
-  first = add_2(edit low[0], at, rows_at)
-  second = add_2(edit low[0], at + 2 * row_bytes, rows_at)
+inline fn add_2(edit low: [Rows; 3], at: Size, twos_at: fn(Size) -> Rows) -> Rows {
+  first = twos_at(at)
+  second = twos_at(at + row_bytes)
+  add(edit low[0], first, second)
+}
+
+inline fn add_4(edit low: [Rows; 3], at: Size, twos_at: fn(Size) -> Rows) -> Rows {
+  first = add_2(edit low, at, twos_at)
+  second = add_2(edit low, at + 2 * row_bytes, twos_at)
   add(edit low[1], first, second)
 }
 
-inline fn add_8(edit low: [Rows; 4], at: Size, rows_at: fn(Size) -> (Row, Rows)) -> Rows {
-  first = add_4(edit low, at, rows_at)
-  second = add_4(edit low, at + 4 * row_bytes, rows_at)
+inline fn add_8(edit low: [Rows; 3], at: Size, twos_at: fn(Size) -> Rows) -> Rows {
+  first = add_4(edit low, at, twos_at)
+  second = add_4(edit low, at + 4 * row_bytes, twos_at)
   add(edit low[2], first, second)
 }
 
-inline fn add_16(edit low: [Rows; 4], at: Size, rows_at: fn(Size) -> (Row, Rows)) -> Rows {
-  first = add_8(edit low, at, rows_at)
-  second = add_8(edit low, at + 8 * row_bytes, rows_at)
-  add(edit low[3], first, second)
-}
-
-// `rows_at` returns the shared row at an offset in the tile, and the four to compare it with.
-inline fn Counter.add_tile(edit self, rows_at: fn(Size) -> (Row, Rows)) {
-  // The registers have room for four digits.
-  var low = [[[u64(0); 8]; 4]; 4], sixteens = [[[u64(0); 8]; 4]; 4]
-  for digit in 0..4 { assign(edit low[digit], @low[digit]) }
+// Counts 2 for each bit that `twos_at` returns, for each row's offset in a fold, in order.
+inline fn Counter.add_twos(edit self, twos_at: fn(Size) -> Rows) {
+  // The registers have room for three digits.
+  var low = [[[u64(0); 8]; 4]; 3], sixteens = [[[u64(0); 8]; 4]; 4]
+  for digit in 0..3 { assign(edit low[digit], @low[digit]) }
   for part in 0..4 {
-    assign(edit sixteens[part], add_16(edit low, part * 16 * row_bytes, rows_at))
+    assign(edit sixteens[part], add_8(edit low, part * 8 * row_bytes, twos_at))
   }
 
-  for digit in 0..4 { assign(edit @low[digit], low[digit]) }
+  for digit in 0..3 { assign(edit @low[digit], low[digit]) }
 
-  first = add(edit @low[4], sixteens[0], sixteens[1])
-  second = add(edit @low[4], sixteens[2], sixteens[3])
-  var carry = fetch(add(edit @low[5], first, second))
+  first = add(edit @low[3], sixteens[0], sixteens[1])
+  second = add(edit @low[3], sixteens[2], sixteens[3])
+  var carry = fetch(add(edit @low[4], first, second))
 
   earlier_tiles = @tiles
   @tiles += 1
@@ -227,6 +327,6 @@ inline fn Counter.add_tile(edit self, rows_at: fn(Size) -> (Row, Rows)) {
 
 simd fn Counter.add_overflow(edit self, carry: Rows) {
   for lane in 0..4 {
-    add_row(edit @overflow[lane], carry[lane], low_digits + high_digits)
+    add_row(edit @overflow[lane], carry[lane], 1 + low_digits + high_digits)
   }
 }

@@ -1,8 +1,8 @@
 // The part of the input that's in memory. It's kept in chunks, which cores share without copying.
 import ./popcount { tile_bytes }
 
-// Each chunk begins with this much of the one before it. So a stretch of up to two tiles that ends
-// on a tile's edge is in one piece, and so is one tile and a little more that ends anywhere.
+// Each chunk begins with this much of the one before it. So a tile and a little more is always in
+// one piece, and so is any part of a chunk along with that much history.
 const overlap = tile_bytes + popcount.row_bytes
 
 pub type ChunkSize = Size where it > 0 and it % tile_bytes == 0
