@@ -13,6 +13,9 @@ import ./window { ChunkSize, Window }
 // There the pipe's pages stay in one cache, and it carries about twice as much.
 const polls_before_sleep = 5000
 
+// These keep the other cores busy while the one that reads is counting, or waiting for the writer.
+const queued_per_core = 2
+
 const largest_chunk = 4 << 20
 
 // One reader can't keep more than this many busy.
@@ -46,7 +49,8 @@ pub fn Stream.new(take source: Source, arrangement: Arrangement, chunk_bytes: Ch
   size = max(chunk_bytes, min(history / 64, largest_chunk).round_down(tile_bytes))
 
   // A chunk isn't due to be reused until every job that's waiting or under way is done with it.
-  Stream { source, window: Window.new(size, history + 2 * useful_cores() * size) }
+  in_use = (queued_per_core + 1) * useful_cores()
+  Stream { source, window: Window.new(size, history + in_use * size) }
 }
 
 // Reads on until `goal` bytes have been read in all, or the input ends. Returns the counts of the
@@ -58,7 +62,7 @@ pub fn Stream.count_up_to(
 ) -> (Differences, Stream) {
   core_count = if goal - @window.end > @window.chunk_bytes { useful_cores() } else { 1 }
   desk = Handover { stream: self, total: Differences.new(arrangement) }
-  with Jobs = queue.Queue<Job>.new(core_count), Desk = take desk {
+  with Jobs = queue.Queue<Job>.new(queued_per_core * core_count), Desk = take desk {
     cores.each(core_count, core => {
       var counted = Counting.new(arrangement)
       if core == 0 {
