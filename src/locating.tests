@@ -4,7 +4,7 @@ import ./samples
 import ./tallies { Tallies, Tally }
 
 fn involved_in(spoil: fn(u32, [u32]) -> u32) -> List<Position> {
-  involved(samples.inspected(samples.words(1024, 1, spoil)).rounds[0])
+  involved(samples.inspected(samples.words(1024, 1, spoil)).latest())
 }
 
 // Returns `word` with its bit `to` replaced by the bit `from` of `source`.
@@ -38,7 +38,7 @@ fn round_with(ones: [Int], transitions: [Int] = [5000; 8]) -> Round {
   var inspection = Inspection.new(Plan { width: 8, measures: [:balance, :transitions] }, 2000)
   rows = [copy ones, copy transitions].map(row => row.map(hits => Tally { trials: 10_000, hits }))
   inspection.add_round(10_000, Tallies { rows })
-  inspection.rounds[0]
+  inspection.latest()
 }
 
 test "a position that comes close by a failed measure is a suspect" {

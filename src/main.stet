@@ -60,7 +60,7 @@ fn progress(inspection: Inspection, options: Options) -> Text {
     (report.heading(inspection), report.row(inspection))
   }
 
-  if inspection.rounds.size == 1 { heading + rows } else { rows }
+  if inspection.outcomes.size == 1 { heading + rows } else { rows }
 }
 
 // Each round is written as soon as it's known, since the input may never end.
@@ -76,7 +76,7 @@ fn inspect(options: Options) -> Verdict {
     input = rest
 
     // An input that ends just where the last round did has nothing new to test.
-    if inspection.rounds.last()?.bytes == input.bytes_read { break }
+    if inspection.outcomes.last()?.bytes == input.bytes_read { break }
 
     inspection.add_round(input.bytes_read, totals)
     io.write_stdout(progress(inspection, options))

@@ -15,14 +15,17 @@ pub fn heading(inspection: Inspection) -> Text {
 // The row for the latest round. "Tried" includes the tests of the rounds before it.
 pub fn row(inspection: Inspection) -> Text {
   round = inspection.latest()
-  judged = round.tests.filter(test => round.verdict(test) != :skipped)
-  worst = judged.map(test => verdicts.sigmas(test.tally)).max_by(sigmas => sigmas)
+  results = round.tests.filter_map(test => {
+    if round.verdict(test) == :skipped { none } else { verdicts.sigmas(test.tally) }
+  })
+
+  worst = results.max_by(sigmas => sigmas)
 
   columns(length(round.bytes), [
     "{round.count(:passed)}",
     "{round.count(:failed)}",
     "{round.count(:skipped)}",
-    "{inspection.rounds.sum(each => each.tried())}",
+    "{inspection.outcomes.sum(outcome => outcome.tried)}",
     if worst is none { "-" } else { round.limit.sigmas().to_fixed(2) },
     if worst is some(sigmas) { sigmas.to_fixed(2) } else { "-" },
   ])
@@ -46,10 +49,10 @@ pub fn conclusion(inspection: Inspection) -> Text {
 
 // Explains the first round that failed, and the last round too if the inspection went on.
 fn trouble(inspection: Inspection) -> Text {
-  index = inspection.first_trouble() else panic("a failed inspection has a failed round")
-  first = inspection.rounds[index]
+  first = inspection.first_failed else panic("a failed inspection has a failed round")
+  went_on = inspection.first_trouble() != inspection.outcomes.size - 1
   var text = "FAILED: trouble first appears at {length_and_words(first)}.\n\n{findings(first)}"
-  if index < inspection.rounds.size - 1 { text.add("\n{findings(inspection.latest())}") }
+  if went_on { text.add("\n{findings(inspection.latest())}") }
   text
 }
 

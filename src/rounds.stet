@@ -48,8 +48,22 @@ pub fn Round.tried(self) -> Size { @tests.count(test => @verdict(test) != :skipp
 
 pub fn Round.has(self, verdict: Verdict) -> Bool { @tests.any(test => @verdict(test) == verdict) }
 
+// What's remembered of every round. Its tests take half a megabyte, so they aren't all kept.
+pub data Outcome { bytes: Size, limit: Limit, tried: Size, has_failed: Bool, has_passed: Bool }
+
+fn Round.outcome(self) -> Outcome {
+  Outcome {
+    bytes: @bytes,
+    limit: @limit,
+    tried: @tried(),
+    has_failed: @has(:failed),
+    has_passed: @has(:passed),
+  }
+}
+
 fn tests_of(plan: Plan, totals: Tallies) -> List<Test> {
   var tests = List<Test>()
+  tests.reserve(plan.measures.size * (plan.width + 1))
   for index, measure in plan.measures {
     var pooled = Tally {}
     for tally in totals.rows[index] { pooled = pooled.plus(tally) }
@@ -63,52 +77,69 @@ fn tests_of(plan: Plan, totals: Tallies) -> List<Test> {
 pub type Inspection {
   pub readonly plan: Plan,
   pub readonly odds: Odds,
-  pub readonly rounds: List<Round>,
+  pub readonly outcomes: List<Outcome> = [],
+
+  // The report only explains these two rounds.
+  last: Round? = none,
+  pub readonly first_failed: Round? = none,
 }
   // Every round's limit allows for its own tests, and for the rounds before it.
-  claim every index, round in @rounds { round.limit.allows_for(@odds, index + 1, round.tried()) }
+  tested claim every index, outcome in @outcomes {
+    outcome.limit.allows_for(@odds, index + 1, outcome.tried)
+  }
 
-pub fn Inspection.new(take plan: Plan, odds: Odds) -> Inspection {
-  Inspection { plan, odds, rounds: [] }
-}
+  // The round that's kept as the first to fail is the earliest that did.
+  tested claim match @first_failed {
+    some(round) => any first in 0..@outcomes.size {
+      @outcomes[first] == round.outcome()
+        and @outcomes[first].has_failed
+        and every earlier in 0..first { not @outcomes[earlier].has_failed }
+    }
+    none => every outcome in @outcomes { not outcome.has_failed }
+  }
+
+pub fn Inspection.new(take plan: Plan, odds: Odds) -> Inspection { Inspection { plan, odds } }
 
 // Judges the tallies of the input's first `bytes` bytes.
 pub fn Inspection.add_round(edit self, bytes: Size, totals: Tallies) {
-  claim @rounds.size == (old @rounds).size + 1 and @rounds[..@rounds.size - 1] == old @rounds
+  tested claim @outcomes.size == (old @outcomes).size + 1
+  tested claim @outcomes[..@outcomes.size - 1] == old @outcomes
+  tested claim @last is some(round) and round.bytes == bytes and @outcomes.last() == round.outcome()
 
-  @rounds.push(Round.new(@plan.width, @odds, @rounds.size + 1, bytes, tests_of(@plan, totals)))
+  @last = none  // This frees its tests before the new ones are made.
+  round = Round.new(@plan.width, @odds, @outcomes.size + 1, bytes, tests_of(@plan, totals))
+  outcome = round.outcome()
+  if outcome.has_failed and @first_failed is none { @first_failed = round }
+  @outcomes.push(outcome)
+  @last = round
 }
 
 // Returns the length in bytes that the next round is for. The first is long enough to test the
 // distances of up to `min_trials` words.
 pub fn Inspection.next_length(self) -> Size {
-  (2 * verdicts.min_trials * @plan.width / 8) << @rounds.size
+  (2 * verdicts.min_trials * @plan.width / 8) << @outcomes.size
 }
 
-pub fn Inspection.latest(self) -> read Round {
-  require @rounds.size > 0
-
-  @rounds[@rounds.size - 1]
-}
+pub fn Inspection.latest(self) -> read Round { @last else panic("the inspection has had a round") }
 
 // Returns the index of the first round in which a test failed.
 pub fn Inspection.first_trouble(self) -> Size? {
-  claim match result {
-    some(first) => first < @rounds.size
-      and @rounds[first].has(:failed)
-      and every earlier in 0..first { not @rounds[earlier].has(:failed) }
-    none => every round in @rounds { not round.has(:failed) }
+  tested claim match result {
+    some(first) => first < @outcomes.size
+      and @outcomes[first].has_failed
+      and every earlier in 0..first { not @outcomes[earlier].has_failed }
+    none => every outcome in @outcomes { not outcome.has_failed }
   }
 
-  @rounds.find_where(round => round.has(:failed))
+  @outcomes.find_where(outcome => outcome.has_failed)
 }
 
 pub fn Inspection.verdict(self) -> Verdict {
-  claim (result == :failed) == any round in @rounds { round.has(:failed) }
-  claim if result != :failed {
-    (result == :passed) == any round in @rounds { round.has(:passed) }
+  tested claim (result == :failed) == any outcome in @outcomes { outcome.has_failed }
+  tested claim if result != :failed {
+    (result == :passed) == any outcome in @outcomes { outcome.has_passed }
   }
 
   if @first_trouble() is not none { return :failed }
-  if @rounds.any(round => round.has(:passed)) { :passed } else { :skipped }
+  if @outcomes.any(outcome => outcome.has_passed) { :passed } else { :skipped }
 }

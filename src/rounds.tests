@@ -2,7 +2,7 @@ import ./samples
 
 test "a good generator passes, and the distances that are out of reach are skipped" {
   inspection = samples.inspected(samples.good(512))
-  round = inspection.rounds[0]
+  round = inspection.latest()
 
   expect inspection.verdict() == :passed and inspection.first_trouble() is none
   for test in round.tests {
@@ -18,11 +18,11 @@ test "a good generator passes, and the distances that are out of reach are skipp
 test "nothing is tested on fewer than 256 words, and that isn't a pass" {
   inspection = samples.inspected(samples.good(each(0, 1, 255)))
 
-  expect inspection.verdict() == :skipped and inspection.rounds[0].tried() == 0
+  expect inspection.verdict() == :skipped and inspection.latest().tried() == 0
 }
 
 test "a pooled test has the sum of its positions' tallies" {
-  tests = samples.inspected([0xff, 0x01, 0x00, 0x80, 0x03]).rounds[0].tests
+  tests = samples.inspected([0xff, 0x01, 0x00, 0x80, 0x03]).latest().tests
 
   expect tests[0]
     == Test { measure: :balance, position: none, tally: Tally { trials: 40, hits: 12 } }
@@ -35,8 +35,8 @@ test "the lengths double, and the limit rises with them" {
     samples.add_round(edit inspection, samples.good(inspection.next_length() / 4))
   }
 
-  expect inspection.rounds.map(round => Int(round.bytes)) == [2048, 4096, 8192, 16_384]
-  expect inspection.rounds.map(round => Int(round.limit.strictness)) == [18, 19, 20, 21]
+  expect inspection.outcomes.map(round => Int(round.bytes)) == [2048, 4096, 8192, 16_384]
+  expect inspection.outcomes.map(round => Int(round.limit.strictness)) == [18, 19, 20, 21]
 }
 
 test "passing later doesn't clear a failure" {
@@ -52,6 +52,7 @@ test "passing later doesn't clear a failure" {
     samples.add_round(edit inspection, input[..inspection.next_length()])
   }
 
-  expect inspection.rounds.map(round => round.has(:failed)) == [false, true, false]
+  expect inspection.outcomes.map(round => round.has_failed) == [false, true, false]
   expect inspection.first_trouble() == 1 and inspection.verdict() == :failed
+  expect inspection.first_failed?.bytes == 4096 and inspection.latest().bytes == 8192
 }
