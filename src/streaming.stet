@@ -25,18 +25,23 @@ fn useful_cores() -> Size { min(cores.count(), 8) }
 data Job { window: Window, from: Size, to: Size }
 
 locked port Jobs = queue.Queue<Job> { handle }
-locked port Desk = Handover { take_stream, return_stream, add, take_total }
+locked port Desk = Handover { take_stream, return_stream, add, take_total, return_job, drop_jobs }
 
 fn jobs(take request: queue.Request<Job>) -> queue.Response<Job> { Jobs.handle(request) }
 
 // A core's closure can't edit what it captures, so the stream and the counts are passed through
 // here.
-type Handover { stream: Stream?, total: Differences }
+type Handover { stream: Stream?, total: Differences, done: List<Job> = [] }
 
 fn Handover.take_stream(edit self) -> Stream { @stream.take() else panic("only one core reads") }
 fn Handover.return_stream(edit self, take stream: Stream) { @stream = stream }
 fn Handover.add(edit self, take part: Differences) { @total.add(part) }
 fn Handover.take_total(edit self) -> Differences { replace(edit @total, Differences { rows: [] }) }
+
+// The core that reads drops the finished jobs, and so any chunks that only they still hold. Memory
+// that's freed on another core isn't reused as soon, which costs several megabytes.
+fn Handover.return_job(edit self, take job: Job) { @done.push(job) }
+fn Handover.drop_jobs(edit self) { @done.clear() }
 
 // A pipe on standard input is read straight into the window, which saves a Reader's copy.
 pub type Source = piped | other(io.Reader)
@@ -71,7 +76,11 @@ pub fn Stream.count_up_to(
         Desk.return_stream(stream)
       }
 
-      while next_job() is some(job) { counted.add(arrangement, job.window, job.from, job.to) }
+      while take next_job() is some(job) {
+        counted.add(arrangement, job.window, job.from, job.to)
+        Desk.return_job(job)
+      }
+
       Desk.add(counted.finish(arrangement))
     })
 
@@ -83,6 +92,7 @@ pub fn Stream.count_up_to(
 fn Stream.lead(edit self, arrangement: Arrangement, goal: Size, edit counted: Counting) {
   var is_open = true
   while is_open and @window.end < goal {
+    Desk.drop_jobs()
     from = @window.end.round_down(tile_bytes)
     is_open = @window.advance(goal, (_, edit buffer) => @source.fill(edit buffer))
     to = @window.end.round_down(tile_bytes)
