@@ -1,12 +1,13 @@
 #!/usr/bin/env python3
 """Recounts and judges again every test that the built program lists.
 
-Only the built program runs real vector instructions, on several cores and full-size blocks.
+Only the built program runs real vector instructions, on several cores and full-size chunks.
 """
 import math
 import os
 import random
 import subprocess
+import tempfile
 from collections import defaultdict
 
 PROGRAM = os.environ["PROGRAM"]
@@ -51,9 +52,24 @@ def check_round(data, width, number, rows):
         assert verdict == expected, (len(data), width, row, expected)
 
 
+def run(data, *options):
+    """Runs the program on a pipe, and checks that the other ways to give it input agree."""
+    command = [PROGRAM, "--tallies", "--keep-going", *options]
+    piped = subprocess.run(command, input=data, stdout=subprocess.PIPE)
+    with tempfile.NamedTemporaryFile() as file:
+        file.write(data)
+        file.flush()
+        named = subprocess.run([*command, file.name], stdout=subprocess.PIPE)
+        with open(file.name, "rb") as source:
+            redirected = subprocess.run(command, stdin=source, stdout=subprocess.PIPE)
+
+    for other in (named, redirected):
+        assert (other.returncode, other.stdout) == (piped.returncode, piped.stdout), options
+    return piped
+
+
 def check(data, width, *options):
-    command = [PROGRAM, "--tallies", "--keep-going", "-w", str(width), *options]
-    result = subprocess.run(command, input=data, stdout=subprocess.PIPE)
+    result = run(data, "-w", str(width), *options)
     rounds = defaultdict(list)
     for line in result.stdout.decode().splitlines()[1:]:
         length, *row = line.split("\t")
@@ -70,8 +86,17 @@ rng = random.Random(1)
 for width in (8, 16, 32, 64):
     check(rng.randbytes((3 << 20) + 200_003), width)
 
-# This lag reaches back over more than a whole block.
+# This lag reaches back over several chunks.
 check(rng.randbytes(5_000_001), 32, "--lag", "300001")
+
+# This is long enough for a file's last length to be split into two spans.
+check(rng.randbytes((13 << 20) + 4099), 64)
+
+# Here every core has spans to count, and the pipe's chunks are reused many times. The second lag is
+# too long for the file to be split.
+long_input = rng.randbytes((100 << 20) + 12_345)
+for lag in ("607", "3000001"):
+    assert run(long_input, "--lag", lag).returncode == 0
 
 # These fill the counters as fast as they can be filled.
 check(b"\xff" * 600_001, 64)
