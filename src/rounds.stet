@@ -52,6 +52,10 @@ pub fn Round.has(self, verdict: Verdict) -> Bool { @tests.any(test => @verdict(t
 pub data Outcome { bytes: Size, limit: Limit, tried: Size, has_failed: Bool, has_passed: Bool }
 
 fn Round.outcome(self) -> Outcome {
+  claim result.bytes == @bytes and result.limit == @limit and result.tried == @tried()
+  claim result.has_failed == any test in @tests { @verdict(test) == :failed }
+  claim result.has_passed == any test in @tests { @verdict(test) == :passed }
+
   Outcome {
     bytes: @bytes,
     limit: @limit,
@@ -84,12 +88,12 @@ pub type Inspection {
   pub readonly first_failed: Round? = none,
 }
   // Every round's limit allows for its own tests, and for the rounds before it.
-  tested claim every index, outcome in @outcomes {
+  claim every index, outcome in @outcomes {
     outcome.limit.allows_for(@odds, index + 1, outcome.tried)
   }
 
   // The round that's kept as the first to fail is the earliest that did.
-  tested claim match @first_failed {
+  claim match @first_failed {
     some(round) => any first in 0..@outcomes.size {
       @outcomes[first] == round.outcome()
         and @outcomes[first].has_failed
@@ -102,9 +106,9 @@ pub fn Inspection.new(take plan: Plan, odds: Odds) -> Inspection { Inspection { 
 
 // Judges the tallies of the input's first `bytes` bytes.
 pub fn Inspection.add_round(edit self, bytes: Size, totals: Tallies) {
-  tested claim @outcomes.size == (old @outcomes).size + 1
-  tested claim @outcomes[..@outcomes.size - 1] == old @outcomes
-  tested claim @last is some(round) and round.bytes == bytes and @outcomes.last() == round.outcome()
+  claim @outcomes.size == (old @outcomes).size + 1
+  claim @outcomes[..@outcomes.size - 1] == old @outcomes
+  claim @last is some(round) and round.bytes == bytes and @outcomes.last() == round.outcome()
 
   @last = none  // This frees its tests before the new ones are made.
   round = Round.new(@plan.width, @odds, @outcomes.size + 1, bytes, tests_of(@plan, totals))
@@ -124,7 +128,7 @@ pub fn Inspection.latest(self) -> read Round { @last else panic("the inspection 
 
 // Returns the index of the first round in which a test failed.
 pub fn Inspection.first_trouble(self) -> Size? {
-  tested claim match result {
+  claim match result {
     some(first) => first < @outcomes.size
       and @outcomes[first].has_failed
       and every earlier in 0..first { not @outcomes[earlier].has_failed }
@@ -135,8 +139,8 @@ pub fn Inspection.first_trouble(self) -> Size? {
 }
 
 pub fn Inspection.verdict(self) -> Verdict {
-  tested claim (result == :failed) == any outcome in @outcomes { outcome.has_failed }
-  tested claim if result != :failed {
+  claim (result == :failed) == any outcome in @outcomes { outcome.has_failed }
+  claim if result != :failed {
     (result == :passed) == any outcome in @outcomes { outcome.has_passed }
   }
 
