@@ -3,7 +3,6 @@
 // Each stretch of input is folded in half, so that one comparison serves both halves. What that
 // counts is off by the odd bits on each side of the comparison. But every measure sees the same odd
 // bits, apart from a few at the ends, so they're counted once and allowed for at the finish.
-import arrays
 import ./groups { Arrangement, near_bytes }
 import ./popcount { Counter, Counts, Fold, copy_bytes, fold_bytes, row_bytes, tile_bytes }
 
@@ -47,8 +46,8 @@ pub fn Folding.add(edit self, arrangement: Arrangement, stretch: [u8], zeros: [u
 // Adds each near measure's differences to its row.
 pub fn Folding.finish(self, arrangement: Arrangement, edit rows: [Counts]) {
   // The spare lane has counted 2 for each odd bit.
-  doubled = @counters[@counters.size - 1].counts(3)
-  odd = arrays.map(doubled, count => count / 2)
+  var odd = @counters[@counters.size - 1].counts(3)
+  for edit count in odd { count /= 2 }
 
   for number, group in arrangement.near {
     for lane, measure in group.measures {

@@ -161,21 +161,15 @@ pub simd fn add_bits(edit counts: [Int], bytes: [u8]) {
   for index in 0..bytes.size / 8 {
     word = bytes.load_le64(8 * index)
     edit own = counts.chunk(index, 64)
-
-    // A count can't pass the number of calls, so it doesn't wrap.
-    for bit in 0..64 { own[bit] = own[bit] +% Int((word >> bit) & 1) }
+    for bit in 0..64 { own[bit] += Int((word >> bit) & 1) }
   }
 }
 
 // Counts the set bits of words one at a time, for stretches that don't fill a tile.
 pub simd fn add_words(edit counts: Counts, words: [u64]) {
-  var found = [u64(0); 64]
   for word in words {
-    // A count can't pass the number of words, so it doesn't wrap.
-    for bit in 0..64 { found[bit] = found[bit] +% ((word >> bit) & 1) }
+    for bit in 0..64 { counts[bit] += Int((word >> bit) & 1) }
   }
-
-  for bit in 0..64 { counts[bit] += Int(found[bit]) }
 }
 
 // Counts each set bit of the row as 2^digit.
@@ -185,9 +179,7 @@ inline fn add_row(edit counts: Counts, row: Row, digit: Int) {
   // Each byte of a sum counts one bit of that byte in the eight words, so it's at most 8.
   var sums = [u64(0); 8]
   for word in row {
-    for bit in 0..8 {
-      sums[bit] = sums[bit] +% ((word >> bit) & 0x0101_0101_0101_0101)
-    }
+    for bit in 0..8 { sums[bit] += (word >> bit) & 0x0101_0101_0101_0101 }
   }
 
   for byte in 0..8 {
