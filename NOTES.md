@@ -27,3 +27,4 @@
 - A run can pass although some tests were skipped. The report says how many.
 - If the input can't be read to its end or the output can't be written, it exits with 2 and gives no
   overall verdict.
+- A file is read as far as it went when it was opened. If it shrinks meanwhile, that's an error.

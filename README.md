@@ -64,9 +64,16 @@ tried at that length). Hoeffding's inequality turns that into the limit.
 These tests look at single bits and pairs of bits. A pass doesn't rule out a fault that takes three
 or more to see, as xorshift's does, and it says nothing about use in cryptography.
 
-On a four-core Xeon it reads about 1 GB of 32-bit words a second, or 0.6 GB of 64-bit words, in
-under 30 MB of memory. A `--lag` of millions of words is slower, and holds about ten times that
-much input in memory.
+## Speed
+These are for 8 GiB of splitmix64, on four cores of a shared Xeon with AVX-512. With only AVX2 it
+takes three or four times as long.
+
+| Words | From a cached file | Through a pipe |
+|-|-|-|
+| 32 bits | 4.0 s, 7 MB | 4.4 s, 9 MB |
+| 64 bits | 5.6 s, 10 MB | 6.0 s, 11 to 15 MB |
+
+A `--lag` holds that much input in memory. If that's up to 4 MiB of a file, each core has a copy.
 
 ## What's checked
 **Proved,** for calls that don't panic, and given the tallies:
@@ -79,7 +86,8 @@ much input in memory.
 
 **Only tested:**
 - That the tallies equal a bit-by-bit count, including across blocks. They're compared with a plain
-  count on generated inputs and block sizes, and the built program's with a recount in Python.
+  count on generated inputs and block sizes, and the built program's with a recount in Python, from
+  files and from pipes.
 - That fair bits cross the limit no more often than it promises. This rests on Hoeffding's
   inequality, and is compared with the binomial distribution and with runs on a good generator.
 - The choice of lengths, when to stop, the suspects, the options, the printed text and exit codes.
