@@ -46,7 +46,7 @@ fn Handover.drop_jobs(edit self) { @done.clear() }
 // A pipe on standard input is read straight into the window, which saves a Reader's copy.
 pub type Source = piped | other(io.Reader)
 
-pub type Stream { source: Source, pub readonly window: Window }
+pub type Stream { source: Source, pub readonly window: Window, polls: Size = polls_before_sleep }
 
 pub fn Stream.new(take source: Source, arrangement: Arrangement, chunk_bytes: ChunkSize) -> Stream {
   // Each job takes a share of every chunk in its history, so a long history needs larger ones.
@@ -66,6 +66,7 @@ pub fn Stream.count_up_to(
   goal: Size,
 ) -> (Differences, Stream) {
   core_count = if goal - @window.end > @window.chunk_bytes { useful_cores() } else { 1 }
+  polls = @polls
   desk = Handover { stream: self, total: Differences.new(arrangement) }
   with Jobs = queue.Queue<Job>.new(queued_per_core * core_count), Desk = take desk {
     cores.each(core_count, core => {
@@ -76,7 +77,7 @@ pub fn Stream.count_up_to(
         Desk.return_stream(stream)
       }
 
-      while take next_job() is some(job) {
+      while take next_job(polls) is some(job) {
         counted.add(arrangement, job.window, job.from, job.to)
         Desk.return_job(job)
       }
@@ -105,8 +106,8 @@ fn Stream.lead(edit self, arrangement: Arrangement, goal: Size, edit counted: Co
   queue.close(jobs)
 }
 
-fn next_job() -> Job? {
-  for _ in 0..polls_before_sleep {
+fn next_job(polls: Size) -> Job? {
+  for _ in 0..polls {
     match take queue.try_pop(jobs) {
       :ok(job) => return job
       :done => return none
