@@ -16,9 +16,24 @@ ODDS = 1000
 
 def planes_of(data, width):
     """Returns a (count, number) for each position. The number's bit i is that position in word i."""
-    bits = format(int.from_bytes(data, "little"), f"0{8 * len(data)}b")[::-1]
-    columns = [bits[position::width] for position in range(width)]
-    return [(len(column), int(column[::-1], 2)) for column in columns]
+    planes = []
+    for offset in range(width // 8):
+        column = data[offset :: width // 8][::-1]
+        for place in range(8):
+            digits = bytes(b"01"[(byte >> place) & 1] for byte in range(256))
+            planes.append((len(column), int(column.translate(digits), 2)))
+    return planes
+
+
+def tests_for(width, lags):
+    """Returns the (measure, distance, position) of each test that README.md promises."""
+    words = {*range(2, 33), *(1 << power for power in range(17)), *lags}
+    distances = sorted({*range(2 * width), *(lag * width for lag in words)})
+    return [
+        [{0: "balance", 1: "transitions"}.get(distance, "agreement"), str(distance), str(position)]
+        for distance in distances
+        for position in ["pooled", *range(width)]
+    ]
 
 
 def recount(planes, measure, distance, position):
@@ -32,13 +47,15 @@ def recount(planes, measure, distance, position):
     return trials, differences if measure == "transitions" else trials - differences
 
 
-def check_round(data, width, number, rows):
+def check_round(data, width, number, rows, only):
     planes = planes_of(data, width)
     tried = sum(row[-1] != "skipped" for row in rows)
     strictness = (2 * ODDS * number * (number + 1) * tried - 1).bit_length()
     tallies = {}
     for row in rows:
         measure, distance, position, trials, hits, verdict = row
+        if only and int(distance) not in only:
+            continue
         if distance not in tallies:
             tallies[distance] = [recount(planes, measure, int(distance), p) for p in range(width)]
         covered = tallies[distance] if position == "pooled" else [tallies[distance][int(position)]]
@@ -68,8 +85,9 @@ def run(data, *options):
     return piped
 
 
-def check(data, width, *options):
-    result = run(data, "-w", str(width), *options)
+def check(data, width, lags=(), only=()):
+    """Recounts every measure, or just those whose distances are in `only`. Returns the exit code."""
+    result = run(data, "-w", str(width), *(f"--lag={lag}" for lag in lags))
     rounds = defaultdict(list)
     for line in result.stdout.decode().splitlines()[1:]:
         length, *row = line.split("\t")
@@ -78,8 +96,10 @@ def check(data, width, *options):
     doubling = [64 * width << n for n in range(30) if 64 * width << n < len(data)]
     assert list(rounds) == doubling + [len(data)], list(rounds)
     for number, (length, rows) in enumerate(rounds.items(), 1):
-        check_round(data[:length], width, number, rows)
+        assert [row[:3] for row in rows] == tests_for(width, lags), (length, width)
+        check_round(data[:length], width, number, rows, only)
     assert result.returncode == int(b"\tfailed" in result.stdout)
+    return result.returncode
 
 
 rng = random.Random(1)
@@ -87,16 +107,23 @@ for width in (8, 16, 32, 64):
     check(rng.randbytes((3 << 20) + 200_003), width)
 
 # This lag reaches back over several chunks.
-check(rng.randbytes(5_000_001), 32, "--lag", "300001")
+check(rng.randbytes(5_000_001), 32, [300_001])
 
 # This is long enough for a file's last length to be split into two spans.
 check(rng.randbytes((13 << 20) + 4099), 64)
 
+# The first is the longest lag with which a file is still split. With the second it's read in order.
+medium_input = rng.randbytes((9 << 20) + 777)
+for lag in (4 << 20, (4 << 20) + 1):
+    check(medium_input, 8, [lag])
+
 # Here every core has spans to count, and the pipe's chunks are reused many times. The second lag is
-# too long for the file to be split.
+# too long for the file to be split, and makes the chunks larger. Python takes minutes to recount
+# every measure at this size, so it takes the lag, and a measure from each kind of group.
 long_input = rng.randbytes((100 << 20) + 12_345)
-for lag in ("607", "3000001"):
-    assert run(long_input, "--lag", lag).returncode == 0
+for lag in (607, 3_000_001):
+    distances = [0, 1, 63, 16 * 32, 31 * 32, 65_536 * 32, lag * 32]
+    assert check(long_input, 32, [lag], only=distances) == 0
 
 # These fill the counters as fast as they can be filled.
 check(b"\xff" * 600_001, 64)
