@@ -65,14 +65,57 @@ fn Round.outcome(self) -> Outcome {
   }
 }
 
+// Says that these are one measure's tests. The pooled one comes first, and has the sums of the row.
+// Then each position has one, with its own tally.
+pub spec fn are_tests_of_row(tests: [Test], measure: Measure, row: [Tally]) -> Bool {
+  tests.size == 1 + row.size
+    and (every test in tests { test.measure == measure })
+    and tests[0].position is none
+    and tests[0].tally.trials == row.sum(tally => tally.trials)
+    and tests[0].tally.hits == row.sum(tally => tally.hits)
+    and every position, tally in row {
+      tests[1 + position].position is some(own)
+        and own == position
+        and tests[1 + position].tally == tally
+    }
+}
+
+// Says that these are the tests of each of the plan's measures in turn, and no others.
+pub spec fn are_tests_of(tests: [Test], plan: Plan, totals: Tallies) -> Bool {
+  per_measure = 1 + plan.width
+  totals.rows.size == plan.measures.size
+    and tests.size == plan.measures.size * per_measure
+    and every index, measure in plan.measures {
+      are_tests_of_row(tests[index * per_measure..][..per_measure], measure, totals.rows[index])
+    }
+}
+
+fn tests_of_row(measure: Measure, row: [Tally]) -> List<Test> {
+  claim are_tests_of_row(result, measure, row)
+
+  var pooled = Tally {}
+  for tally in row { pooled = pooled.plus(tally) }
+  var tests: List<Test> = [Test { measure, position: none, tally: pooled }]
+  for position, tally in row { tests.push(Test { measure, position, tally }) }
+  tests
+}
+
 fn tests_of(plan: Plan, totals: Tallies) -> List<Test> {
+  require totals.rows.size == plan.measures.size
+  require every row in totals.rows { row.size == plan.width }
+  claim are_tests_of(result, plan, totals)
+
+  per_measure = 1 + plan.width
   var tests = List<Test>()
-  tests.reserve(plan.measures.size * (plan.width + 1))
+  tests.reserve(plan.measures.size * per_measure)
   for index, measure in plan.measures {
-    var pooled = Tally {}
-    for tally in totals.rows[index] { pooled = pooled.plus(tally) }
-    tests.push(Test { measure, position: none, tally: pooled })
-    for position, tally in totals.rows[index] { tests.push(Test { measure, position, tally }) }
+    invariant tests.size == index * per_measure
+    invariant every done in 0..index {
+      own = tests[done * per_measure..][..per_measure]
+      are_tests_of_row(own, plan.measures[done], totals.rows[done])
+    }
+
+    tests.append(tests_of_row(measure, totals.rows[index]))
   }
 
   tests
@@ -109,6 +152,18 @@ pub fn Inspection.add_round(edit self, bytes: Size, totals: Tallies) {
   claim @outcomes.size == (old @outcomes).size + 1
   claim @outcomes[..@outcomes.size - 1] == old @outcomes
   claim @last is some(round) and round.bytes == bytes and @outcomes.last() == round.outcome()
+  claim @last is some(round)
+    and round.width == @plan.width
+    and are_tests_of(round.tests, @plan, totals)
+  claim @plan == old @plan and @odds == old @odds
+
+  // The first round to fail is kept whole, and is never replaced.
+  claim @first_failed
+    == if old @first_failed is none and @outcomes[@outcomes.size - 1].has_failed {
+      @last
+    } else {
+      old @first_failed
+    }
 
   @last = none  // This frees its tests before the new ones are made.
   round = Round.new(@plan.width, @odds, @outcomes.size + 1, bytes, tests_of(@plan, totals))
