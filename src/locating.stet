@@ -21,8 +21,22 @@ pub fn involved(round: Round) -> List<Position> {
   }
 
   claim every position in result { position < round.width }
+  claim result.is_empty() == not is_traced(round)
 
-  positions_in(failures(round), round.width)
+  positions = positions_in(failures(round), round.width)
+  prove every test in round.tests {
+    if test.position is some(own) and round.verdict(test) == :failed {
+      positions.has(test.measure.partner(own, round.width))
+    }
+  }
+
+  prove if positions.size > 0 { positions.has(positions[0]) }
+  positions
+}
+
+// Says that a test of a single position has failed.
+pub spec fn is_traced(round: Round) -> Bool {
+  any test in round.tests { test.position is not none and round.verdict(test) == :failed }
 }
 
 // Returns the other positions that look bad by a measure that has failed, and would fail too if
@@ -40,6 +54,11 @@ pub fn suspects(round: Round) -> List<Position> {
 }
 
 fn positions_in(tests: [Test], width: Width) -> List<Position> {
+  claim every position in result { position < width }
+  claim every position in 0..width {
+    result.has(position) == any test in tests { involves(test, position, width) }
+  }
+
   var positions = List<Position>()
   for position in 0..width {
     if tests.any(test => involves(test, position, width)) { positions.push(position) }

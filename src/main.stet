@@ -9,7 +9,7 @@ import ./locating
 import ./measures { Lag, Plan, Width }
 import ./reading { Input }
 import ./report
-import ./rounds { Inspection }
+import ./rounds { Inspection, length_of_round }
 import ./verdicts { Odds, Verdict }
 
 // Tests a random generator's raw binary output, from FILE or standard input.
@@ -63,13 +63,70 @@ fn progress(inspection: Inspection, options: Options) -> Text {
   if inspection.outcomes.size == 1 { heading + rows } else { rows }
 }
 
+// A round is for its doubling length, or for --max-bytes if that's less.
+spec fn goal_of_round(options: Options, index: Int) -> Int {
+  length = length_of_round(options.word_bits, index)
+  if options.max_bytes is some(most) { min(length, most.bytes) } else { length }
+}
+
+// Says that there's no need to read on.
+spec fn is_settled(inspection: Inspection, options: Options) -> Bool {
+  not options.keep_going and inspection.last is some(round) and locating.is_traced(round)
+}
+
 // Each round is written as soon as it's known, since the input may never end.
-fn inspect(options: Options) -> Verdict {
+fn run_rounds(options: Options) -> Inspection {
+  // It asks for each length in turn.
+  claim before Input.count_up_to(_, goal) {
+    goal == goal_of_round(options, Inspection.add_round.calls.size)
+  }
+
+  // Each round judges the tallies that were counted for it, at the odds that were asked for.
+  claim before Inspection.add_round(inspection, bytes, totals) {
+    inspection.odds == options.odds
+      and any Input.count_up_to(_, goal) returned counted {
+        goal == goal_of_round(options, inspection.outcomes.size)
+          and identical(totals, counted.0)
+          and bytes == counted.1.bytes_read
+      }
+  }
+
+  // A round only follows one that had its full length, was shorter and left the matter open.
+  claim before Inspection.add_round(inspection, bytes, _) {
+    not is_settled(inspection, options) and every index, outcome in inspection.outcomes {
+      outcome.bytes == length_of_round(options.word_bits, index) and outcome.bytes < bytes
+    }
+  }
+
+  // The last round covers all that was read.
+  claim if succeeds {
+    every Input.count_up_to returned counted {
+      result.outcomes.last() is some(outcome) and counted.1.bytes_read <= outcome.bytes
+    }
+  }
+
+  // It only stops when a position is to blame, at --max-bytes, or when the input runs out.
+  claim if succeeds {
+    is_settled(result, options)
+      or (options.max_bytes is some(most) and result.outcomes.last()?.bytes == most.bytes)
+      or any Input.count_up_to(_, goal) returned counted { counted.1.bytes_read < goal }
+  }
+
   plan = Plan.new(options.word_bits, options.lags)
   var input = Input.open(options.file?.path(), plan)
   var inspection = Inspection.new(plan, options.odds)
 
   loop {
+    invariant inspection.plan.width == options.word_bits and inspection.odds == options.odds
+    invariant Inspection.add_round.calls.size == inspection.outcomes.size
+    invariant input.bytes_read == (inspection.outcomes.last()?.bytes else 0)
+    invariant every Input.count_up_to returned counted { counted.1.bytes_read <= input.bytes_read }
+    invariant every index, outcome in inspection.outcomes {
+      outcome.bytes == length_of_round(options.word_bits, index) <= input.bytes_read
+    }
+
+    invariant not is_settled(inspection, options)
+
     length = inspection.next_length()
     goal = if options.max_bytes is some(most) { min(length, most.bytes) } else { length }
     (totals, rest) = input.count_up_to(goal)
@@ -86,11 +143,28 @@ fn inspect(options: Options) -> Verdict {
     if not options.keep_going and not locating.involved(inspection.latest()).is_empty() { break }
   }
 
+  inspection
+}
+
+fn inspect(options: Options) -> Verdict {
+  claim if succeeds {
+    last run_rounds returned inspection and result == inspection.verdict()
+  }
+
+  inspection = run_rounds(options)
   if not options.tallies { io.write_stdout(report.conclusion(inspection)) }
   inspection.verdict()
 }
 
 fn main() -> u8 {
+  claim if inspect returned :passed { result == 0 }
+  claim if inspect returned :failed { result == 1 }
+  claim if inspect returned :skipped { result == 3 }
+  claim if inspect failed _ { result == 2 }
+
+  // Input that couldn't be read, or output that was lost, is never taken for a verdict.
+  claim if Input.open failed _ or Input.count_up_to failed _ { result == 2 }
+
   options = cli.read<Options>("bit-inspector") catch e { return cli.report(e) }
   verdict = inspect(options) catch e { return io.report(2, "bit-inspector: {e}") }
   exit_code(verdict)

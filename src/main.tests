@@ -44,6 +44,16 @@ test "the last length is the whole input, even if it ends inside a word" with sc
   })
 }
 
+test "an input or a limit that's a byte either side of a length ends just there" with scenarios {
+  (size, expected) =
+    each((1023, "512 B, 1,023 B"), (1024, "512 B, 1 KiB"), (1025, "512 B, 1 KiB, 1,025 B"))
+
+  with_tool(() => {
+    expect lengths(run_command("-w 8", samples.good(300)[..size]).stdout).join(", ") == expected
+    expect lengths(run_command("-w 8 -n {size} good.bin").stdout).join(", ") == expected
+  })
+}
+
 test "too little data isn't a pass" with scenarios {
   with_tool(() => {
     result = run_command("", input: samples.good(each(0, 255)))

@@ -42,6 +42,8 @@ pub fn Measure.partner(self, position: Position, width: Width) -> Position {
 pub data Plan { width: Width, measures: List<Measure> }
 
 pub fn Plan.new(width: Width, extra_lags: [Lag] = []) -> Plan {
+  claim result.width == width
+
   // These distances pair each bit with every bit of its own word and of the word before.
   var distances = List<Distance>()
   for distance in 2..2 * width { distances.push(distance) }

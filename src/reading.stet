@@ -40,6 +40,7 @@ fn method_for(take opened: io.File?, arrangement: Arrangement, chunk_bytes: Chun
 // that has been read.
 pub fn Input.count_up_to(take self, goal: Size) -> (Tallies, Input) {
   require goal >= @bytes_read
+  claim if succeeds { @bytes_read <= result.1.bytes_read <= goal }
 
   Input { plan, arrangement, method, in_tiles, bytes_read } = take self
   (more, window, rest) = match take method {
@@ -52,6 +53,9 @@ pub fn Input.count_up_to(take self, goal: Size) -> (Tallies, Input) {
       (counts, copy moved_on.window, Method.stream(moved_on))
     }
   }
+
+  // A proof can't follow a stream from one core to another, so this is checked as it runs.
+  if not (bytes_read <= window.end <= goal) { panic("reading goes forward, and stops at its goal") }
 
   var total = in_tiles
   total.add(more)

@@ -127,7 +127,7 @@ pub type Inspection {
   pub readonly outcomes: List<Outcome> = [],
 
   // The report only explains these two rounds.
-  last: Round? = none,
+  pub readonly last: Round? = none,
   pub readonly first_failed: Round? = none,
 }
   // Every round's limit allows for its own tests, and for the rounds before it.
@@ -173,9 +173,19 @@ pub fn Inspection.add_round(edit self, bytes: Size, totals: Tallies) {
   @last = round
 }
 
+// The lengths begin at 512 words, and double. This is in bytes, and `index` counts from 0.
+pub spec fn length_of_round(width: Width, index: Int) -> Int {
+  claim result > 0
+  claim if index >= 0 { result == (64 * width) << index }
+
+  if index <= 0 { 512 * (width / 8) } else { 2 * length_of_round(width, index - 1) }
+}
+
 // Returns the length in bytes that the next round is for. The first is long enough to test the
 // distances of up to `min_trials` words.
 pub fn Inspection.next_length(self) -> Size {
+  claim result == length_of_round(@plan.width, @outcomes.size)
+
   (2 * verdicts.min_trials * @plan.width / 8) << @outcomes.size
 }
 

@@ -47,6 +47,11 @@ assert set(codes) <= {0, 1} and sum(codes) <= 10, codes
 code, report = inspect(b"", "/dev/zero")
 assert code == 1 and "Bit positions involved: 0-31\n" in report, report
 
+# A report that can't be written is an error, and not a verdict.
+with open("/dev/full", "wb") as full:
+    lost = subprocess.run([PROGRAM], input=rng.randbytes(4096), stdout=full, stderr=subprocess.PIPE)
+assert lost.returncode == 2 and b"standard output" in lost.stderr, lost
+
 # Over a gibibyte of zeros, the pooled counts go past 2^32.
 code, listing = inspect(b"", "/dev/zero", "-w", "8", "-k", "-n", "1G", "--tallies")
 assert code == 1 and f"{2**30}\tagreement\t8\tpooled\t{2**33 - 8}\t{2**33 - 8}\tfailed\n" in listing
