@@ -11,9 +11,9 @@ fn one_at_a_time(size: Size, is_counted: fn(Int) -> Bool) -> Counts {
   counts
 }
 
-type Tiles = Int where 0 <= it <= 3
+type TileCount = Int where 0 <= it <= 3
 
-test "the vector counts equal a bit-by-bit count" (seed: u32, tiles: Tiles) {
+test "the vector counts equal a bit-by-bit count" (seed: u32, tiles: TileCount) {
   var rng = random.new(seed), counter = Counter.new()
   size = tiles * tile_bytes
   shared = rng.bytes(size)
