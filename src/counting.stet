@@ -61,7 +61,7 @@ pub fn Counting.add(edit self, arrangement: Arrangement, window: Window, from: S
   // The groups leave out the first tile, and any in which a measure only begins.
   for index, share in arrangement.shares {
     first_whole = max(share.distance.ceil_div(8), 1).round_up(tile_bytes)
-    end = if share.is_grouped { min(first_whole, to) } else { to }
+    end = if share.seat is :alone { to } else { min(first_whole, to) }
     for at in max(from, first_whole - tile_bytes)..end by tile_bytes {
       end_bit = 8 * (at + tile_bytes) - share.delay
       count_words(window, share, 8 * at, end_bit, edit @by_words.rows[index])
@@ -72,11 +72,9 @@ pub fn Counting.add(edit self, arrangement: Arrangement, window: Window, from: S
 pub fn Counting.finish(take self, arrangement: Arrangement) -> Differences {
   var differences = take @by_words
   @near.finish(arrangement, edit differences.rows)
-  for number, group in arrangement.far {
-    for lane, measure in group.measures {
-      index = measure else continue
-      for bit, count in @far[number].counts(lane) { differences.rows[index][bit] += count }
-    }
+  for index, share in arrangement.shares {
+    :far(group, lane) = share.seat else continue
+    for bit, count in @far[group].counts(lane) { differences.rows[index][bit] += count }
   }
 
   differences
@@ -84,8 +82,8 @@ pub fn Counting.finish(take self, arrangement: Arrangement) -> Differences {
 
 fn Counting.add_far(edit self, arrangement: Arrangement, window: Window, at: Size) {
   tile = window.bytes(at, at + tile_bytes)
-  for number, group in arrangement.far {
-    [a, b, c, d] = group.lags
+  for number, lags in arrangement.far {
+    [a, b, c, d] = lags
     @far[number].add_four(
       tile,
       partner(window, at, a, @zeros),

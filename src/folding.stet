@@ -49,20 +49,17 @@ pub fn Folding.finish(self, arrangement: Arrangement, edit rows: [Counts]) {
   var odd = @counters[@counters.size - 1].counts(3)
   for edit count in odd { count /= 2 }
 
-  for number, group in arrangement.near {
-    for lane, measure in group.measures {
-      index = measure else continue
-      share = arrangement.shares[index]
-      counted = @counters[number].counts(lane)
-      later = @delayed(odd, share.delay)
-      earlier = @delayed(odd, share.delay + share.distance)
+  for index, share in arrangement.shares {
+    :near(group, lane) = share.seat else continue
+    counted = @counters[group].counts(lane)
+    later = @delayed(odd, share.delay)
+    earlier = @delayed(odd, share.delay + share.distance)
 
-      // Only a short group shares its earlier bits.
-      sign = if group.shape is :short(_) { -1 } else { 1 }
-      for bit in 0..64 {
-        excess = sign * (later[bit] - earlier[bit])
-        rows[index][(bit - share.delay).floor_mod(64)] += counted[bit] - excess
-      }
+    // Only a short group shares its earlier bits.
+    sign = if arrangement.near[group] is :short(_) { -1 } else { 1 }
+    for bit in 0..64 {
+      excess = sign * (later[bit] - earlier[bit])
+      rows[index][(bit - share.delay).floor_mod(64)] += counted[bit] - excess
     }
   }
 }
@@ -89,9 +86,9 @@ fn Folding.add_piece(edit self, arrangement: Arrangement, first: [u8], zeros: [u
   by_2 = copies.part(copy_bytes + row_bytes, fold_bytes)
   by_3 = copies.part(2 * copy_bytes + row_bytes, fold_bytes)
 
-  for number, group in arrangement.near {
+  for number, shape in arrangement.near {
     edit counter = @counters[number]
-    match group.shape {
+    match shape {
       :short(bits) => {
         earlier = if bits % 8 == 0 {
           whole.part(near_bytes - bits / 8, fold_bytes)

@@ -8,39 +8,76 @@ import ./popcount { row_bytes, tile_bytes }
 pub const near_bytes = 4 * row_bytes
 const max_short_bits = 8 * row_bytes
 
-pub type ShortBits = Int where 4 <= it <= max_short_bits
+pub type ShortBits = Int where 4 <= it <= max_short_bits and it % 4 == 0
 pub type PairBytes = Int where row_bytes < it <= near_bytes
 pub type NearBytes = Int where 0 <= it <= near_bytes
+pub type Lane = Int where 0 <= it < 4
 
 // What a near group's four lanes compare.
 pub type Shape =
-  // Lane j has a distance of this many bits, less j. The number is a multiple of 4.
+  // Lane j has a distance of this many bits, less j.
   | short(ShortBits)
   // The lanes look back by the first number of bytes, by a row less, and likewise for the second.
   | pairs(PairBytes, PairBytes)
   // The lanes look back by any numbers of bytes. A spare one has 0, and counts a fold's odd bits.
   | lags([NearBytes; 4])
 
-// The index in the plan of each lane's measure, or none if the lane is spare.
-pub type Lanes = [Size?; 4]
+pub fn Shape.distance(self, lane: Lane) -> Size {
+  match self {
+    :short(bits) => bits - lane
+    :pairs(a, b) => 8 * ((if lane < 2 { a } else { b }) - lane % 2 * row_bytes)
+    :lags(lags) => 8 * lags[lane]
+  }
+}
 
-pub data NearGroup { shape: Shape, measures: Lanes }
-
-// The lanes look back by these numbers of bytes.
-pub data FarGroup { lags: [Size; 4], measures: Lanes }
-
-// A measure's place in the arrangement.
-//
 // A short group's lane j gets its distance by delaying the later bits, and not the earlier ones. So
 // each tile counts that measure for a stretch that begins and ends j bits before its own.
-pub data Share { distance: Size, delay: Size = 0, is_grouped: Bool = false }
+pub fn Shape.delay(self, lane: Lane) -> Lane {
+  if self is :short(_) { lane } else { 0 }
+}
 
-// The last near group is always of lags, and its last lane is spare.
-pub data Arrangement { near: List<NearGroup>, far: List<FarGroup>, shares: List<Share> }
+// A far group's lanes look back by these numbers of bytes.
+pub type FarLags = [Size; 4]
+
+// The group and the lane that count a measure. One that's alone is counted a word at a time.
+pub type Seat = alone | near(Size, Lane) | far(Size, Lane)
+
+// A measure's place in the arrangement.
+pub data Share { distance: Size, delay: Lane = 0, seat: Seat = :alone }
+
+pub type Arrangement {
+  pub readonly near: List<Shape> = [],
+  pub readonly far: List<FarLags> = [],
+  pub readonly shares: List<Share>,
+}
+  claim every share in @shares { is_seated(share, @near, @far) }
+  claim every method {
+    @shares.size == (old @shares).size
+      and every index, share in @shares { share.distance == (old @shares)[index].distance }
+  }
+
+// Says that a measure's lane is at the measure's own distance.
+pub spec fn is_seated(share: Share, near: [Shape], far: [FarLags]) -> Bool {
+  match share.seat {
+    :alone => share.delay == 0
+    :near(group, lane) => group < near.size
+      and 0 < share.distance == near[group].distance(lane)
+      and share.delay == near[group].delay(lane)
+    :far(group, lane) =>
+      group < far.size and share.distance == 8 * far[group][lane] and share.delay == 0
+  }
+}
+
+pub spec fn Arrangement.is_for(self, plan: Plan) -> Bool {
+  @shares.size == plan.measures.size
+    and every index, share in @shares { share.distance == plan.measures[index].distance() }
+}
 
 pub fn Arrangement.new(plan: Plan) -> Arrangement {
+  claim result.is_for(plan) and result.ends_with_spare_lane()
+
   shares = plan.measures.map(measure => Share { distance: measure.distance() })
-  var arrangement = Arrangement { near: [], far: [], shares }
+  var arrangement = Arrangement { shares }
   arrangement.add_short_groups()
   arrangement.add_pairs()
   arrangement.add_near_lags()
@@ -48,77 +85,89 @@ pub fn Arrangement.new(plan: Plan) -> Arrangement {
   arrangement
 }
 
+pub fn Arrangement.ends_with_spare_lane(self) -> Bool { @near.last() is some(:lags([_, _, _, 0])) }
+
 // Returns how many bytes before a tile have to be at hand for it to be counted.
 pub fn Arrangement.history_bytes(self) -> Size {
+  claim every share in @shares { share.delay + share.distance <= 8 * result }
+
   max((@shares.map(share => share.distance).max() else 0).ceil_div(8), tile_bytes)
 }
 
-// Finds a measure at this distance that isn't in a group yet, marks it and returns its index.
-fn Arrangement.recruit(edit self, distance: Int, delay: Size = 0) -> Size? {
-  index = try @shares.find_where(share => share.distance == distance and not share.is_grouped)
-  @shares[index] = Share { distance, delay, is_grouped: true }
-  index
+// Gives this place to a measure at its distance, if there's one that isn't in a group yet.
+fn Arrangement.recruit(edit self, place: Share) {
+  proved require is_seated(place, @near, @far)
+
+  index = @shares.find_where(share => share.distance == place.distance and share.seat is :alone)
+    else return
+  @shares[index] = place
+}
+
+fn Arrangement.add_near(edit self, shape: Shape) {
+  claim @near == old @near + [shape]
+
+  group = @near.size
+  @near.push(shape)
+  for lane in 0..4 {
+    distance = shape.distance(lane)
+    if distance > 0 {
+      @recruit(Share { distance, delay: shape.delay(lane), seat: :near(group, lane) })
+    }
+  }
 }
 
 // Only a short group can take a distance that isn't a whole number of bytes.
 fn Arrangement.add_short_groups(edit self) {
   for index in 0..@shares.size {
     share = @shares[index]
-    if share.is_grouped or share.distance % 8 == 0 or share.distance > max_short_bits { continue }
-
-    bits = share.distance.round_up(4)
-    var lanes: Lanes = [none; 4]
-    for lane in 0..4 { lanes[lane] = @recruit(bits - lane, delay: lane) }
-    @near.push(NearGroup { shape: :short(bits), measures: lanes })
+    if share.seat is :alone and share.distance % 8 != 0 and share.distance <= max_short_bits {
+      @add_near(:short(share.distance.round_up(4)))
+    }
   }
 }
 
 fn Arrangement.add_pairs(edit self) {
-  var pairs = List<(PairBytes, Size?, Size?)>()
-  for index in 0..@shares.size {
-    share = @shares[index]
-    if share.is_grouped or share.distance % 8 != 0 { continue }
-
-    bytes = PairBytes.of(share.distance / 8) else continue
-    near = @recruit(share.distance - 8 * row_bytes) else continue
-    pairs.push((bytes, @recruit(share.distance), near))
+  var unpaired = List<Size>(), pairs = List<PairBytes>()
+  for lag in @lags_left() {
+    if PairBytes.of(lag) is some(bytes) and unpaired.find(bytes - row_bytes) is some(nearer) {
+      unpaired.remove(nearer)
+      pairs.push(bytes)
+    } else {
+      unpaired.push(lag)
+    }
   }
 
-  for two in pairs.chunks(2) {
-    (a, a_far, a_near) = two[0]
-    (b, b_far, b_near) = two.get(1) else (a, none, none)
-    @near.push(NearGroup { shape: :pairs(a, b), measures: [a_far, a_near, b_far, b_near] })
-  }
+  for two in pairs.chunks(2) { @add_near(:pairs(two[0], two[two.size - 1])) }
 }
 
 // Returns the distances in bytes of the measures that aren't in a group yet, if they're whole.
 fn Arrangement.lags_left(self) -> List<Size> {
-  left = @shares.filter(share => not share.is_grouped and share.distance % 8 == 0)
+  left = @shares.filter(share => share.seat is :alone and share.distance % 8 == 0)
   left.map(share => share.distance / 8)
 }
 
 fn Arrangement.add_near_lags(edit self) {
-  left = @lags_left().filter(lag => 0 < lag <= near_bytes)
-  for first in 0..=left.size by 4 {
-    var lags: [NearBytes; 4] = [0; 4], lanes: Lanes = [none; 4]
-    for lane, lag in left[first..].first_items(4) {
-      lags[lane] = lag
-      lanes[lane] = @recruit(8 * lag)
-    }
+  claim @ends_with_spare_lane()
 
-    @near.push(NearGroup { shape: :lags(lags), measures: lanes })
+  left = @lags_left().filter(lag => 0 < lag <= near_bytes)
+  for group in 0..left.size / 4 + 1 {
+    invariant group <= left.size / 4 or @ends_with_spare_lane()
+
+    var lags: [NearBytes; 4] = [0; 4]
+    for lane, lag in left[4 * group..].first_items(4) { lags[lane] = lag }
+    @add_near(:lags(lags))
   }
 }
 
 fn Arrangement.add_far_lags(edit self) {
   left = @lags_left()
   for four in left.chunks(4) {
-    var lags: [Size; 4] = [0; 4], lanes: Lanes = [none; 4]
-    for lane, lag in four {
-      lags[lane] = lag
-      lanes[lane] = @recruit(8 * lag)
+    var lags: FarLags = [0; 4]
+    lags[..four.size].copy_from(four)
+    group = @far.size
+    @far.push(lags)
+    for lane in 0..four.size {
+      @recruit(Share { distance: 8 * lags[lane], seat: :far(group, lane) })
     }
-
-    @far.push(FarGroup { lags, measures: lanes })
   }
 }

@@ -10,27 +10,25 @@ fn distance_of(shape: Shape, lane: Size) -> Int {
 
 fn check_lanes(plan: Plan) {
   arrangement = Arrangement.new(plan)
-  var lanes = List.filled(plan.measures.size, 0)
-  for group in arrangement.near {
-    for lane, measure in group.measures {
-      index = measure else continue
-      lanes[index] += 1
-      expect distance_of(group.shape, lane) == plan.measures[index].distance()
-      expect arrangement.shares[index].delay == if group.shape is :short(_) { lane } else { 0 }
+  expect arrangement.shares.size == plan.measures.size
+  for index, share in arrangement.shares {
+    distance = plan.measures[index].distance()
+    match share.seat {
+      :alone => continue
+      :near(group, lane) => {
+        shape = arrangement.near[group]
+        expect distance_of(shape, lane) == distance
+        expect share.delay == if shape is :short(_) { lane } else { 0 }
+      }
+      :far(group, lane) => {
+        expect 8 * arrangement.far[group][lane] == distance and share.delay == 0
+      }
     }
+
+    expect arrangement.shares.count(other => other.seat == share.seat) == 1
   }
 
-  for group in arrangement.far {
-    for lane, measure in group.measures {
-      index = measure else continue
-      lanes[index] += 1
-      expect 8 * group.lags[lane] == plan.measures[index].distance()
-      expect arrangement.shares[index].delay == 0
-    }
-  }
-
-  expect arrangement.near.last() is some(NearGroup { shape: :lags([_, _, _, 0]), .. })
-  expect lanes == arrangement.shares.map(share => Int(share.is_grouped))
+  expect arrangement.near.last() is some(:lags([_, _, _, 0]))
 }
 
 test "the standard measures leave only two lanes spare" {
@@ -38,7 +36,7 @@ test "the standard measures leave only two lanes spare" {
   arrangement = Arrangement.new(plan)
   check_lanes(plan)
 
-  expect arrangement.shares.all(share => share.is_grouped)
+  expect arrangement.shares.all(share => share.seat is not :alone)
   groups = arrangement.near.size + arrangement.far.size
   expect plan.width < 32 or 4 * groups == plan.measures.size + 2
 }
