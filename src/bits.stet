@@ -66,3 +66,50 @@ pub proof fn store_has_bits(bytes: [u8], at: Int, word: u64) {
 
   load_has_bits(bytes, at)
 }
+
+// 1 if the bit at `index` differs from the one at a distance before it, and 0 if there's none
+// there. At a distance of 0, it's the bit itself.
+pub spec fn difference(input: [u8], distance: Int, index: Int) -> Int {
+  if distance == 0 { return bit_at(input, index) }
+  if index < distance { 0 } else { mismatch(input, index, input, index - distance) }
+}
+
+// The differences 64 bits before `index`, 128 bits before it, and so on back to the start. Any
+// stretch's count is one of these less another, so adjacent stretches plainly add up.
+pub spec fn running(input: [u8], distance: Int, index: Int) -> Int {
+  opaque
+
+  decreases index
+
+  if index < 64 { return 0 }
+  running(input, distance, index - 64) + difference(input, distance, index - 64)
+}
+
+// The differences among the first `size` bits, at the indexes that are `column` modulo 64.
+pub spec fn in_column(input: [u8], distance: Int, column: Int, size: Int) -> Int {
+  running(input, distance, size + (column - size).floor_mod(64))
+}
+
+pub proof fn slice_has_bits(bytes: [u8], from: Int, size: Int) {
+  require 0 <= from, 0 <= size, from + size <= bytes.size
+  claim same_bits(bytes[from..][..size], 0, bytes, 8 * from, 8 * size)
+}
+
+pub proof fn xored_bytes_have_bits(a: [u8], b: [u8], odd: [u8]) {
+  require a.size == odd.size, b.size == odd.size, every at, byte in odd { byte == a[at] ^ b[at] }
+  claim every index in 0..8 * odd.size { bit_at(odd, index) == mismatch(a, index, b, index) } by {
+    xored_byte_has_bits(a[index / 8], b[index / 8], index % 8)
+    unfold bit_at(odd, index)
+    unfold bit_at(a, index)
+    unfold bit_at(b, index)
+  }
+}
+
+proof fn xored_byte_has_bits(a: u8, b: u8, place: Int) {
+  require 0 <= place < 8
+  claim Int((a ^ b) >> place) % 2 == Int(Int(a >> place) % 2 != Int(b >> place) % 2) by bits
+}
+
+pub spec fn is_clear(bytes: [u8]) -> Bool {
+  every index in 0..8 * bytes.size { bit_at(bytes, index) == 0 }
+}

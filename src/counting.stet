@@ -2,6 +2,7 @@
 //
 // The input is cut into tiles, which any counter can take in any order. The counts for the first n
 // bytes are those of the whole tiles among them, plus those of the tail that's left.
+import ./bits { is_clear }
 import ./folding { Folding }
 import ./groups { Arrangement, Share, near_bytes }
 import ./popcount { Counter, Counts, tile_bytes }
@@ -37,6 +38,7 @@ pub type Counting {
   by_words: Differences,  // what the counters couldn't take
   zeros: List<u8> = List.filled(tile_bytes, 0),
 }
+  claim is_clear(@zeros)
 
 pub fn Counting.new(arrangement: Arrangement) -> Counting {
   Counting {

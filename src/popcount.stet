@@ -24,6 +24,12 @@ const high_digits = 7
 // Item p is the count for the bits whose index in the input, modulo 64, is p.
 pub type Counts = [Int; 64]
 
+pub fn add_counts(edit total: Counts, more: Counts) {
+  claim every bit in 0..64 { total[bit] == (old total)[bit] + more[bit] }
+
+  for bit in 0..64 { total[bit] += more[bit] }
+}
+
 // Two stretches of input, kept as the first and the places where the second differs from it. Those
 // are the places where an odd number of the two bits is set.
 pub data Fold { first: [u8], odd: [u8] } where first.size == odd.size
