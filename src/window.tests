@@ -1,4 +1,6 @@
 import random
+import sim
+import tasks
 import ./samples
 
 type Length = Int where 0 <= it <= 12_000
@@ -19,4 +21,20 @@ test "a window has the input's latest bytes, and a share of it keeps them" (step
       expect share.bytes(from, to) == input[from..to]
     }
   }
+}
+
+test "asking for input that's no longer at hand panics, and never gives other bytes" {
+  var window = Window.new(2 * tile_bytes, 0)
+  samples.feed(edit window, List.filled(6 * tile_bytes, 1), 6 * tile_bytes - 1)
+
+  // These are in a chunk that was reused, further back than an overlap goes, and not read yet.
+  (from, to) = each(
+    (2 * tile_bytes - 1, 3 * tile_bytes),
+    (4 * tile_bytes - overlap - 1, 4 * tile_bytes + 1),
+    (5 * tile_bytes, 6 * tile_bytes),
+  )
+
+  sim.allow_panics(1)
+  expect tasks.isolated(() => window.bytes(from + 1, to - 1).size) succeeds
+  expect tasks.isolated(() => window.bytes(from, to).size) fails tasks.StopReport { .. }
 }
