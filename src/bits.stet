@@ -87,6 +87,8 @@ pub spec fn running(input: [u8], distance: Int, index: Int) -> Int {
 
 // The differences among the first `size` bits, at the indexes that are `column` modulo 64.
 pub spec fn in_column(input: [u8], distance: Int, column: Int, size: Int) -> Int {
+  opaque
+
   running(input, distance, size + (column - size).floor_mod(64))
 }
 
@@ -112,4 +114,63 @@ proof fn xored_byte_has_bits(a: u8, b: u8, place: Int) {
 
 pub spec fn is_clear(bytes: [u8]) -> Bool {
   every index in 0..8 * bytes.size { bit_at(bytes, index) == 0 }
+}
+
+pub proof fn none_before_distance(input: [u8], distance: Int, column: Int, size: Int) {
+  claim if size <= distance { in_column(input, distance, column, size) == 0 }
+
+  if size <= distance {
+    none_running(input, distance, size + (column - size).floor_mod(64))
+  }
+}
+
+proof fn none_running(input: [u8], distance: Int, index: Int) {
+  require index < distance + 64
+  decreases index
+  claim running(input, distance, index) == 0
+
+  if index >= 64 { none_running(input, distance, index - 64) }
+}
+
+// A count only depends on the bits that it covers, and those that they're compared with. Here `a`
+// has the same ones as `b` has `offset` bits later.
+pub proof fn same_differences(
+  a: [u8],
+  b: [u8],
+  offset: Int,
+  distance: Int,
+  column: Int,
+  from: Int,
+  to: Int,
+) {
+  spec first = max(from - distance, 0)
+
+  require 0 <= distance, from <= to, 0 <= offset, offset % 64 == 0, offset == 0 or distance <= from
+  require same_bits(a, first, b, offset + first, to - first)
+  decreases to - from
+
+  claim in_column(a, distance, column, to) - in_column(a, distance, column, from)
+    == in_column(b, distance, column, offset + to) - in_column(b, distance, column, offset + from)
+
+  if from < to {
+    same_differences(a, b, offset, distance, column, from, to - 1)
+    one_more_bit(a, distance, column, to - 1)
+    one_more_bit(b, distance, column, offset + to - 1)
+    prove if to > 0 {
+      difference(a, distance, to - 1) == difference(b, distance, offset + to - 1)
+    }
+  }
+}
+
+pub proof fn one_more_bit(input: [u8], distance: Int, column: Int, size: Int) {
+  claim in_column(input, distance, column, size + 1) - in_column(input, distance, column, size)
+    == if size >= 0 and (column - size).floor_mod(64) == 0 {
+      difference(input, distance, size)
+    } else {
+      0
+    }
+
+  unfold in_column(input, distance, column, size + 1)
+  unfold in_column(input, distance, column, size)
+  unfold running(input, distance, size + 64)
 }

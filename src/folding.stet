@@ -33,6 +33,8 @@ pub type Folding {
 
 // The count that `finish` would give a measure in one column.
 pub spec fn Folding.count(self, arrangement: Arrangement, index: Int, column: Int) -> Int {
+  opaque
+
   require 0 <= index < arrangement.shares.size
 
   if arrangement.shares[index].seat is :near(group, lane) and group < @counters.size {
