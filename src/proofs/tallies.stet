@@ -1,0 +1,133 @@
+// Why the counts by column give the tallies by position. The proofs go one bit at a time.
+part of tallies
+
+spec fn indexes_at(position: Int, width: Width, size: Int) -> Int {
+  (size + width - 1 - position) / width
+}
+
+proof fn one_more_index(position: Int, width: Width, size: Int) {
+  require 0 <= position < width, 0 <= size
+  claim indexes_at(position, width, size + 1)
+      == indexes_at(position, width, size) + Int(size % width == position) by {
+    cases width
+  }
+}
+
+proof fn one_more_trial(measure: Measure, position: Int, width: Width, input: [u8], size: Int) {
+  spec is_here = size % width == position
+
+  require 0 <= size
+
+  claim trials_at(measure, position, width, size + 1)
+    == trials_at(measure, position, width, size) + Int(is_here and is_trial(measure, size))
+  claim hits_at(measure, position, width, input, size + 1)
+    == hits_at(measure, position, width, input, size)
+      + Int(is_here and is_hit(measure, input, size))
+
+  prove range_list(0, size + 1) == range_list(0, size) + [size]
+}
+
+proof fn trials_are_paired_bits(measure: Measure, position: Int, width: Width, size: Int) {
+  require 0 <= position < width, 0 <= size
+  decreases size
+  claim trials_at(measure, position, width, size)
+    == indexes_at(position, width, size)
+      - indexes_at(position, width, min(measure.distance(), size))
+
+  if size > 0 {
+    trials_are_paired_bits(measure, position, width, size - 1)
+    one_more_trial(measure, position, width, [], size - 1)
+    one_more_index(position, width, size - 1)
+  }
+}
+
+// The total of this column and of the later ones that have the same position.
+spec fn sum_from(counts: Counts, column: Int, width: Width) -> Int {
+  decreases 128 - column
+
+  if 0 <= column < 64 { counts[column] + sum_from(counts, column + width, width) } else { 0 }
+}
+
+spec fn in_columns(input: [u8], distance: Int, column: Int, width: Width, size: Int) -> Int {
+  decreases 128 - column
+
+  if column < 0 or column >= 64 { return 0 }
+  in_column(input, distance, column, size)
+    + in_columns(input, distance, column + width, width, size)
+}
+
+proof fn counts_add_up(
+  counts: Counts,
+  input: [u8],
+  distance: Int,
+  column: Int,
+  width: Width,
+  bytes: Int,
+) {
+  require are_counts_of(counts, distance, input, bytes)
+  decreases 128 - column
+  claim sum_from(counts, column, width) == in_columns(input, distance, column, width, 8 * bytes)
+
+  if 0 <= column < 64 {
+    counts_add_up(counts, input, distance, column + width, width, bytes)
+  }
+}
+
+proof fn one_more_in_columns(input: [u8], distance: Int, column: Int, width: Width, size: Int) {
+  spec is_here = size % 64 >= column and size % width == column % width
+
+  require 0 <= column, 0 <= size, 0 <= distance
+  decreases 128 - column
+
+  claim in_columns(input, distance, column, width, 0) == 0
+  claim in_columns(input, distance, column, width, size + 1)
+    == in_columns(input, distance, column, width, size)
+      + if is_here { difference(input, distance, size) } else { 0 }
+
+  if column < 64 {
+    one_more_in_columns(input, distance, column + width, width, size)
+    bits.one_more_bit(input, distance, column, size)
+    bits.none_before_distance(input, distance, column, 0)
+    next_column(column, width, size)
+  }
+}
+
+proof fn next_column(column: Int, width: Width, index: Int) {
+  require 0 <= column < 64, 0 <= index
+  claim (column + width) % width == column % width
+  claim ((column - index).floor_mod(64) == 0) == (index % 64 == column)
+  claim if column <= index % 64 < column + width {
+    (index % width == column % width) == (index % 64 == column)
+  } by {
+    cases width
+  }
+}
+
+proof fn differences_give_hits(
+  measure: Measure,
+  position: Int,
+  width: Width,
+  input: [u8],
+  size: Int,
+) {
+  spec found = in_columns(input, measure.distance(), position, width, size)
+
+  require 0 <= position < width, 0 <= size
+  decreases size
+
+  claim hits_at(measure, position, width, input, size)
+    == if measure is :agreement(_) {
+      trials_at(measure, position, width, size) - found
+    } else {
+      found
+    }
+
+  one_more_in_columns(input, measure.distance(), position, width, max(size - 1, 0))
+  if size > 0 {
+    differences_give_hits(measure, position, width, input, size - 1)
+    one_more_trial(measure, position, width, input, size - 1)
+    prove if size - 1 >= 0 and (size - 1) % width == position { (size - 1) % 64 >= position } by {
+      cases width
+    }
+  }
+}
