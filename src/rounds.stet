@@ -90,6 +90,46 @@ pub spec fn are_tests_of(tests: [Test], plan: Plan, totals: Tallies) -> Bool {
     }
 }
 
+// Two harms, stated of the input itself. First, a bit that never changes never passes for balance.
+pub proof fn stuck_bit_never_passes(
+  round: Round,
+  tests: [Test],
+  row: [Tally],
+  input: [u8],
+  position: Position,
+) {
+  require tallies.is_row_of(row, :balance, round.width, input, round.bytes)
+  require are_tests_of_row(tests, :balance, row), position < round.width
+  require tallies.never_changes(position, round.width, input, 8 * round.bytes)
+  claim round.verdict(tests[1 + position]) != :passed
+
+  tallies.stuck_bit_hits_all_or_none(position, round.width, input, 8 * round.bytes)
+}
+
+// Second, pooling can't hide a position that has too little data.
+pub proof fn pooled_test_needs_every_position(
+  round: Round,
+  tests: [Test],
+  row: [Tally],
+  input: [u8],
+  measure: Measure,
+) {
+  require tallies.is_row_of(row, measure, round.width, input, round.bytes)
+  require are_tests_of_row(tests, measure, row)
+  claim (round.verdict(tests[0]) == :skipped) == any tally in row { tally.trials < 256 }
+
+  if row.find_where(tally => tally.trials < 256) is some(short) {
+    prove every position, tally in row { tally.trials <= 256 } by {
+      tallies.trials_are_nearly_equal(measure, position, short, round.width, 8 * round.bytes)
+    }
+
+    sum_without(row, short, tally => tally.trials)
+    prove row.without(short).sum(tally => tally.trials) <= 256 * (row.size - 1)
+  } else {
+    prove row.sum(tally => tally.trials) >= 256 * row.size
+  }
+}
+
 fn tests_of_row(measure: Measure, row: [Tally]) -> List<Test> {
   claim are_tests_of_row(result, measure, row)
 

@@ -47,6 +47,12 @@ pub spec fn hits_at(measure: Measure, position: Int, width: Width, input: [u8], 
   range_list(0, size).count(index => index % width == position and is_hit(measure, input, index))
 }
 
+pub spec fn never_changes(position: Int, width: Width, input: [u8], size: Int) -> Bool {
+  every index in 0..size {
+    if index % width == position { bit_at(input, index) == bit_at(input, position) }
+  }
+}
+
 // Says that every tally equals a bit-by-bit count of the input's first `bytes` bytes.
 pub spec fn Tallies.are_of(self, plan: Plan, input: [u8], bytes: Int) -> Bool {
   @rows.size == plan.measures.size and every index, measure in plan.measures {

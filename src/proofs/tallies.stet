@@ -131,3 +131,24 @@ proof fn differences_give_hits(
     }
   }
 }
+
+pub proof fn trials_are_nearly_equal(measure: Measure, a: Int, b: Int, width: Width, size: Int) {
+  require 0 <= a < width, 0 <= b < width, 0 <= size
+  claim trials_at(measure, a, width, size) <= trials_at(measure, b, width, size) + 1
+
+  trials_are_paired_bits(measure, a, width, size)
+  trials_are_paired_bits(measure, b, width, size)
+  cases width
+}
+
+pub proof fn stuck_bit_hits_all_or_none(position: Int, width: Width, input: [u8], size: Int) {
+  require 0 <= size, never_changes(position, width, input, size)
+  decreases size
+  claim hits_at(:balance, position, width, input, size)
+    == if bit_at(input, position) == 1 { trials_at(:balance, position, width, size) } else { 0 }
+
+  if size > 0 {
+    stuck_bit_hits_all_or_none(position, width, input, size - 1)
+    one_more_trial(:balance, position, width, input, size - 1)
+  }
+}
