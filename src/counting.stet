@@ -24,6 +24,21 @@ pub spec fn before_tile(input: [u8], share: Share, column: Int, at: Int) -> Int 
   in_column(input, share.distance, column, 8 * at - share.delay)
 }
 
+// Says that these are the counts of just the input's tiles from offset `from` up to `to`.
+pub spec fn Differences.are_of_tiles(
+  self,
+  arrangement: Arrangement,
+  input: [u8],
+  from: Int,
+  to: Int,
+) -> Bool {
+  @rows.size == arrangement.shares.size and every index, share in arrangement.shares {
+    every column in 0..64 {
+      @rows[index][column] == in_tiles(input, share, column, from, to)
+    }
+  }
+}
+
 pub fn Differences.new(arrangement: Arrangement) -> Differences {
   claim result.rows.size == arrangement.shares.size
   claim every row in result.rows { row == [0; 64] }
@@ -45,12 +60,14 @@ pub fn Differences.add(edit self, other: Differences) {
 
 // Adds what the whole tiles leave out of the input up to the window's end.
 pub fn Differences.add_tail(edit self, arrangement: Arrangement, window: Window) {
+  spec edge = window.end - window.end % tile_bytes
   require @rows.size == arrangement.shares.size
   require has_history(window, arrangement, window.end.round_down(tile_bytes))
   claim @rows.size == arrangement.shares.size
   claim every index, share in arrangement.shares {
     every column in 0..64 {
-      @rows[index][column] == (old @rows)[index][column] + in_tail(window.seen, share, column)
+      @rows[index][column]
+        == (old @rows)[index][column] + in_tail(window.seen, share, column, edge, window.end)
     }
   }
 
@@ -58,7 +75,12 @@ pub fn Differences.add_tail(edit self, arrangement: Arrangement, window: Window)
   for index, share in arrangement.shares {
     invariant every each, row in @rows {
       every column in 0..64 {
-        tail = if each < index { in_tail(window.seen, arrangement.shares[each], column) } else { 0 }
+        tail = if each < index {
+          in_tail(window.seen, arrangement.shares[each], column, edge, size)
+        } else {
+          0
+        }
+
         row[column] == (old @rows)[each][column] + tail
       }
     }
@@ -67,18 +89,42 @@ pub fn Differences.add_tail(edit self, arrangement: Arrangement, window: Window)
   }
 }
 
-pub spec fn in_tail(input: [u8], share: Share, column: Int) -> Int {
-  in_column(input, share.distance, column, 8 * input.size) - in_column(
-    input,
-    share.distance,
-    column,
-    8 * (input.size - input.size % tile_bytes) - share.delay,
-  )
+// The differences that the tiles before offset `edge` leave out of the first `bytes` bytes.
+pub spec fn in_tail(input: [u8], share: Share, column: Int, edge: Int, bytes: Int) -> Int {
+  in_column(input, share.distance, column, 8 * bytes) - before_tile(input, share, column, edge)
 }
 
 // Says that the window still has all the earlier input that the tile at `at` is compared with.
 pub fn has_history(window: Window, arrangement: Arrangement, at: Size) -> Bool {
   window.start <= max(at - arrangement.history_bytes(), 0)
+}
+
+// That's enough history: whatever came before it, the counts from there on are the whole input's.
+pub proof fn history_is_enough(
+  window: Window,
+  arrangement: Arrangement,
+  input: [u8],
+  from: Size,
+  to: Size,
+) {
+  require window.is_part_of(input), from <= to <= window.end
+  require has_history(window, arrangement, from)
+  claim every share in arrangement.shares {
+    every column in 0..64 {
+      in_tiles(window.seen, share, column, from, to) == in_tiles(input, share, column, from, to)
+    }
+  } by {
+    same_counts(window, input, share, column, from, 8 * to - share.delay)
+  }
+
+  claim every share in arrangement.shares {
+    every column in 0..64 {
+      in_tail(window.seen, share, column, from, window.end)
+        == in_tail(input, share, column, from, window.end)
+    }
+  } by {
+    same_counts(window, input, share, column, from, 8 * window.end)
+  }
 }
 
 // One core's counts, of the tiles that it has been given so far.
@@ -99,6 +145,20 @@ pub spec fn Counting.count(self, arrangement: Arrangement, index: Int, column: I
   @near.count(arrangement, index, column)
     + far_count(@far, arrangement.shares[index], column)
     + if index < @by_words.rows.size { @by_words.rows[index][column] } else { 0 }
+}
+
+pub spec fn Counting.is_of_tiles(
+  self,
+  arrangement: Arrangement,
+  input: [u8],
+  from: Int,
+  to: Int,
+) -> Bool {
+  every index, share in arrangement.shares {
+    every column in 0..64 {
+      @count(arrangement, index, column) == in_tiles(input, share, column, from, to)
+    }
+  }
 }
 
 pub fn Counting.new(arrangement: Arrangement) -> Counting {

@@ -10,7 +10,7 @@ import ./window { ChunkSize, Window }
 // Each span has to read its history again, so it's at least this many chunks long.
 const least_span_chunks = 32
 
-data Span { from: Size, to: Size }
+data Span { from: Size, to: Size } where from <= to
 
 // `size` is what the file had when it was opened. Anything that's added later is left out.
 pub type Split { file: io.File, size: Size, chunk_bytes: ChunkSize }
@@ -43,13 +43,21 @@ pub fn Split.count(
   )
 
   var window = @window_before(arrangement, last_edge)
-  while window.end < end { @advance(edit window, end) }
+  @read_up_to(edit window, end)
   (differences, window)
 }
 
 // The spans get shorter toward the end, so that the cores finish together.
 fn spans(from: Size, to: Size, chunk_bytes: ChunkSize, core_count: Size) -> List<Span> {
   require core_count > 0
+
+  // They cover each tile once: each begins where the last one ended, on the edge of a tile.
+  claim result.is_empty() == (from >= to)
+  claim if from < to { result[0].from == from and result[result.size - 1].to == to }
+  claim every index in 1..result.size { result[index].from == result[index - 1].to }
+  claim every span in result {
+    span.from < span.to and (span.to == to or span.to % tile_bytes == 0)
+  }
 
   var found = List<Span>(), at = from
   while at < to {
@@ -63,11 +71,33 @@ fn spans(from: Size, to: Size, chunk_bytes: ChunkSize, core_count: Size) -> List
 }
 
 fn Split.count_span(self, arrangement: Arrangement, span: Span) -> Differences {
+  claim never uses files except [files.read]
+  claim every contents: List<u8> {
+    if succeeds and io.holds(@file.name, contents) {
+      result.are_of_tiles(arrangement, contents, span.from, span.to)
+    }
+  }
+
   var window = @window_before(arrangement, span.from), counted = Counting.new(arrangement)
   while window.end < span.to {
+    invariant window.end <= span.to
+    invariant every contents: List<u8> {
+      if io.holds(@file.name, contents) {
+        window.is_part_of(contents)
+          and counted.is_of_tiles(arrangement, contents, span.from, window.end)
+      }
+    }
+
     from = window.end
     @advance(edit window, span.to)
     counted.add(arrangement, window, from, window.end)
+    prove every contents: List<u8> {
+      if io.holds(@file.name, contents) {
+        counted.is_of_tiles(arrangement, contents, span.from, window.end)
+      }
+    } by {
+      counting.history_is_enough(window, arrangement, contents, from, window.end)
+    }
   }
 
   counted.finish(arrangement)
@@ -75,13 +105,45 @@ fn Split.count_span(self, arrangement: Arrangement, span: Span) -> Differences {
 
 // Returns a window that ends at `at`, and has the history that the tile there needs.
 fn Split.window_before(self, arrangement: Arrangement, at: Size) -> Window {
+  claim if succeeds { result.end == at }
+  claim every contents: List<u8> {
+    if succeeds and io.holds(@file.name, contents) { result.is_part_of(contents) }
+  }
+
   history = arrangement.history_bytes()
   var window = Window.new(@chunk_bytes, history, max(at - history, 0))
-  while window.end < at { @advance(edit window, at) }
+  @read_up_to(edit window, at)
   window
 }
 
+fn Split.read_up_to(self, edit window: Window, goal: Size) {
+  claim if succeeds { window.end == max(old window.end, goal) }
+  claim every contents: List<u8> {
+    if succeeds and io.holds(@file.name, contents) and (old window).is_part_of(contents) {
+      window.is_part_of(contents)
+    }
+  }
+
+  while window.end < goal {
+    invariant old window.end <= window.end <= max(old window.end, goal)
+    invariant every contents: List<u8> {
+      if io.holds(@file.name, contents) and (old window).is_part_of(contents) {
+        window.is_part_of(contents)
+      }
+    }
+
+    @advance(edit window, goal)
+  }
+}
+
 fn Split.advance(self, edit window: Window, goal: Size) {
+  claim old window.end <= window.end <= goal
+  claim every contents: List<u8> {
+    if succeeds and io.holds(@file.name, contents) and (old window).is_part_of(contents) {
+      window.is_part_of(contents)
+    }
+  }
+
   // A file that has shrunk gets the same failure as it would from a Reader.
   if not window.advance(goal, (at, edit buffer) => @file.read_at(at, edit buffer)) {
     fail @file.error(:busy)

@@ -35,6 +35,11 @@ spec fn are_filled(chunks: [Frozen<List<u8>>], chunk_bytes: Int, start: Int, see
   }
 }
 
+// Says that what the window has at hand is that part of this input.
+pub spec fn Window.is_part_of(self, input: [u8]) -> Bool {
+  every offset in @start..@end { offset < input.size and @seen[offset] == input[offset] }
+}
+
 // Returns an empty window, which will begin at the chunk that has the offset `from`. As it moves
 // on, it keeps at least `kept_bytes` before its last chunk.
 pub fn Window.new(chunk_bytes: ChunkSize, kept_bytes: Size, from: Size = 0) -> Window {

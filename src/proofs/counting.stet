@@ -317,3 +317,27 @@ proof fn padded_has_bits(padded: [u8], input: [u8], from: Int, to: Int) {
   bits.slice_has_bits(input, from, to - from)
   bits.slice_has_bits(padded, 0, to - from)
 }
+
+proof fn same_counts(
+  window: Window,
+  input: [u8],
+  share: Share,
+  column: Int,
+  tile: Int,
+  to_bit: Int,
+) {
+  spec from_bit = 8 * tile - share.delay
+
+  require window.is_part_of(input), from_bit <= to_bit <= 8 * window.end
+  require 8 * window.start <= max(from_bit - share.distance, 0)
+
+  claim in_column(window.seen, share.distance, column, to_bit)
+      - before_tile(window.seen, share, column, tile)
+    == in_column(input, share.distance, column, to_bit) - before_tile(input, share, column, tile)
+
+  prove every index in 8 * window.start..8 * window.end {
+    bit_at(window.seen, index) == bit_at(input, index)
+  }
+
+  bits.same_differences(window.seen, input, 0, share.distance, column, from_bit, to_bit)
+}
