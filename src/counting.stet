@@ -96,7 +96,7 @@ pub spec fn in_tail(input: [u8], share: Share, column: Int, edge: Int, bytes: In
 
 // Says that the window still has all the earlier input that the tile at `at` is compared with.
 pub fn has_history(window: Window, arrangement: Arrangement, at: Size) -> Bool {
-  window.start <= max(at - arrangement.history_bytes(), 0)
+  window.start <= max(at - arrangement.history_bytes, 0)
 }
 
 // That's enough history: whatever came before it, the counts from there on are the whole input's.

@@ -25,14 +25,14 @@ test "however the tiles are shared out, the tallies equal a bit-by-bit count" (
   plan = Plan { width, measures: [:balance, :transitions] + agreements }
   arrangement = Arrangement.new(plan)
   var rng = random.new(seed), input = List<u8>(), total = Differences.new(arrangement)
-  var held = Window.new(2 * tile_bytes, arrangement.history_bytes() + 2 * tile_bytes)
+  var held = Window.new(2 * tile_bytes, arrangement.history_bytes + 2 * tile_bytes)
   for size in sizes {
     from = input.size.round_down(tile_bytes)
     input.append(rng.bytes(size))
     samples.feed(edit held, input, input.size)
 
     var counted = Counting.new(arrangement)
-    recent = held.since(max(from - arrangement.history_bytes(), 0))
+    recent = held.since(max(from - arrangement.history_bytes, 0))
     counted.add(arrangement, recent, from, input.size.round_down(tile_bytes))
     total.add(counted.finish(arrangement))
   }

@@ -49,7 +49,12 @@ pub type Arrangement {
   pub readonly near: List<Shape> = [],
   pub readonly far: List<FarLags> = [],
   pub readonly shares: List<Share>,
+
+  // How many bytes before a tile have to be at hand for it to be counted.
+  pub readonly history_bytes: Size,
 }
+  claim @history_bytes >= tile_bytes
+  claim every share in @shares { share.distance <= 8 * @history_bytes }
   claim every share in @shares { is_seated(share, @near, @far) }
   claim every method {
     @shares.size == (old @shares).size
@@ -77,7 +82,7 @@ pub fn Arrangement.new(plan: Plan) -> Arrangement {
   claim result.is_for(plan) and result.ends_with_spare_lane()
 
   shares = plan.measures.map(measure => Share { distance: measure.distance() })
-  var arrangement = Arrangement { shares }
+  var arrangement = Arrangement { shares, history_bytes: max(plan.history_bytes(), tile_bytes) }
   arrangement.add_short_groups()
   arrangement.add_pairs()
   arrangement.add_near_lags()
@@ -86,13 +91,6 @@ pub fn Arrangement.new(plan: Plan) -> Arrangement {
 }
 
 pub fn Arrangement.ends_with_spare_lane(self) -> Bool { @near.last() is some(:lags([_, _, _, 0])) }
-
-// Returns how many bytes before a tile have to be at hand for it to be counted.
-pub fn Arrangement.history_bytes(self) -> Size {
-  claim every share in @shares { share.delay + share.distance <= 8 * result }
-
-  max((@shares.map(share => share.distance).max() else 0).ceil_div(8), tile_bytes)
-}
 
 // Gives this place to a measure at its distance, if there's one that isn't in a group yet.
 fn Arrangement.recruit(edit self, place: Share) {

@@ -67,5 +67,7 @@ pub fn Plan.new(width: Width, extra_lags: [Lag] = []) -> Plan {
 
 // Returns how many bytes of earlier input the measures look back over.
 pub fn Plan.history_bytes(self) -> Size {
+  claim every measure in @measures { measure.distance() <= 8 * result }
+
   (@measures.map(measure => measure.distance()).max() else 0).ceil_div(8)
 }

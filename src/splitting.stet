@@ -17,7 +17,7 @@ pub type Split { file: io.File, size: Size, chunk_bytes: ChunkSize }
 
 // Says whether a file is long enough to split, and its history short enough for each core to hold.
 pub fn is_worthwhile(size: Size, arrangement: Arrangement, chunk_bytes: ChunkSize) -> Bool {
-  arrangement.history_bytes() <= least_span_chunks * chunk_bytes < size
+  arrangement.history_bytes <= least_span_chunks * chunk_bytes < size
 }
 
 pub fn Split.new(take file: io.File, size: Size, chunk_bytes: ChunkSize) -> Split {
@@ -110,7 +110,7 @@ fn Split.window_before(self, arrangement: Arrangement, at: Size) -> Window {
     if succeeds and io.holds(@file.name, contents) { result.is_part_of(contents) }
   }
 
-  history = arrangement.history_bytes()
+  history = arrangement.history_bytes
   var window = Window.new(@chunk_bytes, history, max(at - history, 0))
   @read_up_to(edit window, at)
   window

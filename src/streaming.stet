@@ -50,7 +50,7 @@ pub type Stream { source: Source, pub readonly window: Window, polls: Size = pol
 
 pub fn Stream.new(take source: Source, arrangement: Arrangement, chunk_bytes: ChunkSize) -> Stream {
   // Each job takes a share of every chunk in its history, so a long history needs larger ones.
-  history = arrangement.history_bytes()
+  history = arrangement.history_bytes
   size = max(chunk_bytes, min(history / 64, largest_chunk).round_down(tile_bytes))
 
   // A chunk isn't due to be reused until every job that's waiting or under way is done with it.
@@ -97,7 +97,7 @@ fn Stream.lead(edit self, arrangement: Arrangement, goal: Size, edit counted: Co
     from = @window.end.round_down(tile_bytes)
     is_open = @window.advance(goal, (_, edit buffer) => @source.fill(edit buffer))
     to = @window.end.round_down(tile_bytes)
-    shared = @window.since(max(from - arrangement.history_bytes(), 0))
+    shared = @window.since(max(from - arrangement.history_bytes, 0))
     if not queue.try_put(jobs, Job { window: shared, from, to }) {
       counted.add(arrangement, @window, from, to)
     }
