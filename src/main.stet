@@ -86,6 +86,7 @@ fn run_rounds(options: Options) -> Inspection {
     inspection.odds == options.odds
       and any Input.count_up_to(_, goal) returned counted {
         goal == goal_of_round(options, inspection.outcomes.size)
+          and counted.1.plan == inspection.plan
           and identical(totals, counted.0)
           and bytes == counted.1.bytes_read
       }
@@ -118,6 +119,7 @@ fn run_rounds(options: Options) -> Inspection {
 
   loop {
     invariant inspection.plan.width == options.word_bits and inspection.odds == options.odds
+    invariant input.plan == inspection.plan
     invariant Inspection.add_round.calls.size == inspection.outcomes.size
     invariant input.bytes_read == (inspection.outcomes.last()?.bytes else 0)
     invariant every Input.count_up_to returned counted { counted.1.bytes_read <= input.bytes_read }

@@ -1,8 +1,10 @@
 // Reads the input up to each length in turn, and returns its tallies.
 import io
+import ./bits
 import ./counting { Differences }
 import ./groups { Arrangement }
 import ./measures { Plan }
+import ./popcount
 import ./splitting { Split }
 import ./streaming { Stream }
 import ./tallies { Tallies }
@@ -11,15 +13,35 @@ import ./window { ChunkSize, Window }
 type Method = split(Split) | stream(Stream)
 
 pub type Input {
-  plan: Plan,
+  pub readonly plan: Plan,
   arrangement: Arrangement,
   method: Method,
   in_tiles: Differences,  // the counts of the whole tiles that have been read
   pub readonly bytes_read: Size = 0,
 }
+  claim @arrangement.is_for(@plan)
+
+// Says that the counts so far are those of this input.
+pub spec fn Input.has_counted(self, input: [u8]) -> Bool {
+  @in_tiles.are_of_tiles(@arrangement, input, 0, last_edge(@bytes_read))
+}
+
+spec fn last_edge(bytes: Int) -> Int { bytes - bytes % popcount.tile_bytes }
+
+// Says that the cores have handed back the input's latest bytes, and the counts of its new tiles.
+// That's proved of each span and each job, but passing them between cores is only tested.
+spec fn Input.is_continued_by(self, counts: Differences, window: Window, input: [u8]) -> Bool {
+  window.is_part_of(input)
+    and counts.are_of_tiles(@arrangement, input, last_edge(@bytes_read), last_edge(window.end))
+}
 
 // Reads standard input if there's no path.
 pub fn Input.open(path: Path?, plan: Plan, chunk_bytes: ChunkSize = 128 << 10) -> Input {
+  claim if succeeds { result.plan == plan and result.bytes_read == 0 }
+  claim if succeeds {
+    every input: List<u8> { result.has_counted(input) }
+  }
+
   arrangement = Arrangement.new(plan)
   file = if path is some(named) { some(io.open(named)) } else { io.open_stdin() }
   method = method_for(file, arrangement, chunk_bytes)
@@ -41,6 +63,21 @@ fn method_for(take opened: io.File?, arrangement: Arrangement, chunk_bytes: Chun
 pub fn Input.count_up_to(take self, goal: Size) -> (Tallies, Input) {
   require goal >= @bytes_read
   claim if succeeds { @bytes_read <= result.1.bytes_read <= goal }
+  claim if succeeds { result.1.plan == @plan }
+  claim before Split.count(_, _, from, to) { from == @bytes_read and to == goal }
+  claim before Stream.count_up_to(_, _, to) { to == goal }
+
+  // At each length, wherever it falls in a tile, the tallies equal a bit-by-bit count.
+  claim every input: List<u8> {
+    if succeeds
+        and @has_counted(input)
+        and (every Split.count returned more { @is_continued_by(more.0, more.1, input) })
+        and (every Stream.count_up_to returned more {
+          @is_continued_by(more.0, more.1.window, input)
+        }) {
+      result.0.are_of(@plan, input, result.1.bytes_read) and result.1.has_counted(input)
+    }
+  }
 
   Input { plan, arrangement, method, in_tiles, bytes_read } = take self
   (more, window, rest) = match take method {
@@ -57,10 +94,49 @@ pub fn Input.count_up_to(take self, goal: Size) -> (Tallies, Input) {
   // A proof can't follow a stream from one core to another, so this is checked as it runs.
   if not (bytes_read <= window.end <= goal) { panic("reading goes forward, and stops at its goal") }
 
+  spec in_tiles_before = in_tiles
   var total = in_tiles
   total.add(more)
-  var all = copy total
+  prove every input: List<u8> {
+    if in_tiles_before.are_of_tiles(arrangement, input, 0, last_edge(bytes_read))
+        and more.are_of_tiles(arrangement, input, last_edge(bytes_read), last_edge(window.end)) {
+      total.are_of_tiles(arrangement, input, 0, last_edge(window.end))
+    }
+  }
+
+  totals = with_tail(plan, arrangement, total, window)
+  (totals, Input { plan, arrangement, method: rest, in_tiles: total, bytes_read: window.end })
+}
+
+// Returns the tallies of the input up to the window's end, given the counts of its whole tiles.
+fn with_tail(
+  plan: Plan,
+  arrangement: Arrangement,
+  in_tiles: Differences,
+  window: Window,
+) -> Tallies {
+  spec edge = last_edge(window.end)
+  proved require arrangement.is_for(plan)
+  claim every input: List<u8> {
+    if window.is_part_of(input) and in_tiles.are_of_tiles(arrangement, input, 0, edge) {
+      result.are_of(plan, input, window.end)
+    }
+  }
+
+  var all = copy in_tiles
   all.add_tail(arrangement, window)
-  tallies = Tallies.of(plan, window.end, all)
-  (tallies, Input { plan, arrangement, method: rest, in_tiles: total, bytes_read: window.end })
+  prove every input: List<u8> {
+    if window.is_part_of(input) and in_tiles.are_of_tiles(arrangement, input, 0, edge) {
+      every index, share in arrangement.shares {
+        every column in 0..64 {
+          all.rows[index][column] == bits.in_column(input, share.distance, column, 8 * window.end)
+        }
+      }
+    }
+  } by {
+    counting.history_is_enough(window, arrangement, input, edge, edge)
+    counting.nothing_before_first_tile(input, arrangement)
+  }
+
+  Tallies.of(plan, window.end, all)
 }

@@ -32,6 +32,11 @@ pub fn Split.count(
   from: Size,
   goal: Size,
 ) -> (Differences, Window) {
+  claim if succeeds { result.1.end == min(goal, @size) }
+  claim every contents: List<u8> {
+    if succeeds and io.holds(@file.name, contents) { result.1.is_part_of(contents) }
+  }
+
   end = min(goal, @size)
   last_edge = end.round_down(tile_bytes)
   differences = cores.fold(

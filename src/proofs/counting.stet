@@ -24,6 +24,14 @@ proof fn nothing_before(input: [u8], share: Share) {
   }
 }
 
+pub proof fn nothing_before_first_tile(input: [u8], arrangement: Arrangement) {
+  claim every share in arrangement.shares {
+    every column in 0..64 { before_tile(input, share, column, 0) == 0 }
+  } by {
+    nothing_before(input, share)
+  }
+}
+
 spec fn has_folded(
   before: Folding,
   after: Folding,
