@@ -10,8 +10,8 @@ import ./window { Window }
 
 part proofs/counting
 
-// The counts for each of a plan's measures.
-pub data Differences { rows: List<Counts> }
+// The counts for each of a plan's measures, and how much input has gone into them.
+pub data Differences { rows: List<Counts>, bytes: Size = 0 }
 
 // A measure's differences in one column of the input's tiles, from offset `from` up to `to`.
 pub spec fn in_tiles(input: [u8], share: Share, column: Int, from: Int, to: Int) -> Int {
@@ -56,6 +56,7 @@ pub fn Differences.add(edit self, other: Differences) {
   }
 
   for index, edit row in @rows { popcount.add_counts(edit row, other.rows[index]) }
+  @bytes += other.bytes
 }
 
 // Adds what the whole tiles leave out of the input up to the window's end.
@@ -72,6 +73,7 @@ pub fn Differences.add_tail(edit self, arrangement: Arrangement, window: Window)
   }
 
   size = window.end
+  @bytes += size % tile_bytes
   for index, share in arrangement.shares {
     invariant every each, row in @rows {
       every column in 0..64 {
@@ -195,6 +197,7 @@ pub fn Counting.add(edit self, arrangement: Arrangement, window: Window, from: S
   add_near(edit @near, arrangement, window, start, end, @zeros)
   add_far(edit @far, arrangement, window, start, end, @zeros)
   @by_words.add_left_out(arrangement, window, from, to)
+  @by_words.bytes += to - from
 }
 
 pub fn Counting.finish(take self, arrangement: Arrangement) -> Differences {

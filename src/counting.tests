@@ -1,4 +1,6 @@
 import random
+import sim
+import tasks
 import ./measures { Plan, Width }
 import ./model
 import ./popcount { row_bytes }
@@ -56,4 +58,27 @@ test "comparisons reach from one tile into the next" {
   input = rng.bytes(3 * tile_bytes + each(0, 1, 2055))
 
   expect samples.tallies_of(plan, input) == model.bit_by_bit(plan, input)
+}
+
+test "a lost tile, a repeated one or missing history panics, and gives no tallies" {
+  plan = Plan { width: 8, measures: [:balance, :agreement(8 * 2 * tile_bytes)] }
+  var whole = Window.new(tile_bytes, 4 * tile_bytes)
+  samples.feed(edit whole, samples.good(tile_bytes), 4 * tile_bytes)
+  (tiles, kept): (List<Int>, Int) = each(([0, 1, 3], 2), ([0, 1, 2, 2, 3], 2), ([0, 1, 2, 3], 1))
+
+  sim.allow_panics(1)
+  expect tasks.isolated(() => count_tiles(plan, whole, [3, 1, 0, 2], 2)) succeeds
+  expect tasks.isolated(() => count_tiles(plan, whole, tiles, kept)) fails tasks.StopReport { .. }
+}
+
+// Counts the tiles with these numbers, giving each `kept` tiles of history.
+fn count_tiles(plan: Plan, whole: Window, tiles: [Int], kept: Int) -> Tallies {
+  arrangement = Arrangement.new(plan)
+  var counted = Counting.new(arrangement)
+  for tile in tiles {
+    recent = whole.since(max(tile - kept, 0) * tile_bytes)
+    counted.add(arrangement, recent, tile * tile_bytes, (tile + 1) * tile_bytes)
+  }
+
+  Tallies.of(plan, whole.end, counted.finish(arrangement))
 }

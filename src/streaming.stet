@@ -89,22 +89,76 @@ pub fn Stream.count_up_to(
   }
 }
 
-// Reads the input and hands out jobs. It does one itself whenever the others have fallen behind.
+// Reads the input, and hands out its tiles.
 fn Stream.lead(edit self, arrangement: Arrangement, goal: Size, edit counted: Counting) {
+  spec first = (old @window.end).round_down(tile_bytes)
+
+  // The jobs cover each new tile once: each begins where the last one ended.
+  claim before hand_out(_, _, from, _, _) { have_jobs_reached(first, from) }
+  claim if succeeds { have_jobs_reached(first, @window.end.round_down(tile_bytes)) }
+
+  // It only stops short of its goal if the input has ended.
+  claim if succeeds and @window.end < goal {
+    any Source.fill(_, buffer) returned size { size < buffer.size }
+  }
+
   var is_open = true
   while is_open and @window.end < goal {
+    invariant have_jobs_reached(first, @window.end.round_down(tile_bytes))
+    invariant is_open or any Source.fill(_, buffer) returned size { size < buffer.size }
+
     Desk.drop_jobs()
     from = @window.end.round_down(tile_bytes)
-    is_open = @window.advance(goal, (_, edit buffer) => @source.fill(edit buffer))
-    to = @window.end.round_down(tile_bytes)
-    shared = @window.since(max(from - arrangement.history_bytes, 0))
-    if not queue.try_put(jobs, Job { window: shared, from, to }) {
-      counted.add(arrangement, @window, from, to)
-    }
+    is_open = @advance(goal)
+    hand_out(arrangement, @window, from, @window.end.round_down(tile_bytes), edit counted)
   }
 
   queue.close(jobs)
 }
+
+// Says that the jobs so far, which began at offset `first`, end at `at`.
+spec fn have_jobs_reached(first: Int, at: Int) -> Bool {
+  (not hand_out called and at == first) or (last hand_out(to: end) returned _ and at == end)
+}
+
+// Reads up to a chunk more, and returns false if the input has ended.
+fn Stream.advance(edit self, goal: Size) -> Bool {
+  claim if succeeds {
+    any Source.fill(_, buffer) returned size {
+      size <= buffer.size
+        and @window.seen == old @window.seen + buffer[..size]
+        and result == (size == buffer.size)
+    }
+  }
+
+  claim Source.fill.calls.size <= 1
+
+  @window.advance(goal, (_, edit buffer) => @source.fill(edit buffer))
+}
+
+// Queues a job, or does it here if the other cores have fallen behind.
+fn hand_out(
+  arrangement: Arrangement,
+  window: Window,
+  from: Size,
+  to: Size,
+  edit counted: Counting,
+) {
+  claim try_to_queue.calls.size == 1
+  claim Counting.add.calls.size <= 1
+  claim before Counting.add { try_to_queue returned false }
+  claim try_to_queue returned true or Counting.add(from: from, to: to) called
+  claim before try_to_queue(job) {
+    job.from == from and job.to == to and job.window.seen == window.seen
+  }
+
+  shared = window.since(max(from - arrangement.history_bytes, 0))
+  if not try_to_queue(Job { window: shared, from, to }) {
+    counted.add(arrangement, window, from, to)
+  }
+}
+
+fn try_to_queue(take job: Job) -> Bool { queue.try_put(jobs, job) }
 
 fn next_job(polls: Size) -> Job? {
   for _ in 0..polls {

@@ -76,6 +76,9 @@ pub spec fn is_row_of(
 // `differences` has the counts for the input's first `bytes` bytes.
 pub fn Tallies.of(plan: Plan, bytes: Size, differences: Differences) -> Tallies {
   require differences.rows.size == plan.measures.size
+
+  // A span or a job that was lost between cores, or counted twice, stops the program here.
+  require differences.bytes == bytes
   claim every input: List<u8> {
     if every index, measure in plan.measures {
       are_counts_of(differences.rows[index], measure.distance(), input, bytes)
