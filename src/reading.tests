@@ -49,6 +49,18 @@ test "cores that share a pipe count each tile once, however they take turns" {
   })
 }
 
+test "a pipe that delivers odd pieces, and then stays open, is counted up to the goal" {
+  var rng = random.new(6)
+  bytes = rng.bytes(2 * tile_bytes + 9)
+  plan = Plan { width: 16, measures: [:balance, :transitions, :agreement(16)] }
+  cuts = [0, 1, 8, tile_bytes - 1, tile_bytes + 2, 2 * tile_bytes, bytes.size]
+  for piece in 1..cuts.size { Stdin.after(1s * piece, bytes[cuts[piece - 1]..cuts[piece]]) }
+  Stdin.stays_open = true
+
+  (totals, _) = Input.open(none, plan, tile_bytes).count_up_to(bytes.size)
+  expect totals == model.bit_by_bit(plan, bytes)
+}
+
 test "a read that fails isn't taken for the end of the input" {
   Stdin.read_into.answer_next(:failed(:other))
 
@@ -78,6 +90,19 @@ test "a file that's split among cores has the tallies of a bit-by-bit count" {
     expect input.bytes_read == min(goal, bytes.size)
     expect totals == model.bit_by_bit(plan, bytes[..input.bytes_read])
   }
+}
+
+test "cores that share a file give exact tallies, unless a read fails and they give none" {
+  var rng = random.new(7)
+  bytes = rng.bytes(33 * tile_bytes + 5)
+  Fs.files["in"] = bytes
+  plan = Plan { width: 8, measures: [:transitions] }
+  expected = model.bit_by_bit(plan, bytes)
+
+  simulate(() => {
+    (totals, _) = Input.open("in", plan, tile_bytes).count_up_to(1 << 20) catch _ { return }
+    expect totals == expected
+  })
 }
 
 test "a file that grows is read as far as it first went, and one that shrinks is an error" {

@@ -174,6 +174,10 @@ fn next_job(polls: Size) -> Job? {
 
 // Fills as much of the buffer as there's input for, and returns how much that is.
 fn Source.fill(edit self, edit buffer: [u8]) -> Size {
+  // Neither a short read nor a failed one is taken for the end of the input.
+  claim if succeeds and result < buffer.size { read_piped returned 0 or read_buffered returned 0 }
+  claim if succeeds { read_piped never failed and read_buffered never failed }
+
   var filled = 0
   while filled < buffer.size {
     size = match edit self {
@@ -190,6 +194,7 @@ fn Source.fill(edit self, edit buffer: [u8]) -> Size {
 
 fn read_piped(edit buffer: [u8]) -> Size {
   require buffer.size > 0
+  claim if succeeds and result == 0 { Stdin.read_into returned :closed }
 
   match Stdin.read_into(edit buffer) {
     :ok(size) => size
