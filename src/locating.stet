@@ -5,6 +5,14 @@ import ./rounds { Round, Test }
 // A comparison can't tell which of its two bits is at fault, so it involves both. A pooled test
 // singles out no position.
 pub fn involves(test: Test, position: Int, width: Width) -> Bool {
+  claim if 0 <= position < width {
+    result
+      == (test.position is some(own)
+        and (position == own or (position + test.measure.distance()) % width == own % width))
+  } by {
+    cases width
+  }
+
   test.position is some(own) and (position == own or position == test.measure.partner(own, width))
 }
 

@@ -159,13 +159,16 @@ fn inspect(options: Options) -> Verdict {
 }
 
 fn main() -> u8 {
+  claim inspect called or cli.read<Options> failed _
   claim if inspect returned :passed { result == 0 }
   claim if inspect returned :failed { result == 1 }
   claim if inspect returned :skipped { result == 3 }
   claim if inspect failed _ { result == 2 }
 
   // Input that couldn't be read, or output that was lost, is never taken for a verdict.
-  claim if Input.open failed _ or Input.count_up_to failed _ { result == 2 }
+  claim if Input.open failed _ or Input.count_up_to failed _ or io.write_stdout failed _ {
+    result == 2
+  }
 
   options = cli.read<Options>("bit-inspector") catch e { return cli.report(e) }
   verdict = inspect(options) catch e { return io.report(2, "bit-inspector: {e}") }

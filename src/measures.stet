@@ -43,6 +43,8 @@ pub data Plan { width: Width, measures: List<Measure> }
 
 pub fn Plan.new(width: Width, extra_lags: [Lag] = []) -> Plan {
   claim result.width == width
+  claim result.measures.has(:balance) and result.measures.has(:transitions)
+  claim every extra in extra_lags { result.measures.has(:agreement(extra * width)) }
 
   // These distances pair each bit with every bit of its own word and of the word before.
   var distances = List<Distance>()
