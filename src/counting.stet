@@ -13,6 +13,9 @@ part proofs/counting
 // The counts for each of a plan's measures, and how much input has gone into them.
 pub data Differences { rows: List<Counts>, bytes: Size = 0 }
 
+// Where the whole tiles among the first `bytes` bytes end.
+pub spec fn last_edge(bytes: Int) -> Int { bytes - bytes % tile_bytes }
+
 // A measure's differences in one column of the input's tiles, from offset `from` up to `to`.
 pub spec fn in_tiles(input: [u8], share: Share, column: Int, from: Int, to: Int) -> Int {
   before_tile(input, share, column, to) - before_tile(input, share, column, from)
@@ -61,7 +64,7 @@ pub fn Differences.add(edit self, other: Differences) {
 
 // Adds what the whole tiles leave out of the input up to the window's end.
 pub fn Differences.add_tail(edit self, arrangement: Arrangement, window: Window) {
-  spec edge = window.end - window.end % tile_bytes
+  spec edge = last_edge(window.end)
   require @rows.size == arrangement.shares.size
   require has_history(window, arrangement, window.end.round_down(tile_bytes))
   claim @rows.size == arrangement.shares.size

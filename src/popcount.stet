@@ -5,7 +5,7 @@
 // They make four comparisons at once, since a load that all four share costs a quarter as much.
 import ./bits { bit_at, bit_of, mismatch, mismatches, same_bits }
 
-part proofs/popcount
+part comparisons, proofs/popcount
 
 pub const row_bytes = 64
 pub const row_bits = 8 * row_bytes
@@ -390,192 +390,6 @@ inline fn add(edit digit: Rows, a: Rows, b: Rows) -> Rows {
   }
 
   carry
-}
-
-// Returns the units after the differences between `shared` and each of `others` are added to them.
-inline fn toggled(units: Rows, shared: Row, others: Rows) -> Rows {
-  claim every lane in 0..4 {
-    every k in 0..8 {
-      result[lane][k] == units[lane][k] ^ shared[k] ^ others[lane][k]
-    }
-  }
-
-  var after = [[u64(0); 8]; 4]
-  for lane in 0..4 {
-    for k in 0..8 {
-      after[lane][k] = units[lane][k] ^ shared[k] ^ others[lane][k]
-    }
-  }
-
-  after
-}
-
-// There's a carry just when a unit falls from 1 to 0, so the differences themselves are never
-// needed. With AVX-512, two rows then take three instructions in place of four.
-inline fn falls(before: Rows, between: Rows, after: Rows) -> Rows {
-  claim every lane in 0..4 {
-    every k in 0..8 {
-      result[lane][k]
-        == (before[lane][k] & ~between[lane][k]) | (between[lane][k] & ~after[lane][k])
-    }
-  }
-
-  var carry = [[u64(0); 8]; 4]
-  for lane in 0..4 {
-    for k in 0..8 {
-      carry[lane][k] = (before[lane][k] & ~between[lane][k]) | (between[lane][k] & ~after[lane][k])
-    }
-  }
-
-  carry
-}
-
-// Returns half of: the differences between two folds, plus `odd`, less the other's odd bit.
-//
-// If their odd bits are equal, then either both halves differ or neither does. Otherwise just one
-// does, and the odd bits make that 2 or 0. So two rows take two instructions, and need no units.
-inline fn halves(first: Row, odd: Row, firsts: Rows, odds: Rows) -> Rows {
-  claim every lane in 0..4 {
-    every k in 0..8 {
-      result[lane][k] == half_weights(first[k], odd[k], firsts[lane][k], odds[lane][k])
-    }
-  }
-
-  var twos = [[u64(0); 8]; 4]
-  for lane in 0..4 {
-    for k in 0..8 {
-      differs = first[k] ^ firsts[lane][k]
-      twos[lane][k] = (differs & ~(odd[k] ^ odds[lane][k])) | (odd[k] & ~odds[lane][k])
-    }
-  }
-
-  twos
-}
-
-// Four comparisons, which are made a row of a fold at a time. That's two rows of a tile.
-trait Comparison {
-  // What a lane has to count at one bit, in the rows before the offset `at` of a fold.
-  spec count(self, lane: Int, bit: Int, at: Int) -> Int
-
-  // Adds the row at `at` to the units, and returns the carries.
-  twos(self, edit units: Rows, at: Size) -> Rows
-    require at + row_bytes <= fold_bytes
-    claim every lane in 0..4 {
-      every bit in 0..64 {
-        if at % row_bytes == 0 {
-          ones(units[lane], bit) + 2 * ones(result[lane], bit) - ones((old units)[lane], bit)
-            == @count(lane, bit, at + row_bytes) - @count(lane, bit, at)
-        }
-      }
-    }
-}
-
-data Tiles { shared: [u8], a: [u8], b: [u8], c: [u8], d: [u8] }
-  where shared.size == tile_bytes,
-    a.size == tile_bytes,
-    b.size == tile_bytes,
-    c.size == tile_bytes,
-    d.size == tile_bytes
-
-data Folds { shared: Fold, a: Fold, b: Fold, c: Fold, d: Fold }
-  where shared.first.size == fold_bytes,
-    a.first.size == fold_bytes,
-    b.first.size == fold_bytes,
-    c.first.size == fold_bytes,
-    d.first.size == fold_bytes
-
-data Pairs { shared: Fold, a: Fold, b: Fold }
-  where shared.first.size == fold_bytes,
-    a.first.size == fold_bytes + row_bytes,
-    b.first.size == fold_bytes + row_bytes
-
-Tiles is Comparison {
-  spec fn count(self, lane: Int, bit: Int, at: Int) -> Int {
-    mismatches(@shared, bit, in_lane(lane, @a, @b, @c, @d), bit, 2 * at / 8)
-  }
-
-  inline fn twos(self, edit units: Rows, at: Size) -> Rows {
-    first = 2 * at
-    second = first + row_bytes
-    between = toggled(units, load(@shared, first), load_four(@a, @b, @c, @d, first))
-    after = toggled(between, load(@shared, second), load_four(@a, @b, @c, @d, second))
-    twos = falls(units, between, after)
-    prove every lane in 0..4 {
-      every bit in 0..64 {
-        if at % row_bytes == 0 {
-          ones(after[lane], bit) + 2 * ones(twos[lane], bit) - ones(units[lane], bit)
-            == @count(lane, bit, at + row_bytes) - @count(lane, bit, at)
-        }
-      }
-    } by {
-      other = in_lane(lane, @a, @b, @c, @d)
-      toggles_count(
-        @shared,
-        other,
-        first,
-        units[lane],
-        between[lane],
-        after[lane],
-        twos[lane],
-        bit,
-        8,
-      )
-    }
-
-    assign(edit units, after)
-    twos
-  }
-}
-
-Folds is Comparison {
-  spec fn count(self, lane: Int, bit: Int, at: Int) -> Int {
-    fold_count(@shared, in_lane(lane, @a, @b, @c, @d), 0, bit, at / 8)
-  }
-
-  inline fn twos(self, edit _units: Rows, at: Size) -> Rows {
-    firsts = load_four(@a.first, @b.first, @c.first, @d.first, at)
-    odds = load_four(@a.odd, @b.odd, @c.odd, @d.odd, at)
-    twos = halves(load(@shared.first, at), load(@shared.odd, at), firsts, odds)
-    prove every lane in 0..4 {
-      every bit in 0..64 {
-        if at % row_bytes == 0 {
-          2 * ones(twos[lane], bit) == @count(lane, bit, at + row_bytes) - @count(lane, bit, at)
-        }
-      }
-    } by {
-      halves_count(@shared, in_lane(lane, @a, @b, @c, @d), at, 0, twos[lane], bit, 8)
-    }
-
-    twos
-  }
-}
-
-Pairs is Comparison {
-  spec fn count(self, lane: Int, bit: Int, at: Int) -> Int {
-    fold_count(@shared, in_lane(lane, @a, @a, @b, @b), lane % 2 * row_bits, bit, at / 8)
-  }
-
-  inline fn twos(self, edit _units: Rows, at: Size) -> Rows {
-    next = at + row_bytes
-    firsts = [load(@a.first, at), load(@a.first, next), load(@b.first, at), load(@b.first, next)]
-    odds = [load(@a.odd, at), load(@a.odd, next), load(@b.odd, at), load(@b.odd, next)]
-    twos = halves(load(@shared.first, at), load(@shared.odd, at), firsts, odds)
-    prove every lane in 0..4 {
-      every bit in 0..64 {
-        if at % row_bytes == 0 {
-          2 * ones(twos[lane], bit) == @count(lane, bit, at + row_bytes) - @count(lane, bit, at)
-        }
-      }
-    } by {
-      halves_count(@shared, @a, at, 0, twos[0], bit, 8)
-      halves_count(@shared, @a, at, row_bytes, twos[1], bit, 8)
-      halves_count(@shared, @b, at, 0, twos[2], bit, 8)
-      halves_count(@shared, @b, at, row_bytes, twos[3], bit, 8)
-      cases lane
-    }
-
-    twos
-  }
 }
 
 // Each of these adds that many rows, and returns the carries out of the last digit that it uses.

@@ -1,10 +1,9 @@
 // Reads the input up to each length in turn, and returns its tallies.
 import io
 import ./bits
-import ./counting { Differences }
+import ./counting { Differences, last_edge }
 import ./groups { Arrangement }
 import ./measures { Plan }
-import ./popcount
 import ./splitting { Split }
 import ./streaming { Stream }
 import ./tallies { Tallies }
@@ -25,8 +24,6 @@ pub type Input {
 pub spec fn Input.has_counted(self, input: [u8]) -> Bool {
   @in_tiles.are_of_tiles(@arrangement, input, 0, last_edge(@bytes_read))
 }
-
-spec fn last_edge(bytes: Int) -> Int { bytes - bytes % popcount.tile_bytes }
 
 // Says that the cores have handed back the input's latest bytes, and the counts of its new tiles.
 // That's proved of each span and each job, but passing them between cores is only tested.

@@ -2,7 +2,7 @@
 import cores
 import io
 import queue
-import ./counting { Counting, Differences }
+import ./counting { Counting, Differences, last_edge }
 import ./groups { Arrangement }
 import ./popcount { tile_bytes }
 import ./window { ChunkSize, Window }
@@ -91,11 +91,11 @@ pub fn Stream.count_up_to(
 
 // Reads the input, and hands out its tiles.
 fn Stream.lead(edit self, arrangement: Arrangement, goal: Size, edit counted: Counting) {
-  spec first = (old @window.end).round_down(tile_bytes)
+  spec first = last_edge(old @window.end)
 
   // The jobs cover each new tile once: each begins where the last one ended.
   claim before hand_out(_, _, from, _, _) { have_jobs_reached(first, from) }
-  claim if succeeds { have_jobs_reached(first, @window.end.round_down(tile_bytes)) }
+  claim if succeeds { have_jobs_reached(first, last_edge(@window.end)) }
 
   // It only stops short of its goal if the input has ended.
   claim if succeeds and @window.end < goal {
@@ -104,7 +104,7 @@ fn Stream.lead(edit self, arrangement: Arrangement, goal: Size, edit counted: Co
 
   var is_open = true
   while is_open and @window.end < goal {
-    invariant have_jobs_reached(first, @window.end.round_down(tile_bytes))
+    invariant have_jobs_reached(first, last_edge(@window.end))
     invariant is_open or any Source.fill(_, buffer) returned size { size < buffer.size }
 
     Desk.drop_jobs()

@@ -52,13 +52,12 @@ proof fn one_more_word(sum: u64, row: Row, done: Int, bit: Int) {
   }
 }
 
-// The first `words` words of a row that's loaded at `at`, as they're added to the units.
+// The units and their falls count the differences in two rows, here in their first few words.
 proof fn toggles_count(
   a: [u8],
   b: [u8],
   at: Int,
   before: Row,
-  between: Row,
   after: Row,
   twos: Row,
   bit: Int,
@@ -68,9 +67,9 @@ proof fn toggles_count(
   require at + 2 * row_bytes <= a.size, at + 2 * row_bytes <= b.size
   require every k in 0..8 {
     next = at + row_bytes
-    between[k] == before[k] ^ a.load_le64(at + 8 * k) ^ b.load_le64(at + 8 * k)
-      and after[k] == between[k] ^ a.load_le64(next + 8 * k) ^ b.load_le64(next + 8 * k)
-      and twos[k] == (before[k] & ~between[k]) | (between[k] & ~after[k])
+    between = before[k] ^ a.load_le64(at + 8 * k) ^ b.load_le64(at + 8 * k)
+    after[k] == between ^ a.load_le64(next + 8 * k) ^ b.load_le64(next + 8 * k)
+      and twos[k] == (before[k] & ~between) | (between & ~after[k])
   }
 
   decreases words
@@ -83,7 +82,7 @@ proof fn toggles_count(
   if words > 0 {
     k = words - 1
     (first, second) = (at + 8 * k, at + row_bytes + 8 * k)
-    toggles_count(a, b, at, before, between, after, twos, bit, k)
+    toggles_count(a, b, at, before, after, twos, bit, k)
     bits.xor_has_bits(a, b, first, bit)
     bits.xor_has_bits(a, b, second, bit)
     bit_adds_up(
