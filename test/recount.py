@@ -4,6 +4,7 @@
 Only the built program runs real vector instructions, on several cores and full-size chunks.
 """
 import math
+import multiprocessing
 import os
 import random
 import subprocess
@@ -95,9 +96,12 @@ def check(data, width, lags=(), only=()):
 
     doubling = [64 * width << n for n in range(30) if 64 * width << n < len(data)]
     assert list(rounds) == doubling + [len(data)], list(rounds)
+    work = []
     for number, (length, rows) in enumerate(rounds.items(), 1):
         assert [row[:3] for row in rows] == tests_for(width, lags), (length, width)
-        check_round(data[:length], width, number, rows, only)
+        work.append((data[:length], width, number, rows, only))
+    with multiprocessing.get_context("fork").Pool(3) as pool:
+        pool.starmap(check_round, reversed(work), chunksize=1)
     assert result.returncode == int(b"\tfailed" in result.stdout)
     return result.returncode
 
