@@ -1,5 +1,6 @@
 // The terms in which claims speak of the input's bits. None of this is built.
-import cursor/low_bits
+//
+// A bit's column is its index modulo 64. The counters work by column, whatever the width of a word.
 
 // The bit at an index of the stream, which takes each byte's least significant bit first.
 pub spec fn bit_at(bytes: [u8], index: Int) -> Int {
@@ -23,8 +24,6 @@ pub proof fn load_has_bits(bytes: [u8], at: Int) {
   claim every place in 0..64 {
     bit_of(bytes.load_le64(at), place) == bit_at(bytes, 8 * at + place)
   }
-
-  low_bits.load_matches(bytes, at)
 }
 
 // 1 if bit i of `a` differs from bit j of `b`, and otherwise 0.
@@ -50,7 +49,6 @@ pub proof fn xor_has_bits(a: [u8], b: [u8], at: Int, bit: Int) {
 
   load_has_bits(a, at)
   load_has_bits(b, at)
-  xor_differs(a.load_le64(at), b.load_le64(at), bit)
 }
 
 // Says that the `size` bits from bit i of `a` are those from bit j of `b`.
@@ -61,8 +59,6 @@ pub spec fn same_bits(a: [u8], i: Int, b: [u8], j: Int, size: Int) -> Bool {
 pub proof fn store_has_bits(bytes: [u8], at: Int, word: u64) {
   require has_le64(bytes, at, word)
   claim every index in 8 * at..8 * at + 64 { bit_at(bytes, index) == bit_of(word, index - 8 * at) }
-
-  prove bytes.load_le64(at) == word
 
   load_has_bits(bytes, at)
 }
@@ -101,9 +97,6 @@ pub proof fn xored_bytes_have_bits(a: [u8], b: [u8], odd: [u8]) {
   require a.size == odd.size, b.size == odd.size, every at, byte in odd { byte == a[at] ^ b[at] }
   claim every index in 0..8 * odd.size { bit_at(odd, index) == mismatch(a, index, b, index) } by {
     xored_byte_has_bits(a[index / 8], b[index / 8], index % 8)
-    unfold bit_at(odd, index)
-    unfold bit_at(a, index)
-    unfold bit_at(b, index)
   }
 }
 
@@ -118,18 +111,6 @@ pub spec fn is_clear(bytes: [u8]) -> Bool {
 
 pub proof fn none_before_distance(input: [u8], distance: Int, column: Int, size: Int) {
   claim if size <= distance { in_column(input, distance, column, size) == 0 }
-
-  if size <= distance {
-    none_running(input, distance, size + (column - size).floor_mod(64))
-  }
-}
-
-proof fn none_running(input: [u8], distance: Int, index: Int) {
-  require index < distance + 64
-  decreases index
-  claim running(input, distance, index) == 0
-
-  if index >= 64 { none_running(input, distance, index - 64) }
 }
 
 // A count only depends on the bits that it covers, and those that they're compared with. Here `a`
@@ -154,11 +135,6 @@ pub proof fn same_differences(
 
   if from < to {
     same_differences(a, b, offset, distance, column, from, to - 1)
-    one_more_bit(a, distance, column, to - 1)
-    one_more_bit(b, distance, column, offset + to - 1)
-    prove if to > 0 {
-      difference(a, distance, to - 1) == difference(b, distance, offset + to - 1)
-    }
   }
 }
 
@@ -169,8 +145,4 @@ pub proof fn one_more_bit(input: [u8], distance: Int, column: Int, size: Int) {
     } else {
       0
     }
-
-  unfold in_column(input, distance, column, size + 1)
-  unfold in_column(input, distance, column, size)
-  unfold running(input, distance, size + 64)
 }

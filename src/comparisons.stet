@@ -108,7 +108,6 @@ Pairs is Comparison {
       halves_count(@shared, @a, at, row_bytes, result[1], bit, 8)
       halves_count(@shared, @b, at, 0, result[2], bit, 8)
       halves_count(@shared, @b, at, row_bytes, result[3], bit, 8)
-      cases lane
     }
 
     next = at + row_bytes

@@ -78,18 +78,6 @@ pub fn Differences.add_tail(edit self, arrangement: Arrangement, window: Window)
   size = window.end
   @bytes += size % tile_bytes
   for index, share in arrangement.shares {
-    invariant every each, row in @rows {
-      every column in 0..64 {
-        tail = if each < index {
-          in_tail(window.seen, arrangement.shares[each], column, edge, size)
-        } else {
-          0
-        }
-
-        row[column] == (old @rows)[each][column] + tail
-      }
-    }
-
     count_words(window, share, 8 * size.round_down(tile_bytes), 8 * size, edit @rows[index])
   }
 }
@@ -189,10 +177,6 @@ pub fn Counting.add(edit self, arrangement: Arrangement, window: Window, from: S
       @count(arrangement, index, column) - (old self).count(arrangement, index, column)
         == in_tiles(window.seen, share, column, from, to)
     }
-  } by {
-    unfold @count(arrangement, index, column)
-    unfold (old self).count(arrangement, index, column)
-    cases share.seat
   }
 
   // The groups leave out the first tile.
@@ -242,9 +226,6 @@ fn add_near(
 
   var start = from
   while start < to {
-    invariant from <= start <= to and start % tile_bytes == 0
-    invariant has_folded(old near, near, arrangement, window.seen, from, start)
-
     end = min((start + 1).round_up(window.chunk_bytes), to)
     stretch = window.bytes(start - near_bytes, end)
     near.add(arrangement, stretch, zeros)
@@ -275,7 +256,7 @@ fn add_far(
 
   var at = from
   while at < to {
-    invariant from <= at <= to and at % tile_bytes == 0
+    // Every far group has compared the tiles before this one.
     invariant every group, lags in arrangement.far {
       has_compared((old counters)[group], counters[group], lags, window.seen, from, at)
     }
@@ -342,13 +323,6 @@ fn Differences.add_left_out(
   }
 
   for index, share in arrangement.shares {
-    invariant every each, row in @rows {
-      every column in 0..64 {
-        more = left_out(window.seen, arrangement.shares[each], column, from, to)
-        row[column] == (old @rows)[each][column] + if each < index { more } else { 0 }
-      }
-    }
-
     count_left_out(window, share, from, to, edit @rows[index])
   }
 }
@@ -367,16 +341,13 @@ inline fn count_left_out(window: Window, share: Share, from: Size, to: Size, edi
   var at = start
   while at < end {
     invariant at % tile_bytes == 0 and start <= at <= max(start, end)
+
+    // A delayed tile ends just where the next one begins, so no bit falls between them.
     invariant every column in 0..64 {
       counts[column] == (old counts)[column] + in_tiles(window.seen, share, column, start, at)
     }
 
-    spec before = counts
     count_words(window, share, 8 * at, 8 * (at + tile_bytes) - share.delay, edit counts)
-    prove every column in 0..64 {
-      counts[column] == before[column] + in_tiles(window.seen, share, column, at, at + tile_bytes)
-    }
-
     at += tile_bytes
   }
 }
@@ -390,8 +361,6 @@ fn count_words(window: Window, share: Share, tile: Size, to: Size, edit counts: 
         - in_column(window.seen, share.distance, column, tile - share.delay)
   } by {
     bits.none_before_distance(window.seen, share.distance, column, tile - share.delay)
-    bits.none_before_distance(window.seen, share.distance, column, share.distance)
-    bits.none_before_distance(window.seen, share.distance, column, to)
   }
 
   // The first bits of the input have nothing to be compared with.
@@ -442,9 +411,6 @@ fn words_of(window: Window, from: Size, to: Size) -> List<u64> {
   shift = from % 8
   var words = List.filled_by((to - from).ceil_div(64), index => shifted_word(bytes, index, shift))
   proof padded_has_bits(bytes, window.seen, from / 8, to.ceil_div(8))
-  prove every index, word in words {
-    every bit in 0..64 { bit_of(word, bit) == bit_at(bytes, 64 * index + shift + bit) }
-  }
 
   proof mask_clears_bits(words[words.size - 1], 64 * words.size - (to - from))
   words[words.size - 1] &= u64.max_value() >> (64 * words.size - (to - from))

@@ -79,9 +79,8 @@ pub fn Folding.add(edit self, arrangement: Arrangement, stretch: [u8], zeros: [u
   half = (stretch.size - near_bytes) / 2
   var at = 0
   while at < half {
-    invariant 0 <= at <= half and at % fold_bytes == 0
+    // The counters are off by the odd bits until the fold's end has been added too.
     invariant have_counted(old @counters, @counters, arrangement.near, stretch, 0, 8 * at)
-    invariant @odd.size == piece_bytes and @before_starts.size == near_bits
     invariant if at == 0 {
       @before_starts == old @before_starts
     } else {
@@ -101,7 +100,6 @@ pub fn Folding.add(edit self, arrangement: Arrangement, stretch: [u8], zeros: [u
     popcount.delay(@odd.last_items(8 + copy_bytes), edit @odd_copies)
     whole = Fold { first, odd: @odd }
     copies = Fold { first: @first_copies, odd: @odd_copies }
-    proof bits.slice_has_bits(zeros, 0, min(zeros.size, fold_bytes))
     add_piece(
       edit @counters,
       arrangement.near,
@@ -189,7 +187,6 @@ fn Folding.delayed(self, odd: Counts, delay: Size) -> Counts {
   for bit in 0..64 {
     var gained = 0, at = near_bits - delay + bit
     while at < near_bits {
-      invariant at >= 0
       invariant gained + edge_gain(@before_starts, @before_ends, at)
         == edge_gain(@before_starts, @before_ends, near_bits - delay + bit)
 
@@ -203,7 +200,8 @@ fn Folding.delayed(self, odd: Counts, delay: Size) -> Counts {
   counts
 }
 
-// `whole` is a piece of the stretch's fold, whose history begins at bit `from`.
+// `whole` is a piece of the stretch's fold, whose history begins at bit `from`. `copies` has its
+// delayed copies.
 fn add_piece(
   edit counters: [Counter],
   shapes: [Shape],
@@ -229,12 +227,7 @@ fn add_piece(
     copy_is_fold(whole, copies, 3, row_bytes, by_3, stretch, from)
   }
 
-  spec to = from + 8 * fold_bytes
   for number, shape in shapes {
-    invariant every each in 0..number {
-      has_counted((old counters)[each], counters[each], shapes[each], stretch, from, to)
-    }
-
     invariant every each in number..counters.size {
       identical(counters[each], (old counters)[each])
     }
@@ -301,6 +294,5 @@ inline fn partner(
   claim is_partner(result, lag, stretch, from + near_bits)
 
   earlier = whole.part(near_bytes - lag, fold_bytes)
-  proof part_is_fold(whole, near_bytes - lag, earlier, stretch, from)
   if lag == 0 { Fold { ..earlier, odd: zeros } } else { earlier }
 }

@@ -9,8 +9,6 @@ pub fn involves(test: Test, position: Int, width: Width) -> Bool {
     result
       == (test.position is some(own)
         and (position == own or (position + test.measure.distance()) % width == own % width))
-  } by {
-    cases width
   }
 
   test.position is some(own) and (position == own or position == test.measure.partner(own, width))

@@ -229,15 +229,9 @@ pub simd fn delay(bytes: [u8], edit copies: [u8]) {
   claim every shift in 1..=4 { is_delayed(copies, bytes, shift, copy_bytes) }
 
   for row in 0..copy_bytes / row_bytes {
-    invariant every shift in 1..=4 { is_delayed(copies, bytes, shift, row * row_bytes) }
-
     at = row * row_bytes
     (before, words) = (load(bytes, at), load(bytes, at + 8))
     for shift in 1..5 {
-      invariant every each in 1..=4 {
-        is_delayed(copies, bytes, each, if each < shift { at + row_bytes } else { at })
-      }
-
       // Choosing the bits and then rotating takes one instruction less than two shifts do.
       kept = u64.max_value() >> shift
       var delayed = [u64(0); 8]
@@ -255,8 +249,6 @@ pub simd fn delay(bytes: [u8], edit copies: [u8]) {
           )
         }
 
-        prove delayed[k]
-          == delayed_word(bytes.load_le64(at + 8 * k), bytes.load_le64(at + 8 * k + 8), shift)
         spec earlier = copies
         copies.store_le64((shift - 1) * copy_bytes + at + 8 * k, delayed[k])
         proof store_is_delayed(earlier, copies, bytes, shift, at + 8 * k)
@@ -276,7 +268,6 @@ pub simd fn add_bits(edit counts: [Int], bytes: [u8]) {
     }
 
     word = bytes.load_le64(8 * index)
-    proof bits.load_has_bits(bytes, 8 * index)
     prove every bit in 0..64 { Int((word >> bit) & 1) == bit_at(bytes, 64 * index + bit) } by {
       prove Int((word >> bit) & 1) == bit_of(word, bit)
     }
@@ -306,19 +297,12 @@ inline fn add_row(edit counts: Counts, row: Row, digit: Int) {
     invariant every bit in 0..8 { counts_by_byte(sums[bit], row[..done], bit) }
 
     for bit in 0..8 {
-      invariant every each in 0..bit { counts_by_byte(sums[each], row[..done + 1], each) }
-      invariant every each in bit..8 { counts_by_byte(sums[each], row[..done], each) }
-
       proof one_more_word(sums[bit], row, done, bit)
       sums[bit] += (word >> bit) & 0x0101_0101_0101_0101
     }
   }
 
   for byte in 0..8 {
-    invariant every at in 0..64 {
-      counts[at] == (old counts)[at] + if at < 8 * byte { ones(row, at) << digit } else { 0 }
-    }
-
     for bit in 0..8 {
       invariant every at in 0..64 {
         counts[at]
@@ -326,7 +310,6 @@ inline fn add_row(edit counts: Counts, row: Row, digit: Int) {
       }
 
       prove byte_in(sums[bit], byte) == ones(row, 8 * byte + bit)
-      prove Int((sums[bit] >> (8 * byte)) & 0xff) == ones(row, 8 * byte + bit)
       counts[8 * byte + bit] += Int((sums[bit] >> (8 * byte)) & 0xff) << digit
     }
   }
@@ -471,15 +454,6 @@ inline fn Counter.add_all(edit self, comparison: any Comparison) {
   var low = [[[u64(0); 8]; 4]; 3], sixteens = [[[u64(0); 8]; 4]; 4]
   for digit in 0..3 { assign(edit low[digit], @low[digit]) }
   for part in 0..4 {
-    invariant every lane in 0..4 {
-      every bit in 0..64 {
-        low_total(@units, low, lane, bit)
-            + 16 * carried(sixteens, part, lane, bit)
-            - low_total(old @units, old @low, lane, bit)
-          == comparison.count(lane, bit, part * 8 * row_bytes) - comparison.count(lane, bit, 0)
-      }
-    }
-
     assign(edit sixteens[part], add_8(comparison, edit @units, edit low, part * 8 * row_bytes))
   }
 

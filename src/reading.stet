@@ -91,15 +91,8 @@ pub fn Input.count_up_to(take self, goal: Size) -> (Tallies, Input) {
   // A proof can't follow a stream from one core to another, so this is checked as it runs.
   if not (bytes_read <= window.end <= goal) { panic("reading goes forward, and stops at its goal") }
 
-  spec in_tiles_before = in_tiles
   var total = in_tiles
   total.add(more)
-  prove every input: List<u8> {
-    if in_tiles_before.are_of_tiles(arrangement, input, 0, last_edge(bytes_read))
-        and more.are_of_tiles(arrangement, input, last_edge(bytes_read), last_edge(window.end)) {
-      total.are_of_tiles(arrangement, input, 0, last_edge(window.end))
-    }
-  }
 
   totals = with_tail(plan, arrangement, total, window)
   (totals, Input { plan, arrangement, method: rest, in_tiles: total, bytes_read: window.end })

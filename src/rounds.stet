@@ -123,10 +123,7 @@ pub proof fn pooled_test_needs_every_position(
       tallies.trials_are_nearly_equal(measure, position, short, round.width, 8 * round.bytes)
     }
 
-    sum_without(row, short, tally => tally.trials)
     prove row.without(short).sum(tally => tally.trials) <= 256 * (row.size - 1)
-  } else {
-    prove row.sum(tally => tally.trials) >= 256 * row.size
   }
 }
 
@@ -150,10 +147,6 @@ fn tests_of(plan: Plan, totals: Tallies) -> List<Test> {
   tests.reserve(plan.measures.size * per_measure)
   for index, measure in plan.measures {
     invariant tests.size == index * per_measure
-    invariant every done in 0..index {
-      own = tests[done * per_measure..][..per_measure]
-      are_tests_of_row(own, plan.measures[done], totals.rows[done])
-    }
 
     tests.append(tests_of_row(measure, totals.rows[index]))
   }

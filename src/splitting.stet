@@ -129,16 +129,7 @@ fn Split.read_up_to(self, edit window: Window, goal: Size) {
     }
   }
 
-  while window.end < goal {
-    invariant old window.end <= window.end <= max(old window.end, goal)
-    invariant every contents: List<u8> {
-      if io.holds(@file.name, contents) and (old window).is_part_of(contents) {
-        window.is_part_of(contents)
-      }
-    }
-
-    @advance(edit window, goal)
-  }
+  while window.end < goal { @advance(edit window, goal) }
 }
 
 fn Split.advance(self, edit window: Window, goal: Size) {

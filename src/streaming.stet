@@ -105,7 +105,6 @@ fn Stream.lead(edit self, arrangement: Arrangement, goal: Size, edit counted: Co
   var is_open = true
   while is_open and @window.end < goal {
     invariant have_jobs_reached(first, last_edge(@window.end))
-    invariant is_open or any Source.fill(_, buffer) returned size { size < buffer.size }
 
     Desk.drop_jobs()
     from = @window.end.round_down(tile_bytes)

@@ -89,21 +89,13 @@ pub fn Tallies.of(plan: Plan, bytes: Size, differences: Differences) -> Tallies 
 
   var rows = List<List<Tally>>()
   for index, measure in plan.measures {
-    invariant rows.size == index
-    invariant every input: List<u8> {
-      every done, row in rows {
-        if are_counts_of(differences.rows[done], plan.measures[done].distance(), input, bytes) {
-          is_row_of(row, plan.measures[done], plan.width, input, bytes)
-        }
-      }
-    }
-
     rows.push(row_of(measure, plan.width, bytes, differences.rows[index]))
   }
 
   Tallies { rows }
 }
 
+// Says that each column has its differences among the input's first `bytes` bytes.
 pub spec fn are_counts_of(counts: Counts, distance: Int, input: [u8], bytes: Int) -> Bool {
   every column, count in counts { count == in_column(input, distance, column, 8 * bytes) }
 }

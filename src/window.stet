@@ -130,7 +130,6 @@ fn take_open_chunk(
     List.filled(overlap + chunk_bytes, u8(0))
   }
 
-  prove are_filled(chunks.items(), chunk_bytes, start, seen)
   if chunks.last() is some(last) { chunk[..overlap].copy_from(last.value[chunk_bytes..]) }
   chunk
 }

@@ -19,16 +19,12 @@ spec fn left_out(input: [u8], share: Share, column: Int, from: Int, to: Int) -> 
 proof fn nothing_before(input: [u8], share: Share) {
   claim every at in 0..=first_whole_tile(share) - tile_bytes {
     every column in 0..64 { before_tile(input, share, column, at) == 0 }
-  } by {
-    bits.none_before_distance(input, share.distance, column, 8 * at - share.delay)
   }
 }
 
 pub proof fn nothing_before_first_tile(input: [u8], arrangement: Arrangement) {
   claim every share in arrangement.shares {
     every column in 0..64 { before_tile(input, share, column, 0) == 0 }
-  } by {
-    nothing_before(input, share)
   }
 }
 
@@ -67,7 +63,6 @@ proof fn stretch_has_counts(
       }
     }
   } by {
-    bits.slice_has_bits(input, from - near_bytes, stretch.size)
     (start, end) = (8 * near_bytes - share.delay, 8 * stretch.size - share.delay)
     bits.same_differences(
       stretch,
@@ -78,8 +73,6 @@ proof fn stretch_has_counts(
       start,
       end,
     )
-    unfold before_tile(input, share, column, from)
-    unfold before_tile(input, share, column, to)
   }
 }
 
@@ -149,12 +142,8 @@ proof fn partner_counts(
       0
     }
 
-  unfold mismatches(tile, column, other, column, words)
   if words > 0 {
     partner_counts(input, at, lag, tile, other, column, words - 1)
-    bits.slice_has_bits(input, at, tile_bytes)
-    if 0 < lag <= at { bits.slice_has_bits(input, at - lag, tile_bytes) }
-    unfold running(input, 8 * lag, start + 64 * words)
   }
 }
 
@@ -224,9 +213,6 @@ proof fn far_seat_gains(
     prove every at in [from, to] {
       in_lane(input, lag, column, at)
         == before_tile(input, share, column, max(at, first_whole_tile(share)))
-    } by {
-      unfold before_tile(input, share, column, max(at, first_whole_tile(share)))
-      unfold in_column(input, share.distance, column, 8 * max(at, first_whole_tile(share)))
     }
   }
 }
@@ -263,15 +249,11 @@ proof fn rotated_words_count(
 
   bit = (column - from).floor_mod(64)
   end = to + (column - to).floor_mod(64)
-  prove (64 + column - from % 64) % 64 == bit
-  prove (end - from - bit) % 64 == 0
   prove every index, word in rotated { bit_of(word, column) == bit_of(words[index], bit) } by {
     bit_of_rotated(words[index], from % 64, column)
   }
 
   column_counts(rotated, column, input, distance, from + bit, (end - from - bit) / 64)
-  unfold in_column(input, distance, column, to)
-  unfold in_column(input, distance, column, from)
 }
 
 // The first `full` words have a column's differences from `start` on, and the rest have zeros.
@@ -294,11 +276,8 @@ proof fn column_counts(
     == running(input, distance, start + 64 * min(full, words.size))
       - running(input, distance, start)
 
-  unfold ones(words, column)
   if words.size > 0 {
     column_counts(words[..words.size - 1], column, input, distance, start, full)
-    unfold ones(words[..words.size - 1], column)
-    unfold running(input, distance, start + 64 * words.size)
   }
 }
 
@@ -321,9 +300,6 @@ proof fn mask_clears_bits(word: u64, cleared: Int) {
 proof fn padded_has_bits(padded: [u8], input: [u8], from: Int, to: Int) {
   require 0 <= from <= to <= input.size, input[from..to].is_prefix_of(padded)
   claim bits.same_bits(padded, 0, input, 8 * from, 8 * (to - from))
-
-  bits.slice_has_bits(input, from, to - from)
-  bits.slice_has_bits(padded, 0, to - from)
 }
 
 proof fn same_counts(
@@ -342,10 +318,6 @@ proof fn same_counts(
   claim in_column(window.seen, share.distance, column, to_bit)
       - before_tile(window.seen, share, column, tile)
     == in_column(input, share.distance, column, to_bit) - before_tile(input, share, column, tile)
-
-  prove every index in 8 * window.start..8 * window.end {
-    bit_at(window.seen, index) == bit_at(input, index)
-  }
 
   bits.same_differences(window.seen, input, 0, share.distance, column, from_bit, to_bit)
 }

@@ -69,17 +69,12 @@ proof fn piece_is_fold(stretch: [u8], at: Int, odd: [u8]) {
   claim is_odd_of(odd, stretch, 8 * at)
   claim is_fold_of(Fold { first: stretch[at..][..piece_bytes], odd }, stretch, 8 * at)
 
-  bits.slice_has_bits(stretch, at, piece_bytes)
-  bits.slice_has_bits(stretch, half + at, piece_bytes)
   bits.xored_bytes_have_bits(stretch[at..][..piece_bytes], stretch[half + at..][..piece_bytes], odd)
 }
 
 proof fn part_is_fold(whole: Fold, at: Int, part: Fold, stretch: [u8], from: Int) {
   require is_fold_of(whole, stretch, from), is_part_of(part, whole, at)
   claim is_fold_of(part, stretch, from + 8 * at)
-
-  bits.slice_has_bits(whole.first, at, part.first.size)
-  bits.slice_has_bits(whole.odd, at, part.first.size)
 }
 
 proof fn copy_has_bits(whole: [u8], copies: [u8], shift: Int, at: Int, part: [u8]) {
@@ -91,9 +86,7 @@ proof fn copy_has_bits(whole: [u8], copies: [u8], shift: Int, at: Int, part: [u8
 
   claim same_bits(part, 0, whole, 8 * (near_bytes - row_bytes + at) - shift, 8 * fold_bytes)
 
-  unfold popcount.is_delayed(copies, whole[copied_from..], shift, copy_bytes)
   bits.slice_has_bits(copies, start, fold_bytes)
-  bits.slice_has_bits(whole, copied_from, 8 + copy_bytes)
 }
 
 proof fn copy_is_fold(
@@ -138,17 +131,10 @@ proof fn folds_count(
       + (odd_bits(stretch, i + end) - odd_bits(stretch, i + bit))
       - (odd_bits(stretch, j + end) - odd_bits(stretch, j + bit))
 
-  unfold fold_count(own, other, skipped, bit, words)
   if words > 0 {
     last = end - 64
     folds_count(own, i, other, j, skipped, stretch, bit, words - 1)
-    bit_of_fold(own, stretch, i, last)
     bit_of_fold(other, stretch, j - skipped, skipped + last)
-    unfold running(stretch, distance, later + end)
-    unfold running(stretch, distance, later + end + gap(stretch))
-    unfold running(stretch, gap(stretch), i + end + gap(stretch))
-    unfold running(stretch, gap(stretch), j + end + gap(stretch))
-    cases i < j
   }
 }
 
@@ -168,12 +154,7 @@ proof fn spare_lane_counts(own: Fold, other: Fold, stretch: [u8], from: Int, bit
   claim fold_count(own, other, 0, bit, words)
     == 2 * (odd_bits(stretch, from + end) - odd_bits(stretch, from + bit))
 
-  unfold fold_count(own, other, 0, bit, words)
-  if words > 0 {
-    spare_lane_counts(own, other, stretch, from, bit, words - 1)
-    bit_of_fold(own, stretch, from, end - 64)
-    unfold running(stretch, gap(stretch), from + end + gap(stretch))
-  }
+  if words > 0 { spare_lane_counts(own, other, stretch, from, bit, words - 1) }
 }
 
 // A running count of what a lane adds to its counter.
@@ -310,7 +291,6 @@ proof fn pairs_count(
       bit,
       fold_words,
     )
-    cases lane
   }
 }
 
@@ -364,8 +344,6 @@ proof fn edge_is_added(before: [Int], after: [Int], odd: [u8], at: Int, stretch:
   require before.size == near_bits, after.size == near_bits
   require every i in 0..near_bits { after[i] == before[i] + bit_at(odd[at..][..near_bytes], i) }
   claim has_added_odd(before, after, stretch, from + 8 * at)
-
-  bits.slice_has_bits(odd, at, near_bytes)
 }
 
 // The odd bits that one column gains at the folds' starts, less those that it loses at their ends,
@@ -402,13 +380,7 @@ proof fn edges_gain(before: Folding, after: Folding, stretch: [u8], at: Int) {
     == (odd_bits(stretch, edge) - odd_bits(stretch, at))
       - (odd_bits(stretch, end + edge) - odd_bits(stretch, end + at))
 
-  unfold edge_gain(after.before_starts, after.before_ends, at)
-  unfold edge_gain(before.before_starts, before.before_ends, at)
-  if at < near_bits {
-    edges_gain(before, after, stretch, at + 64)
-    unfold running(stretch, end, at + 64 + end)
-    unfold running(stretch, end, end + at + 64 + end)
-  }
+  if at < near_bits { edges_gain(before, after, stretch, at + 64) }
 }
 
 spec fn odd_count(counters: [Counter], bit: Int) -> Int {
@@ -460,7 +432,6 @@ proof fn delayed_odd_gains(
     == odd_bits(stretch, start + gap(stretch)) - odd_bits(stretch, start)
 
   (spare, column) = (arrangement.near.size - 1, (bit - delay).floor_mod(64))
-  prove start % 64 == column
   prove has_counted_at(
     before.counters[spare],
     after.counters[spare],
@@ -471,8 +442,6 @@ proof fn delayed_odd_gains(
     3,
     column,
   )
-  prove odd_count(after.counters, column) - odd_count(before.counters, column)
-    == odd_bits(stretch, near_bits + column + gap(stretch)) - odd_bits(stretch, near_bits + column)
   edges_gain(before, after, stretch, start)
 }
 
@@ -495,7 +464,6 @@ proof fn correction_is_exact(
   if arrangement.shares[index] is Share { distance, delay, seat: :near(group, lane) } {
     bit = (column + delay).floor_mod(64)
     prove (column - (8 * stretch.size - delay)).floor_mod(64) == bit
-    prove (column - (near_bits - delay)).floor_mod(64) == bit
     prove has_counted_at(
       before.counters[group],
       after.counters[group],

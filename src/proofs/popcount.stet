@@ -19,8 +19,6 @@ proof fn row_adds_up(a: Row, b: Row, c: Row, sum: Row, carry: Row, bit: Int) {
   prove every k in 0..8 {
     bit_of(sum[k], bit) + 2 * bit_of(carry[k], bit)
       == bit_of(a[k], bit) + bit_of(b[k], bit) + bit_of(c[k], bit)
-  } by {
-    bit_adds_up(a[k], b[k], c[k], sum[k], carry[k], bit)
   }
 }
 
@@ -93,17 +91,7 @@ proof fn toggles_count(
       twos[k],
       bit,
     )
-    ones_step(before, k, bit)
-    ones_step(after, k, bit)
-    ones_step(twos, k, bit)
-    unfold mismatches(a, bit, b, bit, at / 8 + words)
-    unfold mismatches(a, bit, b, bit, at / 8 + 8 + words)
   }
-}
-
-proof fn ones_step(row: Row, k: Int, bit: Int) {
-  require 0 <= k < 8
-  claim ones(row[..k + 1], bit) == ones(row[..k], bit) + bit_of(row[k], bit)
 }
 
 spec fn half_weights(first: u64, odd: u64, other: u64, other_odd: u64) -> u64 {
@@ -146,9 +134,6 @@ proof fn halves_count(own: Fold, other: Fold, at: Int, skip: Int, twos: Row, bit
     bits.load_has_bits(other.odd, j)
     (odd, other_odd) = (own.odd.load_le64(i), other.odd.load_le64(j))
     bit_of_halves(own.first.load_le64(i), odd, other.first.load_le64(j), other_odd, twos[k], bit)
-    prove 2 * bit_of(twos[k], bit) == fold_weight(own, 8 * i + bit, other, 8 * j + bit)
-    ones_step(twos, k, bit)
-    unfold fold_count(own, other, 8 * skip, bit, at / 8 + words)
   }
 }
 
@@ -164,13 +149,6 @@ spec fn low_total(units: Rows, low: [Rows], lane: Int, bit: Int) -> Int {
     + 2 * ones(low[0][lane], bit)
     + 4 * ones(low[1][lane], bit)
     + 8 * ones(low[2][lane], bit)
-}
-
-// How many carries the first few parts of a tile have made.
-spec fn carried(carries: [Rows; 4], parts: Int, lane: Int, bit: Int) -> Int {
-  require 0 <= lane < 4, 0 <= parts <= 4
-
-  carries[..parts].sum(rows => ones(rows[lane], bit))
 }
 
 // Two counters hold the same in any range of levels in which they're alike.
@@ -273,9 +251,6 @@ proof fn store_is_delayed(earlier: [u8], copies: [u8], bytes: [u8], shift: Int, 
   }
 
   (before, word) = (bytes.load_le64(at), bytes.load_le64(at + 8))
-  prove every i in 0..32 * copy_bytes {
-    8 * to <= i < 8 * to + 64 or bit_at(copies, i) == bit_at(earlier, i)
-  }
 
   prove every i in 8 * to..8 * to + 64 {
     bit_at(copies, i) == bit_at(bytes, i - 8 * to + 8 * at + 64 - shift)

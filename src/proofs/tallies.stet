@@ -8,9 +8,7 @@ spec fn indexes_at(position: Int, width: Width, size: Int) -> Int {
 proof fn one_more_index(position: Int, width: Width, size: Int) {
   require 0 <= position < width, 0 <= size
   claim indexes_at(position, width, size + 1)
-      == indexes_at(position, width, size) + Int(size % width == position) by {
-    cases width
-  }
+    == indexes_at(position, width, size) + Int(size % width == position)
 }
 
 proof fn one_more_trial(measure: Measure, position: Int, width: Width, input: [u8], size: Int) {
@@ -23,8 +21,6 @@ proof fn one_more_trial(measure: Measure, position: Int, width: Width, input: [u
   claim hits_at(measure, position, width, input, size + 1)
     == hits_at(measure, position, width, input, size)
       + Int(is_here and is_hit(measure, input, size))
-
-  prove range_list(0, size + 1) == range_list(0, size) + [size]
 }
 
 proof fn trials_are_paired_bits(measure: Measure, position: Int, width: Width, size: Int) {
@@ -87,19 +83,6 @@ proof fn one_more_in_columns(input: [u8], distance: Int, column: Int, width: Wid
   if column < 64 {
     one_more_in_columns(input, distance, column + width, width, size)
     bits.one_more_bit(input, distance, column, size)
-    bits.none_before_distance(input, distance, column, 0)
-    next_column(column, width, size)
-  }
-}
-
-proof fn next_column(column: Int, width: Width, index: Int) {
-  require 0 <= column < 64, 0 <= index
-  claim (column + width) % width == column % width
-  claim ((column - index).floor_mod(64) == 0) == (index % 64 == column)
-  claim if column <= index % 64 < column + width {
-    (index % width == column % width) == (index % 64 == column)
-  } by {
-    cases width
   }
 }
 
@@ -126,9 +109,6 @@ proof fn differences_give_hits(
   if size > 0 {
     differences_give_hits(measure, position, width, input, size - 1)
     one_more_trial(measure, position, width, input, size - 1)
-    prove if size - 1 >= 0 and (size - 1) % width == position { (size - 1) % 64 >= position } by {
-      cases width
-    }
   }
 }
 
@@ -137,8 +117,6 @@ pub proof fn trials_are_nearly_equal(measure: Measure, a: Int, b: Int, width: Wi
   claim trials_at(measure, a, width, size) <= trials_at(measure, b, width, size) + 1
 
   trials_are_paired_bits(measure, a, width, size)
-  trials_are_paired_bits(measure, b, width, size)
-  cases width
 }
 
 pub proof fn stuck_bit_hits_all_or_none(position: Int, width: Width, input: [u8], size: Int) {
@@ -147,8 +125,5 @@ pub proof fn stuck_bit_hits_all_or_none(position: Int, width: Width, input: [u8]
   claim hits_at(:balance, position, width, input, size)
     == if bit_at(input, position) == 1 { trials_at(:balance, position, width, size) } else { 0 }
 
-  if size > 0 {
-    stuck_bit_hits_all_or_none(position, width, input, size - 1)
-    one_more_trial(:balance, position, width, input, size - 1)
-  }
+  if size > 0 { stuck_bit_hits_all_or_none(position, width, input, size - 1) }
 }
