@@ -28,3 +28,4 @@
 - If the input can't be read to its end or the output can't be written, it exits with 2 and gives no
   overall verdict.
 - A file is read as far as it went when it was opened. If it shrinks meanwhile, that's an error.
+- If a check of its own counting fails, it stops with exit code 101 and gives no overall verdict.
