@@ -63,6 +63,18 @@ test "too little data isn't a pass" with scenarios {
   })
 }
 
+test "an unfinished 256th word isn't enough for a pass" with scenarios {
+  with_tool(() => {
+    top_bit_stuck = samples.words(256, 1, (word, _) => word | (1 << 31))
+    result = run_command("", input: top_bit_stuck[..each(1021, 1022, 1023)])
+
+    expect result.exit_code == 3
+    expect result.stdout.ends_with("B is too little to test. It takes at least 256 words.\n")
+    expect run_command("", input: top_bit_stuck).exit_code == 1
+    expect run_command("", input: samples.good(256)).exit_code == 0
+  })
+}
+
 test "it reports the length at which trouble first appears" with scenarios {
   with_tool(() => {
     input =
