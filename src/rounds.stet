@@ -90,7 +90,7 @@ pub spec fn are_tests_of(tests: [Test], plan: Plan, totals: Tallies) -> Bool {
     }
 }
 
-// Two harms, stated of the input itself. First, a bit that never changes never passes for balance.
+// Three harms, stated of the input itself. First, a bit that never changes fails or skips balance.
 pub proof fn stuck_bit_never_passes(
   round: Round,
   tests: [Test],
@@ -106,7 +106,27 @@ pub proof fn stuck_bit_never_passes(
   tallies.stuck_bit_hits_all_or_none(position, round.width, input, 8 * round.bytes)
 }
 
-// Second, pooling can't hide a position that has too little data.
+// Second, a length with such a bit never earns the generator a pass, whatever its other tests say.
+pub proof fn stuck_bit_earns_no_pass(
+  round: Round,
+  plan: Plan,
+  totals: Tallies,
+  input: [u8],
+  position: Position,
+) {
+  require plan.measures.has(:balance), round.width == plan.width, position < plan.width
+  require totals.are_of(plan, input, round.bytes), are_tests_of(round.tests, plan, totals)
+  require tallies.never_changes(position, plan.width, input, 8 * round.bytes)
+  claim round.outcome().has_failed or not round.outcome().has_passed
+
+  if plan.measures.find(:balance) is some(index) {
+    tests = round.tests[index * (1 + plan.width)..][..1 + plan.width]
+    stuck_bit_never_passes(round, tests, totals.rows[index], input, position)
+    prove tests[1 + position] == round.tests[index * (1 + plan.width) + 1 + position]
+  }
+}
+
+// Third, pooling can't hide a position that has too little data.
 pub proof fn pooled_test_needs_every_position(
   round: Round,
   tests: [Test],
