@@ -9,11 +9,11 @@
 
 ## Rules that must always hold
 1. Every tally is what I'd get by counting one bit at a time, wherever the blocks happen to end.
-2. A test that has too little data is marked as skipped, and never as passed. If every test was
-   skipped, I'm not told that my generator passed.
+2. A test that has too little data is marked as skipped, and never as passed. I'm not told that my
+   generator passed unless every bit position had enough data to be tested for balance.
 3. Every failure is judged against a limit that allows for the number of tests, so a good generator
    isn't condemned just because many were tried.
-4. A bit that never changes never passes the balance test.
+4. A bit that never changes never passes the balance test, and nor does its generator pass overall.
 5. I'm told the first length at which a test failed, and passing later doesn't clear it.
 6. The bit positions that I'm told are involved are just those whose own tests failed, and
    those that these tests compared them with.

@@ -100,7 +100,9 @@ in src/tallies.stet. A *tile* is 4 KiB of input.
   single position has failed, unless it's told to keep going, and otherwise only at `--max-bytes`,
   at an error, or when it gets less input than it asked for.
 - The overall verdict is a failure exactly when some test failed at some length, and otherwise it's
-  a pass only if some test passed. The first trouble is the earliest length with a failed test.
+  a pass exactly when, at some length, a test passed and no position was skipped for balance. So a
+  length with a bit that never changes earns no pass.
+- The first trouble is the earliest length with a failed test.
 - The positions involved are exactly those that the failed tests of single positions looked at.
 - The exit code is 0, 1 or 3 as the verdict says, and 2 if the input couldn't be read or the report
   couldn't be written.

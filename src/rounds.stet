@@ -49,19 +49,26 @@ pub fn Round.tried(self) -> Size { @tests.count(test => @verdict(test) != :skipp
 pub fn Round.has(self, verdict: Verdict) -> Bool { @tests.any(test => @verdict(test) == verdict) }
 
 // What's remembered of every round. Its tests take half a megabyte, so they aren't all kept.
+//
+// An unfinished word can give some positions enough data and not others. So `has_passed` says that
+// some test passed, and also that no position was skipped for balance.
 pub data Outcome { bytes: Size, limit: Limit, tried: Size, has_failed: Bool, has_passed: Bool }
 
 fn Round.outcome(self) -> Outcome {
   claim result.bytes == @bytes and result.limit == @limit and result.tried == @tried()
   claim result.has_failed == any test in @tests { @verdict(test) == :failed }
-  claim result.has_passed == any test in @tests { @verdict(test) == :passed }
+  claim result.has_passed
+    == ((any test in @tests { @verdict(test) == :passed }) and every test in @tests {
+      if test.measure is :balance { @verdict(test) != :skipped }
+    })
 
   Outcome {
     bytes: @bytes,
     limit: @limit,
     tried: @tried(),
     has_failed: @has(:failed),
-    has_passed: @has(:passed),
+    has_passed: @has(:passed)
+      and not @tests.any(test => test.measure is :balance and @verdict(test) == :skipped),
   }
 }
 
