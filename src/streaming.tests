@@ -1,4 +1,5 @@
 import random
+import sim
 import system { FakeStdin }
 import ./measures { Plan }
 import ./model
@@ -20,4 +21,36 @@ test "no job is lost or counted twice as cores poll, sleep and wake" {
     (differences, _) = stream.count_up_to(arrangement, 1 << 20)
     expect Tallies.of(plan, bytes.size, differences) == expected
   })
+}
+
+// Unlike a FakeStdin, this doesn't copy what's left of its input on each read.
+type EndlessZeros {}
+
+EndlessZeros is Stdin {
+  forward open_file, stat_file
+
+  fn read(self, max_bytes: Int) -> Stdin.read { :ok(List.filled(max_bytes, 0)) }
+
+  fn read_into(self, edit into: [u8]) -> Stdin.read_into {
+    into.fill(0)
+    :ok(into.size)
+  }
+}
+
+// Returns what's allocated to read 3 MiB more, once the window is full.
+fn allocated_to_read_on(lag_bytes: Size) -> Int {
+  arrangement = Arrangement.new(Plan { width: 8, measures: [:agreement(8 * lag_bytes)] })
+  with Stdin = EndlessZeros {} {
+    var held = some(Stream.new(:piped, arrangement, 128 << 10).count_up_to(arrangement, 4 << 20).1)
+    sim.bytes_allocated(() => {
+      stream = held.take() else panic("this runs once")
+      _ = stream.count_up_to(arrangement, 7 << 20)
+    })
+  }
+}
+
+test "on one core, a long lag's input is held once" {
+  cores.at_most(1)
+
+  expect allocated_to_read_on(2 << 20) < 1 << 20
 }
