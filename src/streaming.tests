@@ -49,8 +49,10 @@ fn allocated_to_read_on(lag_bytes: Size) -> Int {
   }
 }
 
-test "on one core, a long lag's input is held once" {
-  cores.at_most(1)
+// Each core's counters take about 70 KB, and any more than that is a second copy of the input.
+test "once the window is full, its chunks are reused, whatever the lag and the number of cores" {
+  core_count = each(1..=4)
+  cores.at_most(core_count)
 
-  expect allocated_to_read_on(2 << 20) < 1 << 20
+  expect allocated_to_read_on(each(1, 300_001, 2 << 20)) < core_count * 100_000 + (128 << 10)
 }
