@@ -69,6 +69,9 @@ pub fn Stream.count_up_to(
   polls = @polls
   desk = Handover { stream: self, total: Differences.new(arrangement) }
   with Jobs = queue.Queue<Job>.new(queued_per_core * core_count), Desk = take desk {
+    // With no other core to take it, a queued job would hold on to its history until the goal.
+    if core_count == 1 { queue.close(jobs) }
+
     cores.each(core_count, core => {
       var counted = Counting.new(arrangement)
       if core == 0 {
@@ -135,7 +138,7 @@ fn Stream.advance(edit self, goal: Size) -> Bool {
   @window.advance(goal, (_, edit buffer) => @source.fill(edit buffer))
 }
 
-// Queues a job, or does it here if the other cores have fallen behind.
+// Queues a job, or does it here if there are no other cores, or they've fallen behind.
 fn hand_out(
   arrangement: Arrangement,
   window: Window,
