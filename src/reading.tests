@@ -1,5 +1,5 @@
 import random
-import system { FakeDisk, FakeStdin }
+import system { FakeDisk, FakeStdin, FsError }
 import ./measures { Distance, Width }
 import ./model
 import ./popcount { tile_bytes }
@@ -69,6 +69,16 @@ test "a read that fails isn't taken for the end of the input" {
     reason: :other,
     ..,
   }
+}
+
+test "a pipe's failure is passed on for any reason, even once other cores have jobs" (
+  reason: FsError,
+) {
+  for _ in 0..each(0, 1, 5) { Stdin.read_into.answer_next(:ok(tile_bytes)) }
+  Stdin.read_into.answer_next(:failed(reason))
+  plan = Plan { width: 8, measures: [:balance] }
+
+  expect Input.open(none, plan, tile_bytes).count_up_to(1 << 20) fails io.Error { .. }
 }
 
 // With chunks of one tile, this is enough for several spans.

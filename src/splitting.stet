@@ -77,6 +77,7 @@ fn spans(from: Size, to: Size, chunk_bytes: ChunkSize, core_count: Size) -> List
 
 fn Split.count_span(self, arrangement: Arrangement, span: Span) -> Differences {
   claim never uses files except [files.read]
+  claim if succeeds { io.File.read_at never failed }
   claim every contents: List<u8> {
     if succeeds and io.holds(@file.name, contents) {
       result.are_of_tiles(arrangement, contents, span.from, span.to)
@@ -85,7 +86,7 @@ fn Split.count_span(self, arrangement: Arrangement, span: Span) -> Differences {
 
   var window = @window_before(arrangement, span.from), counted = Counting.new(arrangement)
   while window.end < span.to {
-    invariant window.end <= span.to
+    invariant window.end <= span.to and io.File.read_at never failed
     invariant every contents: List<u8> {
       if io.holds(@file.name, contents) {
         window.is_part_of(contents)
@@ -110,7 +111,7 @@ fn Split.count_span(self, arrangement: Arrangement, span: Span) -> Differences {
 
 // Returns a window that ends at `at`, and has the history that the tile there needs.
 fn Split.window_before(self, arrangement: Arrangement, at: Size) -> Window {
-  claim if succeeds { result.end == at }
+  claim if succeeds { result.end == at and io.File.read_at never failed }
   claim every contents: List<u8> {
     if succeeds and io.holds(@file.name, contents) { result.is_part_of(contents) }
   }
@@ -122,7 +123,10 @@ fn Split.window_before(self, arrangement: Arrangement, at: Size) -> Window {
 }
 
 fn Split.read_up_to(self, edit window: Window, goal: Size) {
-  claim if succeeds { window.end == max(old window.end, goal) }
+  claim if succeeds {
+    window.end == max(old window.end, goal) and io.File.read_at never failed
+  }
+
   claim every contents: List<u8> {
     if succeeds and io.holds(@file.name, contents) and (old window).is_part_of(contents) {
       window.is_part_of(contents)
@@ -134,6 +138,7 @@ fn Split.read_up_to(self, edit window: Window, goal: Size) {
 
 fn Split.advance(self, edit window: Window, goal: Size) {
   claim old window.end <= window.end <= goal
+  claim if succeeds { io.File.read_at never failed }
   claim every contents: List<u8> {
     if succeeds and io.holds(@file.name, contents) and (old window).is_part_of(contents) {
       window.is_part_of(contents)

@@ -101,6 +101,7 @@ fn Stream.lead(edit self, arrangement: Arrangement, goal: Size, edit counted: Co
   claim if succeeds { have_jobs_reached(first, last_edge(@window.end)) }
 
   // It only stops short of its goal if the input has ended.
+  claim if succeeds { Source.fill never failed }
   claim if succeeds and @window.end < goal {
     any Source.fill(_, buffer) returned size { size < buffer.size }
   }
@@ -209,6 +210,9 @@ fn read_piped(edit buffer: [u8]) -> Size {
 }
 
 fn read_buffered(edit reader: io.Reader, edit buffer: [u8]) -> Size {
+  require buffer.size > 0
+  claim if succeeds and result == 0 { io.Reader.fill(_, 1) returned 0 }
+
   size = min(reader.fill(1), buffer.size)
   buffer[..size].copy_from(reader.buffered()[..size])
   reader.skip(size)

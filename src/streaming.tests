@@ -1,6 +1,6 @@
 import random
 import sim
-import system { FakeStdin }
+import system { FakeStdin, FsError }
 import ./measures { Plan }
 import ./model
 import ./tallies { Tallies }
@@ -21,6 +21,31 @@ test "no job is lost or counted twice as cores poll, sleep and wake" {
     (differences, _) = stream.count_up_to(arrangement, 1 << 20)
     expect Tallies.of(plan, bytes.size, differences) == expected
   })
+}
+
+// A named pipe or a device is read through a Reader, as standard input is here.
+test "a Reader's pieces are joined in order, and its failure isn't taken for the end" (
+  cuts: [u8; 6],
+  failure: FsError?,
+) {
+  var rng = random.new(8), input = List<u8>()
+  for number, cut in cuts {
+    piece = rng.bytes(1 + 9 * Int(cut))
+    Stdin.after(1s * (number + 1), piece)
+    input.extend(piece)
+  }
+
+  arrangement = Arrangement.new(Plan { width: 8, measures: [:balance] })
+  stream = Stream.new(:other(io.stdin()), arrangement, 4 * tile_bytes)
+  (_, read) = stream.count_up_to(arrangement, input.size)
+  for at, byte in input { expect read.window.bytes(at, at + 1) == [byte] }
+
+  if failure is some(reason) {
+    Stdin.read_into.answer_next(:failed(reason))
+    expect read.count_up_to(arrangement, 1 << 20) fails io.Error { .. }
+  } else {
+    expect read.count_up_to(arrangement, 1 << 20).1.window.end == input.size
+  }
 }
 
 // Unlike a FakeStdin, this doesn't copy what's left of its input on each read.
