@@ -26,7 +26,7 @@ fn Round.new(
   take tests: List<Test>,
 ) -> Round {
   claim result.bytes == bytes and result.width == width and result.tests == old tests
-  claim result.limit.allows_for(odds, number, result.tried())
+  claim result.limit.just_allows_for(odds, number, result.tried())
 
   tried = tests.count(test => verdicts.has_enough_data(test.tally, test.positions_covered(width)))
   Round { bytes, width, tests, limit: Limit.adjusted(odds, number, tried) }
@@ -190,9 +190,9 @@ pub type Inspection {
   pub readonly last: Round? = none,
   pub readonly first_failed: Round? = none,
 }
-  // Every round's limit allows for its own tests, and for the rounds before it.
+  // Every round's limit allows for its own tests, and for the rounds before it, but no more.
   claim every index, outcome in @outcomes {
-    outcome.limit.allows_for(@odds, index + 1, outcome.tried)
+    outcome.limit.just_allows_for(@odds, index + 1, outcome.tried)
   }
 
   // The round that's kept as the first to fail is the earliest that did.

@@ -26,10 +26,7 @@ pub data Limit { strictness: Strictness }
 // Round n may use 1/(n(n+1)) of the chance of a false alarm, since those shares add up to less than
 // 1 however long the input is. Its tests get equal parts of that.
 pub fn Limit.adjusted(odds: Odds, round: RoundNumber, tests: Size) -> Limit {
-  // The limit is strict enough for that share, and the next looser one isn't.
-  claim result.allows_for(odds, round, tests)
-  claim result.strictness == 1
-    or not Limit { strictness: result.strictness - 1 }.allows_for(odds, round, tests)
+  claim result.just_allows_for(odds, round, tests)
 
   needed = 2 * i128(odds) * (round * (round + 1)) * tests
   var strictness = 1, power: i128 = 2
@@ -53,6 +50,14 @@ spec fn power_of_two(n: Int) -> Int {
 // Says that tests * (2 / 2^strictness) <= 1 / (odds * round * (round + 1)).
 pub spec fn Limit.allows_for(self, odds: Int, round: Int, tests: Int) -> Bool {
   2 * odds * (round * (round + 1)) * tests <= power_of_two(@strictness)
+}
+
+// Says that the limit is strict enough, and the next looser one isn't. One that was stricter than
+// it had to be would let a faulty generator pass.
+pub spec fn Limit.just_allows_for(self, odds: Int, round: Int, tests: Int) -> Bool {
+  @allows_for(odds, round, tests)
+    and (@strictness == 1
+      or not Limit { strictness: @strictness - 1 }.allows_for(odds, round, tests))
 }
 
 // `positions` is the number of bit positions that went into the tally.
