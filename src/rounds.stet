@@ -3,6 +3,8 @@ import ./measures { Measure, Plan, Position, Width }
 import ./tallies { Tallies, Tally }
 import ./verdicts { Limit, Odds, RoundNumber, Verdict }
 
+part proofs/rounds
+
 // One measure at one position. If the position is none, the test pools them all, which finds a
 // faint and widespread fault sooner.
 pub data Test { measure: Measure, position: Position?, tally: Tally }
@@ -204,6 +206,18 @@ pub type Inspection {
     }
     none => every outcome in @outcomes { not outcome.has_failed }
   }
+
+// The harm that the limits are there to prevent. However many lengths are tried, the bounds on all
+// their tests' chances of a false alarm add up to less than 1 in `odds`.
+pub proof fn false_alarms_stay_within_odds(inspection: Inspection) {
+  claim inspection.odds * risk_of(inspection.outcomes) < verdicts.power_of_two(128)
+
+  risks_add_up(inspection.outcomes, inspection.odds)
+}
+
+spec fn risk_of(outcomes: [Outcome]) -> Int {
+  outcomes.sum(outcome => outcome.limit.risk(outcome.tried))
+}
 
 pub fn Inspection.new(take plan: Plan, odds: Odds) -> Inspection { Inspection { plan, odds } }
 

@@ -6,6 +6,8 @@
 // 2 / 2^strictness. All of it is done in whole numbers, so no verdict depends on rounding.
 import ./tallies { Tally }
 
+part proofs/verdicts
+
 // A test needs this many trials at each position that it covers.
 pub const min_trials = 256
 
@@ -43,7 +45,9 @@ pub fn Limit.adjusted(odds: Odds, round: RoundNumber, tests: Size) -> Limit {
   Limit { strictness }
 }
 
-spec fn power_of_two(n: Int) -> Int {
+pub spec fn power_of_two(n: Int) -> Int {
+  claim result > 0
+
   if n <= 0 { 1 } else { 2 * power_of_two(n - 1) }
 }
 
@@ -59,6 +63,9 @@ pub spec fn Limit.just_allows_for(self, odds: Int, round: Int, tests: Int) -> Bo
     and (@strictness == 1
       or not Limit { strictness: @strictness - 1 }.allows_for(odds, round, tests))
 }
+
+// Hoeffding's bound on the chance that any of so many tests raises a false alarm, in 2^128ths.
+pub spec fn Limit.risk(self, tests: Int) -> Int { tests * 2 * power_of_two(128 - @strictness) }
 
 // `positions` is the number of bit positions that went into the tally.
 pub fn has_enough_data(tally: Tally, positions: Size) -> Bool {
