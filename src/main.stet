@@ -76,6 +76,15 @@ spec fn is_settled(inspection: Inspection, options: Options) -> Bool {
 
 // Each round is written as soon as it's known, since the input may never end.
 fn run_rounds(options: Options) -> Inspection {
+  // It reads the input that was named, and takes the standard measures and every --lag.
+  claim before Input.open(path, opened_for, _) {
+    identical(path, options.file?.path())
+      and opened_for == Plan.new(options.word_bits, options.lags)
+  }
+
+  // Every round is written.
+  claim if succeeds { io.write_stdout.calls.size == result.outcomes.size }
+
   // It asks for each length in turn.
   claim before Input.count_up_to(_, goal) {
     goal == goal_of_round(options, Inspection.add_round.calls.size)
@@ -121,6 +130,7 @@ fn run_rounds(options: Options) -> Inspection {
     invariant inspection.plan.width == options.word_bits and inspection.odds == options.odds
     invariant input.plan == inspection.plan
     invariant Inspection.add_round.calls.size == inspection.outcomes.size
+    invariant io.write_stdout.calls.size == inspection.outcomes.size
     invariant input.bytes_read == (inspection.outcomes.last()?.bytes else 0)
     invariant every Input.count_up_to returned counted { counted.1.bytes_read <= input.bytes_read }
     invariant every index, outcome in inspection.outcomes {

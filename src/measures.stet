@@ -41,30 +41,77 @@ pub fn Measure.partner(self, position: Position, width: Width) -> Position {
 // The measures to take, in order of distance.
 pub data Plan { width: Width, measures: List<Measure> }
 
+// Says that agreement is always measured at this distance in bits.
+spec fn is_standard(distance: Int, width: Width) -> Bool {
+  words = distance / width
+  2 <= distance <= 2 * width or (distance % width == 0 and (3 <= words <= 32 or is_long_lag(words)))
+}
+
+spec fn is_long_lag(words: Int) -> Bool {
+  words is 64 | 128 | 256 | 512 | 1024 | 2048 | 4096 | 8192 | 16_384 | 32_768 | 65_536
+}
+
 pub fn Plan.new(width: Width, extra_lags: [Lag] = []) -> Plan {
   claim result.width == width
   claim result.measures.has(:balance) and result.measures.has(:transitions)
   claim every extra in extra_lags { result.measures.has(:agreement(extra * width)) }
+  claim every distance: Distance {
+    result.measures.has(:agreement(distance))
+      == (is_standard(distance, width) or any extra in extra_lags { distance == extra * width })
+  }
+
+  var distances = standard_distances(width)
+  distances.append(extra_lags.map(extra => extra * width))
+  spec unsorted = distances
+  prove every distance: Distance {
+    unsorted.has(distance)
+      == (is_standard(distance, width) or any extra in extra_lags { distance == extra * width })
+  }
+
+  distances.sort()
+  distances.dedup()
+  prove every distance: Distance { distances.has(distance) == unsorted.has(distance) }
+
+  var measures: List<Measure> = [:balance, :transitions]
+  for done, distance in distances {
+    invariant every each: Distance {
+      measures.has(:agreement(each)) == distances[..done].has(each)
+    }
+
+    measures.push(:agreement(distance))
+  }
+
+  Plan { width, measures }
+}
+
+fn standard_distances(width: Width) -> List<Distance> {
+  claim every distance: Distance { result.has(distance) == is_standard(distance, width) }
 
   // These distances pair each bit with every bit of its own word and of the word before.
   var distances = List<Distance>()
   for distance in 2..2 * width { distances.push(distance) }
 
   // The longer ones pair it with its own position. Powers of two show up short periods.
-  for lag in 2..=every_lag_up_to { distances.push(lag * width) }
+  for lag in 2..every_lag_up_to + 1 {
+    invariant every each: Distance {
+      distances.has(each) == (is_standard(each, width) and each < lag * width)
+    }
+
+    distances.push(lag * width)
+  }
+
   var lag = 2 * every_lag_up_to
   while lag <= longest_standard_lag {
+    invariant is_long_lag(lag) or lag == 2 * longest_standard_lag
+    invariant every each: Distance {
+      distances.has(each) == (is_standard(each, width) and each < lag * width)
+    }
+
     distances.push(lag * width)
     lag *= 2
   }
 
-  for extra in extra_lags { distances.push(extra * width) }
-  distances.sort()
-  distances.dedup()
-
-  var measures: List<Measure> = [:balance, :transitions]
-  for distance in distances { measures.push(:agreement(distance)) }
-  Plan { width, measures }
+  distances
 }
 
 // Returns how many bytes of earlier input the measures look back over.
