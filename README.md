@@ -55,8 +55,11 @@ A good generator that never ends is read for ever, unless you give `--max-bytes`
 
 Each of these measures is tested at every bit position, and once more with the positions pooled. A
 test needs 256 trials at each position that it covers. The lengths begin at 512 words and double,
-and the last is the whole input. A failed comparison involves both of its bits. A *suspect* is a
-position that's within the limit on a failed measure, but wouldn't be at twice the length.
+and the last is the whole input. A failed comparison involves both of its bits.
+
+A *suspect* is any other position in a test that passed by a failed measure, but got over 1/√2, or
+about 71%, of the way to the limit. That's a hint and not a verdict: beside a stuck bit, chance alone
+names a suspect in about 1 run in 25.
 
 A test at the nth length gets a chance of a false alarm of at most 1 / (odds × n(n+1) × the tests
 tried at that length). Hoeffding's inequality turns that into the limit.

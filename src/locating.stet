@@ -1,5 +1,5 @@
 // Finds the bit positions behind a round's failures.
-import ./measures { Position, Width }
+import ./measures { Measure, Position, Width }
 import ./rounds { Round, Test }
 
 // A comparison can't tell which of its two bits is at fault, so it involves both. A pooled test
@@ -45,18 +45,54 @@ pub spec fn is_traced(round: Round) -> Bool {
   any test in round.tests { test.position is not none and round.verdict(test) == :failed }
 }
 
-// Returns the other positions that look bad by a measure that has failed, and would fail too if
-// they went on as they are for twice the length. When several bits share a fault, only the
-// unluckiest may have crossed the limit so far.
+// Says that a test has passed, but is over 1/sqrt(2) of the way to the limit.
+spec fn has_barely_passed(round: Round, test: Test) -> Bool {
+  excess = 2 * test.tally.hits - test.tally.trials
+  round.verdict(test) == :passed
+    and 2000 * (excess * excess) > 1387 * round.limit.strictness * test.tally.trials
+}
+
+spec fn has_failed_by(round: Round, measure: Measure) -> Bool {
+  any test in round.tests { test.measure == measure and round.verdict(test) == :failed }
+}
+
+spec fn is_close_call(round: Round, test: Test) -> Bool {
+  has_barely_passed(round, test) and has_failed_by(round, test.measure)
+}
+
+// Returns the other positions that a close call looked at. When several bits share a fault, only
+// the unluckiest may have crossed the limit so far.
 pub fn suspects(round: Round) -> List<Position> {
-  failed_measures = Set.of(failures(round).map(test => test.measure))
-  close_calls = round.tests.filter(test => {
-    if round.verdict(test) != :passed or not failed_measures.has(test.measure) { return false }
-    round.verdict(Test { ..test, tally: test.tally.plus(test.tally) }) == :failed
-  })
+  claim every position in 0..round.width {
+    result.has(position)
+      == (not involved(round).has(position) and any test in round.tests {
+        is_close_call(round, test) and involves(test, position, round.width)
+      })
+  }
 
   known = involved(round)
-  positions_in(close_calls, round.width).filter(position => not known.has(position))
+  positions_in(close_calls(round), round.width).filter(position => not known.has(position))
+}
+
+fn close_calls(round: Round) -> List<Test> {
+  claim every test in result { round.tests.has(test) and is_close_call(round, test) }
+  claim every test in round.tests {
+    if is_close_call(round, test) { result.has(test) }
+  }
+
+  failed_measures = Set.of(failures(round).map(test => test.measure))
+  prove every test in round.tests {
+    failed_measures.has(test.measure) == has_failed_by(round, test.measure)
+  }
+
+  round.tests.filter(test => failed_measures.has(test.measure) and is_near_limit(round, test))
+}
+
+fn is_near_limit(round: Round, test: Test) -> Bool {
+  claim result == has_barely_passed(round, test)
+
+  round.verdict(test) == :passed
+    and round.verdict(Test { ..test, tally: test.tally.plus(test.tally) }) == :failed
 }
 
 fn positions_in(tests: [Test], width: Width) -> List<Position> {
