@@ -6,6 +6,10 @@
 - The spec doesn't say how to allow for the number of tests when the input's length isn't known in
   advance. Here the nth length gets 1/(n(n+1)) of the chance of a false alarm, and shares it equally
   among its tests. So a verdict at one length never depends on how much data follows.
+- The spec doesn't say what a run is as a whole when some tests are skipped. Here it can pass, even
+  if a skipped test is a `--lag` that was asked for. The alternative is to exit with 3 then.
+- The spec doesn't say how much input to expect. A generator that dies early looks finished, so what
+  it wrote can pass, even if that's less than `--max-bytes`. The alternative is to call that an error.
 
 ## Rules that must always hold
 1. Every tally is what I'd get by counting one bit at a time, wherever the blocks happen to end.
@@ -27,5 +31,7 @@
 - A run can pass although some tests were skipped. The report says how many.
 - If the input can't be read to its end or the output can't be written, it exits with 2 and gives no
   overall verdict.
-- A file is read as far as it went when it was opened. If it shrinks meanwhile, that's an error.
+- A file is read as far as it went when it was opened. If it shrinks meanwhile, that's an error,
+  which says "it's busy".
+- With `--max-bytes`, a named pipe or a device may be read up to 64 KiB further than is counted.
 - If a check of its own counting fails, it stops with exit code 101 and gives no overall verdict.

@@ -76,7 +76,8 @@ takes three or four times as long.
 | 32 bits | 4.0 s, 7 MB | 4.4 s, 9 MB |
 | 64 bits | 5.6 s, 10 MB | 6.0 s, 11 to 15 MB |
 
-A `--lag` holds that much input in memory. If that's up to 4 MiB of a file, each core has a copy.
+A `--lag` holds that much input in memory, or all of the input if that's less. If the lag is up to
+4 MiB of a file, each core has a copy.
 
 ## What's checked
 Every proof is about calls that return. That the program never panics isn't proved.
@@ -89,16 +90,20 @@ in src/tallies.stet. A *tile* is 4 KiB of input.
 - A file's spans cover a range of tiles once. Each span's counts are those of what the file holds
   there, provided that nothing changes the file meanwhile.
 - A pipe's jobs cover each tile that was read once. Each is either queued with the bytes that were
-  read or counted on the spot. A short read or a failed one is never taken for the end.
+  read or counted on the spot.
+- The core that reads never takes a short read for the end of a pipe, or goes on after a failed read.
 - At each length, wherever it falls in a tile, every position's trials and hits equal the bit-by-bit
   count, provided that the cores hand back the latest bytes and the sum of their spans or jobs.
 
 **Proved of the verdicts:**
+- The measures are balance, transitions, and agreement at just the distances above and each `--lag`.
 - A length has a test for each measure at each position, with that position's tally, and a pooled
   one with their sums. It has no others.
 - A test is skipped exactly when a position that it covers has fewer than 256 trials. Any other test
   fails exactly when it's over its length's limit. A bit that never changes never passes for balance.
-- Every length's limit is as strict as the formula above asks, for the number of tests tried there.
+- Every length's limit is as strict as the formula above asks, for the number of tests tried there,
+  and is the loosest that is, in steps that each halve the chance. Over all the lengths, those
+  chances add up to less than 1 in `--odds`.
 - The lengths begin at 512 words and double, and the last is all that was read. It stops once a
   single position has failed, unless it's told to keep going, and otherwise only at `--max-bytes`,
   at an error, or when it gets less input than it asked for.
@@ -106,24 +111,27 @@ in src/tallies.stet. A *tile* is 4 KiB of input.
   a pass exactly when, at some length, a test passed and no position was skipped for balance. So a
   length with a bit that never changes earns no pass.
 - The first trouble is the earliest length with a failed test.
-- The positions involved are exactly those that the failed tests of single positions looked at.
-- The exit code is 0, 1 or 3 as the verdict says, and 2 if the input couldn't be read or the report
-  couldn't be written.
+- The positions involved are exactly those that the failed tests of single positions looked at,
+  and the suspects are exactly those described above.
+- The exit code is 0, 1 or 3 as the verdict says. It's 2 if the input couldn't be opened, the cores
+  hand back a failure, or the report couldn't be written.
 
 **Checked at run time.** If one of these fails, the program panics and gives no overall verdict:
 - Each run of tiles comes with all the earlier input that its measures need. That this much is
   enough is proved.
 - At each length, the bytes that the cores have counted add up to the bytes that were read, so a
-  lost or repeated span or job is caught.
-- Reading goes forward, and never past the length that was asked for.
+  lost or repeated span or job is caught, unless another makes up for it.
+- Counting goes forward, and never past the length that was asked for.
 
 **Only tested:**
-- The passing of spans, jobs and counts between cores, and the joining of a pipe's reads in order.
-  These are simulated with the cores in different orders, slow pipes and failing disks.
+- The passing of spans, jobs, counts and failed reads between cores, and the joining of a pipe's
+  reads in order. These are simulated with the cores in different orders, slow pipes and failing
+  disks.
 - The whole chain at once, since the proofs above are of its separate links. The tallies are compared
   with a plain count on generated inputs, and the built program's with a recount in Python, from
   files and pipes. That takes every measure on up to 13 MiB, and seven of them on 100 MiB. Both
   include a lag that's too long for a file to be split.
 - That fair bits cross the limit no more often than it promises. This rests on Hoeffding's
   inequality, and is compared with the binomial distribution and with runs on a good generator.
-- The list of standard distances, the suspects, reading the options, and the printed text.
+- That a pipe's chunks are reused, so a lag's input is held once, on one to four cores.
+- Reading the options, and the printed text. That something is written for each length is proved.
