@@ -91,7 +91,7 @@ in src/tallies.stet. A *tile* is 4 KiB of input.
   there, provided that nothing changes the file meanwhile.
 - A pipe's jobs cover each tile that was read once. Each is either queued with the bytes that were
   read or counted on the spot.
-- The core that reads never takes a short read for the end of a pipe, or goes on after a failed read.
+- The core that reads never takes a short read or a failed one for the end of a pipe.
 - At each length, wherever it falls in a tile, every position's trials and hits equal the bit-by-bit
   count, provided that the cores hand back the latest bytes and the sum of their spans or jobs.
 

@@ -131,7 +131,6 @@ pub proof fn stuck_bit_earns_no_pass(
   if plan.measures.find(:balance) is some(index) {
     tests = round.tests[index * (1 + plan.width)..][..1 + plan.width]
     stuck_bit_never_passes(round, tests, totals.rows[index], input, position)
-    prove tests[1 + position] == round.tests[index * (1 + plan.width) + 1 + position]
   }
 }
 

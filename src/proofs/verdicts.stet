@@ -12,9 +12,10 @@ pub proof fn one_more_risk(limit: Limit, odds: Int, round: Int, tests: Int, earl
   claim odds * (round + 1) * (earlier + limit.risk(tests)) <= round * whole
 
   powers_multiply(limit.strictness, 128 - limit.strictness)
+
+  // Put both risks over the same denominator.
   prove odds * round * (round + 1) * limit.risk(tests) <= whole
   prove odds * round * (round + 1) * earlier <= (round + 1) * (round - 1) * whole
-  prove round * (odds * (round + 1) * (earlier + limit.risk(tests))) <= round * (round * whole)
 }
 
 proof fn powers_multiply(a: Int, b: Int) {
