@@ -71,11 +71,9 @@ test "a read that fails isn't taken for the end of the input" {
   }
 }
 
-test "a pipe's failure is passed on for any reason, even once other cores have jobs" (
-  reason: FsError,
-) {
+test "a pipe's failure is passed on for any reason, even once other cores have jobs" {
   for _ in 0..each(0, 1, 5) { Stdin.read_into.answer_next(:ok(tile_bytes)) }
-  Stdin.read_into.answer_next(:failed(reason))
+  Stdin.read_into.answer_next(:failed(each(FsError.all)))
   plan = Plan { width: 8, measures: [:balance] }
 
   expect Input.open(none, plan, tile_bytes).count_up_to(1 << 20) fails io.Error { .. }

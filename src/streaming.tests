@@ -24,10 +24,7 @@ test "no job is lost or counted twice as cores poll, sleep and wake" {
 }
 
 // A named pipe or a device is read through a Reader, as standard input is here.
-test "a Reader's pieces are joined in order, and its failure isn't taken for the end" (
-  cuts: [u8; 6],
-  failure: FsError?,
-) {
+test "a Reader's pieces are joined in order" (cuts: [u8; 6]) {
   var rng = random.new(8), input = List<u8>()
   for number, cut in cuts {
     piece = rng.bytes(1 + 9 * Int(cut))
@@ -39,13 +36,16 @@ test "a Reader's pieces are joined in order, and its failure isn't taken for the
   stream = Stream.new(:other(io.stdin()), arrangement, 4 * tile_bytes)
   (_, read) = stream.count_up_to(arrangement, input.size)
   for at, byte in input { expect read.window.bytes(at, at + 1) == [byte] }
+  expect read.count_up_to(arrangement, 1 << 20).1.window.end == input.size
+}
 
-  if failure is some(reason) {
-    Stdin.read_into.answer_next(:failed(reason))
-    expect read.count_up_to(arrangement, 1 << 20) fails io.Error { .. }
-  } else {
-    expect read.count_up_to(arrangement, 1 << 20).1.window.end == input.size
-  }
+test "a Reader's failure isn't taken for the end, whatever its reason" {
+  for _ in 0..each(0, 3) { Stdin.read_into.answer_next(:ok(1000)) }
+  Stdin.read_into.answer_next(:failed(each(FsError.all)))
+  arrangement = Arrangement.new(Plan { width: 8, measures: [:balance] })
+  stream = Stream.new(:other(io.stdin()), arrangement, tile_bytes)
+
+  expect stream.count_up_to(arrangement, 1 << 20) fails io.Error { .. }
 }
 
 // Unlike a FakeStdin, this doesn't copy what's left of its input on each read.
