@@ -45,6 +45,8 @@ Skipped for lack of data: 264 tests, starting with agreement at 512 words.
 | `--tallies` | Lists every test as tab-separated values, with distances in bits |
 
 It exits with 0 for a pass, 1 for a failure, 2 for an error, and 3 if there was too little to test.
+A pass needs 256 whole words more than each `--lag`, so that none of its tests is skipped, even if
+it's a standard distance too. With less, a run that finds no trouble exits with 3.
 A good generator that never ends is read for ever, unless you give `--max-bytes`.
 
 ## The tests

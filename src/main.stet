@@ -9,11 +9,12 @@ import ./locating
 import ./measures { Lag, Plan, Width }
 import ./reading { Input }
 import ./report
-import ./rounds { Inspection, length_of_round }
+import ./rounds { Inspection, Request, length_of_round }
 import ./verdicts { Odds, Verdict }
 
 // Tests a random generator's raw binary output, from FILE or standard input.
 // Exits with 0 if it passed, 1 if it failed, 2 on an error, and 3 if there was too little to test.
+// A pass needs 256 words more than each --lag.
 data Options {
   file: cli.FileOrDash?,
   word_bits: Width = 32,  // the size of a little-endian word: 8, 16, 32 or 64
@@ -124,7 +125,7 @@ fn run_rounds(options: Options) -> Inspection {
 
   plan = Plan.new(options.word_bits, options.lags)
   var input = Input.open(options.file?.path(), plan)
-  var inspection = Inspection.new(plan, options.odds)
+  var inspection = Inspection.new(plan, options.odds, Request { lags: options.lags })
 
   loop {
     invariant inspection.plan.width == options.word_bits and inspection.odds == options.odds

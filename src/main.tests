@@ -1,6 +1,7 @@
 // These tests run the real main on a simulated machine.
+import codec
 import random
-import server/scenarios { CommandResult, run_command }
+import server/scenarios { CommandResult, run_command, write_file }
 import ./samples
 
 fn with_tool(scene: fn()) {
@@ -174,5 +175,104 @@ test "errors exit with 2, and give no verdict" with scenarios {
       each("-w 7", "-w 128", "--odds 1", "--lag 0", "-n lots", "-n -1", "good.bin good.bin")
     )
     expect result.exit_code == 2 and result.stdout == ""
+  })
+}
+
+// The tests from here on are about getting no pass for less than was asked for. At these odds, the
+// owner's samples of text can pass for random bytes.
+const lenient: Str = "-w 8 --odds 1000000000000"
+
+fn from_hex(lines: Str) -> List<u8> {
+  codec.from_hex(lines.replace("\n", "")) else panic("the sample is in hex")
+}
+
+const fair_300: List<u8> = from_hex("""
+  73307e73235b4778cdbdd1a15065ca9fc3a2c89551342931dba13836db91765ac2a7795e3778df87d8b469754153dcab
+  c89e4b28dcad2365d1bad1bec38f4d53dbaecaa57a58c893392f5b4cc89cd3b54f457d3bd2bb324bd8bf4777c88c7033
+  475dc484d5af693dd5a1caa1d6a052282e7b307d3070cca3ce9c3424d291c8ba625a787dcb92cf9b287464365f4bd290
+  d99f2c29d689786b474e75434178ce855e5ed4814975d88672764c437e54dd9fde907b294f27ce866b697c75356ecebd
+  307c43275c33d0a87c3937705c3cdf83d780c3a5555bd7ad6b3ad1924220cb9b2e784f243c66d2bad586cdb1db9cca8d
+  332fceb039314c20db86dfb532496850c9b0d4913864346c7e46cfb3cc96cbabc391d69a3f45c6b86268cb99243fdda1
+  cbaad5be536fc78646444b6e
+  """)
+
+fn lenient_report(exit_code: u8, measures: Int, rest: Str) -> CommandResult {
+  stdout = """
+    Testing 8-bit words by {measures} measures. A good generator fails at most 1 run in 1,000,000,000,000.
+    The limit and the worst result are in standard deviations (sd).
+
+                 length   passed   failed  skipped    tried    limit    worst
+    {rest}
+
+    """
+
+  CommandResult { exit_code, stdout }
+}
+
+test "just enough for a lag and for --max-bytes is a pass" with scenarios {
+  with_tool(() => {
+    result = run_command("{lenient} --lag 44 --max-bytes 300", fair_300)
+
+    expect result == lenient_report(0, 59, """
+                    300 B      432        0       99      432     8.41     7.58
+
+      PASSED: no trouble in 300 B (300 words).
+      Skipped for lack of data: 99 tests, starting with agreement at 64 words.
+      """)
+  })
+}
+
+test "a lag that's one word short isn't a pass" with scenarios {
+  with_tool(() => {
+    result = run_command("{lenient} --lag 45", fair_300)
+
+    expect result == lenient_report(3, 59, """
+                    300 B      423        0      108      423     8.41     7.58
+
+      SKIPPED: no trouble in 300 B (300 words), but that is too little for what was asked.
+      Agreement at 45 words takes at least 301 words.
+      Skipped for lack of data: 108 tests, starting with agreement at 45 words.
+      """)
+  })
+}
+
+test "a standard distance can't be skipped once it's named" with scenarios {
+  with_tool(() => {
+    write_file("out.bin", fair_300)
+    result = run_command("{lenient} --lag 64 --lag 2 out.bin")
+
+    expect result == lenient_report(3, 58, """
+                    300 B      423        0       99      423     8.41     7.58
+
+      SKIPPED: no trouble in 300 B (300 words), but that is too little for what was asked.
+      Agreement at 64 words takes at least 320 words.
+      Skipped for lack of data: 99 tests, starting with agreement at 64 words.
+      """)
+  })
+}
+
+test "a lag takes whole words, of any size, and with --tallies too" with scenarios {
+  (width, lag) = (each(8, 16, 32, 64), each(1, 300))
+  input = samples.good(2000)[..(lag + 256) * width / 8]
+
+  with_tool(() => {
+    for (size, is_short) in [(input.size, false), (input.size - 1, true)] {
+      listed = run_command("-w {width} --lag {lag} --tallies", input[..size])
+      skipped = listed.stdout.lines().filter(line => {
+        line.starts_with("{size}\tagreement\t{lag * width}\t") and line.ends_with("\tskipped")
+      })
+
+      expect listed.exit_code == if is_short { 3 } else { 0 }
+      expect skipped.is_empty() == not is_short and not listed.stdout.contains("SKIPPED")
+    }
+  })
+}
+
+test "a lag that --max-bytes leaves no room for isn't a pass" with scenarios {
+  with_tool(() => {
+    result = run_command("good.bin --lag 1 -n 1K")
+
+    expect result.exit_code == 3
+    expect result.stdout.contains("\nAgreement at 1 word takes at least 257 words.\nSkipped for ")
   })
 }

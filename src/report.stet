@@ -42,9 +42,21 @@ pub fn conclusion(inspection: Inspection) -> Text {
   match inspection.verdict() {
     :passed => "\nPASSED: no trouble in {length_and_words(last)}.\n{skipped(last)}"
     :failed => "\n{trouble(inspection)}{skipped(last)}"
+    :skipped if inspection.has_passed_a_round() => "\n{shortfall(inspection)}{skipped(last)}"
     :skipped => "\nSKIPPED: {length(last.bytes)} is too little to test. "
       + "It takes at least {verdicts.min_trials} words.\n"
   }
+}
+
+// Says what was asked for that the input was too short for.
+fn shortfall(inspection: Inspection) -> Text {
+  var text = "SKIPPED: no trouble in {length_and_words(inspection.latest())}, "
+    + "but that is too little for what was asked.\n"
+  for lag in inspection.skipped_lags() {
+    text.add("Agreement at {words(lag)} takes at least {words(rounds.words_needed(lag))}.\n")
+  }
+
+  text
 }
 
 // Explains the first round that failed, and the last round too if the inspection went on.

@@ -1,5 +1,5 @@
 // A round runs every test on the input so far. An inspection is a round at each doubling length.
-import ./measures { Measure, Plan, Position, Width }
+import ./measures { Lag, Measure, Plan, Position, Width }
 import ./tallies { Tallies, Tally }
 import ./verdicts { Limit, Odds, RoundNumber, Verdict }
 
@@ -182,9 +182,21 @@ fn tests_of(plan: Plan, totals: Tallies) -> List<Test> {
   tests
 }
 
+// What the user asked for by name. A run that falls short of it can fail, but can't pass.
+pub data Request { lags: List<Lag> = [] }
+
+// Says that this many bytes are enough for all that was asked for.
+pub spec fn Request.is_met_by(self, bytes: Int, width: Width) -> Bool {
+  every lag in @lags { 8 * bytes >= (lag + 256) * width }
+}
+
+// Returns how many whole words it takes for none of a lag's tests to be skipped.
+pub fn words_needed(lag: Lag) -> Size { lag + verdicts.min_trials }
+
 pub type Inspection {
   pub readonly plan: Plan,
   pub readonly odds: Odds,
+  pub readonly request: Request,
   pub readonly outcomes: List<Outcome> = [],
 
   // The report only explains these two rounds.
@@ -218,7 +230,13 @@ spec fn risk_of(outcomes: [Outcome]) -> Int {
   outcomes.sum(outcome => outcome.limit.risk(outcome.tried))
 }
 
-pub fn Inspection.new(take plan: Plan, odds: Odds) -> Inspection { Inspection { plan, odds } }
+pub fn Inspection.new(
+  take plan: Plan,
+  odds: Odds,
+  take request: Request = Request {},
+) -> Inspection {
+  Inspection { plan, odds, request }
+}
 
 // Judges the tallies of the input's first `bytes` bytes.
 pub fn Inspection.add_round(edit self, bytes: Size, totals: Tallies) {
@@ -228,7 +246,7 @@ pub fn Inspection.add_round(edit self, bytes: Size, totals: Tallies) {
   claim @last is some(round)
     and round.width == @plan.width
     and are_tests_of(round.tests, @plan, totals)
-  claim @plan == old @plan and @odds == old @odds
+  claim @plan == old @plan and @odds == old @odds and @request == old @request
 
   // The first round to fail is kept whole, and is never replaced.
   claim @first_failed
@@ -276,12 +294,28 @@ pub fn Inspection.first_trouble(self) -> Size? {
   @outcomes.find_where(outcome => outcome.has_failed)
 }
 
+// Returns the last length, which is all that was read.
+pub fn Inspection.bytes(self) -> Size { @outcomes.last()?.bytes else 0 }
+
+// Returns the lags that were asked for and are too long to test, each once and shortest first.
+pub fn Inspection.skipped_lags(self) -> List<Lag> {
+  words = @bytes() / (@plan.width / 8)
+  var lags = @request.lags.filter(lag => words < words_needed(lag)).sorted()
+  lags.dedup()
+  lags
+}
+
+// Says whether some length would do for a pass, if nothing more had been asked for.
+pub fn Inspection.has_passed_a_round(self) -> Bool { @outcomes.any(outcome => outcome.has_passed) }
+
 pub fn Inspection.verdict(self) -> Verdict {
   claim (result == :failed) == any outcome in @outcomes { outcome.has_failed }
   claim if result != :failed {
-    (result == :passed) == any outcome in @outcomes { outcome.has_passed }
+    (result == :passed)
+      == ((any outcome in @outcomes { outcome.has_passed })
+        and @request.is_met_by(@bytes(), @plan.width))
   }
 
   if @first_trouble() is not none { return :failed }
-  if @outcomes.any(outcome => outcome.has_passed) { :passed } else { :skipped }
+  if @has_passed_a_round() and @skipped_lags().is_empty() { :passed } else { :skipped }
 }

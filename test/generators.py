@@ -39,6 +39,12 @@ rng = random.Random(1)
 cycle = [rng.getrandbits(32) for _ in range(1 << 16)]
 expect_failure(cycle * 3, "first appears at 512 KiB", "itself from 65,536 words earlier")
 
+# A period that's named can't pass for want of the words to test it.
+cycle = [rng.getrandbits(32) for _ in range(100_003)] * 2
+for words, expected in [(100_125, 3), (100_258, 3), (100_259, 1)]:
+    code, report = inspect(struct.pack(f"<{words}I", *cycle[:words]), "--lag", "100003")
+    assert code == expected and ("takes at least 100,259 words" in report) == (code == 3), report
+
 # Even at odds that are this short, at most 1 good run in 10 may fail.
 codes = [inspect(rng.randbytes(1 << 16), "--odds", "10")[0] for _ in range(100)]
 assert set(codes) <= {0, 1} and sum(codes) <= 10, codes
