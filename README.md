@@ -38,16 +38,23 @@ Skipped for lack of data: 264 tests, starting with agreement at 512 words.
 | Option | What it does |
 |-|-|
 | `-w`, `--word-bits N` | The size of a word: 8, 16, 32 (the default) or 64 |
-| `-n`, `--max-bytes SIZE` | Stops after this much input, such as `64M`, where K is 1,024 |
+| `-n`, `--max-bytes SIZE` | Stops after this much input, such as `64M`, where K is 1,024. Less can't pass |
 | `-k`, `--keep-going` | Reads on after a failure has been traced to a bit position |
 | `--odds N` | Lets a good generator fail at most 1 run in N (1,000 by default) |
 | `--lag WORDS` | Also tests agreement at this distance. It can be repeated |
 | `--tallies` | Lists every test as tab-separated values, with distances in bits |
 
 It exits with 0 for a pass, 1 for a failure, 2 for an error, and 3 if there was too little to test.
-A pass needs 256 whole words more than each `--lag`, so that none of its tests is skipped, even if
-it's a standard distance too. With less, a run that finds no trouble exits with 3.
-A good generator that never ends is read for ever, unless you give `--max-bytes`.
+A run that finds no trouble only passes if it had 256 whole words, and all that you asked for:
+- 256 whole words more than each `--lag`, so that none of its tests is skipped. That includes a
+  `--lag` that's also a standard distance. The standard ones that you didn't name may be skipped.
+- All of `--max-bytes`, from a file or a pipe, so a generator that crashes early doesn't pass.
+
+Otherwise it exits with 3, and the report says what fell short. A failure is a failure however short
+the input was.
+
+Leave out `--max-bytes` to test an input of any length. A good generator that never ends is then
+read for ever.
 
 ## The tests
 - **Balance** counts the ones.

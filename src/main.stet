@@ -14,13 +14,14 @@ import ./verdicts { Odds, Verdict }
 
 // Tests a random generator's raw binary output, from FILE or standard input.
 // Exits with 0 if it passed, 1 if it failed, 2 on an error, and 3 if there was too little to test.
-// A pass needs 256 words more than each --lag.
+// A pass needs 256 words more than each --lag, and all of --max-bytes if that's given.
+// Leave out --max-bytes to test an input of any length.
 data Options {
   file: cli.FileOrDash?,
   word_bits: Width = 32,  // the size of a little-endian word: 8, 16, 32 or 64
   odds: Odds = 1000,      // let a good generator fail at most 1 run in N
   lags: List<Lag>,        // also test agreement at this many words, such as a suspected period
-  max_bytes: ByteCount?,  // stop after this much input, such as 4096, 64M or 1G
+  max_bytes: ByteCount?,  // test this much input, such as 4096, 64M or 1G, and no less for a pass
   keep_going: Bool,       // don't stop once a failure has been traced to a bit position
   tallies: Bool,          // list every test as tab-separated values, in place of the report
 }
@@ -124,8 +125,9 @@ fn run_rounds(options: Options) -> Inspection {
   }
 
   plan = Plan.new(options.word_bits, options.lags)
+  request = Request { lags: options.lags, max_bytes: options.max_bytes?.bytes }
   var input = Input.open(options.file?.path(), plan)
-  var inspection = Inspection.new(plan, options.odds, Request { lags: options.lags })
+  var inspection = Inspection.new(plan, options.odds, request)
 
   loop {
     invariant inspection.plan.width == options.word_bits and inspection.odds == options.odds

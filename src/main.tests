@@ -196,6 +196,30 @@ const fair_300: List<u8> = from_hex("""
   cbaad5be536fc78646444b6e
   """)
 
+const fair_512: List<u8> = from_hex("""
+  c7a77956dca07c6dd399cfbac6a2c5807e67ce88435057416e2272562e4ddfb6c5847d2ccca54f4cceb66928cbb05b6c
+  dd8c7c40d2aa6c20d1bb7726d1bc526ed490525bd5a246673e4e336fcc93445f4775d3ae4d7b77472e78cab2d1817747
+  d6bf6f37da8ccfa87b517853dca17867c8ad624cdf9c4444cc9a6e6a7b546941da8c5b207546df90444fcd943e4b3c33
+  c2a74c2ac59b6e496145de8346253b45c7957037d7a54953cf867c59d8bbd39b7c41c9937546d28e7b75c488ccbc6573
+  3638d9a8c393d3aa745f2541d4bc4a7ed3976b2a456a3150377b737bd6a9d9b9576660582a3fd3ba4668d5a76f74c6a5
+  675e7b3fc8847140da90702a72793a67dca66e20da957634637bd4804e73c99a497c3d5cc58c5d3ad79e41204352d19f
+  d4975c347448c9b17761d5874457716b3b60c683ca865750cdb54c35d8b17d5addb9da87407a2b2e354f4e6dc98a6a2c
+  c99b4956cca6dca45d7170692a427848dbabc8b67e6bde87c38652346763cc8a5f55d98c685bd1bacb894823d2a94d34
+  dfadc4b9cbb77940deaf79637b6ad797d4ab7729316d327b2954cf8bd4aa784331773a68cb8825444655dba5ccbfcbbc
+  7040d18b6e5c6f396c294d67d087d4b65368da91cfae7d273c642e7ada907648c8a976605e552f535043df8a497c5f5b
+  de8f5841df857656db8554402254d1a7d5a9527a205bce8d6749c5bf5035476c
+  """)
+
+const ascii_300: List<u8> = from_hex("""
+  2f266c4923772e283432792244765871574c245d603e65365d626b6b6d2c612b3a3047353323546d646e376022466c38
+  656a532d432c2a4244332d392d23293026677a65704054594f79595b674523236f4d283658793f6d686f3a346a442164
+  724d5c5c485945473d482a2620315f3778446a61337362482c3a4d275e4b78706867286f324c445b5e6f295f53744668
+  67577c24474c5c593d5d336c6a7272354d326d5c2a433e4c27445d773f422062274057276a606a6b332046546673553d
+  5f562c3d432172356a48542c24222449792025682d3c60266964316f50374b6d3264772e7a712f6d5d546c46722c675e
+  5a245c3837362b623d623d545e7c2b4778425c3d233646273e2641387d5730742e726d6061684879356744724c63205a
+  6f775b6c3f2734433327392d
+  """)
+
 fn lenient_report(exit_code: u8, measures: Int, rest: Str) -> CommandResult {
   stdout = """
     Testing 8-bit words by {measures} measures. A good generator fails at most 1 run in 1,000,000,000,000.
@@ -274,5 +298,103 @@ test "a lag that --max-bytes leaves no room for isn't a pass" with scenarios {
 
     expect result.exit_code == 3
     expect result.stdout.contains("\nAgreement at 1 word takes at least 257 words.\nSkipped for ")
+  })
+}
+
+test "a file that's one byte short of --max-bytes isn't a pass" with scenarios {
+  with_tool(() => {
+    write_file("out.bin", fair_300)
+    result = run_command("{lenient} --max-bytes 301 out.bin")
+
+    expect result == lenient_report(3, 58, """
+                    300 B      423        0       99      423     8.41     7.58
+
+      SKIPPED: no trouble in 300 B (300 words), but that is too little for what was asked.
+      The input ended before the 301 B of --max-bytes.
+      Skipped for lack of data: 99 tests, starting with agreement at 64 words.
+      """)
+  })
+}
+
+test "nor is a pipe that ends early, just at one of the lengths" with scenarios {
+  with_tool(() => {
+    result = run_command("{lenient} --max-bytes 1G", fair_512)
+
+    expect result == lenient_report(3, 58, """
+                    512 B      450        0       72      450     8.41     7.69
+
+      SKIPPED: no trouble in 512 B (512 words), but that is too little for what was asked.
+      The input ended before the 1 GiB of --max-bytes.
+      Skipped for lack of data: 72 tests, starting with agreement at 512 words.
+      """)
+  })
+}
+
+test "each lag that fell short is listed once, shortest first, and then the size" with scenarios {
+  with_tool(() => {
+    result =
+      run_command("{lenient} --lag 1000 --lag 45 --lag 44 --lag 1000 --max-bytes 1K", fair_300)
+
+    expect result == lenient_report(3, 61, """
+                    300 B      432        0      117      432     8.41     7.58
+
+      SKIPPED: no trouble in 300 B (300 words), but that is too little for what was asked.
+      Agreement at 45 words takes at least 301 words.
+      Agreement at 1,000 words takes at least 1,256 words.
+      The input ended before the 1 KiB of --max-bytes.
+      Skipped for lack of data: 117 tests, starting with agreement at 45 words.
+      """)
+  })
+}
+
+test "a failure is reported as one, however short the input fell" with scenarios {
+  with_tool(() => {
+    result = run_command("{lenient} --lag 1000 --max-bytes 1M", ascii_300)
+
+    expect result == lenient_report(1, 59, """
+                    300 B      385       38      108      423     8.41    17.32
+
+      FAILED: trouble first appears at 300 B (300 words).
+
+      At 300 B, 38 tests fail.
+      Bit positions involved: 7
+      Suspects, still within the limit: 5
+           bit   failed    worst  the worst test
+             7       33    17.32  bit 7 is 1: 0 of 300 (0.000%)
+        pooled        5     8.84  agreement at 31 words: 1,281 of 2,152 (59.526%)
+      Skipped for lack of data: 108 tests, starting with agreement at 64 words.
+      """)
+  })
+}
+
+test "under 256 words, the report only says that there's too little to test" with scenarios {
+  with_tool(() => {
+    result = run_command("{lenient} --lag 1000 --max-bytes 1K", fair_512[..130])
+
+    expect result == lenient_report(3, 59, """
+                    130 B        0        0      531        0        -        -
+
+      SKIPPED: 130 B is too little to test. It takes at least 256 words.
+      """)
+  })
+}
+
+test "--max-bytes is met to the byte, by a file or a pipe, and with --tallies too" with scenarios {
+  (size, exit_code) = each((2048, 0), (4095, 0), (4096, 0), (4097, 3), (8192, 3))
+  command = "-n {size} {each("good.bin", "-")} {each("", "--tallies", "--keep-going")}"
+
+  with_tool(() => {
+    expect run_command(command, input: samples.good(1024)).exit_code == exit_code
+  })
+}
+
+test "with --keep-going, a failure's report is the same when the input falls short" with scenarios {
+  input = samples.words(1024, 1, (word, _) => word | 1)
+
+  with_tool(() => {
+    result = run_command("-k --lag 1024 -n 1M", input)
+
+    expect result.exit_code == 1
+    expect result == run_command("-k --lag 1024", input) and not result.stdout.contains("SKIPPED")
   })
 }

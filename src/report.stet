@@ -56,6 +56,10 @@ fn shortfall(inspection: Inspection) -> Text {
     text.add("Agreement at {words(lag)} takes at least {words(rounds.words_needed(lag))}.\n")
   }
 
+  if inspection.unreached_size() is some(size) {
+    text.add("The input ended before the {length(size)} of --max-bytes.\n")
+  }
+
   text
 }
 

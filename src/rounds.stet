@@ -183,11 +183,12 @@ fn tests_of(plan: Plan, totals: Tallies) -> List<Test> {
 }
 
 // What the user asked for by name. A run that falls short of it can fail, but can't pass.
-pub data Request { lags: List<Lag> = [] }
+pub data Request { lags: List<Lag> = [], max_bytes: Size? = none }
 
 // Says that this many bytes are enough for all that was asked for.
 pub spec fn Request.is_met_by(self, bytes: Int, width: Width) -> Bool {
-  every lag in @lags { 8 * bytes >= (lag + 256) * width }
+  (every lag in @lags { 8 * bytes >= (lag + 256) * width })
+    and if @max_bytes is some(most) { bytes >= most }
 }
 
 // Returns how many whole words it takes for none of a lag's tests to be skipped.
@@ -305,6 +306,12 @@ pub fn Inspection.skipped_lags(self) -> List<Lag> {
   lags
 }
 
+// Returns the size that was asked for, if the input ended before it.
+pub fn Inspection.unreached_size(self) -> Size? {
+  most = try @request.max_bytes
+  if @bytes() < most { most } else { none }
+}
+
 // Says whether some length would do for a pass, if nothing more had been asked for.
 pub fn Inspection.has_passed_a_round(self) -> Bool { @outcomes.any(outcome => outcome.has_passed) }
 
@@ -317,5 +324,6 @@ pub fn Inspection.verdict(self) -> Verdict {
   }
 
   if @first_trouble() is not none { return :failed }
-  if @has_passed_a_round() and @skipped_lags().is_empty() { :passed } else { :skipped }
+  is_all_tested = @skipped_lags().is_empty() and @unreached_size() is none
+  if @has_passed_a_round() and is_all_tested { :passed } else { :skipped }
 }

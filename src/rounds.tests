@@ -39,7 +39,7 @@ test "the lengths double, and the limit rises with them" {
   expect inspection.outcomes.map(round => Int(round.limit.strictness)) == [18, 19, 20, 21]
 }
 
-test "passing later doesn't clear a failure" {
+test "passing later doesn't clear a failure, and nor does falling short" {
   // Bit 0 is fair, then stuck at 1, and then stuck at 0 for long enough to cancel that out.
   input = samples.words(2048, 1, (word, earlier) => match earlier.size {
     512..=1023 => word | 1
@@ -47,7 +47,8 @@ test "passing later doesn't clear a failure" {
     else => word
   })
 
-  var inspection = Inspection.new(Plan { width: 32, measures: [:balance] }, 1000)
+  request = each(Request {}, Request { lags: [5000], max_bytes: 1 << 20 })
+  var inspection = Inspection.new(Plan { width: 32, measures: [:balance] }, 1000, request)
   for _ in 0..3 {
     samples.add_round(edit inspection, input[..inspection.next_length()])
   }

@@ -45,6 +45,12 @@ for words, expected in [(100_125, 3), (100_258, 3), (100_259, 1)]:
     code, report = inspect(struct.pack(f"<{words}I", *cycle[:words]), "--lag", "100003")
     assert code == expected and ("takes at least 100,259 words" in report) == (code == 3), report
 
+# A generator that crashes early looks finished, so only --max-bytes can tell.
+crashed = random.Random(2).randbytes(20_004)
+code, report = inspect(crashed, "--max-bytes", "1G")
+assert code == 3 and "The input ended before the 1 GiB of --max-bytes.\n" in report, report
+assert inspect(crashed)[0] == 0
+
 # Even at odds that are this short, at most 1 good run in 10 may fail.
 codes = [inspect(rng.randbytes(1 << 16), "--odds", "10")[0] for _ in range(100)]
 assert set(codes) <= {0, 1} and sum(codes) <= 10, codes
