@@ -27,6 +27,8 @@
   early end. Under 256 whole words, it only says that there's too little to test.
 - A `--lag` that's at least as long as `--max-bytes`, or as the regular file being read, costs no
   memory. Its tests are still counted and listed as skipped.
+- Standard input counts as a regular file if it's redirected from one, unread and only for reading.
+  Otherwise it counts as a pipe. A file that gives its size as 0, as in /proc, is read to its end.
 - If the input can't be read to its end or the output can't be written, it exits with 2 and gives no
   overall verdict.
 - A file is read as far as it went when it was opened. If it shrinks meanwhile, that's an error,

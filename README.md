@@ -86,7 +86,8 @@ takes three or four times as long.
 | 64 bits | 5.6 s, 10 MB | 6.0 s, 11 to 15 MB |
 
 A `--lag` holds that much input in memory, or all of the input if that's less. If the lag is up to
-4 MiB of a file, each core has a copy.
+4 MiB of a file, each core has a copy. A lag that's at least as long as `--max-bytes`, or as the
+regular file being read, can't have a trial and holds nothing.
 
 ## What's checked
 Every proof is about calls that return. That the program never panics isn't proved.
@@ -130,7 +131,8 @@ in src/tallies.stet. A *tile* is 4 KiB of input.
   enough is proved.
 - At each length, the bytes that the cores have counted add up to the bytes that were read, so a
   lost or repeated span or job is caught, unless another makes up for it.
-- Counting goes forward, and never past the length that was asked for.
+- Counting goes forward, and never past the length that was asked for, or that the input was known
+  to have from the start.
 
 **Only tested:**
 - The passing of spans, jobs, counts and failed reads between cores, and the joining of a pipe's

@@ -79,9 +79,10 @@ spec fn is_settled(inspection: Inspection, options: Options) -> Bool {
 // Each round is written as soon as it's known, since the input may never end.
 fn run_rounds(options: Options) -> Inspection {
   // It reads the input that was named, and takes the standard measures and every --lag.
-  claim before Input.open(path, opened_for, _) {
+  claim before Input.open(path, opened_for, _, most) {
     identical(path, options.file?.path())
       and opened_for == Plan.new(options.word_bits, options.lags)
+      and most == options.max_bytes?.bytes
   }
 
   // Every round is written.
@@ -126,7 +127,7 @@ fn run_rounds(options: Options) -> Inspection {
 
   plan = Plan.new(options.word_bits, options.lags)
   request = Request { lags: options.lags, max_bytes: options.max_bytes?.bytes }
-  var input = Input.open(options.file?.path(), plan)
+  var input = Input.open(options.file?.path(), plan, max_bytes: request.max_bytes)
   var inspection = Inspection.new(plan, options.odds, request)
 
   loop {

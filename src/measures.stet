@@ -120,3 +120,16 @@ pub fn Plan.history_bytes(self) -> Size {
 
   (@measures.map(measure => measure.distance()).max() else 0).ceil_div(8)
 }
+
+// Leaves off the longest measures, if they can't have a single trial in this many bytes.
+pub fn Plan.within(self, bytes: Size) -> Plan {
+  claim result.measures.is_prefix_of(@measures)
+  claim every index in result.measures.size..@measures.size {
+    @measures[index].distance() >= 8 * bytes
+  }
+
+  claim if result.measures.last() is some(longest) { longest.distance() < 8 * bytes }
+
+  last = @measures.find_last_where(measure => measure.distance() < 8 * bytes) else -1
+  Plan { width: @width, measures: @measures[..last + 1] }
+}

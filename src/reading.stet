@@ -1,5 +1,6 @@
 // Reads the input up to each length in turn, and returns its tallies.
 import io
+import system
 import ./bits
 import ./counting { Differences, last_edge }
 import ./groups { Arrangement }
@@ -13,12 +14,25 @@ type Method = split(Split) | stream(Stream)
 
 pub type Input {
   pub readonly plan: Plan,
+  most_bytes: Size,  // the input is known to be no longer than this
   arrangement: Arrangement,
   method: Method,
   in_tiles: Differences,  // the counts of the whole tiles that have been read
   pub readonly bytes_read: Size = 0,
 }
-  claim @arrangement.is_for(@plan)
+  claim covers(@arrangement, @plan, @most_bytes)
+
+// Says that the arrangement has the plan's first measures, and that the rest can't have a trial in
+// this many bytes.
+spec fn covers(arrangement: Arrangement, plan: Plan, bytes: Int) -> Bool {
+  arrangement.shares.size <= plan.measures.size
+    and (every index, share in arrangement.shares {
+      share.distance == plan.measures[index].distance()
+    })
+    and every index in arrangement.shares.size..plan.measures.size {
+      plan.measures[index].distance() >= 8 * bytes
+    }
+}
 
 // Says that the counts so far are those of this input.
 pub spec fn Input.has_counted(self, input: [u8]) -> Bool {
@@ -32,27 +46,48 @@ spec fn Input.is_continued_by(self, counts: Differences, window: Window, input: 
     and counts.are_of_tiles(@arrangement, input, last_edge(@bytes_read), last_edge(window.end))
 }
 
-// Reads standard input if there's no path.
-pub fn Input.open(path: Path?, plan: Plan, chunk_bytes: ChunkSize = 128 << 10) -> Input {
+// Reads standard input if there's no path. No goal may be past `max_bytes`.
+pub fn Input.open(
+  path: Path?,
+  plan: Plan,
+  chunk_bytes: ChunkSize = 128 << 10,
+  max_bytes: Size? = none,
+) -> Input {
   claim if succeeds { result.plan == plan and result.bytes_read == 0 }
   claim if succeeds {
     every input: List<u8> { result.has_counted(input) }
   }
 
-  arrangement = Arrangement.new(plan)
   file = if path is some(named) { some(io.open(named)) } else { io.open_stdin() }
-  method = method_for(file, arrangement, chunk_bytes)
-  Input { plan, arrangement, method, in_tiles: Differences.new(arrangement) }
+  size = if file is some(opened) { known_size(opened) } else { none }
+  most_bytes = min(size else system.no_limit, max_bytes else system.no_limit)
+
+  // A measure that can't have a trial is left out of the counting, so no input is held for it.
+  arrangement = Arrangement.new(plan.within(most_bytes))
+  method = method_for(file, size, arrangement, chunk_bytes)
+  Input { plan, most_bytes, arrangement, method, in_tiles: Differences.new(arrangement) }
 }
 
-fn method_for(take opened: io.File?, arrangement: Arrangement, chunk_bytes: ChunkSize) -> Method {
+// Returns a regular file's size. A size of 0 says nothing, since those in /proc have it too.
+fn known_size(file: io.File) -> Size? {
+  size = try file.reader().size()
+  if size > 0 { size } else { none }
+}
+
+fn method_for(
+  take opened: io.File?,
+  known: Size?,
+  arrangement: Arrangement,
+  chunk_bytes: ChunkSize,
+) -> Method {
   file = take opened else return :stream(Stream.new(:piped, arrangement, chunk_bytes))
-  if file.reader().size() is some(size)
-      and splitting.is_worthwhile(size, arrangement, chunk_bytes) {
+  if known is some(size) and splitting.is_worthwhile(size, arrangement, chunk_bytes) {
     return :split(Split.new(file, size, chunk_bytes))
   }
 
-  :stream(Stream.new(:other(file.into_reader()), arrangement, chunk_bytes))
+  // The file may have grown since the arrangement was made for its size.
+  reader = file.into_reader(max_bytes: known else system.no_limit)
+  :stream(Stream.new(:other(reader), arrangement, chunk_bytes))
 }
 
 // Reads on until `goal` bytes have been read in all, or the input ends. Returns the tallies of all
@@ -77,7 +112,7 @@ pub fn Input.count_up_to(take self, goal: Size) -> (Tallies, Input) {
     }
   }
 
-  Input { plan, arrangement, method, in_tiles, bytes_read } = take self
+  Input { plan, most_bytes, arrangement, method, in_tiles, bytes_read } = take self
   (more, window, rest) = match take method {
     :split(split) => {
       (counts, last) = split.count(arrangement, bytes_read, goal)
@@ -91,12 +126,16 @@ pub fn Input.count_up_to(take self, goal: Size) -> (Tallies, Input) {
 
   // A proof can't follow a stream from one core to another, so this is checked as it runs.
   if not (bytes_read <= window.end <= goal) { panic("reading goes forward, and stops at its goal") }
+  if window.end > most_bytes { panic("the input is no longer than it was known to be") }
 
   var total = in_tiles
   total.add(more)
 
   totals = with_tail(plan, arrangement, total, window)
-  (totals, Input { plan, arrangement, method: rest, in_tiles: total, bytes_read: window.end })
+  (
+    totals,
+    Input { plan, most_bytes, arrangement, method: rest, in_tiles: total, bytes_read: window.end },
+  )
 }
 
 // Returns the tallies of the input up to the window's end, given the counts of its whole tiles.
@@ -107,7 +146,7 @@ fn with_tail(
   window: Window,
 ) -> Tallies {
   spec edge = last_edge(window.end)
-  proved require arrangement.is_for(plan)
+  proved require covers(arrangement, plan, window.end)
   claim every input: List<u8> {
     if window.is_part_of(input) and in_tiles.are_of_tiles(arrangement, input, 0, edge) {
       result.are_of(plan, input, window.end)
@@ -129,5 +168,7 @@ fn with_tail(
     counting.nothing_before_first_tile(input, arrangement)
   }
 
+  // The measures that were left out have had nothing to compare.
+  all.rows.grow_to(plan.measures.size, [0; 64])
   Tallies.of(plan, window.end, all)
 }

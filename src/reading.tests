@@ -126,3 +126,32 @@ test "a file that grows is read as far as it first went, and one that shrinks is
   io.open_to_write("in").resize(size - 1)
   expect shrinking.count_up_to(1 << 20) fails io.Error { reason: :busy, .. }
 }
+
+test "a lag is only held if it can have a trial, and its tallies are exact either way" {
+  var rng = random.new(8)
+  size = 2 * tile_bytes + each(0, 3)
+  bytes = rng.bytes(size)
+  lag = size + each(-1, 0, 1, 1 << 30)
+  plan = Plan { width: 8, measures: [:balance, :agreement(8 * 5000), :agreement(8 * lag)] }
+  Fs.files["in"] = bytes
+  Fs.files["longer"] = bytes + bytes
+  Stdin.input = bytes + bytes
+
+  (path, max_bytes): (Path?, Size?) =
+    each(("in", none), ("in", 1 << 40), ("longer", size), (none, size))
+  input = Input.open(path, plan, tile_bytes, max_bytes)
+
+  expect input.arrangement.history_bytes == if lag < size { lag } else { 5000 }
+  expect input.count_up_to(size).0 == model.bit_by_bit(plan, bytes)
+}
+
+test "a file is still split when a lag is too long for it" {
+  var rng = random.new(9)
+  bytes = rng.bytes(long_file_bytes)
+  Fs.files["in"] = bytes
+  plan = Plan { width: 8, measures: [:transitions, :agreement(8 * long_file_bytes)] }
+  input = Input.open("in", plan, tile_bytes)
+
+  expect input.method is :split(_)
+  expect input.count_up_to(1 << 20).0 == model.bit_by_bit(plan, bytes)
+}
