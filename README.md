@@ -54,7 +54,7 @@ Otherwise it exits with 3, and the report says what fell short. A failure is a f
 the input was.
 
 Leave out `--max-bytes` to test an input of any length. A good generator that never ends is then
-read for ever.
+read for ever. A file that shrinks while it's read is an error.
 
 ## The tests
 - **Balance** counts the ones.

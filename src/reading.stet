@@ -1,12 +1,11 @@
 // Reads the input up to each length in turn, and returns its tallies.
-import io
 import system
 import ./bits
 import ./counting { Differences, last_edge }
 import ./groups { Arrangement }
 import ./measures { Plan }
 import ./splitting { Split }
-import ./streaming { Stream }
+import ./streaming { Source, Stream }
 import ./tallies { Tallies }
 import ./window { ChunkSize, Window }
 
@@ -58,36 +57,22 @@ pub fn Input.open(
     every input: List<u8> { result.has_counted(input) }
   }
 
-  file = if path is some(named) { some(io.open(named)) } else { io.open_stdin() }
-  size = if file is some(opened) { known_size(opened) } else { none }
-  most_bytes = min(size else system.no_limit, max_bytes else system.no_limit)
+  source = Source.open(path)
+  most_bytes = min(source.size() else system.no_limit, max_bytes else system.no_limit)
 
   // A measure that can't have a trial is left out of the counting, so no input is held for it.
   arrangement = Arrangement.new(plan.within(most_bytes))
-  method = method_for(file, size, arrangement, chunk_bytes)
+  method = method_for(source, arrangement, chunk_bytes)
   Input { plan, most_bytes, arrangement, method, in_tiles: Differences.new(arrangement) }
 }
 
-// Returns a regular file's size. A size of 0 says nothing, since those in /proc have it too.
-fn known_size(file: io.File) -> Size? {
-  size = try file.reader().size()
-  if size > 0 { size } else { none }
-}
-
-fn method_for(
-  take opened: io.File?,
-  known: Size?,
-  arrangement: Arrangement,
-  chunk_bytes: ChunkSize,
-) -> Method {
-  file = take opened else return :stream(Stream.new(:piped, arrangement, chunk_bytes))
-  if known is some(size) and splitting.is_worthwhile(size, arrangement, chunk_bytes) {
+fn method_for(take source: Source, arrangement: Arrangement, chunk_bytes: ChunkSize) -> Method {
+  if source.size() is some(size) and splitting.is_worthwhile(size, arrangement, chunk_bytes) {
+    :regular(file, _) = take source else panic("only a regular file has a size")
     return :split(Split.new(file, size, chunk_bytes))
   }
 
-  // The file may have grown since the arrangement was made for its size.
-  reader = file.into_reader(max_bytes: known else system.no_limit)
-  :stream(Stream.new(:other(reader), arrangement, chunk_bytes))
+  :stream(Stream.new(source, arrangement, chunk_bytes))
 }
 
 // Reads on until `goal` bytes have been read in all, or the input ends. Returns the tallies of all

@@ -1,8 +1,10 @@
+import io
 import random
 import system { FakeDisk, FakeStdin, FsError }
 import ./measures { Distance, Width }
 import ./model
 import ./popcount { tile_bytes }
+import ./shrinking { Shrank }
 
 with Fs, Disk, FileInfo, FileControl = FakeDisk.new(), Stdin = FakeStdin.new([])
 
@@ -123,8 +125,16 @@ test "a file that grows is read as far as it first went, and one that shrinks is
   io.open_to_write("in").resize(size + 1)
   expect growing.count_up_to(1 << 20).1.bytes_read == size
 
-  io.open_to_write("in").resize(size - 1)
-  expect shrinking.count_up_to(1 << 20) fails io.Error { reason: :busy, .. }
+  io.open_to_write("in").resize(each(size - 1, 0))
+  expect shrinking.count_up_to(1 << 20) fails Shrank { name: "in" }
+}
+
+test "a file that really is busy isn't said to have shrunk" {
+  Fs.files["in"] = List.filled(each(3 * tile_bytes, long_file_bytes), 1)
+  input = Input.open("in", Plan { width: 32, measures: [:balance] }, tile_bytes)
+  Disk.read_at_yielding.answer_next(:failed(:busy))
+
+  expect input.count_up_to(1 << 20) fails io.Error { reason: :busy, .. }
 }
 
 test "a lag is only held if it can have a trial, and its tallies are exact either way" {
@@ -154,4 +164,12 @@ test "a file is still split when a lag is too long for it" {
 
   expect input.method is :split(_)
   expect input.count_up_to(1 << 20).0 == model.bit_by_bit(plan, bytes)
+}
+
+test "a read of a file that times out is tried again" {
+  Fs.files["in"] = List.filled(3 * tile_bytes, 1)
+  input = Input.open("in", Plan { width: 32, measures: [:balance] }, tile_bytes)
+  Disk.read_at_yielding.answer_next(:timed_out)
+
+  expect input.count_up_to(1 << 20).1.bytes_read == 3 * tile_bytes
 }

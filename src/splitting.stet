@@ -5,6 +5,7 @@ import io
 import ./counting { Counting, Differences }
 import ./groups { Arrangement }
 import ./popcount { tile_bytes }
+import ./shrinking { Shrank }
 import ./window { ChunkSize, Window }
 
 // Each span has to read its history again, so it's at least this many chunks long.
@@ -145,8 +146,7 @@ fn Split.advance(self, edit window: Window, goal: Size) {
     }
   }
 
-  // A file that has shrunk gets the same failure as it would from a Reader.
   if not window.advance(goal, (at, edit buffer) => @file.read_at(at, edit buffer)) {
-    fail @file.error(:busy)
+    fail Shrank { name: @file.name }
   }
 }

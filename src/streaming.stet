@@ -5,6 +5,7 @@ import queue
 import ./counting { Counting, Differences, last_edge }
 import ./groups { Arrangement }
 import ./popcount { tile_bytes }
+import ./shrinking { Shrank }
 import ./window { ChunkSize, Window }
 
 // How often a core that's out of work asks for more before it sleeps, which is about a millisecond.
@@ -44,7 +45,23 @@ fn Handover.return_job(edit self, take job: Job) { @done.push(job) }
 fn Handover.drop_jobs(edit self) { @done.clear() }
 
 // A pipe on standard input is read straight into the window, which saves a Reader's copy.
-pub type Source = piped | other(io.Reader)
+pub type Source = piped | regular(io.File, io.Reader) | other(io.Reader)
+
+// Reads standard input if there's no path.
+pub fn Source.open(path: Path?) -> Source {
+  opened = if path is some(named) { some(io.open(named)) } else { io.open_stdin() }
+  file = take opened else return :piped
+  reader = file.reader()
+  if reader.size() is none { :other(file.into_reader()) } else { :regular(file, reader) }
+}
+
+// Returns the most that can be read, if that's known. A size of 0 says nothing, since the files in
+// /proc have it too.
+pub fn Source.size(self) -> Size? {
+  :regular(_, reader) = self else return none
+  size = try reader.size()
+  if size > 0 { size } else { none }
+}
 
 pub type Stream { source: Source, pub readonly window: Window, polls: Size = polls_before_sleep }
 
@@ -185,6 +202,7 @@ fn Source.fill(edit self, edit buffer: [u8]) -> Size {
   while filled < buffer.size {
     size = match edit self {
       :piped => read_piped(edit buffer[filled..])
+      :regular(file, reader) => read_regular(file, edit reader, edit buffer[filled..])
       :other(reader) => read_buffered(edit reader, edit buffer[filled..])
     }
 
@@ -206,6 +224,19 @@ fn read_piped(edit buffer: [u8]) -> Size {
     :canceled => fail io.Error { path: "standard input", reason: :canceled }
     :timed_out => fail io.Error { path: "standard input", reason: :busy }
     :malformed => fail io.Error { path: "standard input", reason: :other }
+  }
+}
+
+// A Reader says that a file is busy if it has shrunk, and also if it really is busy.
+fn read_regular(file: io.File, edit reader: io.Reader, edit buffer: [u8]) -> Size {
+  require buffer.size > 0
+
+  read_buffered(edit reader, edit buffer) catch e {
+    if e.reason is :busy and reader.size() is some(size) and file.size() < size {
+      fail Shrank { name: file.name }
+    }
+
+    fail e
   }
 }
 
