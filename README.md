@@ -104,6 +104,7 @@ in src/tallies.stet. A *tile* is 4 KiB of input.
 - The core that reads never takes a short read or a failed one for the end of a pipe.
 - At each length, wherever it falls in a tile, every position's trials and hits equal the bit-by-bit
   count, provided that the cores hand back the latest bytes and the sum of their spans or jobs.
+  That includes a lag that's left out of the counting because it can't have a trial.
 
 **Proved of the verdicts:**
 - The measures are balance, transitions, and agreement at just the distances above and each `--lag`.
@@ -118,8 +119,12 @@ in src/tallies.stet. A *tile* is 4 KiB of input.
   single position has failed, unless it's told to keep going, and otherwise only at `--max-bytes`,
   at an error, or when it gets less input than it asked for.
 - The overall verdict is a failure exactly when some test failed at some length, and otherwise it's
-  a pass exactly when, at some length, a test passed and no position was skipped for balance. So a
-  length with a bit that never changes earns no pass.
+  a pass exactly when two things hold. At some length, a test passed and no position was skipped for
+  balance, so a length with a bit that never changes earns no pass. And all of `--max-bytes` was
+  read, and 256 whole words more than each `--lag`.
+- Given tallies that equal the bit-by-bit count, that's just what it takes for none of a lag's tests
+  to be skipped. So in a pass, no test of a `--lag` is skipped at the last length.
+- The lags that fell short are found exactly, each once and shortest first.
 - The first trouble is the earliest length with a failed test.
 - The positions involved are exactly those that the failed tests of single positions looked at,
   and the suspects are exactly those described above.
@@ -145,4 +150,6 @@ in src/tallies.stet. A *tile* is 4 KiB of input.
 - That fair bits cross the limit no more often than it promises. This rests on Hoeffding's
   inequality, and is compared with the binomial distribution and with runs on a good generator.
 - That a pipe's chunks are reused, so a lag's input is held once, on one to four cores.
+- That a lag which can't have a trial costs no memory.
+- That a file which shrinks is said to have shrunk, and one that's only busy isn't.
 - Reading the options, and the printed text. That something is written for each length is proved.

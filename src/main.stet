@@ -85,6 +85,13 @@ fn run_rounds(options: Options) -> Inspection {
       and most == options.max_bytes?.bytes
   }
 
+  // The verdict will be held to every --lag and to --max-bytes, and to what was really read.
+  claim if succeeds {
+    result.request == Request { lags: options.lags, max_bytes: options.max_bytes?.bytes }
+      and result.plan.width == options.word_bits
+      and any Input.count_up_to returned counted { counted.1.bytes_read == result.bytes() }
+  }
+
   // Every round is written.
   claim if succeeds { io.write_stdout.calls.size == result.outcomes.size }
 
@@ -167,6 +174,16 @@ fn inspect(options: Options) -> Verdict {
     last run_rounds returned inspection and result == inspection.verdict()
   }
 
+  // The harm: a pass for less input than --max-bytes, or than some --lag needs.
+  claim if succeeds and result == :passed {
+    any Input.count_up_to returned counted {
+      (if options.max_bytes is some(most) { counted.1.bytes_read >= most.bytes })
+        and every lag in options.lags {
+          counted.1.bytes_read / (options.word_bits / 8) - lag >= 256
+        }
+    }
+  }
+
   inspection = run_rounds(options)
   if not options.tallies { io.write_stdout(report.conclusion(inspection)) }
   inspection.verdict()
@@ -174,6 +191,10 @@ fn inspect(options: Options) -> Verdict {
 
 fn main() -> u8 {
   claim inspect called or cli.read<Options> failed _
+  claim before inspect(given) {
+    last cli.read<Options> returned parsed and identical(given, parsed)
+  }
+
   claim if inspect returned :passed { result == 0 }
   claim if inspect returned :failed { result == 1 }
   claim if inspect returned :skipped { result == 3 }

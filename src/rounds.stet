@@ -155,6 +155,30 @@ pub proof fn pooled_test_needs_every_position(
   }
 }
 
+// A lag's tests all have enough data just when the input has 256 whole words more than the lag.
+pub proof fn lag_needs_256_more_words(
+  round: Round,
+  tests: [Test],
+  row: [Tally],
+  input: [u8],
+  lag: Lag,
+) {
+  require tallies.is_row_of(row, :agreement(lag * round.width), round.width, input, round.bytes)
+  require are_tests_of_row(tests, :agreement(lag * round.width), row)
+  claim (every test in tests { round.verdict(test) != :skipped })
+    == (8 * round.bytes >= words_needed(lag) * round.width)
+
+  prove every position, tally in row {
+    (tally.trials >= 256) == (8 * round.bytes > (lag + 255) * round.width + position)
+  } by {
+    tallies.trials_of_lag(lag, position, round.width, 8 * round.bytes)
+  }
+
+  prove tests[round.width].tally == row[round.width - 1]
+
+  pooled_test_needs_every_position(round, tests, row, input, :agreement(lag * round.width))
+}
+
 fn tests_of_row(measure: Measure, row: [Tally]) -> List<Test> {
   claim are_tests_of_row(result, measure, row)
 
@@ -300,6 +324,12 @@ pub fn Inspection.bytes(self) -> Size { @outcomes.last()?.bytes else 0 }
 
 // Returns the lags that were asked for and are too long to test, each once and shortest first.
 pub fn Inspection.skipped_lags(self) -> List<Lag> {
+  claim every lag: Lag {
+    result.has(lag) == (@request.lags.has(lag) and 8 * @bytes() < (lag + 256) * @plan.width)
+  }
+
+  claim every index in 1..result.size { result[index - 1] < result[index] }
+
   words = @bytes() / (@plan.width / 8)
   var lags = @request.lags.filter(lag => words < words_needed(lag)).sorted()
   lags.dedup()
@@ -326,4 +356,29 @@ pub fn Inspection.verdict(self) -> Verdict {
   if @first_trouble() is not none { return :failed }
   is_all_tested = @skipped_lags().is_empty() and @unreached_size() is none
   if @has_passed_a_round() and is_all_tested { :passed } else { :skipped }
+}
+
+// The harm, stated of the tests themselves: a pass in which a lag that was named has one skipped.
+pub proof fn pass_skips_no_named_lag(
+  inspection: Inspection,
+  round: Round,
+  totals: Tallies,
+  input: [u8],
+  lag: Lag,
+  index: Size,
+) {
+  spec plan = inspection.plan
+
+  require round.bytes == inspection.bytes(), round.width == plan.width
+  require totals.are_of(plan, input, round.bytes), are_tests_of(round.tests, plan, totals)
+  require inspection.request.lags.has(lag), plan.measures.get(index) == :agreement(lag * plan.width)
+
+  claim if inspection.verdict() == :passed {
+    every test in round.tests[index * (1 + plan.width)..][..1 + plan.width] {
+      round.verdict(test) != :skipped
+    }
+  }
+
+  tests = round.tests[index * (1 + plan.width)..][..1 + plan.width]
+  lag_needs_256_more_words(round, tests, totals.rows[index], input, lag)
 }

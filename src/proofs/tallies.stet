@@ -127,3 +127,12 @@ pub proof fn stuck_bit_hits_all_or_none(position: Int, width: Width, input: [u8]
 
   if size > 0 { stuck_bit_hits_all_or_none(position, width, input, size - 1) }
 }
+
+// A lag has a trial at a position in each word that reaches it, after the first `lag` words.
+pub proof fn trials_of_lag(lag: measures.Lag, position: Int, width: Width, size: Int) {
+  require 0 <= position < width, 0 <= size
+  claim trials_at(:agreement(lag * width), position, width, size)
+    == max((size + width - 1 - position) / width - lag, 0)
+
+  trials_are_paired_bits(:agreement(lag * width), position, width, size)
+}
