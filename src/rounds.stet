@@ -168,15 +168,12 @@ pub proof fn lag_needs_256_more_words(
   claim (every test in tests { round.verdict(test) != :skipped })
     == (8 * round.bytes >= words_needed(lag) * round.width)
 
+  // The top position is the last to get its 256th trial, at the end of a word.
   prove every position, tally in row {
     (tally.trials >= 256) == (8 * round.bytes > (lag + 255) * round.width + position)
   } by {
     tallies.trials_of_lag(lag, position, round.width, 8 * round.bytes)
   }
-
-  prove tests[round.width].tally == row[round.width - 1]
-
-  pooled_test_needs_every_position(round, tests, row, input, :agreement(lag * round.width))
 }
 
 fn tests_of_row(measure: Measure, row: [Tally]) -> List<Test> {
