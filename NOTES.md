@@ -1,24 +1,35 @@
 # Notes
 
 ## Rules that must always hold
-1. Every tally is what I'd get by counting one bit at a time, wherever the blocks happen to end.
+1. Every tally is what I'd get by packing the chosen bits together and counting one bit at a time,
+   wherever the blocks happen to end. Without `--bits`, every bit is chosen.
 2. A test that has too little data is marked as skipped, and never as passed. I'm not told that my
-   generator passed unless every bit position had enough data to be tested for balance.
+   generator passed unless every chosen position had enough data to be tested for balance, and
+   there were 256 whole words.
 3. Every failure is judged against a limit that allows for the number of tests, so a good generator
    isn't condemned just because many were tried.
-4. A bit that never changes never passes the balance test, and nor does its generator pass overall.
+4. A chosen bit that never changes never passes the balance test, and nor does its generator pass
+   overall.
 5. I'm told the first length at which a test failed, and passing later doesn't clear it.
 6. The bit positions that I'm told are involved are just those whose own tests failed, and
    those that these tests compared them with.
 7. I'm never told that my generator passed if a lag that I named was skipped, or if the input ended
    before the size that I gave.
 8. A failure that was found is reported as a failure, however short the input fell.
+9. What's in the bits that I left out never changes anything that I'm told, or the exit code.
 
 ## Other rules
 - If only pooled tests have failed, it reads on until a single position fails too, or the input
   ends. The report then explains both the first length that failed and the last one.
-- The bytes of an unfinished last word are counted, at their own positions.
-- The bit before bit 0 is the top bit of the word before.
+- The chosen bits of an unfinished last word are counted, at their own positions. They can give a
+  test its 256th trial, and it can then fail, but the word doesn't count toward a pass.
+- The bit before the lowest chosen bit is the highest chosen bit of the word before.
+- In `--bits`, one space may follow a comma, and there can be no others. A position may have leading
+  zeros. If the option is repeated, the last list counts, as with `-w`.
+- With one chosen bit, transitions stands in for agreement at 1 word, also for `--lag 1`.
+- The hint names the chosen positions that fail balance at the last length without a single 1, unless
+  that's all of them. A position whose balance test was skipped isn't named, and is among those that
+  it suggests. `--tallies` has no hint.
 - "Tried" counts the tests that weren't skipped, at this length and all the earlier ones.
 - A run can pass although standard distances that no `--lag` names were skipped. The report says how
   many tests were.
