@@ -7,6 +7,9 @@
 pub type Width = Int where it is 8 | 16 | 32 | 64, "must be 8, 16, 32 or 64"
 pub type Position = Int where 0 <= it < 64
 
+// The width of a word that has only the chosen bits, packed together.
+pub type PackedWidth = Int where 1 <= it <= 64
+
 // A distance in words.
 pub type Lag = Int where 1 <= it <= 1 << 32
 
@@ -42,7 +45,7 @@ pub fn Measure.partner(self, position: Position, width: Width) -> Position {
 pub data Plan { width: Width, measures: List<Measure> }
 
 // Says that agreement is always measured at this distance in bits.
-spec fn is_standard(distance: Int, width: Width) -> Bool {
+spec fn is_standard(distance: Int, width: PackedWidth) -> Bool {
   words = distance / width
   2 <= distance <= 2 * width or (distance % width == 0 and (3 <= words <= 32 or is_long_lag(words)))
 }
@@ -51,17 +54,29 @@ spec fn is_long_lag(words: Int) -> Bool {
   words is 64 | 128 | 256 | 512 | 1024 | 2048 | 4096 | 8192 | 16_384 | 32_768 | 65_536
 }
 
-pub fn Plan.new(width: Width, extra_lags: [Lag] = []) -> Plan {
-  claim result.width == width
-  claim result.measures.has(:balance) and result.measures.has(:transitions)
-  claim every extra in extra_lags { result.measures.has(:agreement(extra * width)) }
-  claim every distance: Distance {
-    result.measures.has(:agreement(distance))
+// Says that these are balance, transitions, and agreement at just the standard distances and the
+// extra lags.
+pub spec fn are_measures_for(measures: [Measure], width: PackedWidth, extra_lags: [Lag]) -> Bool {
+  measures.has(:balance) and measures.has(:transitions) and every distance: Distance {
+    measures.has(:agreement(distance))
       == (is_standard(distance, width) or any extra in extra_lags { distance == extra * width })
   }
+}
 
+pub fn Plan.new(width: Width, extra_lags: [Lag] = []) -> Plan {
+  claim result.width == width and are_measures_for(result.measures, width, extra_lags)
+  claim every extra in extra_lags { result.measures.has(:agreement(extra * width)) }
+
+  Plan { width, measures: measures_for(width, extra_lags) }
+}
+
+// Returns the measures for words of any width, in order of distance.
+pub fn measures_for(width: PackedWidth, extra_lags: [Lag]) -> List<Measure> {
+  claim are_measures_for(result, width, extra_lags)
+
+  // If a word has one bit, a lag of 1 is left to the count of transitions.
   var distances = standard_distances(width)
-  distances.append(extra_lags.map(extra => extra * width))
+  distances.append(extra_lags.filter(extra => extra * width > 1).map(extra => extra * width))
   spec unsorted = distances
   prove every distance: Distance {
     unsorted.has(distance)
@@ -81,10 +96,10 @@ pub fn Plan.new(width: Width, extra_lags: [Lag] = []) -> Plan {
     measures.push(:agreement(distance))
   }
 
-  Plan { width, measures }
+  measures
 }
 
-fn standard_distances(width: Width) -> List<Distance> {
+fn standard_distances(width: PackedWidth) -> List<Distance> {
   claim every distance: Distance { result.has(distance) == is_standard(distance, width) }
 
   // These distances pair each bit with every bit of its own word and of the word before.

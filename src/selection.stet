@@ -2,7 +2,7 @@
 //
 // A chosen position's rank is how many chosen positions are below it. That's where it would be if
 // the chosen bits of each word were packed together.
-import ./measures { Position, Width }
+import ./measures { PackedWidth, Position, Width }
 
 pub type Selection { pub readonly width: Width, pub readonly positions: List<Position> }
   claim 1 <= @positions.size <= @width
@@ -33,7 +33,16 @@ pub fn Selection.all(width: Width) -> Selection {
 }
 
 // Returns how many bits of each word are chosen.
-pub fn Selection.size(self) -> Size { @positions.size }
+pub fn Selection.size(self) -> PackedWidth { @positions.size }
+
+// Returns how many bits of the input it takes to go back `distance` chosen bits from this rank.
+pub fn Selection.input_distance(self, rank: Size, distance: Size) -> Size {
+  require rank < @size()
+
+  earlier = rank - distance
+  words_back = -earlier.floor_div(@size())
+  words_back * @width + @positions[rank] - @positions[earlier.floor_mod(@size())]
+}
 
 // Positions and inclusive ranges, such as "0-3,8, 12-15".
 pub data BitList { positions: List<Position> } where positions.size > 0

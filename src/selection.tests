@@ -11,6 +11,15 @@ test "naming every position is the same as choosing them all" {
   expect Selection.new(8, [4, 5, 6, 7, 0, 1, 2, 3, 3]) == Selection.all(8)
 }
 
+test "distances count chosen bits only" {
+  selection = Selection.new(16, [0, 1, 2, 3, 8, 9, 10, 11])
+
+  expect selection.input_distance(4, 0) == 0
+  expect selection.input_distance(4, 1) == 5  // from bit 8 to bit 3
+  expect selection.input_distance(0, 1) == 5  // from bit 0 to bit 11 of the word before
+  expect selection.input_distance(each(0..8), 3 * 8) == 3 * 16
+}
+
 test "anything but positions and forward ranges, with commas between, is refused" {
   empty = ["", " ", ",", "1,", "1, ", ",1", "1,,2", "1, ,2"]
   ranges = ["3-2", "-", "-1", "1-", "1--2", "1-2-3", "1..3"]
