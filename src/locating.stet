@@ -1,17 +1,20 @@
 // Finds the bit positions behind a round's failures.
-import ./measures { Measure, Position, Width }
+import ./measures { Measure, Position }
 import ./rounds { Round, Test }
+import ./selection { Selection }
 
 // A comparison can't tell which of its two bits is at fault, so it involves both. A pooled test
 // singles out no position.
-pub fn involves(test: Test, position: Int, width: Width) -> Bool {
-  claim if 0 <= position < width {
-    result
-      == (test.position is some(own)
-        and (position == own or (position + test.measure.distance()) % width == own % width))
+pub fn involves(test: Test, position: Position, selection: Selection) -> Bool {
+  claim every rank, chosen in selection.positions {
+    if chosen == position {
+      later = selection.positions[(rank + test.measure.distance()) % selection.size()]
+      result == (test.position is some(own) and (own == position or own == later))
+    }
   }
 
-  test.position is some(own) and (position == own or position == test.measure.partner(own, width))
+  test.position is some(own)
+    and (position == own or position == selection.partner(own, test.measure.distance()))
 }
 
 pub fn failures(round: Round) -> List<Test> {
@@ -20,19 +23,19 @@ pub fn failures(round: Round) -> List<Test> {
 
 // Returns the positions that a failed test looked at, in order.
 pub fn involved(round: Round) -> List<Position> {
-  claim every position in 0..round.width {
+  claim every position in round.selection.positions {
     result.has(position) == any test in round.tests {
-      round.verdict(test) == :failed and involves(test, position, round.width)
+      round.verdict(test) == :failed and involves(test, position, round.selection)
     }
   }
 
-  claim every position in result { position < round.width }
+  claim every position in result { round.selection.positions.has(position) }
   claim result.is_empty() == not is_traced(round)
 
-  positions = positions_in(failures(round), round.width)
+  positions = positions_in(failures(round), round.selection)
   prove every test in round.tests {
     if test.position is some(own) and round.verdict(test) == :failed {
-      positions.has(test.measure.partner(own, round.width))
+      positions.has(round.selection.partner(own, test.measure.distance()))
     }
   }
 
@@ -63,15 +66,17 @@ spec fn is_close_call(round: Round, test: Test) -> Bool {
 // Returns the other positions that a close call looked at. When several bits share a fault, only
 // the unluckiest may have crossed the limit so far.
 pub fn suspects(round: Round) -> List<Position> {
-  claim every position in 0..round.width {
+  claim every position in round.selection.positions {
     result.has(position)
       == (not involved(round).has(position) and any test in round.tests {
-        is_close_call(round, test) and involves(test, position, round.width)
+        is_close_call(round, test) and involves(test, position, round.selection)
       })
   }
 
+  claim every position in result { round.selection.positions.has(position) }
+
   known = involved(round)
-  positions_in(close_calls(round), round.width).filter(position => not known.has(position))
+  positions_in(close_calls(round), round.selection).filter(position => not known.has(position))
 }
 
 fn close_calls(round: Round) -> List<Test> {
@@ -95,15 +100,15 @@ fn is_near_limit(round: Round, test: Test) -> Bool {
     and round.verdict(Test { ..test, tally: test.tally.plus(test.tally) }) == :failed
 }
 
-fn positions_in(tests: [Test], width: Width) -> List<Position> {
-  claim every position in result { position < width }
-  claim every position in 0..width {
-    result.has(position) == any test in tests { involves(test, position, width) }
+fn positions_in(tests: [Test], selection: Selection) -> List<Position> {
+  claim every position in result { selection.positions.has(position) }
+  claim every position in selection.positions {
+    result.has(position) == any test in tests { involves(test, position, selection) }
   }
 
   var positions = List<Position>()
-  for position in 0..width {
-    if tests.any(test => involves(test, position, width)) { positions.push(position) }
+  for position in selection.positions {
+    if tests.any(test => involves(test, position, selection)) { positions.push(position) }
   }
 
   positions

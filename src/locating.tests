@@ -1,4 +1,3 @@
-import ./measures { Plan }
 import ./rounds { Inspection }
 import ./samples
 import ./tallies { Tallies, Tally }
@@ -26,6 +25,14 @@ test "a bit that copies another involves both" {
   expect involved_in((word, earlier) => with_bit(word, 31, earlier.last() else 0, 0)) == [0, 31]
 }
 
+test "only chosen bits are involved, even across a gap" {
+  input = samples.words(1024, 1, (word, _) => with_bit(word, 17, word, 5) & ~(1 << 9))
+  round = samples.inspected(input, Selection.new(32, [4, 5, 17, 30])).latest()
+
+  expect involved(round) == [5, 17]
+  expect failures(samples.inspected(input, Selection.new(32, [4, 17, 30])).latest()) == []
+}
+
 test "a bit that repeats at a long distance is located" {
   expect involved_in(
     (word, earlier) => with_bit(word, 6, earlier.get(earlier.size - 512) else word, 6)
@@ -35,7 +42,7 @@ test "a bit that repeats at a long distance is located" {
 // Returns a round of 10,000 bytes with these counts of ones, and of transitions, at each position.
 // Its limit is 5.0 standard deviations, which is 250 hits.
 fn round_with(ones: [Int], transitions: [Int] = [5000; 8]) -> Round {
-  var inspection = Inspection.new(Plan { width: 8, measures: [:balance, :transitions] }, 2000)
+  var inspection = Inspection.new(samples.suite_of(8, [:balance, :transitions]), 2000)
   rows = [copy ones, copy transitions].map(row => row.map(hits => Tally { trials: 10_000, hits }))
   inspection.add_round(10_000, Tallies { rows })
   inspection.latest()

@@ -7,9 +7,11 @@ import settings
 import ./listing
 import ./locating
 import ./measures { Lag, Plan, Width }
+import ./packing { Suite }
 import ./reading { Input }
 import ./report
 import ./rounds { Inspection, Request, length_of_round }
+import ./selection { Selection }
 import ./verdicts { Odds, Verdict }
 
 // Tests a random generator's raw binary output, from FILE or standard input.
@@ -88,7 +90,7 @@ fn run_rounds(options: Options) -> Inspection {
   // The verdict will be held to every --lag and to --max-bytes, and to what was really read.
   claim if succeeds {
     result.request == Request { lags: options.lags, max_bytes: options.max_bytes?.bytes }
-      and result.plan.width == options.word_bits
+      and result.width() == options.word_bits
       and any Input.count_up_to returned counted { counted.1.bytes_read == result.bytes() }
   }
 
@@ -105,8 +107,7 @@ fn run_rounds(options: Options) -> Inspection {
     inspection.odds == options.odds
       and any Input.count_up_to(_, goal) returned counted {
         goal == goal_of_round(options, inspection.outcomes.size)
-          and counted.1.plan == inspection.plan
-          and identical(totals, counted.0)
+          and totals == inspection.suite.tallies(counted.1.plan, counted.0)
           and bytes == counted.1.bytes_read
       }
   }
@@ -135,11 +136,12 @@ fn run_rounds(options: Options) -> Inspection {
   plan = Plan.new(options.word_bits, options.lags)
   request = Request { lags: options.lags, max_bytes: options.max_bytes?.bytes }
   var input = Input.open(options.file?.path(), plan, max_bytes: request.max_bytes)
-  var inspection = Inspection.new(plan, options.odds, request)
+  suite = Suite.new(Selection.all(options.word_bits), options.lags)
+  var inspection = Inspection.new(suite, options.odds, request)
 
   loop {
-    invariant inspection.plan.width == options.word_bits and inspection.odds == options.odds
-    invariant input.plan == inspection.plan
+    invariant inspection.suite == suite and inspection.odds == options.odds
+    invariant input.plan == plan
     invariant Inspection.add_round.calls.size == inspection.outcomes.size
     invariant io.write_stdout.calls.size == inspection.outcomes.size
     invariant input.bytes_read == (inspection.outcomes.last()?.bytes else 0)
@@ -158,7 +160,7 @@ fn run_rounds(options: Options) -> Inspection {
     // An input that ends just where the last round did has nothing new to test.
     if inspection.outcomes.last()?.bytes == input.bytes_read { break }
 
-    inspection.add_round(input.bytes_read, totals)
+    inspection.add_round(input.bytes_read, suite.tallies(plan, totals))
     io.write_stdout(progress(inspection, options))
     if input.bytes_read < length { break }
 

@@ -33,14 +33,6 @@ pub fn Measure.distance(self) -> Size {
   }
 }
 
-// Returns the position of the earlier bit that a bit at `position` is compared with. Balance makes
-// no comparison, so there it's the position itself.
-pub fn Measure.partner(self, position: Position, width: Width) -> Position {
-  claim result < width and (result + @distance()) % width == position % width
-
-  (position - @distance()).floor_mod(width)
-}
-
 // The measures to take, in order of distance.
 pub data Plan { width: Width, measures: List<Measure> }
 

@@ -21,8 +21,3 @@ test "with one bit in a word, transitions stands in for agreement at 1 word" {
   expect measures_for(1, [])[..4] == [:balance, :transitions, :agreement(2), :agreement(3)]
   expect measures_for(1, [1]) == measures_for(1, [])
 }
-
-expect Measure.balance.partner(5, 32) == 5
-expect Measure.transitions.partner(0, 32) == 31
-expect Measure.agreement(12).partner(17, 32) == 5
-expect Measure.agreement(64).partner(17, 32) == 17

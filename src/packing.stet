@@ -3,9 +3,10 @@
 // No bits are moved. Chosen bits that are up to two packed words apart are up to two words apart in
 // the input, where every distance is counted at every position anyway. The longer distances are
 // whole words in both. So each tally is among those of the whole words, and only has to be found.
-import ./measures { Lag, Measure, Plan, are_measures_for, measures_for }
+import ./bits { bit_at }
+import ./measures { Lag, Measure, PackedWidth, Plan, are_measures_for, measures_for }
 import ./selection { Selection }
-import ./tallies { Tallies, Tally }
+import ./tallies { Tallies, Tally, is_trial, trials_at }
 
 // The measures to test, in order of distance. Unlike a plan's, these count chosen bits only.
 pub data Suite { selection: Selection, measures: List<Measure> }
@@ -16,6 +17,57 @@ pub fn Suite.new(take selection: Selection, extra_lags: [Lag] = []) -> Suite {
 
   measures = measures_for(selection.size(), extra_lags)
   Suite { selection, measures }
+}
+
+// The chosen ones among the input's first `size` bits, packed together.
+pub spec fn packed(selection: Selection, input: [u8], size: Int) -> List<Int> {
+  opaque
+
+  chosen = range_list(0, size).filter(index => selection.positions.has(index % selection.width))
+  chosen.map(index => bit_at(input, index))
+}
+
+spec fn is_hit(measure: Measure, bits: [Int], index: Int) -> Bool {
+  0 <= index < bits.size and is_trial(measure, index) and match measure {
+    :balance => bits[index] == 1
+    :transitions => bits[index] != bits[index - 1]
+    :agreement(distance) => bits[index] == bits[index - distance]
+  }
+}
+
+// This counts among the first `size` packed bits.
+pub spec fn hits_at(
+  measure: Measure,
+  rank: Int,
+  width: PackedWidth,
+  bits: [Int],
+  size: Int,
+) -> Int {
+  opaque
+
+  range_list(0, size).count(index => index % width == rank and is_hit(measure, bits, index))
+}
+
+// Says that every tally equals a bit-by-bit count of the chosen bits of the input's first `bytes`
+// bytes, once they're packed together.
+pub spec fn are_tallies_of(totals: Tallies, suite: Suite, input: [u8], bytes: Int) -> Bool {
+  totals.rows.size == suite.measures.size and every index, measure in suite.measures {
+    is_row_of(totals.rows[index], measure, suite.selection, input, bytes)
+  }
+}
+
+pub spec fn is_row_of(
+  row: [Tally],
+  measure: Measure,
+  selection: Selection,
+  input: [u8],
+  bytes: Int,
+) -> Bool {
+  bits = packed(selection, input, 8 * bytes)
+  row.size == selection.size() and every rank, tally in row {
+    tally.trials == trials_at(measure, rank, selection.size(), bits.size)
+      and tally.hits == hits_at(measure, rank, selection.size(), bits, bits.size)
+  }
 }
 
 // Returns a row for each of the suite's measures, with a tally for each chosen position. `totals`

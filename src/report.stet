@@ -1,12 +1,12 @@
 // The report for people: a table with a row for each length, and then the conclusion.
 import ./locating
-import ./measures { Measure, Position, Width }
+import ./measures { Measure, PackedWidth, Position }
 import ./rounds { Inspection, Round, Test }
+import ./selection { Selection }
 import ./verdicts
 
 pub fn heading(inspection: Inspection) -> Text {
-  plan = inspection.plan
-  "Testing {plan.width}-bit words by {plan.measures.size} measures. "
+  "Testing {inspection.width()}-bit words by {inspection.suite.measures.size} measures. "
     + "A good generator fails at most 1 run in {inspection.odds.with_commas()}.\n"
     + "The limit and the worst result are in standard deviations (sd).\n\n"
     + columns("length", ["passed", "failed", "skipped", "tried", "limit", "worst"])
@@ -91,30 +91,30 @@ fn findings(round: Round) -> Text {
 
   text.add("     bit   failed    worst  the worst test\n")
   for position in involved {
-    own = failures.filter(test => locating.involves(test, position, round.width))
-    text.add(evidence("{position}", own, round.width))
+    own = failures.filter(test => locating.involves(test, position, round.selection))
+    text.add(evidence("{position}", own, round.selection))
   }
 
-  text + evidence("pooled", failures.filter(test => test.position is none), round.width)
+  text + evidence("pooled", failures.filter(test => test.position is none), round.selection)
 }
 
 // Returns a row about the worst of `failures`, or nothing if there are none.
-fn evidence(label: Str, failures: [Test], width: Width) -> Text {
+fn evidence(label: Str, failures: [Test], selection: Selection) -> Text {
   worst = failures.min_by(test => -verdicts.sigmas(test.tally)) else return ""
   tally = worst.tally
   percent = 100.0 * F64(tally.hits) / F64(tally.trials)
   cells = [copy label, "{failures.size}", verdicts.sigmas(tally).to_fixed(2)]
 
-  "{cells.map(cell => cell.pad_start(8)).join(" ")}  {event(worst, width)}: "
+  "{cells.map(cell => cell.pad_start(8)).join(" ")}  {event(worst, selection)}: "
     + "{tally.hits.with_commas()} of {tally.trials.with_commas()} ({percent.to_fixed(3)}%)\n"
 }
 
 // Says what a test counts.
-fn event(test: Test, width: Width) -> Text {
-  position = test.position else return name(test.measure, width)
-  words_back = -(position - test.measure.distance()).floor_div(width)
+fn event(test: Test, selection: Selection) -> Text {
+  position = test.position else return name(test.measure, selection.size())
+  words_back = -(selection.rank(position) - test.measure.distance()).floor_div(selection.size())
   place = if words_back == 0 { "in the same word" } else { "from {words(words_back)} earlier" }
-  partner = test.measure.partner(position, width)
+  partner = selection.partner(position, test.measure.distance())
   other = if partner == position { "itself {place}" } else { "bit {partner} {place}" }
 
   match test.measure {
@@ -140,10 +140,10 @@ fn ranges(positions: [Position]) -> Text {
 fn skipped(round: Round) -> Text {
   first = round.tests.first_where(test => round.verdict(test) == :skipped) else return ""
   "Skipped for lack of data: {round.count(:skipped).with_noun("test", "tests")}, "
-    + "starting with {name(first.measure, round.width)}.\n"
+    + "starting with {name(first.measure, round.selection.size())}.\n"
 }
 
-fn name(measure: Measure, width: Width) -> Text {
+fn name(measure: Measure, width: PackedWidth) -> Text {
   match measure {
     :balance => "balance"
     :transitions => "transitions"
@@ -165,6 +165,4 @@ fn length(bytes: Size) -> Text {
   "{bytes.with_commas()} B"
 }
 
-fn length_and_words(round: Round) -> Text {
-  "{length(round.bytes)} ({words(round.bytes / (round.width / 8))})"
-}
+fn length_and_words(round: Round) -> Text { "{length(round.bytes)} ({words(round.words())})" }

@@ -1,4 +1,4 @@
-import ./measures { Plan }
+import ./samples
 import ./tallies { Tallies, Tally }
 
 expect ranges([4]) == "4"
@@ -8,8 +8,12 @@ expect length(3 << 30) == "3 GiB"
 expect length((1 << 20) + 1024) == "1,025 KiB"
 expect length(1025) == "1,025 B"
 
-fn event_at(measure: Measure, position: Position?) -> Text {
-  event(Test { measure, position, tally: Tally {} }, 32)
+fn event_at(
+  measure: Measure,
+  position: Position?,
+  selection: Selection = Selection.all(32),
+) -> Text {
+  event(Test { measure, position, tally: Tally {} }, selection)
 }
 
 expect event_at(:balance, 3) == "bit 3 is 1"
@@ -19,12 +23,22 @@ expect event_at(:agreement(63), 0) == "bit 0 equals bit 1 from 2 words earlier"
 expect event_at(:agreement(64), 31) == "bit 31 equals itself from 2 words earlier"
 expect event_at(:agreement(33), none) == "agreement at 33 bits"
 
+test "an event counts chosen bits, and names them by their own numbers" {
+  (six, one) = (Selection.new(16, [1, 2, 3, 8, 9, 10]), Selection.new(16, [5]))
+
+  expect event_at(:transitions, 8, six) == "bit 8 differs from bit 3 in the same word"
+  expect event_at(:agreement(11), 8, six) == "bit 8 equals bit 9 from 2 words earlier"
+  expect event_at(:agreement(18), none, six) == "agreement at 3 words"
+  expect event_at(:agreement(8), none, six) == "agreement at 8 bits"
+  expect event_at(:transitions, 5, one) == "bit 5 differs from itself from 1 word earlier"
+}
+
 fn add_balance(edit inspection: Inspection, bytes: Size, ones: [Int]) {
   inspection.add_round(bytes, Tallies { rows: [ones.map(hits => Tally { trials: bytes, hits })] })
 }
 
 test "the conclusion explains the first trouble, and then the last length" {
-  var inspection = Inspection.new(Plan { width: 8, measures: [:balance] }, 1000)
+  var inspection = Inspection.new(samples.suite_of(8, [:balance]), 1000)
   add_balance(edit inspection, 5000, [2500; 8])
   add_balance(edit inspection, 10_000, [5100; 8])
   add_balance(edit inspection, 20_000, [
@@ -52,7 +66,7 @@ test "the conclusion explains the first trouble, and then the last length" {
 }
 
 test "a failure that goes away is still reported" {
-  var inspection = Inspection.new(Plan { width: 8, measures: [:balance] }, 1000)
+  var inspection = Inspection.new(samples.suite_of(8, [:balance]), 1000)
   add_balance(edit inspection, 10_000, [5100; 8])
   add_balance(edit inspection, 20_000, [10_000; 8])
 

@@ -1,46 +1,53 @@
 // A round runs every test on the input so far. An inspection is a round at each doubling length.
-import ./measures { Lag, Measure, Plan, Position, Width }
+import ./measures { Lag, Measure, Position, Width }
+import ./packing { Suite }
+import ./selection { Selection }
 import ./tallies { Tallies, Tally }
 import ./verdicts { Limit, Odds, RoundNumber, Verdict }
 
 part proofs/rounds
 
-// One measure at one position. If the position is none, the test pools them all, which finds a
-// faint and widespread fault sooner.
+// One measure at one chosen position. If the position is none, the test pools them all, which
+// finds a faint and widespread fault sooner.
 pub data Test { measure: Measure, position: Position?, tally: Tally }
 
-fn Test.positions_covered(self, width: Width) -> Size {
-  if @position is none { width } else { 1 }
+fn Test.positions_covered(self, selection: Selection) -> Size {
+  if @position is none { selection.size() } else { 1 }
 }
 
 pub type Round {
   pub readonly bytes: Size,
-  pub readonly width: Width,
+  pub readonly selection: Selection,
   pub readonly tests: List<Test>,
   pub readonly limit: Limit,
 }
 
 fn Round.new(
-  width: Width,
+  selection: Selection,
   odds: Odds,
   number: RoundNumber,
   bytes: Size,
   take tests: List<Test>,
 ) -> Round {
-  claim result.bytes == bytes and result.width == width and result.tests == old tests
+  claim result.bytes == bytes and result.selection == selection and result.tests == old tests
   claim result.limit.just_allows_for(odds, number, result.tried())
 
-  tried = tests.count(test => verdicts.has_enough_data(test.tally, test.positions_covered(width)))
-  Round { bytes, width, tests, limit: Limit.adjusted(odds, number, tried) }
+  tried =
+    tests.count(test => verdicts.has_enough_data(test.tally, test.positions_covered(selection)))
+  Round { bytes, selection, tests, limit: Limit.adjusted(odds, number, tried) }
 }
 
 pub fn Round.verdict(self, test: Test) -> Verdict {
   claim (result == :skipped)
-    == (test.tally.trials < if test.position is none { 256 * @width } else { 256 })
+    == (test.tally.trials
+      < if test.position is none { 256 * @selection.positions.size } else { 256 })
   claim if result != :skipped { (result == :failed) == @limit.is_exceeded_by(test.tally) }
 
-  @limit.judge(test.tally, test.positions_covered(@width))
+  @limit.judge(test.tally, test.positions_covered(@selection))
 }
+
+// Returns how many whole words of input it covers.
+pub fn Round.words(self) -> Size { @bytes / (@selection.width / 8) }
 
 pub fn Round.count(self, verdict: Verdict) -> Size {
   @tests.count(test => @verdict(test) == verdict)
@@ -52,89 +59,113 @@ pub fn Round.has(self, verdict: Verdict) -> Bool { @tests.any(test => @verdict(t
 
 // What's remembered of every round. Its tests take half a megabyte, so they aren't all kept.
 //
-// An unfinished word can give some positions enough data and not others. So `has_passed` says that
-// some test passed, and also that no position was skipped for balance.
+// An unfinished word can give some positions enough data and not others, or all the chosen ones. So
+// `has_passed` says that some test passed, that no position was skipped for balance, and also that
+// there were 256 whole words.
 pub data Outcome { bytes: Size, limit: Limit, tried: Size, has_failed: Bool, has_passed: Bool }
 
 fn Round.outcome(self) -> Outcome {
   claim result.bytes == @bytes and result.limit == @limit and result.tried == @tried()
   claim result.has_failed == any test in @tests { @verdict(test) == :failed }
   claim result.has_passed
-    == ((any test in @tests { @verdict(test) == :passed }) and every test in @tests {
-      if test.measure is :balance { @verdict(test) != :skipped }
-    })
+    == (8 * @bytes >= 256 * @selection.width
+      and (any test in @tests { @verdict(test) == :passed })
+      and every test in @tests {
+        if test.measure is :balance { @verdict(test) != :skipped }
+      })
 
   Outcome {
     bytes: @bytes,
     limit: @limit,
     tried: @tried(),
     has_failed: @has(:failed),
-    has_passed: @has(:passed)
+    has_passed: @words() >= verdicts.min_trials
+      and @has(:passed)
       and not @tests.any(test => test.measure is :balance and @verdict(test) == :skipped),
   }
 }
 
 // Says that these are one measure's tests. The pooled one comes first, and has the sums of the row.
-// Then each position has one, with its own tally.
-pub spec fn are_tests_of_row(tests: [Test], measure: Measure, row: [Tally]) -> Bool {
-  tests.size == 1 + row.size
+// Then each chosen position has one, with its own number and its own tally.
+pub spec fn are_tests_of_row(
+  tests: [Test],
+  measure: Measure,
+  selection: Selection,
+  row: [Tally],
+) -> Bool {
+  row.size == selection.positions.size
+    and tests.size == 1 + row.size
     and (every test in tests { test.measure == measure })
     and tests[0].position is none
     and tests[0].tally.trials == row.sum(tally => tally.trials)
     and tests[0].tally.hits == row.sum(tally => tally.hits)
-    and every position, tally in row {
-      tests[1 + position].position is some(own)
-        and own == position
-        and tests[1 + position].tally == tally
+    and every rank, tally in row {
+      tests[1 + rank].position is some(own)
+        and own == selection.positions[rank]
+        and tests[1 + rank].tally == tally
     }
 }
 
-// Says that these are the tests of each of the plan's measures in turn, and no others.
-pub spec fn are_tests_of(tests: [Test], plan: Plan, totals: Tallies) -> Bool {
-  per_measure = 1 + plan.width
-  totals.rows.size == plan.measures.size
-    and tests.size == plan.measures.size * per_measure
-    and every index, measure in plan.measures {
-      are_tests_of_row(tests[index * per_measure..][..per_measure], measure, totals.rows[index])
+// Says that these are the tests of each of the suite's measures in turn, and no others.
+pub spec fn are_tests_of(tests: [Test], suite: Suite, totals: Tallies) -> Bool {
+  per_measure = 1 + suite.selection.size()
+  totals.rows.size == suite.measures.size
+    and tests.size == suite.measures.size * per_measure
+    and every index, measure in suite.measures {
+      own = tests[index * per_measure..][..per_measure]
+      are_tests_of_row(own, measure, suite.selection, totals.rows[index])
     }
 }
 
-// Three harms, stated of the input itself. First, a bit that never changes fails or skips balance.
+// Three harms, stated of the input itself. First, a chosen bit that never changes fails or skips
+// balance.
 pub proof fn stuck_bit_never_passes(
   round: Round,
   tests: [Test],
   row: [Tally],
   input: [u8],
-  position: Position,
+  rank: Size,
 ) {
-  require tallies.is_row_of(row, :balance, round.width, input, round.bytes)
-  require are_tests_of_row(tests, :balance, row), position < round.width
-  require tallies.never_changes(position, round.width, input, 8 * round.bytes)
-  claim round.verdict(tests[1 + position]) != :passed
+  spec selection = round.selection
 
-  tallies.stuck_bit_hits_all_or_none(position, round.width, input, 8 * round.bytes)
+  require packing.is_row_of(row, :balance, selection, input, round.bytes)
+  require are_tests_of_row(tests, :balance, selection, row), rank < selection.size()
+  require tallies.never_changes(selection.positions[rank], selection.width, input, 8 * round.bytes)
+
+  claim round.verdict(tests[1 + rank]) != :passed
+
+  tallies.stuck_bit_hits_all_or_none(
+    selection.positions[rank],
+    selection.width,
+    input,
+    8 * round.bytes,
+  )
 }
 
 // Second, a length with such a bit never earns the generator a pass, whatever its other tests say.
 pub proof fn stuck_bit_earns_no_pass(
   round: Round,
-  plan: Plan,
+  suite: Suite,
   totals: Tallies,
   input: [u8],
-  position: Position,
+  rank: Size,
 ) {
-  require plan.measures.has(:balance), round.width == plan.width, position < plan.width
-  require totals.are_of(plan, input, round.bytes), are_tests_of(round.tests, plan, totals)
-  require tallies.never_changes(position, plan.width, input, 8 * round.bytes)
+  spec selection = suite.selection
+
+  require suite.measures.has(:balance), round.selection == selection, rank < selection.size()
+  require packing.are_tallies_of(totals, suite, input, round.bytes)
+  require are_tests_of(round.tests, suite, totals)
+  require tallies.never_changes(selection.positions[rank], selection.width, input, 8 * round.bytes)
+
   claim round.outcome().has_failed or not round.outcome().has_passed
 
-  if plan.measures.find(:balance) is some(index) {
-    tests = round.tests[index * (1 + plan.width)..][..1 + plan.width]
-    stuck_bit_never_passes(round, tests, totals.rows[index], input, position)
+  if suite.measures.find(:balance) is some(index) {
+    tests = round.tests[index * (1 + selection.size())..][..1 + selection.size()]
+    stuck_bit_never_passes(round, tests, totals.rows[index], input, rank)
   }
 }
 
-// Third, pooling can't hide a position that has too little data.
+// Third, pooling can't hide a chosen position that has too little data.
 pub proof fn pooled_test_needs_every_position(
   round: Round,
   tests: [Test],
@@ -142,62 +173,70 @@ pub proof fn pooled_test_needs_every_position(
   input: [u8],
   measure: Measure,
 ) {
-  require tallies.is_row_of(row, measure, round.width, input, round.bytes)
-  require are_tests_of_row(tests, measure, row)
+  require packing.is_row_of(row, measure, round.selection, input, round.bytes)
+  require are_tests_of_row(tests, measure, round.selection, row)
   claim (round.verdict(tests[0]) == :skipped) == any tally in row { tally.trials < 256 }
 
   if row.find_where(tally => tally.trials < 256) is some(short) {
-    prove every position, tally in row { tally.trials <= 256 } by {
-      tallies.trials_are_nearly_equal(measure, position, short, round.width, 8 * round.bytes)
-    }
-
+    prove every rank, tally in row { tally.trials <= 256 }
     prove row.without(short).sum(tally => tally.trials) <= 256 * (row.size - 1)
   }
 }
 
-// A lag's tests all have enough data just when the input has 256 whole words more than the lag.
+// A lag's tests all have enough data just when the input reaches the highest chosen bit of the
+// 256th word after the lag. If every bit is chosen, that's the end of the word.
 pub proof fn lag_needs_256_more_words(
   round: Round,
   tests: [Test],
   row: [Tally],
   input: [u8],
   lag: Lag,
+  measure: Measure,
 ) {
-  require tallies.is_row_of(row, :agreement(lag * round.width), round.width, input, round.bytes)
-  require are_tests_of_row(tests, :agreement(lag * round.width), row)
-  claim (every test in tests { round.verdict(test) != :skipped })
-    == (8 * round.bytes >= words_needed(lag) * round.width)
+  spec selection = round.selection
+  spec highest = selection.positions[selection.size() - 1]
 
-  // The top position is the last to get its 256th trial, at the end of a word.
-  prove every position, tally in row {
-    (tally.trials >= 256) == (8 * round.bytes > (lag + 255) * round.width + position)
+  require measure.distance() == lag * selection.size()
+  require packing.is_row_of(row, measure, selection, input, round.bytes)
+  require are_tests_of_row(tests, measure, selection, row)
+
+  claim (every test in tests { round.verdict(test) != :skipped })
+    == (8 * round.bytes > (words_needed(lag) - 1) * selection.width + highest)
+
+  prove every rank, tally in row {
+    (tally.trials >= 256)
+      == (8 * round.bytes > (lag + 255) * selection.width + selection.positions[rank])
   } by {
-    tallies.trials_of_lag(lag, position, round.width, 8 * round.bytes)
+    tallies.trials_of_lag(lag, selection.positions[rank], selection.width, 8 * round.bytes)
   }
 }
 
-fn tests_of_row(measure: Measure, row: [Tally]) -> List<Test> {
-  claim are_tests_of_row(result, measure, row)
+fn tests_of_row(measure: Measure, selection: Selection, row: [Tally]) -> List<Test> {
+  require row.size == selection.size()
+  claim are_tests_of_row(result, measure, selection, row)
 
   var pooled = Tally {}
   for tally in row { pooled = pooled.plus(tally) }
   var tests: List<Test> = [Test { measure, position: none, tally: pooled }]
-  for position, tally in row { tests.push(Test { measure, position, tally }) }
+  for rank, tally in row {
+    tests.push(Test { measure, position: selection.positions[rank], tally })
+  }
+
   tests
 }
 
-fn tests_of(plan: Plan, totals: Tallies) -> List<Test> {
-  require totals.rows.size == plan.measures.size
-  require every row in totals.rows { row.size == plan.width }
-  claim are_tests_of(result, plan, totals)
+fn tests_of(suite: Suite, totals: Tallies) -> List<Test> {
+  require totals.rows.size == suite.measures.size
+  require every row in totals.rows { row.size == suite.selection.size() }
+  claim are_tests_of(result, suite, totals)
 
-  per_measure = 1 + plan.width
+  per_measure = 1 + suite.selection.size()
   var tests = List<Test>()
-  tests.reserve(plan.measures.size * per_measure)
-  for index, measure in plan.measures {
+  tests.reserve(suite.measures.size * per_measure)
+  for index, measure in suite.measures {
     invariant tests.size == index * per_measure
 
-    tests.append(tests_of_row(measure, totals.rows[index]))
+    tests.append(tests_of_row(measure, suite.selection, totals.rows[index]))
   }
 
   tests
@@ -212,11 +251,12 @@ pub spec fn Request.is_met_by(self, bytes: Int, width: Width) -> Bool {
     and if @max_bytes is some(most) { bytes >= most }
 }
 
-// Returns how many whole words it takes for none of a lag's tests to be skipped.
+// Returns how many whole words it takes for none of a lag's tests to be skipped, whichever bits are
+// chosen.
 pub fn words_needed(lag: Lag) -> Size { lag + verdicts.min_trials }
 
 pub type Inspection {
-  pub readonly plan: Plan,
+  pub readonly suite: Suite,
   pub readonly odds: Odds,
   pub readonly request: Request,
   pub readonly outcomes: List<Outcome> = [],
@@ -253,22 +293,24 @@ spec fn risk_of(outcomes: [Outcome]) -> Int {
 }
 
 pub fn Inspection.new(
-  take plan: Plan,
+  take suite: Suite,
   odds: Odds,
   take request: Request = Request {},
 ) -> Inspection {
-  Inspection { plan, odds, request }
+  Inspection { suite, odds, request }
 }
 
-// Judges the tallies of the input's first `bytes` bytes.
+pub fn Inspection.width(self) -> Width { @suite.selection.width }
+
+// Judges the chosen bits' tallies in the input's first `bytes` bytes.
 pub fn Inspection.add_round(edit self, bytes: Size, totals: Tallies) {
   claim @outcomes.size == (old @outcomes).size + 1
   claim @outcomes[..@outcomes.size - 1] == old @outcomes
   claim @last is some(round) and round.bytes == bytes and @outcomes.last() == round.outcome()
   claim @last is some(round)
-    and round.width == @plan.width
-    and are_tests_of(round.tests, @plan, totals)
-  claim @plan == old @plan and @odds == old @odds and @request == old @request
+    and round.selection == @suite.selection
+    and are_tests_of(round.tests, @suite, totals)
+  claim @suite == old @suite and @odds == old @odds and @request == old @request
 
   // The first round to fail is kept whole, and is never replaced.
   claim @first_failed
@@ -279,7 +321,7 @@ pub fn Inspection.add_round(edit self, bytes: Size, totals: Tallies) {
     }
 
   @last = none  // This frees its tests before the new ones are made.
-  round = Round.new(@plan.width, @odds, @outcomes.size + 1, bytes, tests_of(@plan, totals))
+  round = Round.new(@suite.selection, @odds, @outcomes.size + 1, bytes, tests_of(@suite, totals))
   outcome = round.outcome()
   if outcome.has_failed and @first_failed is none { @first_failed = round }
   @outcomes.push(outcome)
@@ -297,9 +339,9 @@ pub spec fn length_of_round(width: Width, index: Int) -> Int {
 // Returns the length in bytes that the next round is for. The first is long enough to test the
 // distances of up to `min_trials` words.
 pub fn Inspection.next_length(self) -> Size {
-  claim result == length_of_round(@plan.width, @outcomes.size)
+  claim result == length_of_round(@width(), @outcomes.size)
 
-  (2 * verdicts.min_trials * @plan.width / 8) << @outcomes.size
+  (2 * verdicts.min_trials * @width() / 8) << @outcomes.size
 }
 
 pub fn Inspection.latest(self) -> read Round { @last else panic("the inspection has had a round") }
@@ -322,12 +364,12 @@ pub fn Inspection.bytes(self) -> Size { @outcomes.last()?.bytes else 0 }
 // Returns the lags that were asked for and are too long to test, each once and shortest first.
 pub fn Inspection.skipped_lags(self) -> List<Lag> {
   claim every lag: Lag {
-    result.has(lag) == (@request.lags.has(lag) and 8 * @bytes() < (lag + 256) * @plan.width)
+    result.has(lag) == (@request.lags.has(lag) and 8 * @bytes() < (lag + 256) * @width())
   }
 
   claim every index in 1..result.size { result[index - 1] < result[index] }
 
-  words = @bytes() / (@plan.width / 8)
+  words = @bytes() / (@width() / 8)
   var lags = @request.lags.filter(lag => words < words_needed(lag)).sorted()
   lags.dedup()
   lags
@@ -347,7 +389,7 @@ pub fn Inspection.verdict(self) -> Verdict {
   claim if result != :failed {
     (result == :passed)
       == ((any outcome in @outcomes { outcome.has_passed })
-        and @request.is_met_by(@bytes(), @plan.width))
+        and @request.is_met_by(@bytes(), @width()))
   }
 
   if @first_trouble() is not none { return :failed }
@@ -364,18 +406,21 @@ pub proof fn pass_skips_no_named_lag(
   lag: Lag,
   index: Size,
 ) {
-  spec plan = inspection.plan
+  spec suite = inspection.suite
+  spec per_measure = 1 + suite.selection.size()
 
-  require round.bytes == inspection.bytes(), round.width == plan.width
-  require totals.are_of(plan, input, round.bytes), are_tests_of(round.tests, plan, totals)
-  require inspection.request.lags.has(lag), plan.measures.get(index) == :agreement(lag * plan.width)
+  require round.bytes == inspection.bytes(), round.selection == suite.selection
+  require packing.are_tallies_of(totals, suite, input, round.bytes)
+  require are_tests_of(round.tests, suite, totals), inspection.request.lags.has(lag)
+  require index < suite.measures.size,
+    suite.measures[index].distance() == lag * suite.selection.size()
 
   claim if inspection.verdict() == :passed {
-    every test in round.tests[index * (1 + plan.width)..][..1 + plan.width] {
+    every test in round.tests[index * per_measure..][..per_measure] {
       round.verdict(test) != :skipped
     }
   }
 
-  tests = round.tests[index * (1 + plan.width)..][..1 + plan.width]
-  lag_needs_256_more_words(round, tests, totals.rows[index], input, lag)
+  tests = round.tests[index * per_measure..][..per_measure]
+  lag_needs_256_more_words(round, tests, totals.rows[index], input, lag, suite.measures[index])
 }

@@ -21,6 +21,15 @@ test "nothing is tested on fewer than 256 words, and that isn't a pass" {
   expect inspection.verdict() == :skipped and inspection.latest().tried() == 0
 }
 
+test "an unfinished 256th word isn't enough for a pass, even if it has all the chosen bits" {
+  selection = Selection.new(32, [0, 7])
+  short = samples.inspected(samples.good(256)[..each(1021, 1023)], selection)
+
+  // Those are balance at both positions and pooled, and transitions at bit 7.
+  expect short.latest().count(:passed) == 4 and short.verdict() == :skipped
+  expect samples.inspected(samples.good(256), selection).verdict() == :passed
+}
+
 test "a pooled test has the sum of its positions' tallies" {
   tests = samples.inspected([0xff, 0x01, 0x00, 0x80, 0x03]).latest().tests
 
@@ -30,7 +39,7 @@ test "a pooled test has the sum of its positions' tallies" {
 }
 
 test "the lengths double, and the limit rises with them" {
-  var inspection = Inspection.new(Plan { width: 32, measures: [:balance] }, 1000)
+  var inspection = Inspection.new(samples.suite_of(32, [:balance]), 1000)
   for _ in 0..4 {
     samples.add_round(edit inspection, samples.good(inspection.next_length() / 4))
   }
@@ -48,7 +57,7 @@ test "passing later doesn't clear a failure, and nor does falling short" {
   })
 
   request = each(Request {}, Request { lags: [5000], max_bytes: 1 << 20 })
-  var inspection = Inspection.new(Plan { width: 32, measures: [:balance] }, 1000, request)
+  var inspection = Inspection.new(samples.suite_of(32, [:balance]), 1000, request)
   for _ in 0..3 {
     samples.add_round(edit inspection, input[..inspection.next_length()])
   }

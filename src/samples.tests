@@ -1,6 +1,8 @@
 // Generators for the tests to inspect.
 import random
-import ./measures { Plan }
+import ./measures { Measure, Plan, Width }
+import ./packing { Suite }
+import ./selection { Selection }
 import ./rounds { Inspection }
 import ./counting { Counting }
 import ./groups { Arrangement }
@@ -44,14 +46,20 @@ pub fn tallies_of(plan: Plan, input: [u8]) -> Tallies {
   Tallies.of(plan, input.size, differences)
 }
 
-// Adds a round for the whole of `input`.
-pub fn add_round(edit inspection: Inspection, input: [u8]) {
-  inspection.add_round(input.size, tallies_of(inspection.plan, input))
+// Returns a suite that tests every bit by just these measures.
+pub fn suite_of(width: Width, measures: [Measure]) -> Suite {
+  Suite { selection: Selection.all(width), measures }
 }
 
-// Returns a standard inspection of 32-bit words, with a single round.
-pub fn inspected(input: [u8]) -> Inspection {
-  var inspection = Inspection.new(Plan.new(32), 1000)
+// Adds a round for the whole of `input`.
+pub fn add_round(edit inspection: Inspection, input: [u8]) {
+  plan = Plan.new(inspection.width())
+  inspection.add_round(input.size, inspection.suite.tallies(plan, tallies_of(plan, input)))
+}
+
+// Returns a standard inspection, with a single round.
+pub fn inspected(input: [u8], selection: Selection = Selection.all(32)) -> Inspection {
+  var inspection = Inspection.new(Suite.new(selection), 1000)
   add_round(edit inspection, input)
   inspection
 }

@@ -35,6 +35,19 @@ pub fn Selection.all(width: Width) -> Selection {
 // Returns how many bits of each word are chosen.
 pub fn Selection.size(self) -> PackedWidth { @positions.size }
 
+pub fn Selection.rank(self, position: Position) -> Size {
+  claim @positions[result] == position
+
+  @positions.find(position) else panic("only chosen positions are tested")
+}
+
+// Returns the position that's `distance` chosen bits before this one, in whichever word.
+pub fn Selection.partner(self, position: Position, distance: Size) -> Position {
+  claim @positions.has(result)
+
+  @positions[(@rank(position) - distance).floor_mod(@size())]
+}
+
 // Returns how many bits of the input it takes to go back `distance` chosen bits from this rank.
 pub fn Selection.input_distance(self, rank: Size, distance: Size) -> Size {
   require rank < @size()

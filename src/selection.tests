@@ -11,9 +11,15 @@ test "naming every position is the same as choosing them all" {
   expect Selection.new(8, [4, 5, 6, 7, 0, 1, 2, 3, 3]) == Selection.all(8)
 }
 
+expect Selection.all(32).partner(5, 0) == 5
+expect Selection.all(32).partner(0, 1) == 31
+expect Selection.all(32).partner(17, 12) == 5
+expect Selection.all(32).partner(17, 64) == 17
+
 test "distances count chosen bits only" {
   selection = Selection.new(16, [0, 1, 2, 3, 8, 9, 10, 11])
 
+  expect selection.partner(8, 1) == 3 and selection.partner(0, 1) == 11
   expect selection.input_distance(4, 0) == 0
   expect selection.input_distance(4, 1) == 5  // from bit 8 to bit 3
   expect selection.input_distance(0, 1) == 5  // from bit 0 to bit 11 of the word before

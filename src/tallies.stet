@@ -1,7 +1,7 @@
 // Turns the counts of differing bits into each measure's trials and hits at each position.
 import ./bits { bit_at, difference, in_column }
 import ./counting { Differences }
-import ./measures { Measure, Plan, Position, Width }
+import ./measures { Measure, PackedWidth, Plan, Position, Width }
 import ./popcount { Counts }
 
 part proofs/tallies
@@ -13,7 +13,7 @@ pub fn Tally.plus(self, other: Tally) -> Tally {
   Tally { trials: @trials + other.trials, hits: @hits + other.hits }
 }
 
-// A row for each of a plan's measures, with a tally for each position.
+// A row for each measure, with a tally for each position, or each chosen one.
 pub data Tallies { rows: List<List<Tally>> }
 
 // The bit-by-bit count, which all the rest is proved against. A bit is a trial if the input reaches
@@ -35,7 +35,7 @@ pub spec fn is_hit(measure: Measure, input: [u8], index: Int) -> Bool {
 }
 
 // These two count among the input's first `size` bits.
-pub spec fn trials_at(measure: Measure, position: Int, width: Width, size: Int) -> Int {
+pub spec fn trials_at(measure: Measure, position: Int, width: PackedWidth, size: Int) -> Int {
   opaque
 
   range_list(0, size).count(index => index % width == position and is_trial(measure, index))
