@@ -6,34 +6,48 @@ import io
 import settings
 import ./listing
 import ./locating
-import ./measures { Lag, Plan, Width }
+import ./measures { Lag, Plan, Position, Width }
 import ./packing { Suite }
 import ./reading { Input }
 import ./report
 import ./rounds { Inspection, Request, length_of_round }
-import ./selection { Selection }
+import ./selection { BitList, Selection }
 import ./verdicts { Odds, Verdict }
 
 // Tests a random generator's raw binary output, from FILE or standard input.
 // Exits with 0 if it passed, 1 if it failed, 2 on an error, and 3 if there was too little to test.
 // A pass needs 256 words more than each --lag, and all of --max-bytes if that's given.
 // Leave out --max-bytes to test an input of any length.
+// With --bits, distances count chosen bits, but lengths and --lag are still in the input's words.
 data Options {
   file: cli.FileOrDash?,
   word_bits: Width = 32,  // the size of a little-endian word: 8, 16, 32 or 64
+  bits: BitList?,         // test just these bit positions, such as 0-30 or 0-3,8,12-15
   odds: Odds = 1000,      // let a good generator fail at most 1 run in N
   lags: List<Lag>,        // also test agreement at this many words, such as a suspected period
   max_bytes: ByteCount?,  // test this much input, such as 4096, 64M or 1G, and no less for a pass
   keep_going: Bool,       // don't stop once a failure has been traced to a bit position
   tallies: Bool,          // list every test as tab-separated values, in place of the report
-}
+} where bits is not some(list) or list.fits(word_bits), "--bits has a position outside the word"
 
 Options is cli.Cli {
   file as "FILE",
   word_bits as "-w --word-bits",
+  bits as "--bits LIST",
   lags as "--lag WORDS",
   max_bytes as "-n --max-bytes SIZE",
   keep_going as "-k --keep-going"
+}
+
+fn Options.selection(self) -> Selection {
+  claim result.width == @word_bits
+  claim every position: Position {
+    result.positions.has(position)
+      == if @bits is some(list) { list.positions.has(position) } else { position < @word_bits }
+  }
+
+  list = @bits else return Selection.all(@word_bits)
+  Selection.new(@word_bits, list.positions)
 }
 
 data ByteCount { bytes: Size }
@@ -136,7 +150,7 @@ fn run_rounds(options: Options) -> Inspection {
   plan = Plan.new(options.word_bits, options.lags)
   request = Request { lags: options.lags, max_bytes: options.max_bytes?.bytes }
   var input = Input.open(options.file?.path(), plan, max_bytes: request.max_bytes)
-  suite = Suite.new(Selection.all(options.word_bits), options.lags)
+  suite = Suite.new(options.selection(), options.lags)
   var inspection = Inspection.new(suite, options.odds, request)
 
   loop {

@@ -398,3 +398,288 @@ test "with --keep-going, a failure's report is the same when the input falls sho
     expect result == run_command("-k --lag 1024", input) and not result.stdout.contains("SKIPPED")
   })
 }
+
+// The tests from here on are about --bits. In the owner's samples, only each byte's low six bits
+// are fair.
+const six_bits_600: List<u8> = from_hex("""
+  69537246494c6e475b444b7775485e4b76474f5c4772465c45516575524f67574d586f4c48475a3f76687b7a6e665f57
+  5f4a663f6b7964494f75556b537e754549686b6c3f7a484b627c4847677964716c427b6d554e3f475b64505f72723f4a
+  55797363517763756d705d534a56535d5d417e5761644052756f6850467a727273724d7d734758485a78544e6b464d40
+  534c6e43495a7053606c6e7c4f4e7e7b7d7d674a524d6b617d54425a6e5243664b616e556d5c6a5c585e735d593f6d43
+  43637c61586c796c6e4a5c4d5d7c596b5a7d407d6c4a4f71597d56776a4b727b734a54555043537b527c6c535042414d
+  5177585b43605b655e69617550476d7a755053427857405356527c4f47697d4d475f5863454c79434878695963797d5f
+  61597951754f727868495e76495b664f536e5260517b5c4c727e545c5477736b75596d684b6e426b7a7842716a65484e
+  5d4d4a616245576250766173533f694b634757764962424b614a5c48614f7a416b756250455e4e546146575967675a65
+  7956626c4260444142587c5f794d773f72675b5d6b5951736c46504149607754474a70645f65457a5754627940616e6a
+  695f44675b6d57406a704a7c63595f404b614b527345724266665d4a5371693f536452457651425d4a4345516e4d7079
+  46425f7e61407a484b487c6049615e5a5d7a3f70497d64455949526a606651417d477e624c5b7e65647b7b7b4f59674a
+  7c42657a497962715a5a494b52616e50634e6e5d3f7e724354407e79736652756c70684f6a40696b724f594165606f48
+  7271496e766346634d4664535f627768586f7643735a4a46
+  """)
+
+const copies_across_gaps: List<u8> = from_hex("""
+  747851647e4750547c756a65666060725e677c734e5554485b3f5d796b797750585f4b576a4b695f6f6158437470745a
+  71626a477e636e515a4b635e7172787766425044767c3f4148737a795f4d5d53524c7b4b4540505c45665060764e4d49
+  675871605c4140667a63685f7d5f5f4374664642583f754a615c776e5d3f456a756e73584164485b3f5967585d7b5d61
+  644c3f575c3f75465272465a4352744646567278694f4b556a59577a4566706e6b79554c414a634a6d754e5b716c6776
+  4a477c596f7959696f7d43745e734470447a49476058496b6f636a45606863664048435c4d7d7b7160767e517e574066
+  525e69697b6f4b5973545e7548457c6955764c49614a5b4d757e79575c51747a5f4f656462626e616058795f575e5f53
+  6458694973605e5d4d7b454c417c5d796f45645c4f475859496f577861404c6d5b456e6b53445a61445a4168756e5766
+  485b457e7d49754c73524a5572627464667446666c7574426e5973725a417654764e4b736e7b5550404652724a6f5552
+  6c655454484d717e596750447c6947704a555c73587d575a457254706c4f535e594544684f717a6774665e77706e7979
+  5742407e7b5f797b577c734c49516c776e4b794544504a694b47705042484f59517e65545c496d615468637a53607c5b
+  615e696f455857725462687154604e476e794d61726e61706e536e6b4b795d57466460666841445c536476746e47507e
+  5d454246406c674c6d5d7566505a6f7d5550405e53784d495362726040466c793f5f554044464272565e55464c415853
+  74587556664867467c4170767a4b79575c4d615c454e6b61
+  """)
+
+const six_bits_521: List<u8> = from_hex("""
+  486c58797142465c724578465e5f5c45545668407a6675603f485f715c7467737e425f4b56556d70574065726e4e6a71
+  6a73484f766c5f71587b646c5e774463436b535e504b596250787b5e546f6d5b73705a667c5a5d795061786f5f735b50
+  4f4b627143526741714b565d69584d486e665848674b5c645073646d737b506356436e6c74437b5f736d4c57654e625c
+  4573455477596653704567565d3f60776c404e6445465f4e44685a6c4b75725c634b6c76786b79465a76507e58456156
+  545e615f47556d6c744b596751517e7d5e5e4078516c6651525e6a4f7655537b735a4e65416e7e5a45476366594e6779
+  4e5469787b6e65554945417b7e4a6a614d7e777e5869416d4b64605f4a5143437252656f57554d676970576d685d6f51
+  6f605e47454d73465b3f763f54664a525d545178734b45787d585b6f40447652644947756b4878415655706540786c59
+  7c4a697a7653734a476a66756f7d51666b43585c794a526f756e5e7872614e5d57594e5c604c58607e5d7a5c4e4a7449
+  78514e4d7a7255587c4b516f47735e466f45415b7a664f51764b594e6d556e6b41604f5e6f6d7e456d4c6d694e445f60
+  6d587942784e427e4e4961575365705260627841436b537e7d44444957727c5479725d496e6a5b6750455b556e7b6a7b
+  716d68406a7d6a5d425f7a45525262716248616d51444c59764c6e645e5249666b6e5f6c736a476b69
+  """)
+
+const six_bits_511: List<u8> = from_hex("""
+  7d6f5f5e6c53515a407a737972665548526667606b49584a56666d7b6d76487e685663604255625e425b46737959644c
+  595e4750464a496b514058624169435b6969437e736b564775454b6a3f73607b4143686847756a544b42535a524b6d6e
+  766c536a5d617d44677a636e635060417c4c6e535d734b43514f475a57616e535654436c5f783f5b6c717a5b69434d41
+  48736c475d7074705c43604261775e5d6d5a697663663f5b547d625166644b6a407e5f5468795b465a6e457857775166
+  434e53415166536d4c557b724b756b726a445e594144515d774d424668484e4f7e517640565c524e6d3f496c5b5c4962
+  5641616248455946746e624169457a646a746273766875715371717452405e60705e594e4b4446736978687a407c7c6b
+  705e706d48726269495c61617c6c7d5c52486e5a556e5e56537a564569706e764f745360704d6e6d66794b637265794e
+  797d565340506e7e5e6f6b7060425940614756676369605e61784b3f4b595076656f4578706e45657477606d5e715058
+  6f485a6a494a797072753f434d7b7b77757c564878727e51415d597345656a717a4f4b5c49414d3f4b5b7a47596a7d47
+  7551744652696a58405763614b6871606672754667665f707760675950465a6f7b7e526e6b597a46684148746944635c
+  7865595a7a73785a5a4757774f4651493f5741553f5c655b54525a4c7b4c59
+  """)
+
+const six_bits_1200: List<u8> = from_hex("""
+  4b46755c607876534751455479655d68536761695b535d7244697053655c4b597b5357776a734e446d4f5a49657e6c42
+  3f4b597e63664b59517c625d66444c406c58536646566a6c797d5f6a6e564e66487a4c4e54727b4444454c7450756d49
+  6f546e554b6a407d6653614c4d5e4e533f624f697b5f5445606e5964735a505e5e4c414d467e5a5d4b5553614376724e
+  654f4a5b5d5f475f496b4c455b56666b4a7b5741687474444b5f5255536c515a595c6a48407d443f6a484859466e744b
+  6c543f3f516166467b557771664e48605d5e597a5e3f4672726b70734b5d6b766740667e424e7c7574667a526a5b4a6d
+  727b44656a4b625778745e4f5b45705771626a536e555c6c72673f685854724140564d5f7a606d4c70516075496a7862
+  656e6770473f3f6e42474f707967537a44697d5140625258457256635e654375744a703f6e6369543f466c5159475467
+  55674666716e5762677c596978734d616e7268717c624e5a797454684553637c744963726e72644f61794145676d6e61
+  5f484c744e6755564f73726b73723f6b6c57527464515b6b487448405e77735b6350535c5e4f6444706450716348625b
+  5c674c6e4a6e42494f695b407a517963477944457b4e7d5c656b6a5d5b5a64435c564362766f48634b4e7371745c476f
+  6a60497d51777a7a586b584e7355645849427859596159654242486d5a7541616d54686d674d45566d75437a4d6b4d53
+  6e7c7e4a6b687c504d60715a6d60425863777154775151414e5b7043414b7b455a49696b7b7e5a405f5a6d704d4c5059
+  787a7848467c55735e7c7c524f3f70485e5d40725c445f4c5940447b46735e5c45746145537b427d4d4c575254694d70
+  4049434a4946657a72405a43577a5a4f5a764e4b6d4c4b5e4c4b6f63666765523f6a58404a49454e5b717a745a4a4247
+  43517747576578605160666c4369704c5478547c69635f4174426b5d6d6a405e6b4a544d4468766b6e484f7a545b465f
+  744b5b5b644161774f56785564725f6b60434b5a61524848726649484841496e49524e3f6379564c6066727456784c7a
+  6b695a43715c4d5a6c6a634158494b5467615745527d4c4771604b5c4748654162506d6e56516f606f6e554e5f556470
+  435c585c716e5e7c6140464c706f5e64437c787e4e4e7a7e4b734f7e7d565d7678474f5848626e787c5e6b47495c7d5b
+  704e4777475e55685b4c4a7d617b7a504979684c5a636e484f7c7d605741437c445d3f516e527169456f575d427a4a79
+  5b446478515866685948734355416e7d5d487d6f7e5b5b587c59677a625c694474566b74426f545e4053617a7c715161
+  5e4f63755351516947555d76554a7974605c5362744c46774d426549645651754970664e795f3f6f587749607057605e
+  746e6049477c5b6941787c6b577b695d774b5a7473515d6f6e703f6e505c5b624e44517375497c7a6a6d6c7768567d42
+  54726f4e655a5f596f666054487a4559417462434840564a5f40565d56615e42434e4a4b59537c6a496c6865757d616a
+  474a6154614b484661506a6b7e52584653767165425d67497c4c485358797b5d4b7c775141585b4d7a5e61766a47435d
+  435c655b7a58575a67615054475c7b6b6772686747684b6546695e53565f7b4359694f6e7c67494d4871777d48605c79
+  """)
+
+test "a stuck bit that's left out doesn't prevent a pass" with scenarios {
+  with_tool(() => {
+    result = run_command("-w 8 --bits 0-5", six_bits_600)
+
+    expect result.exit_code == 0
+    expect result.stdout == """
+      Testing bits 0-5 of 8-bit words by 54 measures. A good generator fails at most 1 run in 1,000.
+      The limit and the worst result are in standard deviations (sd).
+
+                   length   passed   failed  skipped    tried    limit    worst
+                    512 B      322        0       56      322     5.40     3.26
+                    600 B      322        0       56      644     5.52     3.17
+
+      PASSED: no trouble in bits 0-5 of 600 B (600 words).
+      Skipped for lack of data: 56 tests, starting with agreement at 512 words.
+
+      """
+  })
+}
+
+test "distances count chosen bits, and positions keep their own numbers" with scenarios {
+  with_tool(() => {
+    write_file("out.bin", copies_across_gaps)
+    result = run_command("-w 16 --bits '8-11, 0-3,2' out.bin")
+
+    expect result.exit_code == 1
+    expect result.stdout == """
+      Testing bits 0-3, 8-11 of 16-bit words by 58 measures. A good generator fails at most 1 run in 1,000.
+      The limit and the worst result are in standard deviations (sd).
+
+                   length   passed   failed  skipped    tried    limit    worst
+                    600 B      420        3       99      423     5.40    17.32
+
+      FAILED: trouble first appears at 600 B (300 words).
+
+      At 600 B, 3 tests fail.
+      Bit positions involved: 0, 3, 8, 11
+           bit   failed    worst  the worst test
+             0        1    17.29  bit 0 differs from bit 11 from 1 word earlier: 0 of 299 (0.000%)
+             3        1    17.32  bit 8 differs from bit 3 in the same word: 0 of 300 (0.000%)
+             8        1    17.32  bit 8 differs from bit 3 in the same word: 0 of 300 (0.000%)
+            11        1    17.29  bit 0 differs from bit 11 from 1 word earlier: 0 of 299 (0.000%)
+        pooled        1    12.64  transitions: 890 of 2,399 (37.099%)
+      Skipped for lack of data: 99 tests, starting with agreement at 64 words.
+
+      """
+  })
+}
+
+test "one chosen bit has a pooled test too, and transitions stands in for --lag 1" with scenarios {
+  distances = List.filled_by(33, i => i) + List.filled_by(11, i => 64 << i)
+  hits = [
+    131, 118, 122, 147, 134, 139, 120, 121, 132, 127, 121, 120, 114, 126, 114, 122, 130, 118,
+    124, 122, 112, 118, 122, 131, 130, 109, 122, 113, 98, 111, 118, 117, 106, 102, 62, 4, 0, 0,
+    0, 0, 0, 0, 0, 0,
+  ]
+
+  var stdout = "bytes\tmeasure\tdistance\tposition\ttrials\thits\tverdict\n"
+  for index, distance in distances {
+    measure = ["balance", "transitions", "agreement"][min(distance, 2)]
+    tally = "{max(261 - distance, 0)}\t{hits[index]}"
+    verdict = if distance <= 5 { "passed" } else { "skipped" }
+    for position in ["pooled", "2"] {
+      stdout.add("521\t{measure}\t{distance}\t{position}\t{tally}\t{verdict}\n")
+    }
+  }
+
+  with_tool(() => {
+    expect run_command("-w 16 --bits 2 --lag 1 --tallies", six_bits_521) == CommandResult { stdout }
+  })
+}
+
+test "a pass takes 256 whole words, whichever bits are chosen" with scenarios {
+  with_tool(() => {
+    result = run_command("-w 16 --bits 0-4", six_bits_511)
+
+    expect result.exit_code == 3
+    expect result.stdout == """
+      Testing bits 0-4 of 16-bit words by 52 measures. A good generator fails at most 1 run in 1,000.
+      The limit and the worst result are in standard deviations (sd).
+
+                   length   passed   failed  skipped    tried    limit    worst
+                    511 B       16        0      296       16     4.71     3.38
+
+      SKIPPED: 511 B is too little to test. It takes at least 256 words.
+
+      """
+  })
+}
+
+test "--lag and --max-bytes are still in the input's own words and bytes" with scenarios {
+  with_tool(() => {
+    write_file("out.bin", six_bits_1200)
+    result = run_command("--bits 25 --lag 45 --max-bytes 2K out.bin")
+
+    expect result.exit_code == 3
+    expect result.stdout == """
+      Testing bit 25 of 32-bit words by 45 measures. A good generator fails at most 1 run in 1,000.
+      The limit and the worst result are in standard deviations (sd).
+
+                   length   passed   failed  skipped    tried    limit    worst
+                  1,200 B       66        0       24       66     5.13     1.85
+
+      SKIPPED: no trouble in 1,200 B (300 words), but that is too little for what was asked.
+      Agreement at 45 words takes at least 301 words.
+      The input ended before the 2 KiB of --max-bytes.
+      Skipped for lack of data: 24 tests, starting with agreement at 45 words.
+
+      """
+  })
+}
+
+test "a lag takes whole words too, though an unfinished one has all its trials" with scenarios {
+  (lag, bits) = (each(1, 45), each("3", "0-7"))
+  input = samples.good(lag + 256)
+
+  with_tool(() => {
+    short = run_command("--bits {bits} --lag {lag}", input[..input.size - 1])
+
+    expect short.exit_code == 3 and short.stdout.contains(" takes at least {lag + 256} words.\n")
+    expect run_command("--bits {bits} --lag {lag}", input).exit_code == 0
+  })
+}
+
+test "a chosen bit that's stuck fails, even in an unfinished 256th word" with scenarios {
+  input = samples.words(256, 1, (word, _) => word | 8)
+
+  with_tool(() => {
+    expect run_command("--bits {each("3", "0-7")}", input[..each(1021, 1024)]).exit_code == 1
+  })
+}
+
+test "the PASSED line names a single chosen bit" with scenarios {
+  with_tool(() => {
+    report = run_command("--bits 5 good.bin").stdout
+
+    expect report.contains("\nPASSED: no trouble in bit 5 of 4 KiB (1,024 words).\n")
+  })
+}
+
+test "a bad list is an error that names --bits" with scenarios {
+  command = each(
+    "--bits 0-16 -w 16",
+    "--bits 32",
+    "-w 64 --bits 64",
+    "--bits ''",
+    "--bits 1,,2",
+    "--bits 3-2",
+    "--bits -1",
+    "--bits x",
+    "--bits",
+  )
+
+  with_tool(() => {
+    result = run_command(command, six_bits_600[..40])
+
+    expect result.exit_code == 2 and result.stdout == "" and result.stderr.contains("--bits")
+  })
+}
+
+test "choosing every bit is exactly like leaving the option out" with scenarios {
+  width = each(8, 64)
+  options = "-w {width} {each("", "--tallies")}"
+  input = each(samples.good(600), six_bits_1200 + six_bits_1200)
+
+  with_tool(() => {
+    expect run_command("{options} --bits 4-{width - 1},0-3", input) == run_command(options, input)
+  })
+}
+
+test "what's in the bits that are left out changes nothing" (
+  mask: u32,
+  stuck: u32,
+  cut: u8,
+  is_listed: Bool,
+) with scenarios {
+  chosen = mask | (u32(1) << (cut % 32))
+  positions = List.filled_by(32, bit => bit).filter(bit => ((chosen >> bit) & 1) == 1)
+  list = positions.map(bit => "{bit}").join(",")
+  command = "-k --bits {list} {if is_listed { "--tallies" } else { "" }}"
+  size = 4 * 560 - Int(cut)
+
+  // The bits that are left out are fair, all 0, all 1, or copies of their neighbors.
+  inputs = List.filled_by(4, kind => samples.words(560, 1, (word, _) => {
+    own = word & chosen & ~stuck
+    own | ([word, 0, u32.max_value(), own.rotate_left(1)][kind] & ~chosen)
+  }))
+
+  with_tool(() => {
+    expected = run_command(command, inputs[0][..size])
+    expect expected.exit_code <= 1
+    for input in inputs[1..] { expect run_command(command, input[..size]) == expected }
+  })
+}

@@ -6,10 +6,18 @@ import ./selection { Selection }
 import ./verdicts
 
 pub fn heading(inspection: Inspection) -> Text {
-  "Testing {inspection.width()}-bit words by {inspection.suite.measures.size} measures. "
+  suite = inspection.suite
+  "Testing {bits_of(suite.selection)}{inspection.width()}-bit words "
+    + "by {suite.measures.size} measures. "
     + "A good generator fails at most 1 run in {inspection.odds.with_commas()}.\n"
     + "The limit and the worst result are in standard deviations (sd).\n\n"
     + columns("length", ["passed", "failed", "skipped", "tried", "limit", "worst"])
+}
+
+// Says which bits were tested, if some were left out.
+fn bits_of(selection: Selection) -> Text {
+  if selection.size() == selection.width { return "" }
+  "{if selection.size() == 1 { "bit" } else { "bits" }} {ranges(selection.positions)} of "
 }
 
 // The row for the latest round. "Tried" includes the tests of the rounds before it.
@@ -40,7 +48,8 @@ fn columns(first: Str, others: [Text]) -> Text {
 pub fn conclusion(inspection: Inspection) -> Text {
   last = inspection.latest()
   match inspection.verdict() {
-    :passed => "\nPASSED: no trouble in {length_and_words(last)}.\n{skipped(last)}"
+    :passed =>
+      "\nPASSED: no trouble in {bits_of(last.selection)}{length_and_words(last)}.\n" + skipped(last)
     :failed => "\n{trouble(inspection)}{skipped(last)}"
     :skipped if inspection.has_passed_a_round() => "\n{shortfall(inspection)}{skipped(last)}"
     :skipped => "\nSKIPPED: {length(last.bytes)} is too little to test. "

@@ -60,6 +60,8 @@ pub fn Selection.input_distance(self, rank: Size, distance: Size) -> Size {
 // Positions and inclusive ranges, such as "0-3,8, 12-15".
 pub data BitList { positions: List<Position> } where positions.size > 0
 
+pub fn BitList.fits(self, width: Width) -> Bool { @positions.all(position => position < width) }
+
 pub BitList is Shown {
   fn text(self) -> Text { @positions.map(position => "{position}").join(",") }
 }
