@@ -48,6 +48,21 @@ pub spec fn is_traced(round: Round) -> Bool {
   any test in round.tests { test.position is not none and round.verdict(test) == :failed }
 }
 
+// Returns the positions that failed balance without a single 1, in order.
+pub fn always_zero(round: Round) -> List<Position> {
+  claim every position: Position {
+    result.has(position) == any test in round.tests {
+      test.measure == :balance
+        and test.position == position
+        and test.tally.hits == 0
+        and round.verdict(test) == :failed
+    }
+  }
+
+  zeros = failures(round).filter(test => test.measure is :balance and test.tally.hits == 0)
+  zeros.filter_map(test => test.position)
+}
+
 // Says that a test has passed, but is over 1/sqrt(2) of the way to the limit.
 spec fn has_barely_passed(round: Round, test: Test) -> Bool {
   excess = 2 * test.tally.hits - test.tally.trials

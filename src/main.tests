@@ -362,6 +362,7 @@ test "a failure is reported as one, however short the input fell" with scenarios
            bit   failed    worst  the worst test
              7       33    17.32  bit 7 is 1: 0 of 300 (0.000%)
         pooled        5     8.84  agreement at 31 words: 1,281 of 2,152 (59.526%)
+      Bit positions that are always 0: 7. If that's by design, try --bits 0-6.
       Skipped for lack of data: 108 tests, starting with agreement at 64 words.
       """)
   })
@@ -681,5 +682,129 @@ test "what's in the bits that are left out changes nothing" (
     expected = run_command(command, inputs[0][..size])
     expect expected.exit_code <= 1
     for input in inputs[1..] { expect run_command(command, input[..size]) == expected }
+  })
+}
+
+test "a bit that's always 0 gets a hint, and still fails" with scenarios {
+  with_tool(() => {
+    result = run_command("-w 8 {each("--bits 4-7,0-3", "")}", six_bits_600)
+
+    expect result.exit_code == 1
+    expect result.stdout == """
+      Testing 8-bit words by 58 measures. A good generator fails at most 1 run in 1,000.
+      The limit and the worst result are in standard deviations (sd).
+
+                   length   passed   failed  skipped    tried    limit    worst
+                    512 B      335      115       72      450     5.40    22.63
+
+      FAILED: trouble first appears at 512 B (512 words).
+
+      At 512 B, 115 tests fail.
+      Bit positions involved: 6-7
+           bit   failed    worst  the worst test
+             6       40    21.74  bit 6 is 1: 502 of 512 (98.047%)
+             7       40    22.63  bit 7 is 1: 0 of 512 (0.000%)
+        pooled       39    17.98  agreement at 15 words: 2,555 of 3,976 (64.261%)
+      Bit positions that are always 0: 7. If that's by design, try --bits 0-6.
+      Skipped for lack of data: 72 tests, starting with agreement at 512 words.
+
+      """
+  })
+}
+
+const six_bits_1061: List<u8> = from_hex("""
+  46627761655b4a4155615e59546958716a5e707c7c4043775d675b7249555244434e4d546c5243434551454845486e59
+  48714d5f5a5a4e44444b647d4c504c5a65686b7661426c6064466f697c64437443774c6c7c465b4b6455774059644640
+  6c7e4c7e573f6c6154645b5d3f554e4a7e4d696d4c73724b76436f5a66617655705d7a50446c69537969557b78605d50
+  6a7b5e58626653535f696c545e6958614d554d5971535266667763594d4d635a717b444173775c657b42526073405f77
+  755d5d574f7a7768614c755f735460767d7a4274576941717e4d44605b54596c4c7a5a7c426f6b747a5a57724f6d4760
+  63707347414975756d614d5c66735c727b5b555048587c5c526d747b65507c6d5d62706076577d40636d5f66697d7e76
+  4a6e536671474a69516c41415a4965604c525d57796c535a73554b66593f5b4a784e4f61755d517c3f477d7b527e5f3f
+  554054697b3f657b6f767549576e4342456a4c7d7e52445b75506b4c6e6b7c5a64776b76604665656d3f736a626c5a3f
+  4f6a586866504b4573734673664d4045587c4770524a5b457a564c5744754c416f51676166577544684277463f454f75
+  7379484171537c744d4a7c5b53417640414f4b5b4f507c42635f7957466e524a653f7a6046444147414a716767557e47
+  686f787c55524e6e54757d7179626a6563476a415367765f7071705d796440696162765445645252633f6c4a7e70595d
+  6747727b5a6041717a4b6d485d7261697d59585b584b57656e6d73535f453f6f4d6f7b4a5368436c63424c445a7e5b61
+  63764c795060446b5957704a4346446f7a7e48724f4b60685d4b725779546f5e5c5644606d474346617d474c52684059
+  66784d7c696f60714f6f7d7055785e52417b5844545c496f51794c714249796b695d7d4e6e526a5c4757795278536275
+  745f534362656a55617e4d687a7d4e53475b7d644f60596e77615e5e4c7165755447655242786b51784064576e774574
+  5b635751575d56594a4b3f63565a51586759414874476c6a643f4b41747d51625f576e44546f406d79494f6d5f697047
+  654d3f794351425f4b5c57554d676043424c5861427b5e784d6c4c5645624f7b3f634e4f4f73515d5d527b7255427175
+  4472466e6b735e6a7769734669526d5f76416e4d5748697759425c5175727a4545446262444c604f41775e45644e676c
+  554f47624a7b52784f50657464635f4b647a5c71596e7a667d7c67435f6a5c587172416d545e69697e62645b65474254
+  486c784771786d4d5c53756b6d5159634c7c6250744d40744f3f725375634e70797a646d656d727169403f7078665766
+  5277705d4b6a695f695a76414346603f66677777717b6d456c7941485d4c746f735358757e73786b4b556e686e496756
+  4e656b7554655a587457474d6d45744140674066724c414359563f625259744f52544d434c49557e7b77474169525e6d
+  635544624c
+  """)
+
+test "the hint comes once, after the last table, and suggests chosen bits" with scenarios {
+  with_tool(() => {
+    result = run_command("-w 16 --bits 0-3,7-9,15 -k", six_bits_1061)
+
+    expect result.exit_code == 1
+    expect result.stdout == """
+      Testing bits 0-3, 7-9, 15 of 16-bit words by 58 measures. A good generator fails at most 1 run in 1,000.
+      The limit and the worst result are in standard deviations (sd).
+
+                   length   passed   failed  skipped    tried    limit    worst
+                    1 KiB      334      116       72      450     5.40    22.63
+                  1,061 B      334      116       72      900     5.65    23.04
+
+      FAILED: trouble first appears at 1 KiB (512 words).
+
+      At 1 KiB, 116 tests fail.
+      Bit positions involved: 7, 15
+           bit   failed    worst  the worst test
+             7       40    22.63  bit 7 is 1: 0 of 512 (0.000%)
+            15       40    22.63  bit 15 is 1: 0 of 512 (0.000%)
+        pooled       40    17.50  agreement at 7 words: 2,576 of 4,040 (63.762%)
+
+      At 1,061 B, 116 tests fail.
+      Bit positions involved: 7, 15
+           bit   failed    worst  the worst test
+             7       40    23.04  bit 7 is 1: 0 of 531 (0.000%)
+            15       40    23.02  bit 15 is 1: 0 of 530 (0.000%)
+        pooled       40    17.78  agreement at 7 words: 2,670 of 4,189 (63.738%)
+      Bit positions that are always 0: 7, 15. If that's by design, try --bits 0-3,8-9.
+      Skipped for lack of data: 72 tests, starting with agreement at 512 words.
+
+      """
+  })
+}
+
+fn hint_for(command: Str, input: [u8]) -> Text? {
+  result = run_command(command, input)
+  expect result.exit_code == 1
+
+  copy try result.stdout.lines().first_where(line => line.contains("always 0"))
+}
+
+test "there's no hint if every chosen bit is 0, or a stuck bit is 1, or with --tallies"
+    with scenarios {
+  with_tool(() => {
+    expect hint_for("", List.filled(2048, u8(0))) is none
+    expect hint_for("-w 16 --bits {each("7", "7,15")}", six_bits_1061) is none
+    expect hint_for("", samples.words(512, 1, (word, _) => word | 8)) is none
+    expect hint_for("-w 8 --tallies", six_bits_600) is none
+  })
+}
+
+test "the hint goes by the last length, where a single 1 takes a bit out of it" with scenarios {
+  input = samples.words(1024, 1, (word, earlier) => if earlier.size == 600 { 8 } else { word & ~9 })
+
+  with_tool(() => {
+    expect hint_for("", input)
+      == "Bit positions that are always 0: 0, 3. If that's by design, try --bits 1-2,4-31."
+    expect hint_for("-k", input)
+      == "Bit positions that are always 0: 0. If that's by design, try --bits 1-31."
+    expect hint_for("-k --bits 1-31", input) is none
+  })
+}
+
+test "the hint doesn't name a position whose balance was skipped" with scenarios {
+  with_tool(() => {
+    expect hint_for("-w 16", List.filled(511, u8(0)))
+      == "Bit positions that are always 0: 0-7. If that's by design, try --bits 8-15."
   })
 }

@@ -50,7 +50,7 @@ pub fn conclusion(inspection: Inspection) -> Text {
   match inspection.verdict() {
     :passed =>
       "\nPASSED: no trouble in {bits_of(last.selection)}{length_and_words(last)}.\n" + skipped(last)
-    :failed => "\n{trouble(inspection)}{skipped(last)}"
+    :failed => "\n{trouble(inspection)}{hint(last)}{skipped(last)}"
     :skipped if inspection.has_passed_a_round() => "\n{shortfall(inspection)}{skipped(last)}"
     :skipped => "\nSKIPPED: {length(last.bytes)} is too little to test. "
       + "It takes at least {verdicts.min_trials} words.\n"
@@ -107,6 +107,16 @@ fn findings(round: Round) -> Text {
   text + evidence("pooled", failures.filter(test => test.position is none), round.selection)
 }
 
+// Suggests leaving out the bits that the generator may never have meant to fill.
+fn hint(round: Round) -> Text {
+  zeros = locating.always_zero(round)
+  others = round.selection.positions.filter(position => not zeros.has(position))
+  if zeros.is_empty() or others.is_empty() { return "" }
+
+  "Bit positions that are always 0: {ranges(zeros)}. "
+    + "If that's by design, try --bits {ranges(others, ",")}.\n"
+}
+
 // Returns a row about the worst of `failures`, or nothing if there are none.
 fn evidence(label: Str, failures: [Test], selection: Selection) -> Text {
   worst = failures.min_by(test => -verdicts.sigmas(test.tally)) else return ""
@@ -134,7 +144,7 @@ fn event(test: Test, selection: Selection) -> Text {
 }
 
 // Writes positions that are in order as "0-3, 7".
-fn ranges(positions: [Position]) -> Text {
+fn ranges(positions: [Position], separator: Str = ", ") -> Text {
   var parts = List<Text>(), start = 0
   for index, position in positions {
     if positions.get(index + 1) == position + 1 { continue }
@@ -142,7 +152,7 @@ fn ranges(positions: [Position]) -> Text {
     start = index + 1
   }
 
-  parts.join(", ")
+  parts.join(separator)
 }
 
 // The tests are in order of distance, and the longer ones need more data.
