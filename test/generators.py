@@ -28,7 +28,18 @@ expect_failure(lcg, "first appears at 2 KiB", "Bit positions involved: 0-8\n")
 
 # This one makes only 31 bits.
 minstd = iterate(lambda x: 48271 * x % (2**31 - 1), 1, 4096)
-expect_failure(minstd, "Bit positions involved: 31\n", "bit 31 is 1: 0 of 512")
+expect_failure(minstd, "Bit positions involved: 31\n", "bit 31 is 1: 0 of 512", "--bits 0-30.\n")
+code, report = inspect(struct.pack("<4096I", *minstd), "--bits", "0-30")
+assert code == 0 and "PASSED: no trouble in bits 0-30 of 16 KiB" in report, report
+
+# The first one's high bits would do, at this length.
+assert inspect(struct.pack("<4096I", *lcg), "--bits", "16-31")[0] == 0
+
+# This one makes only 15 bits, and they're flawed too. That shows once the top bit is left out.
+states = iterate(lambda x: (214013 * x + 2531011) % 2**31, 1, 1 << 17)
+rand = struct.pack(f"<{len(states)}H", *(state >> 16 for state in states))
+code, report = inspect(rand, "-w", "16", "--bits", "0-14")
+assert code == 1 and "bit 0 equals itself from 65,536 words earlier: 0 of" in report, report
 
 # A shift register that's read after each step hands most of its bits on to the next word.
 lfsr = iterate(lambda x: (x >> 1) | ((x & 0xC0000401).bit_count() % 2 << 31), 0x9E3779B9, 4096)

@@ -26,14 +26,15 @@ def planes_of(data, width):
     return planes
 
 
-def tests_for(width, lags):
+def tests_for(chosen, lags):
     """Returns the (measure, distance, position) of each test that README.md promises."""
+    width = len(chosen)
     words = {*range(2, 33), *(1 << power for power in range(17)), *lags}
     distances = sorted({*range(2 * width), *(lag * width for lag in words)})
     return [
         [{0: "balance", 1: "transitions"}.get(distance, "agreement"), str(distance), str(position)]
         for distance in distances
-        for position in ["pooled", *range(width)]
+        for position in ["pooled", *chosen]
     ]
 
 
@@ -48,8 +49,9 @@ def recount(planes, measure, distance, position):
     return trials, differences if measure == "transitions" else trials - differences
 
 
-def check_round(data, width, number, rows, only):
-    planes = planes_of(data, width)
+def check_round(data, width, chosen, number, rows, only):
+    # Leaving out the other planes packs the chosen bits together.
+    planes = [plane for position, plane in enumerate(planes_of(data, width)) if position in chosen]
     tried = sum(row[-1] != "skipped" for row in rows)
     strictness = (2 * ODDS * number * (number + 1) * tried - 1).bit_length()
     tallies = {}
@@ -58,8 +60,9 @@ def check_round(data, width, number, rows, only):
         if only and int(distance) not in only:
             continue
         if distance not in tallies:
-            tallies[distance] = [recount(planes, measure, int(distance), p) for p in range(width)]
-        covered = tallies[distance] if position == "pooled" else [tallies[distance][int(position)]]
+            tallies[distance] = [recount(planes, measure, int(distance), p) for p in range(len(planes))]
+        own = tallies[distance]
+        covered = own if position == "pooled" else [own[chosen.index(int(position))]]
         n, k = map(sum, zip(*covered))
         assert (int(trials), int(hits)) == (n, k), (len(data), width, row, n, k)
 
@@ -86,9 +89,11 @@ def run(data, *options):
     return piped
 
 
-def check(data, width, lags=(), only=()):
+def check(data, width, lags=(), only=(), bits=()):
     """Recounts every measure, or just those whose distances are in `only`. Returns the exit code."""
-    result = run(data, "-w", str(width), *(f"--lag={lag}" for lag in lags))
+    chosen = sorted(bits or range(width))
+    choice = ["--bits", ",".join(map(str, bits))] if bits else []
+    result = run(data, "-w", str(width), *choice, *(f"--lag={lag}" for lag in lags))
     rounds = defaultdict(list)
     for line in result.stdout.decode().splitlines()[1:]:
         length, *row = line.split("\t")
@@ -98,8 +103,8 @@ def check(data, width, lags=(), only=()):
     assert list(rounds) == doubling + [len(data)], list(rounds)
     work = []
     for number, (length, rows) in enumerate(rounds.items(), 1):
-        assert [row[:3] for row in rows] == tests_for(width, lags), (length, width)
-        work.append((data[:length], width, number, rows, only))
+        assert [row[:3] for row in rows] == tests_for(chosen, lags), (length, width)
+        work.append((data[:length], width, chosen, number, rows, only))
     with multiprocessing.get_context("fork").Pool(3) as pool:
         pool.starmap(check_round, reversed(work), chunksize=1)
     assert result.returncode == int(b"\tfailed" in result.stdout)
@@ -135,3 +140,9 @@ check(b"\x55" * 600_001, 16)
 
 # A slight bias, so that tests cross the limit at different lengths.
 check(bytes(byte | (rng.random() < 0.02) for byte in rng.randbytes(400_000)), 32)
+
+# Chosen bits: one, a word's two ends, some with uneven gaps, and all but one. The input is long
+# enough for a file to be split, and ends inside a word.
+chosen_input = rng.randbytes((4 << 20) + 200_003)
+for width, bits in [(8, [5]), (64, [63, 0]), (16, [8, 9, 11, 0, 1, 2, 15]), (32, range(31))]:
+    check(chosen_input, width, [1, 100_003], bits=bits)
