@@ -3,18 +3,19 @@ import ./measures { Measure, Position }
 import ./rounds { Round, Test }
 import ./selection { Selection }
 
-// A comparison can't tell which of its two bits is at fault, so it involves both. A pooled test
-// singles out no position.
-pub fn involves(test: Test, position: Position, selection: Selection) -> Bool {
-  claim every rank, chosen in selection.positions {
-    if chosen == position {
-      later = selection.positions[(rank + test.measure.distance()) % selection.size()]
-      result == (test.position is some(own) and (own == position or own == later))
+// Says whether a test looked at the chosen bit of this rank. A comparison can't tell which of its
+// two bits is at fault, so it involves both. A pooled test singles out no position.
+pub fn involves(test: Test, rank: Size, selection: Selection) -> Bool {
+  require rank < selection.size()
+  claim if test.position is none { not result }
+  claim every own, position in selection.positions {
+    if test.position == position {
+      result == (rank == own or rank == (own - test.measure.distance()).floor_mod(selection.size()))
     }
   }
 
-  test.position is some(own)
-    and (position == own or position == selection.partner(own, test.measure.distance()))
+  later = (rank + test.measure.distance()) % selection.size()
+  test.position == selection.positions[rank] or test.position == selection.positions[later]
 }
 
 pub fn failures(round: Round) -> List<Test> {
@@ -23,9 +24,9 @@ pub fn failures(round: Round) -> List<Test> {
 
 // Returns the positions that a failed test looked at, in order.
 pub fn involved(round: Round) -> List<Position> {
-  claim every position in round.selection.positions {
+  claim every rank, position in round.selection.positions {
     result.has(position) == any test in round.tests {
-      round.verdict(test) == :failed and involves(test, position, round.selection)
+      round.verdict(test) == :failed and involves(test, rank, round.selection)
     }
   }
 
@@ -34,9 +35,7 @@ pub fn involved(round: Round) -> List<Position> {
 
   positions = positions_in(failures(round), round.selection)
   prove every test in round.tests {
-    if test.position is some(own) and round.verdict(test) == :failed {
-      positions.has(round.selection.partner(own, test.measure.distance()))
-    }
+    if test.position is some(own) and round.verdict(test) == :failed { positions.has(own) }
   }
 
   prove if positions.size > 0 { positions.has(positions[0]) }
@@ -81,10 +80,10 @@ spec fn is_close_call(round: Round, test: Test) -> Bool {
 // Returns the other positions that a close call looked at. When several bits share a fault, only
 // the unluckiest may have crossed the limit so far.
 pub fn suspects(round: Round) -> List<Position> {
-  claim every position in round.selection.positions {
+  claim every rank, position in round.selection.positions {
     result.has(position)
       == (not involved(round).has(position) and any test in round.tests {
-        is_close_call(round, test) and involves(test, position, round.selection)
+        is_close_call(round, test) and involves(test, rank, round.selection)
       })
   }
 
@@ -117,13 +116,13 @@ fn is_near_limit(round: Round, test: Test) -> Bool {
 
 fn positions_in(tests: [Test], selection: Selection) -> List<Position> {
   claim every position in result { selection.positions.has(position) }
-  claim every position in selection.positions {
-    result.has(position) == any test in tests { involves(test, position, selection) }
+  claim every rank, position in selection.positions {
+    result.has(position) == any test in tests { involves(test, rank, selection) }
   }
 
   var positions = List<Position>()
-  for position in selection.positions {
-    if tests.any(test => involves(test, position, selection)) { positions.push(position) }
+  for rank, position in selection.positions {
+    if tests.any(test => involves(test, rank, selection)) { positions.push(position) }
   }
 
   positions

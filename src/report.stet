@@ -100,7 +100,8 @@ fn findings(round: Round) -> Text {
 
   text.add("     bit   failed    worst  the worst test\n")
   for position in involved {
-    own = failures.filter(test => locating.involves(test, position, round.selection))
+    rank = round.selection.rank(position)
+    own = failures.filter(test => locating.involves(test, rank, round.selection))
     text.add(evidence("{position}", own, round.selection))
   }
 
