@@ -108,6 +108,10 @@ fn run_rounds(options: Options) -> Inspection {
       and any Input.count_up_to returned counted { counted.1.bytes_read == result.bytes() }
   }
 
+  claim if succeeds {
+    every outcome in result.outcomes { outcome.bytes <= result.bytes() }
+  }
+
   // Every round is written.
   claim if succeeds { io.write_stdout.calls.size == result.outcomes.size }
 
@@ -116,12 +120,19 @@ fn run_rounds(options: Options) -> Inspection {
     goal == goal_of_round(options, Inspection.add_round.calls.size)
   }
 
-  // Each round judges the tallies that were counted for it, at the odds that were asked for.
+  // Each round judges the chosen bits' part of what was counted for it, and nothing else, by the
+  // measures and at the odds that were asked for.
   claim before Inspection.add_round(inspection, bytes, totals) {
     inspection.odds == options.odds
+      and inspection.suite == Suite.new(options.selection(), options.lags)
       and any Input.count_up_to(_, goal) returned counted {
         goal == goal_of_round(options, inspection.outcomes.size)
-          and totals == inspection.suite.tallies(counted.1.plan, counted.0)
+          and any Suite.tallies(suite, plan, given) returned packed {
+            suite == inspection.suite
+              and plan == counted.1.plan
+              and identical(given, counted.0)
+              and identical(totals, packed)
+          }
           and bytes == counted.1.bytes_read
       }
   }
@@ -190,10 +201,11 @@ fn inspect(options: Options) -> Verdict {
     last run_rounds returned inspection and result == inspection.verdict()
   }
 
-  // The harm: a pass for less input than --max-bytes, or than some --lag needs.
+  // The harm: a pass for under 256 whole words, or less than --max-bytes or some --lag needs.
   claim if succeeds and result == :passed {
     any Input.count_up_to returned counted {
-      (if options.max_bytes is some(most) { counted.1.bytes_read >= most.bytes })
+      counted.1.bytes_read / (options.word_bits / 8) >= 256
+        and (if options.max_bytes is some(most) { counted.1.bytes_read >= most.bytes })
         and every lag in options.lags {
           counted.1.bytes_read / (options.word_bits / 8) - lag >= 256
         }

@@ -21,6 +21,14 @@ pub type Round {
   pub readonly tests: List<Test>,
   pub readonly limit: Limit,
 }
+  claim are_of_chosen(@tests, @selection)
+
+// Says that no bit that was left out has a test.
+pub spec fn are_of_chosen(tests: [Test], selection: Selection) -> Bool {
+  every test in tests {
+    if test.position is some(own) { selection.positions.has(own) }
+  }
+}
 
 fn Round.new(
   selection: Selection,
@@ -29,6 +37,7 @@ fn Round.new(
   bytes: Size,
   take tests: List<Test>,
 ) -> Round {
+  proved require are_of_chosen(tests, selection)
   claim result.bytes == bytes and result.selection == selection and result.tests == old tests
   claim result.limit.just_allows_for(odds, number, result.tried())
 
@@ -134,6 +143,7 @@ pub proof fn stuck_bit_never_passes(
 
   claim round.verdict(tests[1 + rank]) != :passed
 
+  packing.row_of_whole_words(row, :balance, :balance, 0, selection, input, round.bytes, rank)
   tallies.stuck_bit_hits_all_or_none(
     selection.positions[rank],
     selection.width,
@@ -178,7 +188,11 @@ pub proof fn pooled_test_needs_every_position(
   claim (round.verdict(tests[0]) == :skipped) == any tally in row { tally.trials < 256 }
 
   if row.find_where(tally => tally.trials < 256) is some(short) {
-    prove every rank, tally in row { tally.trials <= 256 }
+    size = packing.packed(round.selection, input, 8 * round.bytes).size
+    prove every rank, tally in row { tally.trials <= 256 } by {
+      tallies.trials_are_nearly_equal(measure, rank, short, round.selection.size(), size)
+    }
+
     prove row.without(short).sum(tally => tally.trials) <= 256 * (row.size - 1)
   }
 }
@@ -207,13 +221,15 @@ pub proof fn lag_needs_256_more_words(
     (tally.trials >= 256)
       == (8 * round.bytes > (lag + 255) * selection.width + selection.positions[rank])
   } by {
+    counted = Measure.agreement(lag * selection.width)
+    packing.row_of_whole_words(row, measure, counted, lag, selection, input, round.bytes, rank)
     tallies.trials_of_lag(lag, selection.positions[rank], selection.width, 8 * round.bytes)
   }
 }
 
 fn tests_of_row(measure: Measure, selection: Selection, row: [Tally]) -> List<Test> {
   require row.size == selection.size()
-  claim are_tests_of_row(result, measure, selection, row)
+  claim are_tests_of_row(result, measure, selection, row) and are_of_chosen(result, selection)
 
   var pooled = Tally {}
   for tally in row { pooled = pooled.plus(tally) }
@@ -228,7 +244,7 @@ fn tests_of_row(measure: Measure, selection: Selection, row: [Tally]) -> List<Te
 fn tests_of(suite: Suite, totals: Tallies) -> List<Test> {
   require totals.rows.size == suite.measures.size
   require every row in totals.rows { row.size == suite.selection.size() }
-  claim are_tests_of(result, suite, totals)
+  claim are_tests_of(result, suite, totals) and are_of_chosen(result, suite.selection)
 
   per_measure = 1 + suite.selection.size()
   var tests = List<Test>()
@@ -268,6 +284,11 @@ pub type Inspection {
   // Every round's limit allows for its own tests, and for the rounds before it, but no more.
   claim every index, outcome in @outcomes {
     outcome.limit.just_allows_for(@odds, index + 1, outcome.tried)
+  }
+
+  // No length of under 256 whole words counts toward a pass.
+  claim every outcome in @outcomes {
+    if outcome.has_passed { 8 * outcome.bytes >= 256 * @suite.selection.width }
   }
 
   // The round that's kept as the first to fail is the earliest that did.

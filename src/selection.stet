@@ -48,9 +48,17 @@ pub fn Selection.partner(self, position: Position, distance: Size) -> Position {
   @positions[(@rank(position) - distance).floor_mod(@size())]
 }
 
+// Where the packed bit at this index came from in the input.
+pub spec fn Selection.source(self, index: Int) -> Int {
+  opaque
+
+  index.floor_div(@size()) * @width + @positions[index.floor_mod(@size())]
+}
+
 // Returns how many bits of the input it takes to go back `distance` chosen bits from this rank.
 pub fn Selection.input_distance(self, rank: Size, distance: Size) -> Size {
   require rank < @size()
+  claim result == @positions[rank] - @source(rank - distance)
 
   earlier = rank - distance
   words_back = -earlier.floor_div(@size())

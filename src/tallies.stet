@@ -41,7 +41,13 @@ pub spec fn trials_at(measure: Measure, position: Int, width: PackedWidth, size:
   range_list(0, size).count(index => index % width == position and is_trial(measure, index))
 }
 
-pub spec fn hits_at(measure: Measure, position: Int, width: Width, input: [u8], size: Int) -> Int {
+pub spec fn hits_at(
+  measure: Measure,
+  position: Int,
+  width: PackedWidth,
+  input: [u8],
+  size: Int,
+) -> Int {
   opaque
 
   range_list(0, size).count(index => index % width == position and is_hit(measure, input, index))

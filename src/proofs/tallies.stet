@@ -1,17 +1,23 @@
 // Why the counts by column give the tallies by position. The proofs go one bit at a time.
 part of tallies
 
-spec fn indexes_at(position: Int, width: Width, size: Int) -> Int {
+spec fn indexes_at(position: Int, width: PackedWidth, size: Int) -> Int {
   (size + width - 1 - position) / width
 }
 
-proof fn one_more_index(position: Int, width: Width, size: Int) {
+proof fn one_more_index(position: Int, width: PackedWidth, size: Int) {
   require 0 <= position < width, 0 <= size
   claim indexes_at(position, width, size + 1)
     == indexes_at(position, width, size) + Int(size % width == position)
 }
 
-proof fn one_more_trial(measure: Measure, position: Int, width: Width, input: [u8], size: Int) {
+pub proof fn one_more_trial(
+  measure: Measure,
+  position: Int,
+  width: PackedWidth,
+  input: [u8],
+  size: Int,
+) {
   spec is_here = size % width == position
 
   require 0 <= size
@@ -23,7 +29,7 @@ proof fn one_more_trial(measure: Measure, position: Int, width: Width, input: [u
       + Int(is_here and is_hit(measure, input, size))
 }
 
-proof fn trials_are_paired_bits(measure: Measure, position: Int, width: Width, size: Int) {
+proof fn trials_are_paired_bits(measure: Measure, position: Int, width: PackedWidth, size: Int) {
   require 0 <= position < width, 0 <= size
   decreases size
   claim trials_at(measure, position, width, size)
@@ -112,7 +118,13 @@ proof fn differences_give_hits(
   }
 }
 
-pub proof fn trials_are_nearly_equal(measure: Measure, a: Int, b: Int, width: Width, size: Int) {
+pub proof fn trials_are_nearly_equal(
+  measure: Measure,
+  a: Int,
+  b: Int,
+  width: PackedWidth,
+  size: Int,
+) {
   require 0 <= a < width, 0 <= b < width, 0 <= size
   claim trials_at(measure, a, width, size) <= trials_at(measure, b, width, size) + 1
 
