@@ -100,8 +100,6 @@ pub proof fn left_out_bits_change_no_tally(
   require have_same_chosen_bits(suite.selection, a, b, 8 * bytes)
   require are_tallies_of(of_a, suite, a, bytes), are_tallies_of(of_b, suite, b, bytes)
   claim of_a == of_b
-
-  same_packed(suite.selection, a, b, 8 * bytes)
 }
 
 // Returns a row for each of the suite's measures, with a tally for each chosen position. `totals`

@@ -15,12 +15,6 @@ proof fn source_in_word(selection: Selection, word: Int, rank: Int) {
 proof fn source_is_words_later(selection: Selection, index: Int, words: Int) {
   claim selection.source(index + words * selection.size())
     == selection.source(index) + words * selection.width
-
-  source_in_word(
-    selection,
-    index.floor_div(selection.size()) + words,
-    index.floor_mod(selection.size()),
-  )
 }
 
 proof fn source_keeps_order(selection: Selection, a: Int, b: Int) {
@@ -62,7 +56,6 @@ proof fn packed_has_sources(selection: Selection, input: [u8], size: Int) {
   }
 
   source_keeps_order(selection, bits.size - 1, bits.size)
-  source_keeps_order(selection, bits.size, 0)
 }
 
 // No chosen bit falls between the sources of two packed bits.
@@ -70,12 +63,8 @@ proof fn next_source(selection: Selection, next: Int, at: Int) {
   require 0 <= next, 0 <= at, selection.source(next - 1) < at <= selection.source(next)
   claim is_chosen(selection, at) == (selection.source(next) == at)
 
-  source_has_position(selection, next)
   if selection.positions.find(at % selection.width) is some(rank) {
-    index = at / selection.width * selection.size() + rank
     source_in_word(selection, at / selection.width, rank)
-    source_keeps_order(selection, next - 1, index)
-    source_keeps_order(selection, next, index)
   }
 }
 
@@ -105,9 +94,7 @@ proof fn same_partner(selection: Selection, measure: Measure, counted: Measure, 
   claim (measure is :balance) == (counted is :balance)
 
   (word, rank) = (index / selection.size(), index % selection.size())
-  source_in_word(selection, word, rank)
   source_is_words_later(selection, rank - measure.distance(), word)
-  source_keeps_order(selection, index - measure.distance(), index)
 }
 
 proof fn one_more_hit(measure: Measure, rank: Int, width: PackedWidth, bits: [Int], size: Int) {
@@ -139,6 +126,8 @@ spec fn counts_agree(
       == as_hits_of(measure, counted, trials, hits)
 }
 
+// The input's next bit is either the source of the next packed bit, and adds the same to both
+// counts, or it was left out and adds to neither.
 proof fn counts_keep_step(
   selection: Selection,
   measure: Measure,
@@ -156,19 +145,15 @@ proof fn counts_keep_step(
 
   claim counts_agree(selection, measure, counted, rank, input, bits, done, size)
 
-  source_keeps_order(selection, done - 1, done)
   if size == 0 { return }
 
   tallies.one_more_trial(counted, selection.positions[rank], selection.width, input, size - 1)
   if selection.source(done - 1) == size - 1 {
     last = done - 1
-    source_keeps_order(selection, last - 1, last)
     counts_keep_step(selection, measure, counted, rank, input, bits, last, size - 1)
     tallies.one_more_trial(measure, rank, selection.size(), input, last)
     one_more_hit(measure, rank, selection.size(), bits, last)
     source_has_position(selection, last)
-    prove (last % selection.size() == rank)
-      == ((size - 1) % selection.width == selection.positions[rank])
     if last % selection.size() == rank { same_partner(selection, measure, counted, last) }
   } else {
     counts_keep_step(selection, measure, counted, rank, input, bits, done, size - 1)
@@ -228,16 +213,5 @@ pub proof fn row_of_whole_words(
       == tallies.hits_at(counted, selection.positions[rank], selection.width, input, 8 * bytes)
   }
 
-  source_in_word(selection, -words, rank)
   packed_count_is_counted(selection, measure, counted, rank, input, 8 * bytes)
-}
-
-proof fn same_packed(selection: Selection, a: [u8], b: [u8], size: Int) {
-  require 0 <= size, have_same_chosen_bits(selection, a, b, size)
-  decreases size
-  claim packed(selection, a, size) == packed(selection, b, size)
-
-  one_more_packed(selection, a, max(size - 1, 0))
-  one_more_packed(selection, b, max(size - 1, 0))
-  if size > 0 { same_packed(selection, a, b, size - 1) }
 }
