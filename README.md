@@ -16,7 +16,8 @@ x = 1
 for _ in range(2000):
     x = 48271 * x % (2**31 - 1)
     sys.stdout.buffer.write(x.to_bytes(4, "little"))
-' | tmp/bit-inspector
+' > tmp/minstd.bin
+tmp/bit-inspector tmp/minstd.bin
 ```
 ```
 Testing 32-bit words by 106 measures. A good generator fails at most 1 run in 1,000.
@@ -32,12 +33,32 @@ Bit positions involved: 31
      bit   failed    worst  the worst test
       31       36    22.63  bit 31 is 1: 0 of 512 (0.000%)
   pooled        2     7.06  agreement at 7 words: 8,529 of 16,160 (52.778%)
+Bit positions that are always 0: 31. If that's by design, try --bits 0-30.
 Skipped for lack of data: 264 tests, starting with agreement at 512 words.
+```
+
+The bits that it does make pass:
+
+```
+tmp/bit-inspector --bits 0-30 tmp/minstd.bin
+```
+```
+Testing bits 0-30 of 32-bit words by 104 measures. A good generator fails at most 1 run in 1,000.
+The limit and the worst result are in standard deviations (sd).
+
+             length   passed   failed  skipped    tried    limit    worst
+              2 KiB     3072        0      256     3072     5.77     4.20
+              4 KiB     3104        0      224     6176     6.01     4.42
+            8,000 B     3136        0      192     9312     6.12     3.95
+
+PASSED: no trouble in bits 0-30 of 8,000 B (2,000 words).
+Skipped for lack of data: 192 tests, starting with agreement at 2,048 words.
 ```
 
 | Option | What it does |
 |-|-|
 | `-w`, `--word-bits N` | The size of a word: 8, 16, 32 (the default) or 64 |
+| `--bits LIST` | Tests just these bit positions, such as `0-30` or `0-3,8,12-15` |
 | `-n`, `--max-bytes SIZE` | Stops after this much input, such as `64M`, where K is 1,024. Less can't pass |
 | `-k`, `--keep-going` | Reads on after a failure has been traced to a bit position |
 | `--odds N` | Lets a good generator fail at most 1 run in N (1,000 by default) |
@@ -76,6 +97,18 @@ tried at that length). Hoeffding's inequality turns that into the limit.
 These tests look at single bits and pairs of bits. A pass doesn't rule out a fault that takes three
 or more to see, as xorshift's does, and it says nothing about use in cryptography.
 
+## Choosing bits
+`--bits` takes positions and inclusive ranges, in any order, with commas between. A space may follow
+a comma, so a report's list can be pasted in quotes. The chosen bits, lowest first, are tested as if
+they were packed into words of their own, and what's in the others changes nothing.
+- Distances count chosen bits only, also in `--tallies`. With `0-3,8-11` a word is 8 bits, the bit
+  before bit 8 is bit 3, and the bit before bit 0 is bit 11 of the word before.
+- Positions keep their own numbers. A bit that's left out has no tests.
+- Lengths, `--lag` and `--max-bytes` are still in the input's own words and bytes.
+
+If some of the tested positions, but not all, fail balance at the last length without a single 1,
+the report suggests a `--bits` that leaves them out. The run still fails.
+
 ## Speed
 These are for 8 GiB of splitmix64, on four cores of a shared Xeon with AVX-512. With only AVX2 it
 takes three or four times as long.
@@ -84,6 +117,9 @@ takes three or four times as long.
 |-|-|-|
 | 32 bits | 4.0 s, 7 MB | 4.4 s, 9 MB |
 | 64 bits | 5.6 s, 10 MB | 6.0 s, 11 to 15 MB |
+
+`--bits` takes the same time, since whole words are counted either way, and the chosen bits' tallies
+are picked from theirs.
 
 A `--lag` holds that much input in memory, or all of the input if that's less. If the lag is up to
 4 MiB of a file, each core has a copy. A lag that's at least as long as `--max-bytes`, or as the
@@ -105,11 +141,16 @@ in src/tallies.stet. A *tile* is 4 KiB of input.
 - At each length, wherever it falls in a tile, every position's trials and hits equal the bit-by-bit
   count, provided that the cores hand back the latest bytes and the sum of their spans or jobs.
   That includes a lag that's left out of the counting because it can't have a trial.
+- Given those tallies, the chosen bits' tallies equal a bit-by-bit count of them packed together, as
+  src/packing.stet defines it. So two inputs of one length that differ only in bits that were left
+  out have the same tallies.
 
-**Proved of the verdicts:**
+**Proved of the verdicts,** where a bit or a position is a chosen one:
+- The chosen positions are just those in the list that was read, or all of them without `--bits`.
+  Each length is judged on their tallies alone.
 - The measures are balance, transitions, and agreement at just the distances above and each `--lag`.
-- A length has a test for each measure at each position, with that position's tally, and a pooled
-  one with their sums. It has no others.
+- A length has a test for each measure at each position, with that position's number and tally, and
+  a pooled one with their sums. It has no others.
 - A test is skipped exactly when a position that it covers has fewer than 256 trials. Any other test
   fails exactly when it's over its length's limit. A bit that never changes never passes for balance.
 - Every length's limit is as strict as the formula above asks, for the number of tests tried there,
@@ -119,15 +160,16 @@ in src/tallies.stet. A *tile* is 4 KiB of input.
   single position has failed, unless it's told to keep going, and otherwise only at `--max-bytes`,
   at an error, or when it gets less input than it asked for.
 - The overall verdict is a failure exactly when some test failed at some length, and otherwise it's
-  a pass exactly when two things hold. At some length, a test passed and no position was skipped for
-  balance, so a length with a bit that never changes earns no pass. And all of `--max-bytes` was
-  read, and 256 whole words more than each `--lag`.
-- Given tallies that equal the bit-by-bit count, that's just what it takes for none of a lag's tests
-  to be skipped. So in a pass, no test of a `--lag` is skipped at the last length.
+  a pass exactly when two things hold. At some length of 256 whole words or more, a test passed and
+  no position was skipped for balance, so a length with a bit that never changes earns no pass. And
+  all of `--max-bytes` was read, and 256 whole words more than each `--lag`.
+- Given tallies that equal the bit-by-bit count, that's enough for none of a lag's tests to be
+  skipped. So in a pass, no test of a `--lag` is skipped at the last length.
 - The lags that fell short are found exactly, each once and shortest first.
 - The first trouble is the earliest length with a failed test.
 - The positions involved are exactly those that the failed tests of single positions looked at,
   and the suspects are exactly those described above.
+- The positions found to be always 0 are exactly those that failed balance without a single 1.
 - The exit code is 0, 1 or 3 as the verdict says. It's 2 if the input couldn't be opened, the cores
   hand back a failure, or the report couldn't be written.
 
@@ -136,6 +178,7 @@ in src/tallies.stet. A *tile* is 4 KiB of input.
   enough is proved.
 - At each length, the bytes that the cores have counted add up to the bytes that were read, so a
   lost or repeated span or job is caught, unless another makes up for it.
+- Each distance between chosen bits is among those that were counted for the whole words.
 - Counting goes forward, and never past the length that was asked for, or that the input was known
   to have from the start.
 
@@ -146,10 +189,12 @@ in src/tallies.stet. A *tile* is 4 KiB of input.
 - The whole chain at once, since the proofs above are of its separate links. The tallies are compared
   with a plain count on generated inputs, and the built program's with a recount in Python, from
   files and pipes. That takes every measure on up to 13 MiB, and seven of them on 100 MiB. Both
-  include a lag that's too long for a file to be split.
+  include a lag that's too long for a file to be split. Four choices of bits are recounted on 4 MiB.
+- That the whole report and the exit code stay the same when the bits that were left out change.
 - That fair bits cross the limit no more often than it promises. This rests on Hoeffding's
   inequality, and is compared with the binomial distribution and with runs on a good generator.
 - That a pipe's chunks are reused, so a lag's input is held once, on one to four cores.
 - That a lag which can't have a trial costs no memory.
 - That a file which shrinks is said to have shrunk, and one that's only busy isn't.
-- Reading the options, and the printed text. That something is written for each length is proved.
+- Reading the options and the list of bits, and the printed text, including when the hint appears.
+  That something is written for each length is proved.
