@@ -44,6 +44,9 @@ pub fn Selection.rank(self, position: Position) -> Size {
 // Returns the position that's `distance` chosen bits before this one, in whichever word.
 pub fn Selection.partner(self, position: Position, distance: Size) -> Position {
   claim @positions.has(result)
+  claim every rank, earlier in @positions {
+    if earlier == result { @positions[(rank + distance) % @size()] == position }
+  }
 
   @positions[(@rank(position) - distance).floor_mod(@size())]
 }
