@@ -27,9 +27,9 @@
 - In `--bits`, one space may follow a comma, and there can be no others. A position may have leading
   zeros. If the option is repeated, the last list counts, as with `-w`.
 - With one chosen bit, transitions stands in for agreement at 1 word, also for `--lag 1`.
-- The hint names the chosen positions that fail balance at the last length without a single 1, unless
-  that's all of them. A position whose balance test was skipped isn't named, and is among those that
-  it suggests. `--tallies` has no hint.
+- The hint names the chosen positions that fail balance at the last length without a single 1,
+  unless that's all of them. A position whose balance test was skipped isn't named, and is among
+  those that it suggests. `--tallies` has no hint.
 - "Tried" counts the tests that weren't skipped, at this length and all the earlier ones.
 - A run can pass although standard distances that no `--lag` names were skipped. The report says how
   many tests were.

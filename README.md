@@ -118,8 +118,8 @@ takes three or four times as long.
 | 32 bits | 4.0 s, 7 MB | 4.4 s, 9 MB |
 | 64 bits | 5.6 s, 10 MB | 6.0 s, 11 to 15 MB |
 
-`--bits` takes the same time, since whole words are counted either way, and the chosen bits' tallies
-are picked from theirs.
+`--bits` takes the same time, since whole words are counted either way, and the chosen bits'
+tallies are picked from theirs.
 
 A `--lag` holds that much input in memory, or all of the input if that's less. If the lag is up to
 4 MiB of a file, each core has a copy. A lag that's at least as long as `--max-bytes`, or as the
