@@ -1,5 +1,10 @@
 # Notes
 
+## Open questions
+- With several files, is `--odds` for the whole run, or for each file? The ticket doesn't say. It's
+  taken to be for the run, as the first line promises and rule 3 asks. So each of 300 files is judged
+  as it would be alone at 300 times the odds, and one that only just fails alone may pass among them.
+
 ## Rules that must always hold
 1. Every tally is what I'd get by packing the chosen bits together and counting one bit at a time,
    wherever the blocks happen to end. Without `--bits`, every bit is chosen.
@@ -7,7 +12,7 @@
    generator passed unless every chosen position had enough data to be tested for balance, and
    there were 256 whole words.
 3. Every failure is judged against a limit that allows for the number of tests, so a good generator
-   isn't condemned just because many were tried.
+   isn't condemned just because many were tried. That includes the tests of all a run's files.
 4. A chosen bit that never changes never passes the balance test, and nor does its generator pass
    overall.
 5. I'm told the first length at which a test failed, and passing later doesn't clear it.
@@ -17,6 +22,8 @@
    before the size that I gave.
 8. A failure that was found is reported as a failure, however short the input fell.
 9. What's in the bits that I left out never changes anything that I'm told, or the exit code.
+10. I'm told that my generator passed only if every file passed.
+11. No bit of one file is ever compared with a bit of another.
 
 ## Other rules
 - If only pooled tests have failed, it reads on until a single position fails too, or the input
@@ -45,4 +52,12 @@
 - A file is read as far as it went when it was opened. If it shrinks meanwhile, that's an error,
   which names the file and says "it shrank while it was being read".
 - With `--max-bytes`, a named pipe or a device may be read up to 64 KiB further than is counted.
+- Several files get equal shares of `--odds`, whatever their sizes, and one that's named twice gets
+  two.
+- With several files, the first line is written before any is opened, and each is opened only when
+  its turn comes. One that can't be read gets no line, and the exit code is 2 even if an earlier one
+  failed. An empty name is an error in the command line, so nothing is tested.
+- A file's line has its name byte for byte, even with control characters or bytes that aren't UTF-8.
+  It has no suspects and no hint, and doesn't say what fell short.
+- Of the verdicts on several files, only PASSED names the chosen bits.
 - If a check of its own counting fails, it stops with exit code 101 and gives no overall verdict.
