@@ -7,6 +7,9 @@ import ./verdicts { Limit, Odds, RoundNumber, Verdict }
 
 part proofs/rounds
 
+// How many inputs a run tests. Each has an inspection of its own, and an equal share of the odds.
+pub type InputCount = Size where it >= 1
+
 // One measure at one chosen position. If the position is none, the test pools them all, which
 // finds a faint and widespread fault sooner.
 pub data Test { measure: Measure, position: Position?, tally: Tally }
@@ -33,17 +36,18 @@ pub spec fn are_of_chosen(tests: [Test], selection: Selection) -> Bool {
 fn Round.new(
   selection: Selection,
   odds: Odds,
+  inputs: InputCount,
   number: RoundNumber,
   bytes: Size,
   take tests: List<Test>,
 ) -> Round {
   proved require are_of_chosen(tests, selection)
   claim result.bytes == bytes and result.selection == selection and result.tests == old tests
-  claim result.limit.just_allows_for(odds, number, result.tried())
+  claim result.limit.just_allows_for(odds, number, inputs * result.tried())
 
   tried =
     tests.count(test => verdicts.has_enough_data(test.tally, test.positions_covered(selection)))
-  Round { bytes, selection, tests, limit: Limit.adjusted(odds, number, tried) }
+  Round { bytes, selection, tests, limit: Limit.adjusted(odds, number, inputs * tried) }
 }
 
 pub fn Round.verdict(self, test: Test) -> Verdict {
@@ -274,6 +278,7 @@ pub fn words_needed(lag: Lag) -> Size { lag + verdicts.min_trials }
 pub type Inspection {
   pub readonly suite: Suite,
   pub readonly odds: Odds,
+  pub readonly inputs: InputCount,
   pub readonly request: Request,
   pub readonly outcomes: List<Outcome> = [],
 
@@ -281,9 +286,10 @@ pub type Inspection {
   pub readonly last: Round? = none,
   pub readonly first_failed: Round? = none,
 }
-  // Every round's limit allows for its own tests, and for the rounds before it, but no more.
+  // Every round's limit allows for its own tests, for as many in each of the run's other inputs,
+  // and for the rounds before it, but no more.
   claim every index, outcome in @outcomes {
-    outcome.limit.just_allows_for(@odds, index + 1, outcome.tried)
+    outcome.limit.just_allows_for(@odds, index + 1, @inputs * outcome.tried)
   }
 
   // No length of under 256 whole words counts toward a pass.
@@ -302,11 +308,12 @@ pub type Inspection {
   }
 
 // The harm that the limits are there to prevent. However many lengths are tried, the bounds on all
-// their tests' chances of a false alarm add up to less than 1 in `odds`.
+// their tests' chances of a false alarm add up to less than this input's share of 1 in `odds`.
 pub proof fn false_alarms_stay_within_odds(inspection: Inspection) {
-  claim inspection.odds * risk_of(inspection.outcomes) < verdicts.power_of_two(128)
+  claim inspection.odds * inspection.inputs * risk_of(inspection.outcomes)
+    < verdicts.power_of_two(128)
 
-  risks_add_up(inspection.outcomes, inspection.odds)
+  risks_add_up(inspection.outcomes, inspection.odds * inspection.inputs)
 }
 
 spec fn risk_of(outcomes: [Outcome]) -> Int {
@@ -317,8 +324,9 @@ pub fn Inspection.new(
   take suite: Suite,
   odds: Odds,
   take request: Request = Request {},
+  inputs: InputCount = 1,
 ) -> Inspection {
-  Inspection { suite, odds, request }
+  Inspection { suite, odds, inputs, request }
 }
 
 pub fn Inspection.width(self) -> Width { @suite.selection.width }
@@ -332,6 +340,7 @@ pub fn Inspection.add_round(edit self, bytes: Size, totals: Tallies) {
     and round.selection == @suite.selection
     and are_tests_of(round.tests, @suite, totals)
   claim @suite == old @suite and @odds == old @odds and @request == old @request
+  claim @inputs == old @inputs
 
   // The first round to fail is kept whole, and is never replaced.
   claim @first_failed
@@ -342,7 +351,8 @@ pub fn Inspection.add_round(edit self, bytes: Size, totals: Tallies) {
     }
 
   @last = none  // This frees its tests before the new ones are made.
-  round = Round.new(@suite.selection, @odds, @outcomes.size + 1, bytes, tests_of(@suite, totals))
+  tests = tests_of(@suite, totals)
+  round = Round.new(@suite.selection, @odds, @inputs, @outcomes.size + 1, bytes, tests)
   outcome = round.outcome()
   if outcome.has_failed and @first_failed is none { @first_failed = round }
   @outcomes.push(outcome)

@@ -1,7 +1,8 @@
 // Adds up the chances of a false alarm, a round at a time.
 part of rounds
 
-proof fn risks_add_up(outcomes: [Outcome], odds: Odds) {
+proof fn risks_add_up(outcomes: [Outcome], odds: Int) {
+  require odds > 0
   require every index, outcome in outcomes {
     outcome.limit.allows_for(odds, index + 1, outcome.tried)
   }
