@@ -1,6 +1,6 @@
 // Finds the bit positions behind a round's failures.
 import ./measures { Measure, Position }
-import ./rounds { Round, Test }
+import ./rounds { Inspection, Round, Test }
 import ./selection { Selection }
 
 // Says whether a test looked at the chosen bit of this rank. A comparison can't tell which of its
@@ -39,6 +39,22 @@ pub fn involved(round: Round) -> List<Position> {
   }
 
   prove if positions.size > 0 { positions.has(positions[0]) }
+  positions
+}
+
+// Returns the positions that are involved at the first length that failed or at the last, in order.
+pub fn involved_first_or_last(inspection: Inspection) -> List<Position> {
+  claim every position: Position {
+    result.has(position)
+      == (inspection.first_failed is some(first)
+        and (involved(first).has(position) or involved(inspection.latest()).has(position)))
+  }
+
+  claim every index in 1..result.size { result[index - 1] < result[index] }
+
+  first = inspection.first_failed else return []
+  var positions = (involved(first) + involved(inspection.latest())).sorted()
+  positions.dedup()
   positions
 }
 

@@ -1,15 +1,20 @@
-// The report for people: a table with a row for each length, and then the conclusion.
+// The report for people: a table with a row for each length, and then the conclusion. Several
+// files get just a line each, and one conclusion.
 import ./locating
 import ./measures { Measure, PackedWidth, Position }
+import ./packing { Suite }
 import ./rounds { Inspection, Round, Test }
 import ./selection { Selection }
-import ./verdicts
+import ./verdicts { Odds, Verdict }
+
+pub fn first_line(suite: Suite, odds: Odds) -> Text {
+  "Testing {bits_of(suite.selection)}{suite.selection.width}-bit words "
+    + "by {suite.measures.size} measures. "
+    + "A good generator fails at most 1 run in {odds.with_commas()}.\n"
+}
 
 pub fn heading(inspection: Inspection) -> Text {
-  suite = inspection.suite
-  "Testing {bits_of(suite.selection)}{inspection.width()}-bit words "
-    + "by {suite.measures.size} measures. "
-    + "A good generator fails at most 1 run in {inspection.odds.with_commas()}.\n"
+  first_line(inspection.suite, inspection.odds)
     + "The limit and the worst result are in standard deviations (sd).\n\n"
     + columns("length", ["passed", "failed", "skipped", "tried", "limit", "worst"])
 }
@@ -54,6 +59,31 @@ pub fn conclusion(inspection: Inspection) -> Text {
     :skipped if inspection.has_passed_a_round() => "\n{shortfall(inspection)}{skipped(last)}"
     :skipped => "\nSKIPPED: {length(last.bytes)} is too little to test. "
       + "It takes at least {verdicts.min_trials} words.\n"
+  }
+}
+
+// Returns what follows the name of one of several files, on its line.
+pub fn summary(inspection: Inspection) -> Text {
+  match inspection.verdict() {
+    :passed => "passed at {length_and_words(inspection.latest())}."
+    :skipped => "too little at {length_and_words(inspection.latest())}."
+    :failed => {
+      first = inspection.first_failed else panic("a failed inspection has a failed round")
+      involved = locating.involved_first_or_last(inspection)
+      "failed at {length_and_words(first)}."
+        + if involved.is_empty() { "" } else { " Bit positions involved: {ranges(involved)}" }
+    }
+  }
+}
+
+pub fn conclusion_of_files(of_files: [Verdict], selection: Selection) -> Text {
+  overall = verdicts.overall(of_files)
+  files = "{of_files.size.with_commas()} files"
+  count = of_files.count(verdict => verdict == overall).with_commas()
+  match overall {
+    :passed => "\nPASSED: no trouble in {bits_of(selection)}{files}.\n"
+    :failed => "\nFAILED: trouble in {count} of {files}.\n"
+    :skipped => "\nSKIPPED: no trouble, but too little in {count} of {files}.\n"
   }
 }
 

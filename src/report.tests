@@ -73,3 +73,52 @@ test "a failure that goes away is still reported" {
   expect conclusion(inspection).starts_with("\nFAILED: trouble first appears at 10,000 B")
   expect conclusion(inspection).ends_with("\nAt 20,000 B, no test fails.\n")
 }
+
+// Sums up a file with these counts of ones, at lengths that double from 10,000 bytes.
+fn summary_of(rounds: [[Int; 8]]) -> Text {
+  var inspection = Inspection.new(samples.suite_of(8, [:balance]), 1000)
+  for index, ones in rounds { add_balance(edit inspection, 10_000 << index, ones) }
+  summary(inspection)
+}
+
+fn stuck_at(positions: [Int], bytes: Int) -> [Int; 8] {
+  var ones = [bytes / 2; 8]
+  for position in positions { ones[position] = 0 }
+  ones
+}
+
+test "a file that didn't fail shows all that was tested" {
+  expect summary_of([[5000; 8], [10_000; 8]]) == "passed at 20,000 B (20,000 words)."
+  expect summary(samples.inspected(samples.good(100))) == "too little at 400 B (100 words)."
+}
+
+test "a failed file shows its first trouble, and the positions there or at the last length" {
+  expect summary_of([
+    [5000; 8],
+    stuck_at([2, 3, 7], 20_000),
+    stuck_at([5], 40_000),
+    stuck_at([0, 1, 3], 80_000),
+  ]) == "failed at 20,000 B (20,000 words). Bit positions involved: 0-3, 7"
+
+  expect summary_of([stuck_at([4], 10_000), [10_000; 8]])
+    == "failed at 10,000 B (10,000 words). Bit positions involved: 4"
+  expect summary_of([[5100; 8], stuck_at([4], 20_000)])
+    == "failed at 10,000 B (10,000 words). Bit positions involved: 4"
+}
+
+test "a file that fails only pooled tests has no positions" {
+  expect summary_of([[5100; 8], [10_000; 8]]) == "failed at 10,000 B (10,000 words)."
+}
+
+test "the conclusion on several files counts with commas, and only a pass names the bits" {
+  (all, low) = (Selection.all(32), Selection.new(32, [0, 1, 2]))
+  passed = List.filled(1200, Verdict.passed)
+  short = passed + List.filled(1100, Verdict.skipped)
+
+  expect conclusion_of_files(passed, all) == "\nPASSED: no trouble in 1,200 files.\n"
+  expect conclusion_of_files(passed, low) == "\nPASSED: no trouble in bits 0-2 of 1,200 files.\n"
+  expect conclusion_of_files(short, each(all, low))
+    == "\nSKIPPED: no trouble, but too little in 1,100 of 2,300 files.\n"
+  expect conclusion_of_files(List.filled(1000, Verdict.failed) + short, each(all, low))
+    == "\nFAILED: trouble in 1,000 of 3,300 files.\n"
+}

@@ -23,6 +23,15 @@ pub type RoundNumber = Int where 1 <= it <= 64
 pub type Strictness = Int where 1 <= it <= 128
 pub type Verdict = passed | failed | skipped
 
+// Returns the verdict on a generator, given the verdict on each of its files.
+pub fn overall(of_files: [Verdict]) -> Verdict {
+  require of_files.size > 0
+  claim (result == :failed) == any verdict in of_files { verdict == :failed }
+  claim (result == :passed) == every verdict in of_files { verdict == :passed }
+
+  if of_files.has(:failed) { :failed } else if of_files.has(:skipped) { :skipped } else { :passed }
+}
+
 pub data Limit { strictness: Strictness }
 
 // Round n may use 1/(n(n+1)) of the chance of a false alarm, since those shares add up to less than

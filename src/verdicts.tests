@@ -6,6 +6,10 @@ expect Limit.adjusted(1024, 1, 1).strictness == 12
 expect Limit.adjusted(1025, 1, 1).strictness == 13
 expect Limit.adjusted(1_000_000_000_000, 64, 1 << 56).strictness == 109
 
+expect overall([:passed, :passed]) == :passed
+expect overall([:passed, :skipped, :passed]) == :skipped
+expect overall([:skipped, :failed, :passed]) == :failed
+
 test "the verdicts on each side of a limit" {
   limit = Limit { strictness: 24 }  // The excess may be sqrt(1.387 * 24 * 10,000) = 576.96.
 
