@@ -1,26 +1,29 @@
-// bit-inspector [FILE]
+// bit-inspector [FILE...]
 //
 // Tests a random generator's output at doubling lengths, and reports where it goes wrong.
 import cli
 import io
 import settings
+import system
 import ./listing
 import ./locating
 import ./measures { Lag, Plan, Position, Width }
 import ./packing { Suite }
 import ./reading { Input }
 import ./report
-import ./rounds { Inspection, Request, length_of_round }
+import ./rounds { InputCount, Inspection, Request, length_of_round }
 import ./selection { BitList, Selection }
 import ./verdicts { Odds, Verdict }
 
-// Tests a random generator's raw binary output, from FILE or standard input.
+// Tests a random generator's raw binary output, from each FILE or from standard input.
 // Exits with 0 if it passed, 1 if it failed, 2 on an error, and 3 if there was too little to test.
+// Several files, such as one for each seed, get a line each and one verdict. All have to pass.
+// Each is tested by itself with the same options, but --odds is for the whole run.
 // A pass needs 256 words more than each --lag, and all of --max-bytes if that's given.
 // Leave out --max-bytes to test an input of any length.
 // With --bits, distances count chosen bits, but lengths and --lag are still in the input's words.
 data Options {
-  file: cli.FileOrDash?,
+  files: List<cli.FileOrDash>,
   word_bits: Width = 32,  // the size of a little-endian word: 8, 16, 32 or 64
   bits: BitList?,         // test just these bit positions, such as 0-30 or 0-3,8,12-15
   odds: Odds = 1000,      // let a good generator fail at most 1 run in N
@@ -28,16 +31,22 @@ data Options {
   max_bytes: ByteCount?,  // test this much input, such as 4096, 64M or 1G, and no less for a pass
   keep_going: Bool,       // don't stop once a failure has been traced to a bit position
   tallies: Bool,          // list every test as tab-separated values, in place of the report
-} where bits is not some(list) or list.fits(word_bits), "--bits has a position outside the word"
+}
+  where bits is not some(list) or list.fits(word_bits), "--bits has a position outside the word",
+    files.size <= 1 or not tallies, "--tallies can't be used with several files",
+    files.size <= 1 or files.all(file => file.file() is not none), "- can't be one of several files"
 
 Options is cli.Cli {
-  file as "FILE",
+  files as "FILE",
   word_bits as "-w --word-bits",
   bits as "--bits LIST",
   lags as "--lag WORDS",
   max_bytes as "-n --max-bytes SIZE",
   keep_going as "-k --keep-going"
 }
+
+// With no file, the one input is standard input.
+fn Options.inputs(self) -> InputCount { max(@files.size, 1) }
 
 fn Options.selection(self) -> Selection {
   claim result.width == @word_bits
@@ -92,11 +101,11 @@ spec fn is_settled(inspection: Inspection, options: Options) -> Bool {
   not options.keep_going and inspection.last is some(round) and locating.is_traced(round)
 }
 
-// Each round is written as soon as it's known, since the input may never end.
-fn run_rounds(options: Options) -> Inspection {
+// If it's the only input, each round is written as soon as it's known, since it may never end.
+fn run_rounds(options: Options, file: cli.FileOrDash?) -> Inspection {
   // It reads the input that was named, and takes the standard measures and every --lag.
   claim before Input.open(path, opened_for, _, most) {
-    identical(path, options.file?.path())
+    identical(path, file?.path())
       and opened_for == Plan.new(options.word_bits, options.lags)
       and most == options.max_bytes?.bytes
   }
@@ -112,8 +121,10 @@ fn run_rounds(options: Options) -> Inspection {
     every outcome in result.outcomes { outcome.bytes <= result.bytes() }
   }
 
-  // Every round is written.
-  claim if succeeds { io.write_stdout.calls.size == result.outcomes.size }
+  // Every round of a single input is written, and none of several.
+  claim if succeeds {
+    io.write_stdout.calls.size == if options.files.size <= 1 { result.outcomes.size } else { 0 }
+  }
 
   // It asks for each length in turn.
   claim before Input.count_up_to(_, goal) {
@@ -121,9 +132,10 @@ fn run_rounds(options: Options) -> Inspection {
   }
 
   // Each round judges the chosen bits' part of what was counted for it, and nothing else, by the
-  // measures and at the odds that were asked for.
+  // measures and at the odds that were asked for, which all the files share.
   claim before Inspection.add_round(inspection, bytes, totals) {
     inspection.odds == options.odds
+      and inspection.inputs == max(options.files.size, 1)
       and inspection.suite == Suite.new(options.selection(), options.lags)
       and any Input.count_up_to(_, goal) returned counted {
         goal == goal_of_round(options, inspection.outcomes.size)
@@ -160,15 +172,17 @@ fn run_rounds(options: Options) -> Inspection {
 
   plan = Plan.new(options.word_bits, options.lags)
   request = Request { lags: options.lags, max_bytes: options.max_bytes?.bytes }
-  var input = Input.open(options.file?.path(), plan, max_bytes: request.max_bytes)
+  var input = Input.open(file?.path(), plan, max_bytes: request.max_bytes)
   suite = Suite.new(options.selection(), options.lags)
-  var inspection = Inspection.new(suite, options.odds, request)
+  var inspection = Inspection.new(suite, options.odds, request, options.inputs())
 
   loop {
     invariant inspection.suite == suite and inspection.odds == options.odds
+    invariant inspection.inputs == options.inputs()
     invariant input.plan == plan
     invariant Inspection.add_round.calls.size == inspection.outcomes.size
-    invariant io.write_stdout.calls.size == inspection.outcomes.size
+    invariant io.write_stdout.calls.size
+      == if options.inputs() == 1 { inspection.outcomes.size } else { 0 }
     invariant input.bytes_read == (inspection.outcomes.last()?.bytes else 0)
     invariant every Input.count_up_to returned counted { counted.1.bytes_read <= input.bytes_read }
     invariant every index, outcome in inspection.outcomes {
@@ -186,7 +200,7 @@ fn run_rounds(options: Options) -> Inspection {
     if inspection.outcomes.last()?.bytes == input.bytes_read { break }
 
     inspection.add_round(input.bytes_read, suite.tallies(plan, totals))
-    io.write_stdout(progress(inspection, options))
+    if options.inputs() == 1 { io.write_stdout(progress(inspection, options)) }
     if input.bytes_read < length { break }
 
     // If only pooled tests have failed, more data may yet show which positions are to blame.
@@ -196,7 +210,8 @@ fn run_rounds(options: Options) -> Inspection {
   inspection
 }
 
-fn inspect(options: Options) -> Verdict {
+// Reads standard input if there's no file.
+fn inspect_input(options: Options, file: cli.FileOrDash?) -> Verdict {
   claim if succeeds {
     last run_rounds returned inspection and result == inspection.verdict()
   }
@@ -212,9 +227,25 @@ fn inspect(options: Options) -> Verdict {
     }
   }
 
-  inspection = run_rounds(options)
-  if not options.tallies { io.write_stdout(report.conclusion(inspection)) }
+  inspection = run_rounds(options, file)
+  if options.inputs() > 1 and file is some(named) {
+    io.write_stdout(system.raw_name_bytes("{named.text()}: {report.summary(inspection)}\n"))
+  } else if not options.tallies {
+    io.write_stdout(report.conclusion(inspection))
+  }
+
   inspection.verdict()
+}
+
+fn inspect(options: Options) -> Verdict {
+  if options.inputs() == 1 { return inspect_input(options, options.files.first()) }
+
+  suite = Suite.new(options.selection(), options.lags)
+  io.write_stdout("{report.first_line(suite, options.odds)}\n")
+  var of_files = List<Verdict>()
+  for file in options.files { of_files.push(inspect_input(options, file)) }
+  io.write_stdout(report.conclusion_of_files(of_files, suite.selection))
+  verdicts.overall(of_files)
 }
 
 fn main() -> u8 {

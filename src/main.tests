@@ -171,9 +171,8 @@ test "errors exit with 2, and give no verdict" with scenarios {
     expect run_command("x")
       == CommandResult { exit_code: 2, stderr: "bit-inspector: \"x\": no such file or folder\n" }
 
-    result = run_command(
-      each("-w 7", "-w 128", "--odds 1", "--lag 0", "-n lots", "-n -1", "good.bin good.bin")
-    )
+    result =
+      run_command(each("-w 7", "-w 128", "--odds 1", "--lag 0", "-n lots", "-n -1", "good.bin -"))
     expect result.exit_code == 2 and result.stdout == ""
   })
 }
@@ -806,5 +805,114 @@ test "the hint doesn't name a position whose balance was skipped" with scenarios
   with_tool(() => {
     expect hint_for("-w 16", List.filled(511, u8(0)))
       == "Bit positions that are always 0: 0-7. If that's by design, try --bits 8-15."
+  })
+}
+
+// The tests from here on are about several files.
+const first_line: Str =
+  "Testing 32-bit words by 106 measures. A good generator fails at most 1 run in 1,000.\n"
+
+test "several files get a line each, and one verdict" with scenarios {
+  with_tool(() => {
+    write_file("a.bin", samples.good(2048))
+    write_file("b.bin", samples.words(2048, 2, (word, _) => word & 0x7fff_fff0))
+    write_file("c.bin", samples.good(100, 3))
+
+    expect run_command("a.bin b.bin c.bin") == CommandResult {
+      exit_code: 1,
+      stdout: first_line + """
+
+        a.bin: passed at 8 KiB (2,048 words).
+        b.bin: failed at 2 KiB (512 words). Bit positions involved: 0-3, 31
+        c.bin: too little at 400 B (100 words).
+
+        FAILED: trouble in 1 of 3 files.
+
+        """,
+    }
+  })
+}
+
+test "it's only a pass if every file passed, in whatever order they come" with scenarios {
+  names = List.filled_by(3, _ => copy each("good.bin", "bad.bin", "short.bin"))
+  (failed, short) =
+    (names.count(name => name == "bad.bin"), names.count(name => name == "short.bin"))
+  (exit_code, verdict) = if failed > 0 {
+    (1, "FAILED: trouble in {failed} of 3 files.")
+  } else if short > 0 {
+    (3, "SKIPPED: no trouble, but too little in {short} of 3 files.")
+  } else {
+    (0, "PASSED: no trouble in 3 files.")
+  }
+
+  with_tool(() => {
+    write_file("bad.bin", samples.words(256, 1, (word, _) => word | 8))
+    write_file("short.bin", samples.good(255))
+    result = run_command(names.join(" "))
+    lines = result.stdout.lines()
+
+    expect result.exit_code == exit_code and lines[5..] == ["", verdict]
+    expect lines[2..5].map(line => copy line.cut(':').0) == names
+  })
+}
+
+test "no bit of one file is compared with a bit of another" with scenarios {
+  // Joined, these would repeat after 512 words, and the odd byte would shift the stuck bit.
+  with_tool(() => {
+    write_file("a.bin", samples.good(512))
+    write_file("odd.bin", [0xff])
+    write_file("stuck.bin", samples.words(512, 2, (word, _) => word | 8))
+
+    expect run_command("", samples.good(512) + samples.good(512)).exit_code == 1
+    expect run_command("a.bin a.bin odd.bin stuck.bin").stdout.lines()[2..6] == [
+      "a.bin: passed at 2 KiB (512 words).",
+      "a.bin: passed at 2 KiB (512 words).",
+      "odd.bin: too little at 1 B (0 words).",
+      "stuck.bin: failed at 2 KiB (512 words). Bit positions involved: 3",
+    ]
+  })
+}
+
+test "the odds are for the whole run, so the limit allows for every file's tests" with scenarios {
+  // Bit 0 is 1 in 322 of 512 words, which is 5.83 sd. The limit is 5.77 alone, and 5.89 for two.
+  var rng = random.new(1), low_bits = List.filled(322, u32(1)) + List.filled(190, u32(0))
+  rng.shuffle(edit low_bits)
+  input = samples.words(512, 1, (word, earlier) => (word & ~1) | low_bits[earlier.size])
+
+  with_tool(() => {
+    write_file("close.bin", input)
+
+    expect run_command("close.bin").exit_code == 1
+    expect run_command("close.bin good.bin").exit_code == 0
+    expect run_command("close.bin good.bin --odds 500").exit_code == 1
+  })
+}
+
+test "a file that can't be read ends the run in its turn, even after a failure" with scenarios {
+  stderr = "bit-inspector: \"x\": no such file or folder\n"
+
+  with_tool(() => {
+    write_file("bad.bin", samples.words(256, 1, (word, _) => word | 8))
+    line = "bad.bin: failed at 1 KiB (256 words). Bit positions involved: 3\n"
+
+    expect run_command("x good.bin")
+      == CommandResult { exit_code: 2, stdout: "{first_line}\n", stderr }
+    expect run_command("bad.bin x good.bin")
+      == CommandResult { exit_code: 2, stdout: "{first_line}\n{line}", stderr }
+  })
+}
+
+test "several files can't go with --tallies or standard input" with scenarios {
+  (command, message) = each(
+    ("--tallies good.bin good.bin", "--tallies can't be used with several files"),
+    ("good.bin -", "- can't be one of several files"),
+    ("- good.bin", "- can't be one of several files"),
+    ("- -", "- can't be one of several files"),
+  )
+
+  with_tool(() => {
+    result = run_command(command, samples.good(1024))
+
+    expect result.exit_code == 2 and result.stdout == "" and result.stderr.contains(message)
   })
 }
