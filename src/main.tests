@@ -1,8 +1,8 @@
 // These tests run the real main on a simulated machine.
-import codec
 import random
 import server/scenarios { CommandResult, run_command, write_file }
-import ./samples
+import ./samples { from_hex }
+import ./seeds
 
 fn with_tool(scene: fn()) {
   scenarios.run(main, autostart: false, files: [("good.bin", samples.good(1024))], scene)
@@ -180,10 +180,6 @@ test "errors exit with 2, and give no verdict" with scenarios {
 // The tests from here on are about getting no pass for less than was asked for. At these odds, the
 // owner's samples of text can pass for random bytes.
 const lenient: Str = "-w 8 --odds 1000000000000"
-
-fn from_hex(lines: Str) -> List<u8> {
-  codec.from_hex(lines.replace("\n", "")) else panic("the sample is in hex")
-}
 
 const fair_300: List<u8> = from_hex("""
   73307e73235b4778cdbdd1a15065ca9fc3a2c89551342931dba13836db91765ac2a7795e3778df87d8b469754153dcab
@@ -914,5 +910,160 @@ test "several files can't go with --tallies or standard input" with scenarios {
     result = run_command(command, samples.good(1024))
 
     expect result.exit_code == 2 and result.stdout == "" and result.stderr.contains(message)
+  })
+}
+
+// These are the owner's cases for several files.
+test "each file passes at its own length, and is named as it was given" with scenarios {
+  with_tool(() => {
+    write_file("seed2.bin", seeds.fair_1024)
+    write_file("runs/seed1.bin", seeds.fair_600)
+    write_file("seed3.bin", seeds.fair_256)
+    result = run_command("-w 8 --bits 0-5 seed2.bin runs/seed1.bin seed3.bin")
+
+    expect result.exit_code == 0
+    expect result.stdout == """
+      Testing bits 0-5 of 8-bit words by 54 measures. A good generator fails at most 1 run in 1,000.
+
+      seed2.bin: passed at 1 KiB (1,024 words).
+      runs/seed1.bin: passed at 600 B (600 words).
+      seed3.bin: passed at 256 B (256 words).
+
+      PASSED: no trouble in bits 0-5 of 3 files.
+
+      """
+  })
+}
+
+test "a file that fails doesn't stop the later ones" with scenarios {
+  with_tool(() => {
+    write_file("a.bin", seeds.bit_2_stuck)
+    write_file("b.bin", seeds.after_failure)
+    write_file("c.bin", seeds.fair_100)
+    write_file("d.bin", seeds.period_512)
+    result = run_command("-w 8 --bits 0-5 a.bin b.bin c.bin d.bin")
+
+    expect result.exit_code == 1
+    expect result.stdout == """
+      Testing bits 0-5 of 8-bit words by 54 measures. A good generator fails at most 1 run in 1,000.
+
+      a.bin: failed at 512 B (512 words). Bit positions involved: 2
+      b.bin: passed at 600 B (600 words).
+      c.bin: too little at 100 B (100 words).
+      d.bin: failed at 1 KiB (1,024 words). Bit positions involved: 0-5
+
+      FAILED: trouble in 2 of 4 files.
+
+      """
+  })
+}
+
+test "a file of under 256 words, or an empty one, prevents a pass" with scenarios {
+  with_tool(() => {
+    write_file("a.bin", seeds.fair_255)
+    write_file("b.bin", seeds.after_short)
+    write_file("empty.bin", "")
+    result = run_command("-w 8 --bits 0-5 a.bin b.bin empty.bin")
+
+    expect result.exit_code == 3
+    expect result.stdout == """
+      Testing bits 0-5 of 8-bit words by 54 measures. A good generator fails at most 1 run in 1,000.
+
+      a.bin: too little at 255 B (255 words).
+      b.bin: passed at 600 B (600 words).
+      empty.bin: too little at 0 B (0 words).
+
+      SKIPPED: no trouble, but too little in 2 of 3 files.
+
+      """
+  })
+}
+
+test "--max-bytes and --lag ask their amount of each file" with scenarios {
+  with_tool(() => {
+    write_file("a.bin", seeds.over_limit)
+    write_file("b.bin", seeds.at_limit)
+    write_file("c.bin", seeds.under_limit)
+    result = run_command("-w 8 --bits 0-5 -n 512 --lag 200 a.bin b.bin c.bin")
+
+    expect result.exit_code == 3
+    expect result.stdout == """
+      Testing bits 0-5 of 8-bit words by 55 measures. A good generator fails at most 1 run in 1,000.
+
+      a.bin: passed at 512 B (512 words).
+      b.bin: passed at 512 B (512 words).
+      c.bin: too little at 500 B (500 words).
+
+      SKIPPED: no trouble, but too little in 1 of 3 files.
+
+      """
+  })
+}
+
+test "a file that's named twice is tested and counted twice" with scenarios {
+  with_tool(() => {
+    write_file("a.bin", seeds.named_twice)
+    write_file("copy.bin", seeds.named_twice)
+    result = run_command("-w 8 --bits 0-5 a.bin copy.bin a.bin")
+
+    expect result.exit_code == 0
+    expect result.stdout == """
+      Testing bits 0-5 of 8-bit words by 54 measures. A good generator fails at most 1 run in 1,000.
+
+      a.bin: passed at 512 B (512 words).
+      copy.bin: passed at 512 B (512 words).
+      a.bin: passed at 512 B (512 words).
+
+      PASSED: no trouble in bits 0-5 of 3 files.
+
+      """
+  })
+}
+
+test "with --keep-going, the positions are those of the first trouble and the last length"
+    with scenarios {
+  with_tool(() => {
+    write_file("a.bin", seeds.bit_1_then_4)
+    write_file("b.bin", seeds.short_of_lag)
+    write_file("c.bin", seeds.enough_for_lag)
+    result = run_command("-w 8 --bits 0-5 -k --lag 400 a.bin b.bin c.bin")
+
+    expect result.exit_code == 1
+    expect result.stdout == """
+      Testing bits 0-5 of 8-bit words by 55 measures. A good generator fails at most 1 run in 1,000.
+
+      a.bin: failed at 512 B (512 words). Bit positions involved: 1, 4
+      b.bin: too little at 655 B (655 words).
+      c.bin: passed at 656 B (656 words).
+
+      FAILED: trouble in 1 of 3 files.
+
+      """
+  })
+}
+
+test "a missing file ends the run after the lines of those before it" with scenarios {
+  with_tool(() => {
+    write_file("a.bin", seeds.before_missing)
+    write_file("c.bin", seeds.after_missing)
+    result = run_command("-w 8 --bits 0-5 a.bin gone.bin c.bin")
+
+    expect result.exit_code == 2 and result.stderr.contains("gone.bin")
+    expect result.stdout == """
+      Testing bits 0-5 of 8-bit words by 54 measures. A good generator fails at most 1 run in 1,000.
+
+      a.bin: passed at 600 B (600 words).
+
+      """
+  })
+}
+
+test "--tallies with several files prints nothing" with scenarios {
+  with_tool(() => {
+    write_file("a.bin", seeds.unlisted_a)
+    write_file("b.bin", seeds.unlisted_b)
+    result = run_command("-w 8 --bits 0-5 --tallies a.bin b.bin")
+
+    expect result.exit_code == 2 and result.stdout == ""
   })
 }

@@ -1,4 +1,5 @@
 // Generators for the tests to inspect.
+import codec
 import random
 import ./measures { Measure, Plan, Width }
 import ./packing { Suite }
@@ -23,6 +24,10 @@ pub fn words(count: Size, seed: Int, spoil: fn(u32, [u32]) -> u32) -> List<u8> {
 }
 
 pub fn good(count: Size, seed: Int = 1) -> List<u8> { words(count, seed, (word, _) => word) }
+
+pub fn from_hex(lines: Str) -> List<u8> {
+  codec.from_hex(lines.replace("\n", "")) else panic("the sample is in hex")
+}
 
 // Reads `input` into the window, as far as `goal`.
 pub fn feed(edit window: Window, input: [u8], goal: Size) {
