@@ -1,0 +1,110 @@
+#!/usr/bin/env python3
+"""Gives the built program several real files in one run."""
+import os
+import random
+import re
+import resource
+import struct
+import subprocess
+import tempfile
+
+PROGRAM = os.path.abspath(os.environ["PROGRAM"])
+rng = random.Random(1)
+
+
+def inspect(*arguments, **settings):
+    result = subprocess.run([PROGRAM, *arguments], stdout=subprocess.PIPE, timeout=120, **settings)
+    return result.returncode, os.fsdecode(result.stdout)
+
+
+def save(name, data):
+    os.makedirs(os.path.dirname(name) or ".", exist_ok=True)
+    with open(name, "wb") as file:
+        file.write(data)
+    return name
+
+
+def spoiled(count, spoil):
+    return struct.pack(f"<{count}I", *(spoil(rng.getrandbits(32), i) for i in range(count)))
+
+
+def positions_in(lists):
+    ranges = [item.split("-") for text in lists for item in text.split(", ")]
+    return sorted({bit for ends in ranges for bit in range(int(ends[0]), int(ends[-1]) + 1)})
+
+
+def lines_match_reports():
+    """Each file's line says what its own report would, at its share of the odds."""
+    def faint(word, _):
+        """Every bit is 1 about 53% of the time, so the pooled tests fail first."""
+        extra = [rng.getrandbits(32) for _ in range(4)]
+        return word | (extra[0] & extra[1] & extra[2] & extra[3])
+
+    contents = [
+        rng.randbytes(5 << 20),  # This is long enough to be split among the cores.
+        b"",
+        spoiled(5000, lambda word, i: word | 8 if i < 600 else word & ~(1 << 20)),
+        rng.randbytes(1023),
+        spoiled(20_000, faint),
+        rng.randbytes(4097),
+        rng.randbytes(1 << 18) * 20,
+        rng.randbytes(300_001),
+    ]
+    names = [save(f"mixed/{index}.bin", data) for index, data in enumerate(contents)] * 2
+    for options in ([], ["-k"], ["-n", "8K", "--lag", "900"], ["-w", "16", "--bits", "1-4,9", "-k"]):
+        code, report = inspect(*options, *names)
+        lines, failed = report.splitlines()[2:], 0
+        for name, line in zip(names, lines):
+            own_code, own = inspect(*options, "--odds", str(1000 * len(names)), name)
+            rows = re.findall(r"^ +([\d,]+ \w*B) ", own, re.M)
+            length = re.search(r"first appears at (.*) \(", own)[1] if own_code == 1 else rows[-1]
+            word = {0: "passed", 1: "failed", 3: "too little"}[own_code]
+            involved = [positions_in(re.findall(r"involved: (.*)", text)) for text in (line, own)]
+            assert line.startswith(f"{name}: {word} at {length} ("), (line, own)
+            assert involved[0] == involved[1], (line, own)
+            failed += own_code == 1
+        assert lines[len(names):] == ["", f"FAILED: trouble in {failed} of 16 files."], report
+        assert code == 1
+
+
+def many_files_pass():
+    """There are more files, and folders, than can be open at once."""
+    def limit_open_files():
+        resource.setrlimit(resource.RLIMIT_NOFILE, (64, 64))
+
+    names = [save(f"seed{seed}/out.bin", rng.randbytes(2048)) for seed in range(1200)]
+    code, report = inspect(*names, preexec_fn=limit_open_files)
+    lines = [f"{name}: passed at 2 KiB (512 words)." for name in names]
+    assert report.splitlines()[2:] == lines + ["", "PASSED: no trouble in 1,200 files."], report
+    assert code == 0
+
+    # At these odds, some good files fail when they're alone. Runs of 400 mustn't fail more often.
+    assert any(inspect("--odds", "2", name)[0] == 1 for name in names[:400])
+    assert sum(inspect("--odds", "2", *names[start::3])[0] for start in range(3)) <= 1
+
+
+def names_are_as_given():
+    names = [save(name, rng.randbytes(1024)) for name in ("./a", 'b "c"', "é\t", "\udcff", "-k")]
+    report = inspect("--", *names)[1]
+    assert report.splitlines()[2:-2] == [f"{name}: passed at 1 KiB (256 words)." for name in names]
+
+
+def each_file_waits_its_turn():
+    """A line is written as soon as its file is finished, and a later file needn't exist by then."""
+    os.mkfifo("pipe")
+    command = [PROGRAM, save("first", rng.randbytes(1024)), "pipe", "late", ".", "first"]
+    run = subprocess.Popen(command, stdout=subprocess.PIPE, stderr=subprocess.PIPE, bufsize=0)
+    assert [run.stdout.readline() for _ in range(3)][2] == b"first: passed at 1 KiB (256 words).\n"
+    save("late", bytes(4))
+    save("pipe", rng.randbytes(2048))
+    rest, error = run.communicate(timeout=60)
+    assert rest == b"pipe: passed at 2 KiB (512 words).\nlate: too little at 4 B (1 word).\n", rest
+    assert (run.returncode, error) == (2, b'bit-inspector: ".": it\'s a folder\n'), error
+
+
+with tempfile.TemporaryDirectory() as folder:
+    os.chdir(folder)
+    lines_match_reports()
+    many_files_pass()
+    names_are_as_given()
+    each_file_waits_its_turn()
