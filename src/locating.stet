@@ -47,7 +47,8 @@ pub fn involved_first_or_last(inspection: Inspection) -> List<Position> {
   claim every position: Position {
     result.has(position)
       == (inspection.first_failed is some(first)
-        and (involved(first).has(position) or involved(inspection.latest()).has(position)))
+        and inspection.last is some(last)
+        and (involved(first).has(position) or involved(last).has(position)))
   }
 
   claim every index in 1..result.size { result[index - 1] < result[index] }

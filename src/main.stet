@@ -101,6 +101,16 @@ spec fn is_settled(inspection: Inspection, options: Options) -> Bool {
   not options.keep_going and inspection.last is some(round) and locating.is_traced(round)
 }
 
+// Says that this was just opened, or is what an earlier count left of it.
+spec fn is_read_from_start(input: Input) -> Bool {
+  (any Input.open returned opened { identical(input, opened) and input.bytes_read == 0 })
+    or any Input.count_up_to returned counted { identical(input, counted.1) }
+}
+
+spec fn has_had_no_error() -> Bool {
+  Input.open never failed and Input.count_up_to never failed and io.write_stdout never failed
+}
+
 // If it's the only input, each round is written as soon as it's known, since it may never end.
 fn run_rounds(options: Options, file: cli.FileOrDash?) -> Inspection {
   // It reads the input that was named, and takes the standard measures and every --lag.
@@ -109,6 +119,10 @@ fn run_rounds(options: Options, file: cli.FileOrDash?) -> Inspection {
       and opened_for == Plan.new(options.word_bits, options.lags)
       and most == options.max_bytes?.bytes
   }
+
+  // The harm: bits of another file. It opens one input, and counts nothing but that.
+  claim Input.open.calls.size <= 1
+  claim before Input.count_up_to(input, _) { is_read_from_start(input) }
 
   // The verdict will be held to every --lag and to --max-bytes, and to what was really read.
   claim if succeeds {
@@ -179,7 +193,7 @@ fn run_rounds(options: Options, file: cli.FileOrDash?) -> Inspection {
   loop {
     invariant inspection.suite == suite and inspection.odds == options.odds
     invariant inspection.inputs == options.inputs()
-    invariant input.plan == plan
+    invariant input.plan == plan and is_read_from_start(input)
     invariant Inspection.add_round.calls.size == inspection.outcomes.size
     invariant io.write_stdout.calls.size
       == if options.inputs() == 1 { inspection.outcomes.size } else { 0 }
@@ -212,6 +226,9 @@ fn run_rounds(options: Options, file: cli.FileOrDash?) -> Inspection {
 
 // Reads standard input if there's no file.
 fn inspect_input(options: Options, file: cli.FileOrDash?) -> Verdict {
+  claim run_rounds.calls.size == 1
+  claim if succeeds { has_had_no_error() }
+  claim before run_rounds(given, named) { identical(given, options) and identical(named, file) }
   claim if succeeds {
     last run_rounds returned inspection and result == inspection.verdict()
   }
@@ -238,12 +255,48 @@ fn inspect_input(options: Options, file: cli.FileOrDash?) -> Verdict {
 }
 
 fn inspect(options: Options) -> Verdict {
+  // Each file is tested in its turn, with the same options, until one can't be read.
+  claim before inspect_input(given, file) {
+    identical(given, options)
+      and identical(file, options.files.get(inspect_input.calls.size))
+      and inspect_input never failed
+  }
+
+  claim if succeeds {
+    inspect_input.calls.size == max(options.files.size, 1) and inspect_input never failed
+  }
+
+  claim if succeeds { has_had_no_error() }
+  claim if succeeds { (result == :failed) == (inspect_input returned :failed) }
+
+  // The harm: a pass, by the exit code or in words, although some file didn't pass.
+  claim if succeeds {
+    (result == :passed) == every inspect_input returned verdict { verdict == :passed }
+  }
+
+  claim before report.conclusion_of_files(of_files, _) {
+    of_files.size == options.files.size
+      and inspect_input.calls.size == options.files.size
+      and inspect_input never failed
+      and every inspect_input returned verdict { of_files.has(verdict) }
+  }
+
   if options.inputs() == 1 { return inspect_input(options, options.files.first()) }
 
   suite = Suite.new(options.selection(), options.lags)
   io.write_stdout("{report.first_line(suite, options.odds)}\n")
   var of_files = List<Verdict>()
-  for file in options.files { of_files.push(inspect_input(options, file)) }
+  for done, file in options.files {
+    invariant of_files.size == done and inspect_input.calls.size == done
+    invariant inspect_input never failed and has_had_no_error()
+    invariant every inspect_input returned verdict { of_files.has(verdict) }
+    invariant every verdict in of_files {
+      any inspect_input returned own { own == verdict }
+    }
+
+    of_files.push(inspect_input(options, file))
+  }
+
   io.write_stdout(report.conclusion_of_files(of_files, suite.selection))
   verdicts.overall(of_files)
 }

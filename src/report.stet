@@ -77,6 +77,8 @@ pub fn summary(inspection: Inspection) -> Text {
 }
 
 pub fn conclusion_of_files(of_files: [Verdict], selection: Selection) -> Text {
+  claim result.starts_with("\nPASSED") == every verdict in of_files { verdict == :passed }
+
   overall = verdicts.overall(of_files)
   files = "{of_files.size.with_commas()} files"
   count = of_files.count(verdict => verdict == overall).with_commas()

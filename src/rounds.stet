@@ -316,6 +316,18 @@ pub proof fn false_alarms_stay_within_odds(inspection: Inspection) {
   risks_add_up(inspection.outcomes, inspection.odds * inspection.inputs)
 }
 
+// And so over all of a run's inputs, they add up to less than 1 in `odds`.
+pub proof fn false_alarms_of_run_stay_within_odds(inspections: [Inspection], odds: Odds) {
+  require every inspection in inspections {
+    inspection.odds == odds and inspection.inputs == inspections.size
+  }
+
+  claim odds * inspections.sum(inspection => risk_of(inspection.outcomes))
+    < verdicts.power_of_two(128)
+
+  shares_add_up(inspections, odds, inspections.size)
+}
+
 spec fn risk_of(outcomes: [Outcome]) -> Int {
   outcomes.sum(outcome => outcome.limit.risk(outcome.tried))
 }

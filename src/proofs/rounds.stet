@@ -1,4 +1,4 @@
-// Adds up the chances of a false alarm, a round at a time.
+// Adds up the chances of a false alarm, a round at a time, and then an input at a time.
 part of rounds
 
 proof fn risks_add_up(outcomes: [Outcome], odds: Int) {
@@ -14,5 +14,20 @@ proof fn risks_add_up(outcomes: [Outcome], odds: Int) {
     earlier = outcomes[..outcomes.size - 1]
     risks_add_up(earlier, odds)
     verdicts.one_more_risk(last.limit, odds, outcomes.size, last.tried, risk_of(earlier))
+  }
+}
+
+proof fn shares_add_up(inspections: [Inspection], odds: Odds, inputs: Int) {
+  require every inspection in inspections {
+    inspection.odds == odds and inspection.inputs == inputs
+  }
+
+  decreases inspections.size
+  claim odds * inputs * inspections.sum(inspection => risk_of(inspection.outcomes))
+    <= inspections.size * (verdicts.power_of_two(128) - 1)
+
+  if inspections.last() is some(last) {
+    shares_add_up(inspections[..inspections.size - 1], odds, inputs)
+    false_alarms_stay_within_odds(last)
   }
 }
