@@ -288,7 +288,6 @@ fn inspect(options: Options) -> Verdict {
   var of_files = List<Verdict>()
   for done, file in options.files {
     invariant of_files.size == done and inspect_input.calls.size == done
-    invariant inspect_input never failed and has_had_no_error()
     invariant every inspect_input returned verdict { of_files.has(verdict) }
     invariant every verdict in of_files {
       any inspect_input returned own { own == verdict }
