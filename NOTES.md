@@ -2,8 +2,9 @@
 
 ## Open questions
 - With several files, is `--odds` for the whole run, or for each file? The ticket doesn't say. It's
-  taken to be for the run, as the first line promises and rule 3 asks. So each of 300 files is judged
-  as it would be alone at 300 times the odds, and one that only just fails alone may pass among them.
+  taken to be for the run, as the first line promises and rule 3 asks. So each of 300 files is
+  judged as it would be alone at 300 times the odds, and one that only just fails alone may pass
+  among them.
 
 ## Rules that must always hold
 1. Every tally is what I'd get by packing the chosen bits together and counting one bit at a time,

@@ -77,6 +77,35 @@ the input was.
 Leave out `--max-bytes` to test an input of any length. A good generator that never ends is then
 read for ever. A file that shrinks while it's read is an error.
 
+## Several files
+Name a file for each seed, and you get a line for each as it's finished, and one verdict:
+
+```
+tmp/bit-inspector a.bin b.bin c.bin
+```
+```
+Testing 32-bit words by 106 measures. A good generator fails at most 1 run in 1,000.
+
+a.bin: passed at 8 KiB (2,048 words).
+b.bin: failed at 2 KiB (512 words). Bit positions involved: 0-3, 31
+c.bin: too little at 400 B (100 words).
+
+FAILED: trouble in 1 of 3 files.
+```
+
+It exits with 1 if any file failed, otherwise with 3 if any had too little, and with 0 only if every
+file passed.
+- Each is tested in the order given, from its own first byte, and is never compared with another. So
+  two seeds that give the same output aren't noticed. A file that's named twice counts twice.
+- `--max-bytes` and `--lag` ask their amount of each file.
+- `--odds` is for the whole run, so the more files there are, the higher each one's limit is. A file
+  that only just fails alone may pass among others. To see the full report on one of 300 files at
+  the same limit, run it alone with 300 times the odds, as in `--odds 300000`.
+- A failed file shows its first length with trouble, and the positions involved there or at the last
+  length tested. Any other file shows all that was tested.
+- A file that can't be read ends the run when its turn comes, with exit code 2 and no verdict.
+- `--tallies`, and `-` for standard input, are errors with several files.
+
 ## The tests
 - **Balance** counts the ones.
 - **Transitions** counts the bits that differ from the bit before, each of which begins a new run.
@@ -91,8 +120,8 @@ A *suspect* is any other position in a test that passed by a failed measure, but
 about 71%, of the way to the limit. That's a hint and not a verdict: beside a stuck bit, chance alone
 names a suspect in about 1 run in 25.
 
-A test at the nth length gets a chance of a false alarm of at most 1 / (odds × n(n+1) × the tests
-tried at that length). Hoeffding's inequality turns that into the limit.
+A test at the nth length gets a chance of a false alarm of at most 1 / (odds × the number of
+files × n(n+1) × the tests tried at that length). Hoeffding's inequality turns that into the limit.
 
 These tests look at single bits and pairs of bits. A pass doesn't rule out a fault that takes three
 or more to see, as xorshift's does, and it says nothing about use in cryptography.
@@ -145,21 +174,22 @@ in src/tallies.stet. A *tile* is 4 KiB of input.
   src/packing.stet defines it. So two inputs of one length that differ only in bits that were left
   out have the same tallies.
 
-**Proved of the verdicts,** where a bit or a position is a chosen one:
+**Proved of each input's verdict,** where a bit or a position is a chosen one:
 - The chosen positions are just those in the list that was read, or all of them without `--bits`.
   Each length is judged on their tallies alone.
 - The measures are balance, transitions, and agreement at just the distances above and each `--lag`.
 - A length has a test for each measure at each position, with that position's number and tally, and
   a pooled one with their sums. It has no others.
 - A test is skipped exactly when a position that it covers has fewer than 256 trials. Any other test
-  fails exactly when it's over its length's limit. A bit that never changes never passes for balance.
-- Every length's limit is as strict as the formula above asks, for the number of tests tried there,
-  and is the loosest that is, in steps that each halve the chance. Over all the lengths, those
-  chances add up to less than 1 in `--odds`.
+  fails exactly when it's over its length's limit. A bit that never changes never passes for
+  balance.
+- Every length's limit is as strict as the formula above asks, for the number of files and of tests
+  tried there, and is the loosest that is, in steps that each halve the chance. Over all the lengths
+  of all the files, those chances add up to less than 1 in `--odds`.
 - The lengths begin at 512 words and double, and the last is all that was read. It stops once a
   single position has failed, unless it's told to keep going, and otherwise only at `--max-bytes`,
   at an error, or when it gets less input than it asked for.
-- The overall verdict is a failure exactly when some test failed at some length, and otherwise it's
+- An input's verdict is a failure exactly when some test failed at some length, and otherwise it's
   a pass exactly when two things hold. At some length of 256 whole words or more, a test passed and
   no position was skipped for balance, so a length with a bit that never changes earns no pass. And
   all of `--max-bytes` was read, and 256 whole words more than each `--lag`.
@@ -170,8 +200,18 @@ in src/tallies.stet. A *tile* is 4 KiB of input.
 - The positions involved are exactly those that the failed tests of single positions looked at,
   and the suspects are exactly those described above.
 - The positions found to be always 0 are exactly those that failed balance without a single 1.
-- The exit code is 0, 1 or 3 as the verdict says. It's 2 if the input couldn't be opened, the cores
-  hand back a failure, or the report couldn't be written.
+
+**Proved of the whole run,** with one input or several:
+- Each file is tested once for each time that it's named, in order and with the same options, until
+  there's an error. No verdict on several files is worded until all have been tested.
+- A file's test opens just that file, and counts only from what it opened, starting with nothing
+  counted. So as far as the counting is proved above, no bit is compared with another file's.
+- The run passes exactly when every file passed, and fails exactly when some file failed. The
+  verdict on several files is worded as PASSED only if every one passed.
+- The positions found for a failed file's line are exactly those involved at its first length with
+  trouble or at its last, each once and in order.
+- The exit code is 0, 1 or 3 as the run's verdict says. It's 2 if an input couldn't be opened, the
+  cores hand back a failure, or the report couldn't be written.
 
 **Checked at run time.** If one of these fails, the program panics and gives no overall verdict:
 - Each run of tiles comes with all the earlier input that its measures need. That this much is
@@ -186,15 +226,17 @@ in src/tallies.stet. A *tile* is 4 KiB of input.
 - The passing of spans, jobs, counts and failed reads between cores, and the joining of a pipe's
   reads in order. These are simulated with the cores in different orders, slow pipes and failing
   disks.
-- The whole chain at once, since the proofs above are of its separate links. The tallies are compared
-  with a plain count on generated inputs, and the built program's with a recount in Python, from
-  files and pipes. That takes every measure on up to 13 MiB, and seven of them on 100 MiB. Both
+- The whole chain at once, since the proofs above are of its separate links. The tallies are
+  compared with a plain count on generated inputs, and the built program's with a recount in Python,
+  from files and pipes. That takes every measure on up to 13 MiB, and seven of them on 100 MiB. Both
   include a lag that's too long for a file to be split. Four choices of bits are recounted on 4 MiB.
 - That the whole report and the exit code stay the same when the bits that were left out change.
 - That fair bits cross the limit no more often than it promises. This rests on Hoeffding's
   inequality, and is compared with the binomial distribution and with runs on a good generator.
 - That a pipe's chunks are reused, so a lag's input is held once, on one to four cores.
 - That a lag which can't have a trial costs no memory.
+- That each of several files' lines says what the file's own report would at its share of the odds,
+  and is written as soon as it's known. A run of 1,200 files is tried with room for 64 to be open.
 - That a file which shrinks is said to have shrunk, and one that's only busy isn't.
 - Reading the options and the list of bits, and the printed text, including when the hint appears.
-  That something is written for each length is proved.
+  That something is written for each length of a single input is proved.

@@ -51,7 +51,7 @@ def lines_match_reports():
         rng.randbytes(300_001),
     ]
     names = [save(f"mixed/{index}.bin", data) for index, data in enumerate(contents)] * 2
-    for options in ([], ["-k"], ["-n", "8K", "--lag", "900"], ["-w", "16", "--bits", "1-4,9", "-k"]):
+    for options in ([], ["-k"], ["-n", "8K", "--lag", "900"], ["-kw", "16", "--bits", "1-4,9"]):
         code, report = inspect(*options, *names)
         lines, failed = report.splitlines()[2:], 0
         for name, line in zip(names, lines):
