@@ -116,9 +116,9 @@ Each of these measures is tested at every bit position, and once more with the p
 test needs 256 trials at each position that it covers. The lengths begin at 512 words and double,
 and the last is the whole input. A failed comparison involves both of its bits.
 
-A *suspect* is any other position in a test that passed by a failed measure, but got over 1/√2, or
-about 71%, of the way to the limit. That's a hint and not a verdict: beside a stuck bit, chance alone
-names a suspect in about 1 run in 25.
+A *suspect* is any other position in a test that only just passed, while another test of the same
+measure failed. "Only just" means over 1/√2, or about 71%, of the way to the limit. That's a hint
+and not a verdict: beside a stuck bit, chance alone names a suspect in about 1 run in 25.
 
 A test at the nth length gets a chance of a false alarm of at most 1 / (odds × the number of
 files × n(n+1) × the tests tried at that length). Hoeffding's inequality turns that into the limit.
@@ -155,26 +155,28 @@ A `--lag` holds that much input in memory, or all of the input if that's less. I
 regular file being read, can't have a trial and holds nothing.
 
 ## What's checked
-Every proof is about calls that return. That the program never panics isn't proved.
+The proofs cover counting the bits that were read, and reaching a verdict and an exit code from
+those counts. Opening the right file, reading it to its end and printing the results are only
+tested. That the program never panics isn't proved.
 
 **Proved of the counting,** for every input, word size and distance. The bit-by-bit count is defined
-in src/tallies.stet. A *tile* is 4 KiB of input.
-- Counting any run of tiles adds just the bits that differ in them, for every measure, including the
-  comparisons that reach into earlier tiles and chunks. That covers the vector loops, their counters
-  and the correction for folding the input in half.
-- A file's spans cover a range of tiles once. Each span's counts are those of what the file holds
-  there, provided that nothing changes the file meanwhile.
-- A pipe's jobs cover each tile that was read once. Each is either queued with the bytes that were
-  read or counted on the spot.
+in src/tallies.stet. The input is cut into *tiles* of 4 KiB, which the cores count in batches.
+- The vector code counts any batch exactly, for every measure, including the comparisons that reach
+  back into earlier batches.
+- When part of a file is shared among the cores, each of its tiles is in just one batch. A batch's
+  counts are those of what the file holds there, provided that nothing changes the file meanwhile.
+- Each tile that's read from a pipe is in just one batch, which is either counted on the spot or
+  queued for another core with the bytes that were read.
 - The core that reads never takes a short read or a failed one for the end of a pipe.
 - At each length, wherever it falls in a tile, every position's trials and hits equal the bit-by-bit
-  count, provided that the cores hand back the latest bytes and the sum of their spans or jobs.
+  count, provided that the cores hand back the latest bytes and the sum of their batches.
   That includes a lag that's left out of the counting because it can't have a trial.
 - Given those tallies, the chosen bits' tallies equal a bit-by-bit count of them packed together, as
   src/packing.stet defines it. So two inputs of one length that differ only in bits that were left
   out have the same tallies.
 
-**Proved of each input's verdict,** where a bit or a position is a chosen one:
+**Proved of each input's verdict,** given tallies that equal the bit-by-bit count. Here a bit or a
+position is a chosen one.
 - The chosen positions are just those in the list that was read, or all of them without `--bits`.
   Each length is judged on their tallies alone.
 - The measures are balance, transitions, and agreement at just the distances above and each `--lag`.
@@ -184,17 +186,16 @@ in src/tallies.stet. A *tile* is 4 KiB of input.
   fails exactly when it's over its length's limit. A bit that never changes never passes for
   balance.
 - Every length's limit is as strict as the formula above asks, for the number of files and of tests
-  tried there, and is the loosest that is, in steps that each halve the chance. Over all the lengths
-  of all the files, those chances add up to less than 1 in `--odds`.
+  tried there. It's no stricter, except that the chance is rounded down to a power of two. Over all
+  the lengths of all the files, those chances add up to less than 1 in `--odds`.
 - The lengths begin at 512 words and double, and the last is all that was read. It stops once a
   single position has failed, unless it's told to keep going, and otherwise only at `--max-bytes`,
   at an error, or when it gets less input than it asked for.
-- An input's verdict is a failure exactly when some test failed at some length, and otherwise it's
-  a pass exactly when two things hold. At some length of 256 whole words or more, a test passed and
-  no position was skipped for balance, so a length with a bit that never changes earns no pass. And
-  all of `--max-bytes` was read, and 256 whole words more than each `--lag`.
-- Given tallies that equal the bit-by-bit count, that's enough for none of a lag's tests to be
-  skipped. So in a pass, no test of a `--lag` is skipped at the last length.
+- An input fails exactly when some test failed at some length. Otherwise it passes exactly when:
+  - at some length of 256 whole words or more, every position passed for balance, and
+  - all of `--max-bytes` was read, and 256 whole words more than each `--lag`.
+- In a pass, no test of a `--lag` is skipped at the last length. Other tests may be: at just 256
+  words, that's every comparison with an earlier word.
 - The lags that fell short are found exactly, each once and shortest first.
 - The first trouble is the earliest length with a failed test.
 - The positions involved are exactly those that the failed tests of single positions looked at,
@@ -204,26 +205,29 @@ in src/tallies.stet. A *tile* is 4 KiB of input.
 **Proved of the whole run,** with one input or several:
 - Each file is tested once for each time that it's named, in order and with the same options, until
   there's an error. No verdict on several files is worded until all have been tested.
-- A file's test opens just that file, and counts only from what it opened, starting with nothing
-  counted. So as far as the counting is proved above, no bit is compared with another file's.
+- No bit is compared with another file's. The part that's proved is that each file's test asks for
+  just that file, starts with nothing counted, and counts only from the input that it was given.
 - The run passes exactly when every file passed, and fails exactly when some file failed. The
-  verdict on several files is worded as PASSED only if every one passed.
+  verdict on several files is worded as PASSED only if every one passed. That a file's own line or
+  report says "passed" only if it did is only tested.
 - The positions found for a failed file's line are exactly those involved at its first length with
   trouble or at its last, each once and in order.
 - The exit code is 0, 1 or 3 as the run's verdict says. It's 2 if an input couldn't be opened, the
-  cores hand back a failure, or the report couldn't be written.
+  cores report a failed read, or the report couldn't be written.
 
 **Checked at run time.** If one of these fails, the program panics and gives no overall verdict:
-- Each run of tiles comes with all the earlier input that its measures need. That this much is
-  enough is proved.
+- Each batch comes with all the earlier input that its measures need. That this much is enough is
+  proved.
 - At each length, the bytes that the cores have counted add up to the bytes that were read, so a
-  lost or repeated span or job is caught, unless another makes up for it.
+  lost or repeated batch is caught, unless another makes up for it.
 - Each distance between chosen bits is among those that were counted for the whole words.
 - Counting goes forward, and never past the length that was asked for, or that the input was known
   to have from the start.
 
 **Only tested:**
-- The passing of spans, jobs, counts and failed reads between cores, and the joining of a pipe's
+- That the file that's opened is the one that was named, and that its end is found in the right
+  place.
+- The passing of batches, counts and failed reads between cores, and the joining of a pipe's
   reads in order. These are simulated with the cores in different orders, slow pipes and failing
   disks.
 - The whole chain at once, since the proofs above are of its separate links. The tallies are
