@@ -76,6 +76,20 @@ test "an unfinished 256th word isn't enough for a pass" with scenarios {
   })
 }
 
+// Bit 0 of this generator just alternates.
+fn congruential(count: Size, seed: u32) -> List<u8> {
+  samples.words(count, 1, (_, earlier) => 1_664_525 *% (earlier.last() else seed) +% 1_013_904_223)
+}
+
+test "a generator whose words were never compared doesn't pass" with scenarios {
+  with_tool(() => {
+    for seed in 1..=3 { write_file("{seed}.bin", congruential(256, u32(seed))) }
+
+    expect run_command(each("1.bin", "1.bin 2.bin 3.bin")).exit_code == 3
+    expect run_command("", congruential(257, 1)).exit_code == 1
+  })
+}
+
 test "it reports the length at which trouble first appears" with scenarios {
   with_tool(() => {
     input =
