@@ -467,3 +467,32 @@ pub proof fn pass_skips_no_named_lag(
   tests = round.tests[index * per_measure..][..per_measure]
   lag_needs_256_more_words(round, tests, totals.rows[index], input, lag, suite.measures[index])
 }
+
+// Another: a pass that never compared the words. At the last length, no test that looks back 32
+// words or less is skipped.
+pub proof fn pass_skips_nothing_near(
+  inspection: Inspection,
+  round: Round,
+  totals: Tallies,
+  input: [u8],
+  index: Size,
+) {
+  spec suite = inspection.suite
+  spec per_measure = 1 + suite.selection.size()
+
+  require round.bytes == inspection.bytes(), round.selection == suite.selection
+  require every outcome in inspection.outcomes { outcome.bytes <= round.bytes }
+  require packing.are_tallies_of(totals, suite, input, round.bytes)
+  require are_tests_of(round.tests, suite, totals)
+  require index < suite.measures.size,
+    suite.measures[index].distance() <= 32 * suite.selection.size()
+
+  claim if inspection.verdict() == :passed {
+    every test in round.tests[index * per_measure..][..per_measure] {
+      round.verdict(test) != :skipped
+    }
+  }
+
+  tests = round.tests[index * per_measure..][..per_measure]
+  near_measures_fit_in_288_words(round, tests, totals.rows[index], input, suite.measures[index])
+}

@@ -215,3 +215,13 @@ pub proof fn row_of_whole_words(
 
   packed_count_is_counted(selection, measure, counted, rank, input, 8 * bytes)
 }
+
+// Each whole word of the input gives a whole packed word.
+pub proof fn whole_words_are_packed(selection: Selection, input: [u8], size: Int, words: Size) {
+  require size >= words * selection.width
+  claim packed(selection, input, size).size >= words * selection.size()
+
+  packed_has_sources(selection, input, size)
+  source_in_word(selection, words - 1, selection.size() - 1)
+  source_keeps_order(selection, words * selection.size() - 1, packed(selection, input, size).size)
+}

@@ -1,4 +1,5 @@
-// Adds up the chances of a false alarm, a round at a time, and then an input at a time.
+// Adds up the chances of a false alarm, a round at a time, and then an input at a time. Then finds
+// how much input is enough for the near measures.
 part of rounds
 
 proof fn risks_add_up(outcomes: [Outcome], odds: Int) {
@@ -29,5 +30,31 @@ proof fn shares_add_up(inspections: [Inspection], odds: Odds, inputs: Int) {
   if inspections.last() is some(last) {
     shares_add_up(inspections[..inspections.size - 1], odds, inputs)
     false_alarms_stay_within_odds(last)
+  }
+}
+
+proof fn near_measures_fit_in_288_words(
+  round: Round,
+  tests: [Test],
+  row: [Tally],
+  input: [u8],
+  measure: Measure,
+) {
+  spec selection = round.selection
+
+  require measure.distance() <= 32 * selection.size()
+  require packing.is_row_of(row, measure, selection, input, round.bytes)
+  require are_tests_of_row(tests, measure, selection, row)
+
+  claim if 8 * round.bytes >= 288 * selection.width {
+    every test in tests { round.verdict(test) != :skipped }
+  }
+
+  if 8 * round.bytes >= 288 * selection.width {
+    size = packing.packed(selection, input, 8 * round.bytes).size
+    packing.whole_words_are_packed(selection, input, 8 * round.bytes, 288)
+    prove every rank, tally in row { tally.trials >= 256 } by {
+      tallies.near_trials(measure, rank, selection.size(), size)
+    }
   }
 }

@@ -148,3 +148,11 @@ pub proof fn trials_of_lag(lag: measures.Lag, position: Int, width: Width, size:
 
   trials_are_paired_bits(:agreement(lag * width), position, width, size)
 }
+
+// A measure that looks back 32 words or less has a trial at each position in every later word.
+pub proof fn near_trials(measure: Measure, position: Int, width: PackedWidth, size: Int) {
+  require 0 <= position < width, measure.distance() <= 32 * width, size >= 288 * width
+  claim trials_at(measure, position, width, size) >= 256
+
+  trials_are_paired_bits(measure, position, width, size)
+}
