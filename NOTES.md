@@ -11,7 +11,7 @@
    wherever the blocks happen to end. Without `--bits`, every bit is chosen.
 2. A test that has too little data is marked as skipped, and never as passed. I'm not told that my
    generator passed unless every chosen position had enough data to be tested for balance, and
-   there were 256 whole words.
+   there were 288 whole words.
 3. Every failure is judged against a limit that allows for the number of tests, so a good generator
    isn't condemned just because many were tried. That includes the tests of all a run's files.
 4. A chosen bit that never changes never passes the balance test, and nor does its generator pass
@@ -25,6 +25,8 @@
 9. What's in the bits that I left out never changes anything that I'm told, or the exit code.
 10. I'm told that my generator passed only if every file passed.
 11. No bit of one file is ever compared with a bit of another.
+12. I'm never told that my generator passed if transitions, or agreement at up to 32 words, was
+    skipped at the last length.
 
 ## Other rules
 - If only pooled tests have failed, it reads on until a single position fails too, or the input
@@ -39,11 +41,11 @@
   unless that's all of them. A position whose balance test was skipped isn't named, and is among
   those that it suggests. `--tallies` has no hint.
 - "Tried" counts the tests that weren't skipped, at this length and all the earlier ones.
-- A run can pass although standard distances that no `--lag` names were skipped. The report says how
-  many tests were.
+- A run can pass although standard distances of over 32 words were skipped, if no `--lag` names
+  them. The report says how many tests were.
 - A run that would pass, but for a skipped `--lag` or an input that ends before `--max-bytes`, exits
   with 3, also with `--tallies`. Its report lists each such lag once, shortest first, and then the
-  early end. Under 256 whole words, it only says that there's too little to test.
+  early end. Under 288 whole words, it only says that there's too little to test.
 - A `--lag` that's at least as long as `--max-bytes`, or as the regular file being read, costs no
   memory. Its tests are still counted and listed as skipped.
 - Standard input counts as a regular file if it's redirected from one, unread and only for reading.

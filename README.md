@@ -66,9 +66,11 @@ Skipped for lack of data: 192 tests, starting with agreement at 2,048 words.
 | `--tallies` | Lists every test as tab-separated values, with distances in bits |
 
 It exits with 0 for a pass, 1 for a failure, 2 for an error, and 3 if there was too little to test.
-A run that finds no trouble only passes if it had 256 whole words, and all that you asked for:
+A run that finds no trouble only passes if it had 288 whole words, which is enough to test
+transitions and agreement at up to 32 words. It also needs all that you asked for:
 - 256 whole words more than each `--lag`, so that none of its tests is skipped. That includes a
-  `--lag` that's also a standard distance. The standard ones that you didn't name may be skipped.
+  `--lag` that's also a standard distance. Standard ones of over 32 words may be skipped if you
+  didn't name them.
 - All of `--max-bytes`, from a file or a pipe, so a generator that crashes early doesn't pass.
 
 Otherwise it exits with 3, and the report says what fell short. A failure is a failure however short
@@ -192,10 +194,10 @@ position is a chosen one.
   single position has failed, unless it's told to keep going, and otherwise only at `--max-bytes`,
   at an error, or when it gets less input than it asked for.
 - An input fails exactly when some test failed at some length. Otherwise it passes exactly when:
-  - at some length of 256 whole words or more, every position passed for balance, and
+  - at some length of 288 whole words or more, every position passed for balance, and
   - all of `--max-bytes` was read, and 256 whole words more than each `--lag`.
-- In a pass, no test of a `--lag` is skipped at the last length. Other tests may be: at just 256
-  words, that's every comparison with an earlier word.
+- In a pass, no test of balance, transitions, agreement at up to 32 words or a `--lag` is skipped at
+  the last length. Tests at the longer standard distances may be.
 - The lags that fell short are found exactly, each once and shortest first.
 - The first trouble is the earliest length with a failed test.
 - The positions involved are exactly those that the failed tests of single positions looked at,

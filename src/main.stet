@@ -19,7 +19,7 @@ import ./verdicts { Odds, Verdict }
 // Exits with 0 if it passed, 1 if it failed, 2 on an error, and 3 if there was too little to test.
 // Several files, such as one for each seed, get a line each and one verdict. All have to pass.
 // Each is tested by itself with the same options, but --odds is for the whole run.
-// A pass needs 256 words more than each --lag, and all of --max-bytes if that's given.
+// A pass needs 288 words, 256 more than each --lag, and all of --max-bytes if that's given.
 // Leave out --max-bytes to test an input of any length.
 // With --bits, distances count chosen bits, but lengths and --lag are still in the input's words.
 data Options {
@@ -233,10 +233,10 @@ fn inspect_input(options: Options, file: cli.FileOrDash?) -> Verdict {
     last run_rounds returned inspection and result == inspection.verdict()
   }
 
-  // The harm: a pass for under 256 whole words, or less than --max-bytes or some --lag needs.
+  // The harm: a pass for under 288 whole words, or less than --max-bytes or some --lag needs.
   claim if succeeds and result == :passed {
     any Input.count_up_to returned counted {
-      counted.1.bytes_read / (options.word_bits / 8) >= 256
+      counted.1.bytes_read / (options.word_bits / 8) >= 288
         and (if options.max_bytes is some(most) { counted.1.bytes_read >= most.bytes })
         and every lag in options.lags {
           counted.1.bytes_read / (options.word_bits / 8) - lag >= 256

@@ -57,22 +57,23 @@ test "an input or a limit that's a byte either side of a length ends just there"
 
 test "too little data isn't a pass" with scenarios {
   with_tool(() => {
-    result = run_command("", input: samples.good(each(0, 255)))
+    result = run_command("", input: samples.good(each(0, 255, 256, 287)))
 
     expect result.exit_code == 3 and not result.stdout.contains("PASSED")
-    expect result.stdout.ends_with("B is too little to test. It takes at least 256 words.\n")
+    expect result.stdout.ends_with("B is too little to test. It takes at least 288 words.\n")
   })
 }
 
-test "an unfinished 256th word isn't enough for a pass" with scenarios {
+test "a stuck bit fails once its 256th word is whole, but a pass takes 288" with scenarios {
   with_tool(() => {
     top_bit_stuck = samples.words(256, 1, (word, _) => word | (1 << 31))
     result = run_command("", input: top_bit_stuck[..each(1021, 1022, 1023)])
 
     expect result.exit_code == 3
-    expect result.stdout.ends_with("B is too little to test. It takes at least 256 words.\n")
+    expect result.stdout.ends_with("B is too little to test. It takes at least 288 words.\n")
     expect run_command("", input: top_bit_stuck).exit_code == 1
-    expect run_command("", input: samples.good(256)).exit_code == 0
+    expect run_command("", input: samples.good(288)[..each(1024, 1151)]).exit_code == 3
+    expect run_command("", input: samples.good(288)).exit_code == 0
   })
 }
 
@@ -285,7 +286,7 @@ test "a standard distance can't be skipped once it's named" with scenarios {
 }
 
 test "a lag takes whole words, of any size, and with --tallies too" with scenarios {
-  (width, lag) = (each(8, 16, 32, 64), each(1, 300))
+  (width, lag) = (each(8, 16, 32, 64), each(1, 33, 300))
   input = samples.good(2000)[..(lag + 256) * width / 8]
 
   with_tool(() => {
@@ -295,7 +296,7 @@ test "a lag takes whole words, of any size, and with --tallies too" with scenari
         line.starts_with("{size}\tagreement\t{lag * width}\t") and line.ends_with("\tskipped")
       })
 
-      expect listed.exit_code == if is_short { 3 } else { 0 }
+      expect listed.exit_code == if is_short or lag + 256 < 288 { 3 } else { 0 }
       expect skipped.is_empty() == not is_short and not listed.stdout.contains("SKIPPED")
     }
   })
@@ -303,10 +304,11 @@ test "a lag takes whole words, of any size, and with --tallies too" with scenari
 
 test "a lag that --max-bytes leaves no room for isn't a pass" with scenarios {
   with_tool(() => {
-    result = run_command("good.bin --lag 1 -n 1K")
+    result = run_command("good.bin --lag 33 -n 1152")
 
     expect result.exit_code == 3
-    expect result.stdout.contains("\nAgreement at 1 word takes at least 257 words.\nSkipped for ")
+    expect result.stdout.contains("\nAgreement at 33 words takes at least 289 words.\nSkipped for ")
+    expect run_command("good.bin --lag 1 -n 1K").stdout.ends_with(" at least 288 words.\n")
   })
 }
 
@@ -377,14 +379,14 @@ test "a failure is reported as one, however short the input fell" with scenarios
   })
 }
 
-test "under 256 words, the report only says that there's too little to test" with scenarios {
+test "under 288 words, the report only says that there's too little to test" with scenarios {
   with_tool(() => {
     result = run_command("{lenient} --lag 1000 --max-bytes 1K", fair_512[..130])
 
     expect result == lenient_report(3, 59, """
                     130 B        0        0      531        0        -        -
 
-      SKIPPED: 130 B is too little to test. It takes at least 256 words.
+      SKIPPED: 130 B is too little to test. It takes at least 288 words.
       """)
   })
 }
@@ -567,11 +569,12 @@ test "one chosen bit has a pooled test too, and transitions stands in for --lag 
   }
 
   with_tool(() => {
-    expect run_command("-w 16 --bits 2 --lag 1 --tallies", six_bits_521) == CommandResult { stdout }
+    expect run_command("-w 16 --bits 2 --lag 1 --tallies", six_bits_521)
+      == CommandResult { exit_code: 3, stdout }
   })
 }
 
-test "a pass takes 256 whole words, whichever bits are chosen" with scenarios {
+test "a pass takes 288 whole words, whichever bits are chosen" with scenarios {
   with_tool(() => {
     result = run_command("-w 16 --bits 0-4", six_bits_511)
 
@@ -583,7 +586,7 @@ test "a pass takes 256 whole words, whichever bits are chosen" with scenarios {
                    length   passed   failed  skipped    tried    limit    worst
                     511 B       16        0      296       16     4.71     3.38
 
-      SKIPPED: 511 B is too little to test. It takes at least 256 words.
+      SKIPPED: 511 B is too little to test. It takes at least 288 words.
 
       """
   })
@@ -612,7 +615,7 @@ test "--lag and --max-bytes are still in the input's own words and bytes" with s
 }
 
 test "a lag takes whole words too, though an unfinished one has all its trials" with scenarios {
-  (lag, bits) = (each(1, 45), each("3", "0-7"))
+  (lag, bits) = (each(32, 45), each("3", "0-7"))
   input = samples.good(lag + 256)
 
   with_tool(() => {
@@ -928,22 +931,22 @@ test "several files can't go with --tallies or standard input" with scenarios {
 }
 
 // These are the owner's cases for several files.
-test "each file passes at its own length, and is named as it was given" with scenarios {
+test "each file has its own length, and is named as it was given" with scenarios {
   with_tool(() => {
     write_file("seed2.bin", seeds.fair_1024)
     write_file("runs/seed1.bin", seeds.fair_600)
     write_file("seed3.bin", seeds.fair_256)
     result = run_command("-w 8 --bits 0-5 seed2.bin runs/seed1.bin seed3.bin")
 
-    expect result.exit_code == 0
+    expect result.exit_code == 3
     expect result.stdout == """
       Testing bits 0-5 of 8-bit words by 54 measures. A good generator fails at most 1 run in 1,000.
 
       seed2.bin: passed at 1 KiB (1,024 words).
       runs/seed1.bin: passed at 600 B (600 words).
-      seed3.bin: passed at 256 B (256 words).
+      seed3.bin: too little at 256 B (256 words).
 
-      PASSED: no trouble in bits 0-5 of 3 files.
+      SKIPPED: no trouble, but too little in 1 of 3 files.
 
       """
   })
@@ -972,7 +975,7 @@ test "a file that fails doesn't stop the later ones" with scenarios {
   })
 }
 
-test "a file of under 256 words, or an empty one, prevents a pass" with scenarios {
+test "a file of under 288 words, or an empty one, prevents a pass" with scenarios {
   with_tool(() => {
     write_file("a.bin", seeds.fair_255)
     write_file("b.bin", seeds.after_short)
@@ -1079,5 +1082,64 @@ test "--tallies with several files prints nothing" with scenarios {
     result = run_command("-w 8 --bits 0-5 --tallies a.bin b.bin")
 
     expect result.exit_code == 2 and result.stdout == ""
+  })
+}
+
+// These are the owner's cases for the least input that can pass.
+test "files of 256 words are too little to test" with scenarios {
+  with_tool(() => {
+    write_file("s1.bin", seeds.uncompared_1)
+    write_file("s2.bin", seeds.uncompared_2)
+    write_file("s3.bin", seeds.uncompared_3)
+    result = run_command("-w 8 --bits 0-5 s1.bin s2.bin s3.bin")
+
+    expect result.exit_code == 3
+    expect result.stdout == """
+      Testing bits 0-5 of 8-bit words by 54 measures. A good generator fails at most 1 run in 1,000.
+
+      s1.bin: too little at 256 B (256 words).
+      s2.bin: too little at 256 B (256 words).
+      s3.bin: too little at 256 B (256 words).
+
+      SKIPPED: no trouble, but too little in 3 of 3 files.
+
+      """
+  })
+}
+
+test "an unfinished 288th word is too little, though it's enough for the lag" with scenarios {
+  with_tool(() => {
+    result = run_command("-w 16 --bits 0-5 --lag 2", seeds.fair_575)
+
+    expect result.exit_code == 3
+    expect result.stdout == """
+      Testing bits 0-5 of 16-bit words by 54 measures. A good generator fails at most 1 run in 1,000.
+      The limit and the worst result are in standard deviations (sd).
+
+                   length   passed   failed  skipped    tried    limit    worst
+                    575 B      301        0       77      301     5.40     2.80
+
+      SKIPPED: 575 B is too little to test. It takes at least 288 words.
+
+      """
+  })
+}
+
+test "288 whole words can pass" with scenarios {
+  with_tool(() => {
+    result = run_command("--bits 0-5", seeds.fair_1152)
+
+    expect result.exit_code == 0
+    expect result.stdout == """
+      Testing bits 0-5 of 32-bit words by 54 measures. A good generator fails at most 1 run in 1,000.
+      The limit and the worst result are in standard deviations (sd).
+
+                   length   passed   failed  skipped    tried    limit    worst
+                  1,152 B      301        0       77      301     5.40     3.23
+
+      PASSED: no trouble in bits 0-5 of 1,152 B (288 words).
+      Skipped for lack of data: 77 tests, starting with agreement at 64 words.
+
+      """
   })
 }

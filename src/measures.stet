@@ -21,7 +21,7 @@ pub type Measure =
   | transitions          // bits that differ from the bit before, and so begin a new run
   | agreement(Distance)  // bits that equal an earlier bit
 
-const every_lag_up_to = 32
+pub const every_lag_up_to = 32
 const longest_standard_lag = 1 << 16
 
 // Returns how many bits back the measure looks.

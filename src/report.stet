@@ -58,7 +58,7 @@ pub fn conclusion(inspection: Inspection) -> Text {
     :failed => "\n{trouble(inspection)}{hint(last)}{skipped(last)}"
     :skipped if inspection.has_passed_a_round() => "\n{shortfall(inspection)}{skipped(last)}"
     :skipped => "\nSKIPPED: {length(last.bytes)} is too little to test. "
-      + "It takes at least {verdicts.min_trials} words.\n"
+      + "It takes at least {rounds.words_for_a_pass} words.\n"
   }
 }
 

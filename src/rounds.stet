@@ -10,6 +10,9 @@ part proofs/rounds
 // How many inputs a run tests. Each has an inspection of its own, and an equal share of the odds.
 pub type InputCount = Size where it >= 1
 
+// A pass takes enough whole words to test transitions, and agreement at every lag up to 32 words.
+pub const words_for_a_pass = measures.every_lag_up_to + verdicts.min_trials
+
 // One measure at one chosen position. If the position is none, the test pools them all, which
 // finds a faint and widespread fault sooner.
 pub data Test { measure: Measure, position: Position?, tally: Tally }
@@ -74,14 +77,14 @@ pub fn Round.has(self, verdict: Verdict) -> Bool { @tests.any(test => @verdict(t
 //
 // An unfinished word can give some positions enough data and not others, or all the chosen ones. So
 // `has_passed` says that some test passed, that no position was skipped for balance, and also that
-// there were 256 whole words.
+// there were 288 whole words.
 pub data Outcome { bytes: Size, limit: Limit, tried: Size, has_failed: Bool, has_passed: Bool }
 
 fn Round.outcome(self) -> Outcome {
   claim result.bytes == @bytes and result.limit == @limit and result.tried == @tried()
   claim result.has_failed == any test in @tests { @verdict(test) == :failed }
   claim result.has_passed
-    == (8 * @bytes >= 256 * @selection.width
+    == (8 * @bytes >= 288 * @selection.width
       and (any test in @tests { @verdict(test) == :passed })
       and every test in @tests {
         if test.measure is :balance { @verdict(test) != :skipped }
@@ -92,7 +95,7 @@ fn Round.outcome(self) -> Outcome {
     limit: @limit,
     tried: @tried(),
     has_failed: @has(:failed),
-    has_passed: @words() >= verdicts.min_trials
+    has_passed: @words() >= words_for_a_pass
       and @has(:passed)
       and not @tests.any(test => test.measure is :balance and @verdict(test) == :skipped),
   }
@@ -292,9 +295,9 @@ pub type Inspection {
     outcome.limit.just_allows_for(@odds, index + 1, @inputs * outcome.tried)
   }
 
-  // No length of under 256 whole words counts toward a pass.
+  // No length of under 288 whole words counts toward a pass.
   claim every outcome in @outcomes {
-    if outcome.has_passed { 8 * outcome.bytes >= 256 * @suite.selection.width }
+    if outcome.has_passed { 8 * outcome.bytes >= 288 * @suite.selection.width }
   }
 
   // The round that's kept as the first to fail is the earliest that did.

@@ -21,13 +21,16 @@ test "nothing is tested on fewer than 256 words, and that isn't a pass" {
   expect inspection.verdict() == :skipped and inspection.latest().tried() == 0
 }
 
-test "an unfinished 256th word isn't enough for a pass, even if it has all the chosen bits" {
+test "an unfinished word isn't enough for a pass, even if it has all the chosen bits" {
   selection = Selection.new(32, [0, 7])
-  short = samples.inspected(samples.good(256)[..each(1021, 1023)], selection)
 
-  // Those are balance at both positions and pooled, and transitions at bit 7.
-  expect short.latest().count(:passed) == 4 and short.verdict() == :skipped
-  expect samples.inspected(samples.good(256), selection).verdict() == :passed
+  // At 256 words, those are balance at both positions and pooled, and transitions at bit 7. At 288,
+  // they're the three tests of each measure up to 32 words.
+  (words, passed) = each((256, 4), (288, 3 * 35))
+  short = samples.inspected(samples.good(words)[..4 * words - each(3, 1)], selection)
+
+  expect short.latest().count(:passed) == passed and short.verdict() == :skipped
+  expect samples.inspected(samples.good(288), selection).verdict() == :passed
 }
 
 test "a pooled test has the sum of its positions' tallies" {

@@ -1,5 +1,5 @@
-// The owner's samples for runs of several files. Only each byte's low six bits are meant to be
-// fair.
+// The owner's samples, most of them for runs of several files. Only each byte's low six bits are
+// meant to be fair.
 import ./samples { from_hex }
 
 pub const fair_1024: List<u8> = from_hex("""
@@ -313,4 +313,73 @@ pub const unlisted_b: List<u8> = from_hex("""
   776b5a6c667c7b5d7176734a697d6a6b5b5b70466445665846636d5141775a684f5e4c646c5b545171594e4b564c4541
   3f763f4d7e45605f604252625d63474e607e78615d714f4e494e704460407e79457a4476507171574a6a7b4664635f74
   6679486d4956535d694d7e70
+  """)
+
+pub const uncompared_1: List<u8> = from_hex("""
+  4e6d646d6e4d4a3f40796a6d7457647956614c537a7d7449524b405d7e4b504b726b566542554071705d6c3f54654a57
+  7a6f44777863525b505f72515e5d405b4a516a79605172537a736a796459407144496c6b7c6b62474643787750656449
+  604b6e495c7b467d407544735c7d724d5e5168536a434e4f464d64775a554a5f5e5d5c5d705b6e4f6c5142676a6f7c51
+  6653444b6e4f725358537e7d5a6140757e5748495e6b4c7d547d4279587744657a3f48456c554c67545f465340514453
+  4a49725d50535a3f4c6344774c45625b74774e517e65586b5c657c5f7451464b526958717e47667d5e4d4c497657624f
+  6c5d524b62554c5b70756a4b7657427b
+  """)
+
+pub const uncompared_2: List<u8> = from_hex("""
+  6a537055667b4e5b466b72797659624740677a5d407d72476a674e615c657a555a4f765b4a59564d626d70555a656c53
+  4849486578674069707b606f6c7b66757c63645b6e3f4a5b5a595a5d56716a696e57727762676e635a55565760575e55
+  566b505b7a53424d7c57725d7c676e7d4c63425b4075644d7e6f6c4b4277504f686b56775055504d44794657425d7e61
+  46414051623f78634a3f76416e7b427b62716c5f485f7c43447b4c5970777259667d446f60615e61605b5063444f6a4f
+  5a696a4b766f7a714c4b4a4548534c774c5f787960635a7b64754c5f6e5b6847725b60716a53686b686f5879747d4e4d
+  644740517c6f504b483f625b7861463f
+  """)
+
+pub const uncompared_3: List<u8> = from_hex("""
+  4445525f766f5a514e754659627d684b58774a67727b48535875646b5251766764774a5762574e6568617257706b4a45
+  4655767b484142636e4b74634649464f5e77784b64776e5972477a617853645f785b60756459784976454c535c576849
+  4a4d74675a6d4a795865587762476c7b785f6a7d7c557c5356576c416e7770497e536c517671544578737669723f4845
+  4251426b60794c6148796e7d507b6e5b586b70636e615c5566437e7b664350556e5f706348476c757263443f54634851
+  446d68716863704372537a594a5d506f6643645544717c7564455e414a71547d546f6e5b727b52437a4d4e7d7c4f4849
+  525b724d4c41565b76677e574e474e3f
+  """)
+
+pub const fair_575: List<u8> = from_hex("""
+  7672644c635b5f5b56557660424f724e5151474e7d607e4679764e5d57415e585972687855566c6070657743537d7a42
+  54416155696b624a655b56596d596366557d506d5b684d48614074505374474c766a586d4a6e4a46516e545565475b40
+  61664f51674e7c5d5273535b6f66744d626c5a716a63795e584a6e53447669535b467b7d436f4b65494b526666427c79
+  50445144506364577052734c537967506e7360646c5051534d5f4d426b736a7a4d6052455b7c77684444405943647a56
+  705e4a5d4b7e51475d7c45794c716e634b65596e4f5a404d614e4c507c41535b59647d716c5b4e4d62787c4a644f556c
+  48544b404a625e467465484a53543f53724c5c525f544c474f7255674c544e4d5563457849726d4974577a6073724f67
+  607e5243725d4c71577d7b527d4250545f6b4d3f50676d754e684854495d797b4f614b404f585c476362484054776f7a
+  79784a5d597a6d704b565c4a684a42677e5b766f4f6a6c5845524377544043727470695a76404f445f745947555d727c
+  4d545d6e6944557453615e78405e5e6b537b4473496f76475f5c5f58615c69667e70754a786d575c6d7d536d65415d6c
+  47685f665d4d4f47416d4549693f6845405f4b604c684e61506f416a797878406f527860675a64617a4f41675a574844
+  534e75587d4965627b3f57777d545372405d4c4b635b7e436b776c68614c7e42746d65416c7d434e57574c7d45546f48
+  53486d5453576b78564b73767a7e405c67555e5f5e7b416b746b51517d3f627d73686f437752406f7843717a504671
+  """)
+
+pub const fair_1152: List<u8> = from_hex("""
+  757c69635c4143676b7b477c494244584f6a4f51557569775545685250414d4b51776b50757d6d4453735e7e6f533f6c
+  4e6c6357525d5365696076465c6279405c6b5f4d655f467446415e5c5443416f5b7a687455767b5a457a664872465445
+  4559776a6b44697a61484f6242756959736372716e71665d47636952574d5b446f513f667c68756b6464696372515c5f
+  704250566d5e656c705b4269457d63734548464e776a6176624858584864644942657d64473f597c58727c6a72795d62
+  644a71666a53574d7d4c5f7a485465674162445d56747e4768784f477764674b7d7a5d533f5d7c684a71625177565b74
+  4863434e494c7c7e435c787c656c7e767c697d5364776e47446f6c7c74465e6c755845596360777b416260495b475061
+  75757c634f7b41434c4f5374725c4448767a4e416c61647c617152667d4a4e5672715870464476525747514e68714273
+  535077665b75686c5f543f464a7775656c61467459666c765c4c6d48426567437a705e5f485d4a3f424d7a5e51503f4f
+  634b5f6d79616e6b5c47747e40786f6f4b554b7d72447b7a69616675707466635d76726369646c6c565145585b645750
+  5e6c537c7979456e7a66516a7e5b4b6764785240515977695b5b4f535e5a467540767d76446559714859746f4e637d41
+  4c67666d5961564d4f546a627578404e5c45506952496e7a5a5f7c6f4b724c7663424c7b465c797974466e5f7253436c
+  47746d477c4c4f44725c696c49495e63586e654d6e6345484d685b567a7263704760666945665a7748725d7373644775
+  487066705e43407a596c436e6245504b6b645f725e4c7b6d594d4c6c5a7871637172784f45457d7b465041564a584c46
+  447177646a50425740454b5d405d4e564e747b6662514453507b7b5545485f4c5b445a584b52725a7a6274707b537978
+  7a6b405b4373585c4548435451615376637352797e705f5b6c694545487644766b56647e63734a467b50735b66514b69
+  4b545774564d624b3f4946564b583f797d676b746e7e3f7d715f7e706c4c457a5b55686968727e675757496879645754
+  43636d536a50575e5c4a777c466c5c4a75594b57574b58697a69747e5b4e4a5d6164765b6f6877796a3f5873725c415a
+  5c746f6c7146546152706e536e604457415b5b777a636e60736162725b664e667b49727e4064686f78407953744d5240
+  677c6e5856576f4e6041544f6c74427c775a4e4360445745587375464c5378796e436c4460446b6853724a5a4c665c78
+  7367684f7353415f7369685a57725d41743f7972755c79507c58714545617e416f6648705a536b5a6a735a5544595259
+  6a6877755d437254637c5d4153556357746164494d704e69496766754b4172637971696957755b43587b40755b517549
+  5d6a6a75554c61596c4c7a4c5d677e71656d636f6f475d644a66595149444d686c3f59576873506e627e40626274467e
+  6c52636650574847666a7e7b50617b4e54625f44586a486352586b7c5f607b4e72605b59594a59614f677253736f5846
+  5f626952794c4d566a5d7e6b6d78785d744a62795a4467567a5a3f7d585c6776495d467a745d596863514b704463554d
   """)

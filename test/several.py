@@ -84,17 +84,17 @@ def many_files_pass():
 
 
 def names_are_as_given():
-    names = [save(name, rng.randbytes(1024)) for name in ("./a", 'b "c"', "é\t", "\udcff", "-k")]
+    names = [save(name, rng.randbytes(1152)) for name in ("./a", 'b "c"', "é\t", "\udcff", "-k")]
     report = inspect("--", *names)[1]
-    assert report.splitlines()[2:-2] == [f"{name}: passed at 1 KiB (256 words)." for name in names]
+    assert report.splitlines()[2:-2] == [f"{name}: passed at 1,152 B (288 words)." for name in names]
 
 
 def each_file_waits_its_turn():
     """A line is written as soon as its file is finished, and a later file needn't exist by then."""
     os.mkfifo("pipe")
-    command = [PROGRAM, save("first", rng.randbytes(1024)), "pipe", "late", ".", "first"]
+    command = [PROGRAM, save("first", rng.randbytes(1152)), "pipe", "late", ".", "first"]
     run = subprocess.Popen(command, stdout=subprocess.PIPE, stderr=subprocess.PIPE, bufsize=0)
-    assert [run.stdout.readline() for _ in range(3)][2] == b"first: passed at 1 KiB (256 words).\n"
+    assert [run.stdout.readline() for _ in range(3)][2] == b"first: passed at 1,152 B (288 words).\n"
     save("late", bytes(4))
     save("pipe", rng.randbytes(2048))
     rest, error = run.communicate(timeout=60)
