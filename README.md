@@ -88,7 +88,7 @@ tmp/bit-inspector a.bin b.bin c.bin
 ```
 Testing 32-bit words by 106 measures. A good generator fails at most 1 run in 1,000.
 
-a.bin: passed at 8 KiB (2,048 words).
+a.bin: passed at 8 KiB (2,048 words). Skipped for lack of data: 198 tests.
 b.bin: failed at 2 KiB (512 words). Bit positions involved: 0-3, 31
 c.bin: too little at 400 B (100 words).
 
@@ -104,7 +104,8 @@ file passed.
   that only just fails alone may pass among others. To see the full report on one of 300 files at
   the same limit, run it alone with 300 times the odds, as in `--odds 300000`.
 - A failed file shows its first length with trouble, and the positions involved there or at the last
-  length tested. Any other file shows all that was tested.
+  length tested. Any other file shows all that was tested. Only a passed file's line counts the
+  tests that were skipped at its last length, if there were any.
 - A file that can't be read ends the run when its turn comes, with exit code 2 and no verdict.
 - `--tallies`, and `-` for standard input, are errors with several files.
 

@@ -835,7 +835,7 @@ test "several files get a line each, and one verdict" with scenarios {
       exit_code: 1,
       stdout: first_line + """
 
-        a.bin: passed at 8 KiB (2,048 words).
+        a.bin: passed at 8 KiB (2,048 words). Skipped for lack of data: 198 tests.
         b.bin: failed at 2 KiB (512 words). Bit positions involved: 0-3, 31
         c.bin: too little at 400 B (100 words).
 
@@ -878,8 +878,8 @@ test "no bit of one file is compared with a bit of another" with scenarios {
 
     expect run_command("", samples.good(512) + samples.good(512)).exit_code == 1
     expect run_command("a.bin a.bin odd.bin stuck.bin").stdout.lines()[2..6] == [
-      "a.bin: passed at 2 KiB (512 words).",
-      "a.bin: passed at 2 KiB (512 words).",
+      "a.bin: passed at 2 KiB (512 words). Skipped for lack of data: 264 tests.",
+      "a.bin: passed at 2 KiB (512 words). Skipped for lack of data: 264 tests.",
       "odd.bin: too little at 1 B (0 words).",
       "stuck.bin: failed at 2 KiB (512 words). Bit positions involved: 3",
     ]
@@ -942,8 +942,8 @@ test "each file has its own length, and is named as it was given" with scenarios
     expect result.stdout == """
       Testing bits 0-5 of 8-bit words by 54 measures. A good generator fails at most 1 run in 1,000.
 
-      seed2.bin: passed at 1 KiB (1,024 words).
-      runs/seed1.bin: passed at 600 B (600 words).
+      seed2.bin: passed at 1 KiB (1,024 words). Skipped for lack of data: 49 tests.
+      runs/seed1.bin: passed at 600 B (600 words). Skipped for lack of data: 56 tests.
       seed3.bin: too little at 256 B (256 words).
 
       SKIPPED: no trouble, but too little in 1 of 3 files.
@@ -965,7 +965,7 @@ test "a file that fails doesn't stop the later ones" with scenarios {
       Testing bits 0-5 of 8-bit words by 54 measures. A good generator fails at most 1 run in 1,000.
 
       a.bin: failed at 512 B (512 words). Bit positions involved: 2
-      b.bin: passed at 600 B (600 words).
+      b.bin: passed at 600 B (600 words). Skipped for lack of data: 56 tests.
       c.bin: too little at 100 B (100 words).
       d.bin: failed at 1 KiB (1,024 words). Bit positions involved: 0-5
 
@@ -987,7 +987,7 @@ test "a file of under 288 words, or an empty one, prevents a pass" with scenario
       Testing bits 0-5 of 8-bit words by 54 measures. A good generator fails at most 1 run in 1,000.
 
       a.bin: too little at 255 B (255 words).
-      b.bin: passed at 600 B (600 words).
+      b.bin: passed at 600 B (600 words). Skipped for lack of data: 56 tests.
       empty.bin: too little at 0 B (0 words).
 
       SKIPPED: no trouble, but too little in 2 of 3 files.
@@ -1007,8 +1007,8 @@ test "--max-bytes and --lag ask their amount of each file" with scenarios {
     expect result.stdout == """
       Testing bits 0-5 of 8-bit words by 55 measures. A good generator fails at most 1 run in 1,000.
 
-      a.bin: passed at 512 B (512 words).
-      b.bin: passed at 512 B (512 words).
+      a.bin: passed at 512 B (512 words). Skipped for lack of data: 56 tests.
+      b.bin: passed at 512 B (512 words). Skipped for lack of data: 56 tests.
       c.bin: too little at 500 B (500 words).
 
       SKIPPED: no trouble, but too little in 1 of 3 files.
@@ -1027,9 +1027,9 @@ test "a file that's named twice is tested and counted twice" with scenarios {
     expect result.stdout == """
       Testing bits 0-5 of 8-bit words by 54 measures. A good generator fails at most 1 run in 1,000.
 
-      a.bin: passed at 512 B (512 words).
-      copy.bin: passed at 512 B (512 words).
-      a.bin: passed at 512 B (512 words).
+      a.bin: passed at 512 B (512 words). Skipped for lack of data: 56 tests.
+      copy.bin: passed at 512 B (512 words). Skipped for lack of data: 56 tests.
+      a.bin: passed at 512 B (512 words). Skipped for lack of data: 56 tests.
 
       PASSED: no trouble in bits 0-5 of 3 files.
 
@@ -1051,7 +1051,7 @@ test "with --keep-going, the positions are those of the first trouble and the la
 
       a.bin: failed at 512 B (512 words). Bit positions involved: 1, 4
       b.bin: too little at 655 B (655 words).
-      c.bin: passed at 656 B (656 words).
+      c.bin: passed at 656 B (656 words). Skipped for lack of data: 56 tests.
 
       FAILED: trouble in 1 of 3 files.
 
@@ -1069,7 +1069,7 @@ test "a missing file ends the run after the lines of those before it" with scena
     expect result.stdout == """
       Testing bits 0-5 of 8-bit words by 54 measures. A good generator fails at most 1 run in 1,000.
 
-      a.bin: passed at 600 B (600 words).
+      a.bin: passed at 600 B (600 words). Skipped for lack of data: 56 tests.
 
       """
   })
@@ -1141,5 +1141,39 @@ test "288 whole words can pass" with scenarios {
       Skipped for lack of data: 77 tests, starting with agreement at 64 words.
 
       """
+  })
+}
+
+test "a shorter file can still fail, and only a passed one counts its skipped tests"
+    with scenarios {
+  with_tool(() => {
+    write_file("a.bin", seeds.fair_288)
+    write_file("b.bin", seeds.fair_287)
+    write_file("c.bin", seeds.alternating_257)
+    result = run_command("-w 8 --bits 0-5 a.bin b.bin c.bin")
+
+    expect result.exit_code == 1
+    expect result.stdout == """
+      Testing bits 0-5 of 8-bit words by 54 measures. A good generator fails at most 1 run in 1,000.
+
+      a.bin: passed at 288 B (288 words). Skipped for lack of data: 77 tests.
+      b.bin: too little at 287 B (287 words).
+      c.bin: failed at 257 B (257 words). Bit positions involved: 0
+
+      FAILED: trouble in 1 of 3 files.
+
+      """
+  })
+}
+
+test "a passed file's line has no count if nothing was skipped at its last length" with scenarios {
+  with_tool(() => {
+    write_file("a.bin", samples.good(16_448))
+    write_file("b.bin", samples.good(16_448)[..65_791])
+
+    expect run_command("-w 8 --bits 5 a.bin b.bin").stdout.lines()[2..4] == [
+      "a.bin: passed at 65,792 B (65,792 words).",
+      "b.bin: passed at 65,791 B (65,791 words). Skipped for lack of data: 2 tests.",
+    ]
   })
 }

@@ -65,7 +65,11 @@ pub fn conclusion(inspection: Inspection) -> Text {
 // Returns what follows the name of one of several files, on its line.
 pub fn summary(inspection: Inspection) -> Text {
   match inspection.verdict() {
-    :passed => "passed at {length_and_words(inspection.latest())}."
+    :passed => {
+      last = inspection.latest()
+      "passed at {length_and_words(last)}."
+        + if last.has(:skipped) { " {skipped_count(last)}." } else { "" }
+    }
     :skipped => "too little at {length_and_words(inspection.latest())}."
     :failed => {
       first = inspection.first_failed else panic("a failed inspection has a failed round")
@@ -191,8 +195,11 @@ fn ranges(positions: [Position], separator: Str = ", ") -> Text {
 // The tests are in order of distance, and the longer ones need more data.
 fn skipped(round: Round) -> Text {
   first = round.tests.first_where(test => round.verdict(test) == :skipped) else return ""
-  "Skipped for lack of data: {round.count(:skipped).with_noun("test", "tests")}, "
-    + "starting with {name(first.measure, round.selection.size())}.\n"
+  "{skipped_count(round)}, starting with {name(first.measure, round.selection.size())}.\n"
+}
+
+fn skipped_count(round: Round) -> Text {
+  "Skipped for lack of data: {round.count(:skipped).with_noun("test", "tests")}"
 }
 
 fn name(measure: Measure, width: PackedWidth) -> Text {

@@ -383,3 +383,30 @@ pub const fair_1152: List<u8> = from_hex("""
   6c52636650574847666a7e7b50617b4e54625f44586a486352586b7c5f607b4e72605b59594a59614f677253736f5846
   5f626952794c4d566a5d7e6b6d78785d744a62795a4467567a5a3f7d585c6776495d467a745d596863514b704463554d
   """)
+
+pub const fair_288: List<u8> = from_hex("""
+  475263517a5f7b575040535e3f797d76496a665b5b7c444f4b487a56524d697b4a53736e6b7c67497b754b426b6a444b
+  71595f426750457b6f4b705c403f536b62665872755a56457769565943724144507c7e7a6b6d5a6440535a4f515e7440
+  426a677a55534074496c62465060717c5a45764c45567d6c457463485b566668435541786840465c6b48624b516d496f
+  6762636957707d5f727d666b7d5153534d537c62496446554e474e525c69563f5e675c4e7879566674693f7d7a6b635c
+  4f6e4f476b4a6d6c664f6f7c7657654a785e527d3f4a4346624e656679604d60536b47604251525e6956564f63654261
+  5169594f74516b43704c5a5a607e56446e58785f554d55516b764b3f405c414e684655657a755972444d736b5c7b3f79
+  """)
+
+pub const fair_287: List<u8> = from_hex("""
+  5d5c5b7c4540514a7a6b4a5d525e62715a4149785f40485a77484568724372644b425b44454143604575614772657963
+  6d727749745d76665759724f715b6f5b5b696f65746e4e5270524f5c6e4f647a415a6b5c6b7659515e4c766943597a44
+  435b65686e645c715146424c78777b40574c61674579627d563f706256795a5168594244425d477a435a536d5d7d4847
+  4f505379746d4f707e7e7c486555696e6e5c49615f626f43447764426d514360724b5c546d5951756e6761677c555d59
+  574940594c717a445c44653f75545a4e7b527070516c7364554e50464176445c6a726a68726073717851696363677654
+  5c6251577d78666e567b5b6b6e4350485d567b7763414949666554465c516b7377463f744d4a6a7c5e424f5540544f
+  """)
+
+pub const alternating_257: List<u8> = from_hex("""
+  424178416455404b42494a61524f5c61425562695071587d6e7b687b56556a59664772417a5f7e5f4c417c41646f785d
+  66777e557a6b56434e435e556c6562775e614c6960554e4d764d5c615c4d5c41605b46716c6176737a69765566495247
+  72596e6d726b504d5e614263546b74437a63443f4a4f666f6a515a634e534e47485f7e715e717873487b6c4f4a57767d
+  484f4a7778515e4364636c6d727d704f6e65786f5e69767d6a634a5d6a716a756c674259665d60514a4d627d6a615a6d
+  4443543f6a5940456a6b7e5544576a4b6855745156596c435c634a3f747d6c795a617c656e496e6358515445725d5849
+  7c6f624b6259504b48554a45486b566d42
+  """)

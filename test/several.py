@@ -10,6 +10,8 @@ import tempfile
 
 PROGRAM = os.path.abspath(os.environ["PROGRAM"])
 rng = random.Random(1)
+PASSED_288 = "passed at 1,152 B (288 words). Skipped for lack of data: 363 tests."
+PASSED_512 = "passed at 2 KiB (512 words). Skipped for lack of data: 264 tests."
 
 
 def inspect(*arguments, **settings):
@@ -62,6 +64,8 @@ def lines_match_reports():
             involved = [positions_in(re.findall(r"involved: (.*)", text)) for text in (line, own)]
             assert line.startswith(f"{name}: {word} at {length} ("), (line, own)
             assert involved[0] == involved[1], (line, own)
+            skipped = [re.findall(r"lack of data: (.*) tests", text) for text in (line, own)]
+            assert skipped[0] == (skipped[1] if own_code == 0 else []), (line, own)
             failed += own_code == 1
         assert lines[len(names):] == ["", f"FAILED: trouble in {failed} of 16 files."], report
         assert code == 1
@@ -74,7 +78,7 @@ def many_files_pass():
 
     names = [save(f"seed{seed}/out.bin", rng.randbytes(2048)) for seed in range(1200)]
     code, report = inspect(*names, preexec_fn=limit_open_files)
-    lines = [f"{name}: passed at 2 KiB (512 words)." for name in names]
+    lines = [f"{name}: {PASSED_512}" for name in names]
     assert report.splitlines()[2:] == lines + ["", "PASSED: no trouble in 1,200 files."], report
     assert code == 0
 
@@ -86,7 +90,7 @@ def many_files_pass():
 def names_are_as_given():
     names = [save(name, rng.randbytes(1152)) for name in ("./a", 'b "c"', "é\t", "\udcff", "-k")]
     report = inspect("--", *names)[1]
-    assert report.splitlines()[2:-2] == [f"{name}: passed at 1,152 B (288 words)." for name in names]
+    assert report.splitlines()[2:-2] == [f"{name}: {PASSED_288}" for name in names]
 
 
 def each_file_waits_its_turn():
@@ -94,11 +98,11 @@ def each_file_waits_its_turn():
     os.mkfifo("pipe")
     command = [PROGRAM, save("first", rng.randbytes(1152)), "pipe", "late", ".", "first"]
     run = subprocess.Popen(command, stdout=subprocess.PIPE, stderr=subprocess.PIPE, bufsize=0)
-    assert [run.stdout.readline() for _ in range(3)][2] == b"first: passed at 1,152 B (288 words).\n"
+    assert [run.stdout.readline() for _ in range(3)][2] == f"first: {PASSED_288}\n".encode()
     save("late", bytes(4))
     save("pipe", rng.randbytes(2048))
     rest, error = run.communicate(timeout=60)
-    assert rest == b"pipe: passed at 2 KiB (512 words).\nlate: too little at 4 B (1 word).\n", rest
+    assert rest == f"pipe: {PASSED_512}\nlate: too little at 4 B (1 word).\n".encode(), rest
     assert (run.returncode, error) == (2, b'bit-inspector: ".": it\'s a folder\n'), error
 
 
