@@ -53,7 +53,12 @@
 - If the input can't be read to its end or the output can't be written, it exits with 2 and gives no
   overall verdict.
 - A file is read as far as it went when it was opened. If it shrinks meanwhile, that's an error,
-  which names the file and says "it shrank while it was being read".
+  which names the file and says "it shrank while it was being read". If no test has failed, that's
+  so even when the part that was lost lay past `--max-bytes`, or had been read already.
+- A read that finds a file short is an error even after a test has failed. If the file has grown
+  back by then, the message may say "changed" for "shrank".
+- A file is checked for changes after its last length's row or tallies are written, and before its
+  verdict or its line. That includes a file that was empty, or too short to test.
 - With `--max-bytes`, a named pipe or a device may be read up to 64 KiB further than is counted.
 - Several files get equal shares of `--odds`, whatever their sizes, and one that's named twice gets
   two.

@@ -77,7 +77,24 @@ Otherwise it exits with 3, and the report says what fell short. A failure is a f
 the input was.
 
 Leave out `--max-bytes` to test an input of any length. A good generator that never ends is then
-read for ever. A file that shrinks while it's read is an error.
+read for ever.
+
+## Files that change
+If no test of a regular file has failed, and its size or modification time differs between opening
+it and finishing with it, the run ends with exit code 2 and no verdict. The message names the file
+and says "it changed while it was being read", or "it shrank" if it's now shorter. That includes a
+file that only grew, and standard input that's redirected from a file. A failure is still a failure,
+unless a later read finds the file cut short. Renaming or removing a file, or renaming another over
+it, isn't a change, and the one that was opened is still read.
+
+This can miss:
+- A change that keeps the size and the time. That's one within a tick of the disk's clock of the
+  change before it, one that puts the time back as `cp -p` can, a write through a memory mapping, or
+  one that a network disk hasn't reported yet.
+- A file that's half saved, if its writer pauses for the whole time that it's read.
+- Any change to standard input that's open for writing too, as Python's temporary files are, or that
+  has been partly read already. That's read as a pipe is, so cutting it short looks like its end.
+  Name the file instead.
 
 ## Several files
 Name a file for each seed, and you get a line for each as it's finished, and one verdict:
@@ -106,7 +123,8 @@ file passed.
 - A failed file shows its first length with trouble, and the positions involved there or at the last
   length tested. Any other file shows all that was tested. Only a passed file's line counts the
   tests that were skipped at its last length, if there were any.
-- A file that can't be read ends the run when its turn comes, with exit code 2 and no verdict.
+- A file that can't be read, or that [changes](#files-that-change), ends the run in its turn, with
+  exit code 2 and no verdict.
 - `--tallies`, and `-` for standard input, are errors with several files.
 
 ## The tests
@@ -215,8 +233,11 @@ position is a chosen one.
   report says "passed" only if it did is only tested.
 - The positions found for a failed file's line are exactly those involved at its first length with
   trouble or at its last, each once and in order.
+- An input with no failed test is checked for changes after its last read, and one with a failed
+  test isn't. The comparison succeeds only if the size and the time are the same. That each regular
+  file gets that comparison, with what it had when it was opened, is only tested.
 - The exit code is 0, 1 or 3 as the run's verdict says. It's 2 if an input couldn't be opened, the
-  cores report a failed read, or the report couldn't be written.
+  cores report a failed read, the check for changes fails, or the report couldn't be written.
 
 **Checked at run time.** If one of these fails, the program panics and gives no overall verdict:
 - Each batch comes with all the earlier input that its measures need. That this much is enough is
@@ -244,6 +265,7 @@ position is a chosen one.
 - That a lag which can't have a trial costs no memory.
 - That each of several files' lines says what the file's own report would at its share of the odds,
   and is written as soon as it's known. A run of 1,200 files is tried with room for 64 to be open.
-- That a file which shrinks is said to have shrunk, and one that's only busy isn't.
+- That a file which shrinks or changes is said to have, and one that's only busy, renamed or removed
+  isn't. Each kind of change is simulated before each file operation, and tried on real files.
 - Reading the options and the list of bits, and the printed text, including when the hint appears.
   That something is written for each length of a single input is proved.

@@ -21,6 +21,7 @@ import ./verdicts { Odds, Verdict }
 // Each is tested by itself with the same options, but --odds is for the whole run.
 // A pass needs 288 words, 256 more than each --lag, and all of --max-bytes if that's given.
 // Leave out --max-bytes to test an input of any length.
+// A file that changes while it's read is an error, unless one of its tests has failed.
 // With --bits, distances count chosen bits, but lengths and --lag are still in the input's words.
 data Options {
   files: List<cli.FileOrDash>,
@@ -108,7 +109,10 @@ spec fn is_read_from_start(input: Input) -> Bool {
 }
 
 spec fn has_had_no_error() -> Bool {
-  Input.open never failed and Input.count_up_to never failed and io.write_stdout never failed
+  Input.open never failed
+    and Input.count_up_to never failed
+    and Input.check_unchanged never failed
+    and io.write_stdout never failed
 }
 
 // If it's the only input, each round is written as soon as it's known, since it may never end.
@@ -184,6 +188,15 @@ fn run_rounds(options: Options, file: cli.FileOrDash?) -> Inspection {
       or any Input.count_up_to(_, goal) returned counted { counted.1.bytes_read < goal }
   }
 
+  // The harm: a verdict on a mixture of two versions of a file. Unless a test has failed, the input
+  // is checked for changes, and nothing is read after that.
+  claim if succeeds {
+    (result.first_failed is none) == (Input.check_unchanged returned _)
+  }
+
+  claim before Input.check_unchanged(input) { is_read_from_start(input) }
+  claim before Input.count_up_to { Input.check_unchanged never called }
+
   plan = Plan.new(options.word_bits, options.lags)
   request = Request { lags: options.lags, max_bytes: options.max_bytes?.bytes }
   var input = Input.open(file?.path(), plan, max_bytes: request.max_bytes)
@@ -221,6 +234,7 @@ fn run_rounds(options: Options, file: cli.FileOrDash?) -> Inspection {
     if not options.keep_going and not locating.involved(inspection.latest()).is_empty() { break }
   }
 
+  if inspection.first_failed is none { input.check_unchanged() }
   inspection
 }
 
@@ -311,10 +325,9 @@ fn main() -> u8 {
   claim if inspect returned :skipped { result == 3 }
   claim if inspect failed _ { result == 2 }
 
-  // Input that couldn't be read, or output that was lost, is never taken for a verdict.
-  claim if Input.open failed _ or Input.count_up_to failed _ or io.write_stdout failed _ {
-    result == 2
-  }
+  // Input that couldn't be read or has changed, or output that was lost, is never taken for a
+  // verdict.
+  claim if not has_had_no_error() { result == 2 }
 
   options = cli.read<Options>("bit-inspector") catch e { return cli.report(e) }
   verdict = inspect(options) catch e { return io.report(2, "bit-inspector: {e}") }

@@ -1214,6 +1214,7 @@ fn results_when_meddled(command: Str, contents: [u8], meddling: Meddling) -> Lis
   var results = List<CommandResult>(), operation = 3  // The first two open it and ask its size.
   loop {
     write_file("a.bin", contents)
+    scenarios.wait(3s)  // A write within a tick of the disk's clock would leave the time as it is.
     (result, meddled) = sim.pause_at_file_operation(
       operation,
       1m,
@@ -1248,5 +1249,32 @@ test "a file that changes at any point gets no verdict, and one that's only move
         expect result == undisturbed
       }
     }
+  })
+}
+
+test "a failure is still a failure when its file changes" with scenarios {
+  stuck = samples.words(1024, 1, (word, _) => word | 8)
+  command = each("a.bin", "-k a.bin", "a.bin good.bin")
+
+  with_tool(() => {
+    write_file("a.bin", stuck)
+    undisturbed = run_command(command)
+    results = results_when_meddled(command, stuck, each(:set_time_back, :grow))
+
+    // The first change comes before the Reader has fixed its size, so a byte that's added is
+    // tested.
+    expect results.all(result => result.exit_code == 1 and result.stderr == "")
+    expect results[1..].all(result => result == undisturbed)
+  })
+}
+
+test "a file that changes ends the run as an unreadable one does, even if it was empty"
+    with scenarios {
+  stderr = "bit-inspector: \"a.bin\": it changed while it was being read\n"
+
+  with_tool(() => {
+    results = results_when_meddled("a.bin good.bin", samples.good(each(0, 1024)), :grow)
+
+    expect results[0] == CommandResult { exit_code: 2, stdout: "{first_line}\n", stderr }
   })
 }

@@ -68,8 +68,8 @@ pub fn Input.open(
 
 fn method_for(take source: Source, arrangement: Arrangement, chunk_bytes: ChunkSize) -> Method {
   if source.size() is some(size) and splitting.is_worthwhile(size, arrangement, chunk_bytes) {
-    :regular(file, _) = take source else panic("only a regular file has a size")
-    return :split(Split.new(file, size, chunk_bytes))
+    :regular(file, opened, _) = take source else panic("only a regular file has a size")
+    return :split(Split.new(file, opened, size, chunk_bytes))
   }
 
   :stream(Stream.new(source, arrangement, chunk_bytes))
@@ -121,6 +121,15 @@ pub fn Input.count_up_to(take self, goal: Size) -> (Tallies, Input) {
     totals,
     Input { plan, most_bytes, arrangement, method: rest, in_tiles: total, bytes_read: window.end },
   )
+}
+
+// Fails if this is a regular file whose size or modification time isn't what it was when it was
+// opened.
+pub fn Input.check_unchanged(self) {
+  match @method {
+    :split(split) => split.check_unchanged()
+    :stream(stream) => stream.check_unchanged()
+  }
 }
 
 // Returns the tallies of the input up to the window's end, given the counts of its whole tiles.

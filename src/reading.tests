@@ -1,10 +1,11 @@
 import io
 import random
 import system { FakeDisk, FakeStdin, FsError }
+import tasks
+import ./changes { Changed, Shrank }
 import ./measures { Distance, Width }
 import ./model
 import ./popcount { tile_bytes }
-import ./shrinking { Shrank }
 
 with Fs, Disk, FileInfo, FileControl = FakeDisk.new(), Stdin = FakeStdin.new([])
 
@@ -135,6 +136,16 @@ test "a file that really is busy isn't said to have shrunk" {
   Disk.read_at_yielding.answer_next(:failed(:busy))
 
   expect input.count_up_to(1 << 20) fails io.Error { reason: :busy, .. }
+}
+
+test "a file that a read found short, and that has grown back since, is said to have changed" {
+  Fs.files["in"] = List.filled(3 * tile_bytes, 1)
+  input = Input.open("in", Plan { width: 32, measures: [:balance] }, tile_bytes)
+  _ = tasks.sleep(3s)
+  io.open_to_write("in").write_at(0, [2])
+  Disk.read_at_yielding.answer_next(:failed(:busy))
+
+  expect input.count_up_to(1 << 20) fails Changed { name: "in" }
 }
 
 test "a lag is only held if it can have a trial, and its tallies are exact either way" {

@@ -2,10 +2,10 @@
 // cache.
 import cores
 import io
+import ./changes { Shrank }
 import ./counting { Counting, Differences }
 import ./groups { Arrangement }
 import ./popcount { tile_bytes }
-import ./shrinking { Shrank }
 import ./window { ChunkSize, Window }
 
 // Each span has to read its history again, so it's at least this many chunks long.
@@ -14,16 +14,18 @@ const least_span_chunks = 32
 data Span { from: Size, to: Size } where from <= to
 
 // `size` is what the file had when it was opened. Anything that's added later is left out.
-pub type Split { file: io.File, size: Size, chunk_bytes: ChunkSize }
+pub type Split { file: io.File, opened: io.Stat, size: Size, chunk_bytes: ChunkSize }
 
 // Says whether a file is long enough to split, and its history short enough for each core to hold.
 pub fn is_worthwhile(size: Size, arrangement: Arrangement, chunk_bytes: ChunkSize) -> Bool {
   arrangement.history_bytes <= least_span_chunks * chunk_bytes < size
 }
 
-pub fn Split.new(take file: io.File, size: Size, chunk_bytes: ChunkSize) -> Split {
-  Split { file, size, chunk_bytes }
+pub fn Split.new(take file: io.File, opened: io.Stat, size: Size, chunk_bytes: ChunkSize) -> Split {
+  Split { file, opened, size, chunk_bytes }
 }
+
+pub fn Split.check_unchanged(self) { changes.check_unchanged(@file, @opened) }
 
 // Reads on from `from` to `goal` or the end of the file. Returns the counts of the tiles that this
 // completes, and a window that ends there.

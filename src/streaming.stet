@@ -2,10 +2,10 @@
 import cores
 import io
 import queue
+import ./changes
 import ./counting { Counting, Differences, last_edge }
 import ./groups { Arrangement }
 import ./popcount { tile_bytes }
-import ./shrinking { Shrank }
 import ./window { ChunkSize, Window }
 
 // How often a core that's out of work asks for more before it sleeps, which is about a millisecond.
@@ -45,20 +45,23 @@ fn Handover.return_job(edit self, take job: Job) { @done.push(job) }
 fn Handover.drop_jobs(edit self) { @done.clear() }
 
 // A pipe on standard input is read straight into the window, which saves a Reader's copy.
-pub type Source = piped | regular(io.File, io.Reader) | other(io.Reader)
+pub type Source = piped | regular(io.File, opened: io.Stat, io.Reader) | other(io.Reader)
 
 // Reads standard input if there's no path.
 pub fn Source.open(path: Path?) -> Source {
   opened = if path is some(named) { some(io.open(named)) } else { io.open_stdin() }
   file = take opened else return :piped
+
+  // This comes before the Reader fixes its size, so that no change can fall between the two unseen.
+  stat = file.stat()
   reader = file.reader()
-  if reader.size() is none { :other(file.into_reader()) } else { :regular(file, reader) }
+  if reader.size() is none { :other(file.into_reader()) } else { :regular(file, stat, reader) }
 }
 
 // Returns the most that can be read, if that's known. A size of 0 says nothing, since the files in
 // /proc have it too.
 pub fn Source.size(self) -> Size? {
-  :regular(_, reader) = self else return none
+  :regular(_, _, reader) = self else return none
   size = try reader.size()
   if size > 0 { size } else { none }
 }
@@ -73,6 +76,10 @@ pub fn Stream.new(take source: Source, arrangement: Arrangement, chunk_bytes: Ch
   // A chunk isn't due to be reused until every job that's waiting or under way is done with it.
   in_use = (queued_per_core + 1) * useful_cores()
   Stream { source, window: Window.new(size, history + in_use * size) }
+}
+
+pub fn Stream.check_unchanged(self) {
+  if @source is :regular(file, opened, _) { changes.check_unchanged(file, opened) }
 }
 
 // Reads on until `goal` bytes have been read in all, or the input ends. Returns the counts of the
@@ -202,7 +209,8 @@ fn Source.fill(edit self, edit buffer: [u8]) -> Size {
   while filled < buffer.size {
     size = match edit self {
       :piped => read_piped(edit buffer[filled..])
-      :regular(file, reader) => read_regular(file, edit reader, edit buffer[filled..])
+      :regular(file, opened, reader) =>
+        read_regular(file, opened, edit reader, edit buffer[filled..])
       :other(reader) => read_buffered(edit reader, edit buffer[filled..])
     }
 
@@ -227,15 +235,13 @@ fn read_piped(edit buffer: [u8]) -> Size {
   }
 }
 
-// A Reader says that a file is busy if it has shrunk, and also if it really is busy.
-fn read_regular(file: io.File, edit reader: io.Reader, edit buffer: [u8]) -> Size {
+// A Reader says that a file is busy if it has shrunk, and also if it really is busy. One that's
+// being saved again may have grown back by now.
+fn read_regular(file: io.File, opened: io.Stat, edit reader: io.Reader, edit buffer: [u8]) -> Size {
   require buffer.size > 0
 
   read_buffered(edit reader, edit buffer) catch e {
-    if e.reason is :busy and reader.size() is some(size) and file.size() < size {
-      fail Shrank { name: file.name }
-    }
-
+    if e.reason is :busy { changes.check_unchanged(file, opened) }
     fail e
   }
 }

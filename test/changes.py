@@ -1,7 +1,9 @@
 #!/usr/bin/env python3
 """Changes real files while the built program reads them."""
+import itertools
 import os
 import random
+import socket
 import subprocess
 import tempfile
 
@@ -14,23 +16,28 @@ def overwrite(data, mode="r+b"):
         file.write(data)
 
 
-def inspect_during(change, data, argument="in.bin"):
+def inspect_during(change, data, *arguments):
     """Calls `change` once 512 KiB has been tested. Returns the exit code and the message."""
     overwrite(data, "wb")
     os.utime("in.bin", (1e9, 1e9))  # So any write changes the time, however coarse the clock is.
 
-    # Each length's tallies are more than a pipe holds, so the program waits there.
-    with open("in.bin", "rb") as source:
-        command = [PROGRAM, "--tallies", argument]
-        run = subprocess.Popen(command, stdin=source, stdout=subprocess.PIPE, stderr=subprocess.PIPE)
-        next(row for row in run.stdout if row.startswith(b"524288\t"))
+    # One length's tallies are far more than the socket holds, so the program waits there. A pipe
+    # wouldn't do, since the program enlarges it.
+    ours, theirs = socket.socketpair()
+    theirs.setsockopt(socket.SOL_SOCKET, socket.SO_SNDBUF, 4096)
+    with open("in.bin", "rb") as source, theirs:
+        command = [PROGRAM, "--tallies", *arguments]
+        run = subprocess.Popen(command, stdin=source, stdout=theirs, stderr=subprocess.PIPE)
+    with ours, ours.makefile("rb") as rows:
+        next(row for row in rows if row.startswith(b"524288\t"))
         change()
-        error = run.communicate(timeout=60)[1]
+        rows.read()
+    error = run.communicate(timeout=60)[1]
     return run.returncode, error.decode()
 
 
-def changed(name):
-    return 2, f'bit-inspector: "{name}": it changed while it was being read\n'
+def complaint(name, verb="changed"):
+    return 2, f'bit-inspector: "{name}": it {verb} while it was being read\n'
 
 
 def two_bad_versions_make_no_pass():
@@ -38,11 +45,32 @@ def two_bad_versions_make_no_pass():
     first, second = good[: 32 << 20] + bytes(32 << 20), bytes(2048) + good[2048:]
     for version in (first, second):
         overwrite(version, "wb")
-        assert subprocess.run([PROGRAM, "in.bin"], stdout=subprocess.PIPE).returncode == 1
-    result = inspect_during(lambda: overwrite(second), first)
-    assert result == changed("in.bin"), result
+        assert subprocess.run([PROGRAM, "in.bin"], capture_output=True).returncode == 1
+    result = inspect_during(lambda: overwrite(second), first, "in.bin")
+    assert result == complaint("in.bin"), result
+
+
+def each_change_is_noticed():
+    """The smaller file is read in order, and the larger is split among the cores."""
+    inputs = [("in.bin", "in.bin"), ("-", "standard input")]
+    for size, (argument, name) in itertools.product((2 << 20, 8 << 20), inputs):
+        good = rng.randbytes(size)
+        for change, expected in [
+            (lambda: overwrite(b"x"), complaint(name)),
+            (lambda: overwrite(b"x", "ab"), complaint(name)),
+            (lambda: overwrite(good, "wb"), complaint(name)),
+            (lambda: os.truncate("in.bin", size - 1), complaint(name, "shrank")),
+            (lambda: os.rename("in.bin", "moved.bin"), (0, "")),
+            (lambda: os.remove("in.bin"), (0, "")),
+        ]:
+            # The last byte is never read, so only the last check can tell that the file shrank.
+            result = inspect_during(change, good, argument, "-n", str(size - 1))
+            assert result == expected, (size, name, result, expected)
+
+        assert inspect_during(lambda: overwrite(b"x", "ab"), bytes(size), argument, "-k") == (1, "")
 
 
 with tempfile.TemporaryDirectory() as folder:
     os.chdir(folder)
     two_bad_versions_make_no_pass()
+    each_change_is_noticed()
