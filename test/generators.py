@@ -1,5 +1,6 @@
 #!/usr/bin/env python3
 """Feeds the built program real generators, good and bad, through files and pipes."""
+import contextlib
 import os
 import random
 import struct
@@ -69,6 +70,20 @@ assert set(codes) <= {0, 1} and sum(codes) <= 10, codes
 # An endless input is left as soon as it's found out.
 code, report = inspect(b"", "/dev/zero")
 assert code == 1 and "Bit positions involved: 0-31\n" in report, report
+
+# So is one that warms up badly. Its first bits are 1 about 53% of the time, and then it's good.
+run = subprocess.Popen([PROGRAM], stdin=subprocess.PIPE, stdout=subprocess.PIPE, bufsize=0)
+with contextlib.suppress(BrokenPipeError):
+    warm = random.Random(3)
+    bits = [warm.random() < 0.53 for _ in range(512 * 32)]
+    run.stdin.write(sum(bit << index for index, bit in enumerate(bits)).to_bytes(2048, "little"))
+    for _ in range(64):
+        run.stdin.write(warm.randbytes(1 << 20))
+    run.kill()
+    raise AssertionError("it's still reading after 64 MiB")
+report = run.stdout.read().decode()
+assert run.wait() == 1 and "FAILED: trouble first appears at 2 KiB" in report, report
+assert report.endswith("\nAt 512 KiB, no test fails.\n"), report
 
 # A report that can't be written is an error, and not a verdict.
 with open("/dev/full", "wb") as full:
