@@ -174,6 +174,13 @@ fn run_rounds(options: Options, file: cli.FileOrDash?) -> Inspection {
     }
   }
 
+  // The harm: an input that has failed is read for ever. The lengths double, so this bounds them.
+  claim before Inspection.add_round(inspection, bytes, _) {
+    if not options.keep_going and inspection.first_failed is some(first) {
+      bytes <= 256 * first.bytes
+    }
+  }
+
   // The last round covers all that was read.
   claim if succeeds {
     every Input.count_up_to returned counted {
