@@ -27,10 +27,11 @@
 11. No bit of one file is ever compared with a bit of another.
 12. I'm never told that my generator passed if transitions, or agreement at up to 32 words, was
     skipped at the last length.
+13. Without `-k`, a run in which a test has failed ends by itself, however long the input goes on.
 
 ## Other rules
-- If only pooled tests have failed, it reads on until a single position fails too, or the input
-  ends. The report then explains both the first length that failed and the last one.
+- If it reads on after a failure, the report explains both the first length that failed and the last
+  one.
 - The chosen bits of an unfinished last word are counted, at their own positions. They can give a
   test its 256th trial, and it can then fail, but the word doesn't count toward a pass.
 - The bit before the lowest chosen bit is the highest chosen bit of the word before.

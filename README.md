@@ -60,7 +60,7 @@ Skipped for lack of data: 192 tests, starting with agreement at 2,048 words.
 | `-w`, `--word-bits N` | The size of a word: 8, 16, 32 (the default) or 64 |
 | `--bits LIST` | Tests just these bit positions, such as `0-30` or `0-3,8,12-15` |
 | `-n`, `--max-bytes SIZE` | Stops after this much input, such as `64M`, where K is 1,024. Less can't pass |
-| `-k`, `--keep-going` | Reads on after a failure has been traced to a bit position |
+| `-k`, `--keep-going` | Reads on after a failure, to the end of the input or `--max-bytes` |
 | `--odds N` | Lets a good generator fail at most 1 run in N (1,000 by default) |
 | `--lag WORDS` | Also tests agreement at this distance. It can be repeated |
 | `--tallies` | Lists every test as tab-separated values, with distances in bits |
@@ -78,6 +78,10 @@ the input was.
 
 Leave out `--max-bytes` to test an input of any length. A good generator that never ends is then
 read for ever.
+
+Without `-k`, a run that has failed ends by itself. It stops as soon as a single position fails. If
+only pooled tests have, it reads on to look for the positions, but the last length is at most 256
+times the first that failed.
 
 ## Files that change
 If no test of a regular file has failed, and its size or modification time differs between opening
@@ -209,9 +213,10 @@ position is a chosen one.
 - Every length's limit is as strict as the formula above asks, for the number of files and of tests
   tried there. It's no stricter, except that the chance is rounded down to a power of two. Over all
   the lengths of all the files, those chances add up to less than 1 in `--odds`.
-- The lengths begin at 512 words and double, and the last is all that was read. It stops once a
-  single position has failed, unless it's told to keep going, and otherwise only at `--max-bytes`,
-  at an error, or when it gets less input than it asked for.
+- The lengths begin at 512 words and double, and the last is all that was read. Unless it's told
+  to keep going, it stops once a single position has failed, or the next length would be over 256
+  times the first that failed. Otherwise it only stops at `--max-bytes`, at an error, or when it
+  gets less input than it asked for.
 - An input fails exactly when some test failed at some length. Otherwise it passes exactly when:
   - at some length of 288 whole words or more, every position passed for balance, and
   - all of `--max-bytes` was read, and 256 whole words more than each `--lag`.

@@ -21,6 +21,7 @@ import ./verdicts { Odds, Verdict }
 // Each is tested by itself with the same options, but --odds is for the whole run.
 // A pass needs 288 words, 256 more than each --lag, and all of --max-bytes if that's given.
 // Leave out --max-bytes to test an input of any length.
+// Without -k, a failure ends the reading once it's traced to a bit, or at 256 times its length.
 // A file that changes while it's read is an error, unless one of its tests has failed.
 // With --bits, distances count chosen bits, but lengths and --lag are still in the input's words.
 data Options {
@@ -30,7 +31,7 @@ data Options {
   odds: Odds = 1000,      // let a good generator fail at most 1 run in N
   lags: List<Lag>,        // also test agreement at this many words, such as a suspected period
   max_bytes: ByteCount?,  // test this much input, such as 4096, 64M or 1G, and no less for a pass
-  keep_going: Bool,       // don't stop once a failure has been traced to a bit position
+  keep_going: Bool,       // read on after a failure, even once it's traced to a bit position
   tallies: Bool,          // list every test as tab-separated values, in place of the report
 }
   where bits is not some(list) or list.fits(word_bits), "--bits has a position outside the word",
@@ -97,9 +98,20 @@ spec fn goal_of_round(options: Options, index: Int) -> Int {
   if options.max_bytes is some(most) { min(length, most.bytes) } else { length }
 }
 
-// Says that there's no need to read on.
+// Says that a position is to blame, or that the next length is over 256 times the first that
+// failed.
 spec fn is_settled(inspection: Inspection, options: Options) -> Bool {
-  not options.keep_going and inspection.last is some(round) and locating.is_traced(round)
+  next = length_of_round(options.word_bits, inspection.outcomes.size)
+  not options.keep_going
+    and ((inspection.last is some(round) and locating.is_traced(round))
+      or (inspection.first_failed is some(first) and next > 256 * first.bytes))
+}
+
+// If only pooled tests have failed, more data may yet show which positions are to blame. But it may
+// not, and the input may never end.
+fn has_read_enough(inspection: Inspection) -> Bool {
+  not locating.involved(inspection.latest()).is_empty()
+    or (inspection.first_failed is some(first) and inspection.would_go_too_far(first.bytes))
 }
 
 // Says that this was just opened, or is what an earlier count left of it.
@@ -188,7 +200,7 @@ fn run_rounds(options: Options, file: cli.FileOrDash?) -> Inspection {
     }
   }
 
-  // It only stops when a position is to blame, at --max-bytes, or when the input runs out.
+  // It only stops when a failure is settled, at --max-bytes, or when the input runs out.
   claim if succeeds {
     is_settled(result, options)
       or (options.max_bytes is some(most) and result.outcomes.last()?.bytes == most.bytes)
@@ -236,9 +248,7 @@ fn run_rounds(options: Options, file: cli.FileOrDash?) -> Inspection {
     inspection.add_round(input.bytes_read, suite.tallies(plan, totals))
     if options.inputs() == 1 { io.write_stdout(progress(inspection, options)) }
     if input.bytes_read < length { break }
-
-    // If only pooled tests have failed, more data may yet show which positions are to blame.
-    if not options.keep_going and not locating.involved(inspection.latest()).is_empty() { break }
+    if not options.keep_going and has_read_enough(inspection) { break }
   }
 
   if inspection.first_failed is none { input.check_unchanged() }

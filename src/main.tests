@@ -1278,3 +1278,54 @@ test "a file that changes ends the run as an unreadable one does, even if it was
     expect results[0] == CommandResult { exit_code: 2, stdout: "{first_line}\n", stderr }
   })
 }
+
+// The tests from here on are about a failure that only pooled tests show. The owner's sample is
+// 131,372 B. These are its first 512, which fail, and then good bytes in place of the rest.
+fn warm_sample() -> List<u8> { seeds.poor_warm_up + samples.good(32_715) }
+
+test "without -k, the last length is at most 256 times the first that failed" with scenarios {
+  (options, last, rows) = each(
+    ("warm.bin", "128 KiB", 9),
+    ("-", "128 KiB", 9),
+    ("-n 1G warm.bin", "128 KiB", 9),
+    ("-n 131071 warm.bin", "131,071 B", 9),
+    ("-k warm.bin", "131,372 B", 10),
+  )
+
+  with_tool(() => {
+    write_file("warm.bin", warm_sample())
+    result = run_command("-w 8 --bits 0-4 {options}", warm_sample())
+
+    expect result.exit_code == 1 and lengths(result.stdout).size == rows
+    expect result.stdout.ends_with("""
+
+      FAILED: trouble first appears at 512 B (512 words).
+
+      At 512 B, 1 test fails.
+      No bit position fails by itself.
+           bit   failed    worst  the worst test
+        pooled        1     6.17  balance: 1,436 of 2,560 (56.094%)
+
+      At {last}, no test fails.
+
+      """)
+  })
+}
+
+test "bits that don't fail are read to the end" with scenarios {
+  with_tool(() => {
+    write_file("warm.bin", warm_sample())
+    result = run_command("-w 8 --bits 5 warm.bin warm.bin")
+
+    expect result.exit_code == 0
+    expect result.stdout == """
+      Testing bit 5 of 8-bit words by 44 measures. A good generator fails at most 1 run in 1,000.
+
+      warm.bin: passed at 131,372 B (131,372 words).
+      warm.bin: passed at 131,372 B (131,372 words).
+
+      PASSED: no trouble in bit 5 of 2 files.
+
+      """
+  })
+}

@@ -13,6 +13,9 @@ pub type InputCount = Size where it >= 1
 // A pass takes enough whole words to test transitions, and agreement at every lag up to 32 words.
 pub const words_for_a_pass = measures.every_lag_up_to + verdicts.min_trials
 
+// Without --keep-going, the last length is at most this many times the first that failed.
+const most_growth_after_failure = 256
+
 // One measure at one chosen position. If the position is none, the test pools them all, which
 // finds a faint and widespread fault sooner.
 pub data Test { measure: Measure, position: Position?, tally: Tally }
@@ -388,6 +391,11 @@ pub fn Inspection.next_length(self) -> Size {
   claim result == length_of_round(@width(), @outcomes.size)
 
   (2 * verdicts.min_trials * @width() / 8) << @outcomes.size
+}
+
+// Says whether the next length is more than is worth reading after a failure at this one.
+pub fn Inspection.would_go_too_far(self, failed_at: Size) -> Bool {
+  @next_length() > most_growth_after_failure * failed_at
 }
 
 pub fn Inspection.latest(self) -> read Round { @last else panic("the inspection has had a round") }

@@ -410,3 +410,17 @@ pub const alternating_257: List<u8> = from_hex("""
   4443543f6a5940456a6b7e5544576a4b6855745156596c435c634a3f747d6c795a617c656e496e6358515445725d5849
   7c6f624b6259504b48554a45486b566d42
   """)
+
+pub const poor_warm_up: List<u8> = from_hex("""
+  7c46494447757256794d627a4c7042444a6d564a764e5f5f63647d6f7b5d586f6e5e7351524b537d6c4e48505d5a3f3f
+  4b5b487b6775516f5f666e46476c77494066425f567b517d796546416a5a61614f73625f5a5e6e4e6a583f776e7b5976
+  6d736c545d4f5a5d6c6c6a576b5d58503f766a736f584b686f68735f536b655767673f7d5a54456d764e515174675678
+  4c5d7b565f5e766b59596c746f4f686e685341696a78495c5b7858614c5950654d42714b6d7e5f51645f5a547674647e
+  6e5e797a674e5a3f5c4755735f627c6b5b5a715d676f705e6a4567456a567b516f58526154586464724d65685e696f5e
+  5e5f794a7d4e7b525775716f4f79567c7d5373754448515e7d77757e4167514754444e5f51546771595c7d6e54576f5b
+  5b786f7e4d55565056524a4d3f79525664766f637e653f4b73427c5f71677753574d3f5462577a656f6c4a7a61774954
+  4e4c694e43624a5f67665562747875696d3f3f795749767e7d5d4a707a42467c455b6b705f794d5a4c43514e5a747c4d
+  7a45787e575c5e62754f7b7a674b775971524f43675d5c755e5d4b7c4e4641584a5e687d744c70726b7a3f7779546972
+  65667b6e5d537245777b50617371446f477c49644b4a4a60733f7a4a5e5b6d53767e5c6d6c5d6f58757e7147695e416f
+  4954486e6c4e5c7541507d7064573f7a704c677d6d65504b5d7d4f493f445f63
+  """)
