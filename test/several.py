@@ -106,9 +106,39 @@ def each_file_waits_its_turn():
     assert (run.returncode, error) == (2, b'bit-inspector: ".": it\'s a folder\n'), error
 
 
+def a_failed_run_ends():
+    """After a failure, a later input is cut off if it might never end, and only then."""
+    def lines(*arguments, **settings):
+        code, report = inspect("--odds", "1000000000000", *arguments, **settings)
+        assert code == 1, report
+        return [line.split(". ")[0].rstrip(".") for line in report.splitlines()[2:-2]]
+
+    good = rng.randbytes(1 << 20)
+    save("good", good)
+    save("bad", bytes(2048))
+    save("late", good[:2048] + bytes(2048))
+    bad, whole = "bad: failed at 2 KiB (512 words)", "passed at 1 MiB (262,144 words)"
+    cut_off = "/dev/urandom: too little at 512 KiB (131,072 words)"
+    assert lines("bad", "/dev/urandom") == [bad, cut_off]
+    assert lines("bad", "good", "late", "/dev/urandom", "/dev/zero", "/dev/urandom") == [
+        bad,
+        f"good: {whole}",
+        "late: failed at 4 KiB (1,024 words)",
+        cut_off,
+        "/dev/zero: failed at 2 KiB (512 words)",
+        cut_off,
+    ]
+
+    assert lines("-n", "1M", "bad", "/dev/urandom") == [bad, f"/dev/urandom: {whole}"]
+    assert lines("-k", "bad", "/dev/stdin", input=good) == [bad, f"/dev/stdin: {whole}"]
+    assert lines("/dev/stdin", "bad", input=good) == [f"/dev/stdin: {whole}", bad]
+    assert lines("bad", "/dev/stdin", input=good[:4096])[1].endswith("passed at 4 KiB (1,024 words)")
+
+
 with tempfile.TemporaryDirectory() as folder:
     os.chdir(folder)
     lines_match_reports()
     many_files_pass()
     names_are_as_given()
     each_file_waits_its_turn()
+    a_failed_run_ends()
