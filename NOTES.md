@@ -1,10 +1,12 @@
 # Notes
 
 ## Open questions
-- With several files, is `--odds` for the whole run, or for each file? The ticket doesn't say. It's
-  taken to be for the run, as the first line promises and rule 3 asks. So each of 300 files is
-  judged as it would be alone at 300 times the odds, and one that only just fails alone may pass
-  among them.
+- Once one of several inputs has failed, how far is a later pipe or device read? Rule 13 says that
+  the run must end, as with `bad.bin /dev/urandom`, but no ticket says where. It's cut off at 256
+  times the run's first length that failed, and its line says "too little". A long pipe that would
+  have ended can't be told from an endless one, so it's cut off too, unless `-k` or `--max-bytes` is
+  given. Regular files are always read in full. If rule 13 is only about the input that failed, the
+  cut-off can go.
 
 ## Rules that must always hold
 1. Every tally is what I'd get by packing the chosen bits together and counting one bit at a time,
@@ -68,5 +70,7 @@
   failed. An empty name is an error in the command line, so nothing is tested.
 - A file's line has its name byte for byte, even with control characters or bytes that aren't UTF-8.
   It has no suspects and no hint, and doesn't say what fell short.
+- An input that fails a test before it's cut off goes by its own first failure from then on. A pipe
+  that ends just at the cut-off has "too little", since its end isn't seen.
 - Of the verdicts on several files, only PASSED names the chosen bits.
 - If a check of its own counting fails, it stops with exit code 101 and gives no overall verdict.

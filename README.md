@@ -127,6 +127,9 @@ file passed.
 - A failed file shows its first length with trouble, and the positions involved there or at the last
   length tested. Any other file shows all that was tested. Only a passed file's line counts the
   tests that were skipped at its last length, if there were any.
+- A failed file doesn't stop the later ones. But so that the run ends, a later pipe or device with no
+  failure of its own is cut off at 256 times the run's first length that failed, and its line says
+  "too little". With `-k` or `--max-bytes` it isn't, and nor is a regular file.
 - A file that can't be read, or that [changes](#files-that-change), ends the run in its turn, with
   exit code 2 and no verdict.
 - `--tallies`, and `-` for standard input, are errors with several files.
@@ -215,11 +218,13 @@ position is a chosen one.
   the lengths of all the files, those chances add up to less than 1 in `--odds`.
 - The lengths begin at 512 words and double, and the last is all that was read. Unless it's told
   to keep going, it stops once a single position has failed, or the next length would be over 256
-  times the first that failed. Otherwise it only stops at `--max-bytes`, at an error, or when it
-  gets less input than it asked for.
+  times the first that failed. Otherwise it only stops at `--max-bytes`, at an error, when it gets
+  less input than it asked for, or when it's cut off as [above](#several-files). Telling which
+  inputs might never end, and passing on an earlier input's failure, are only tested.
 - An input fails exactly when some test failed at some length. Otherwise it passes exactly when:
-  - at some length of 288 whole words or more, every position passed for balance, and
-  - all of `--max-bytes` was read, and 256 whole words more than each `--lag`.
+  - at some length of 288 whole words or more, every position passed for balance,
+  - all of `--max-bytes` was read, and 256 whole words more than each `--lag`, and
+  - it wasn't cut off.
 - In a pass, no test of balance, transitions, agreement at up to 32 words or a `--lag` is skipped at
   the last length. Tests at the longer standard distances may be.
 - The lags that fell short are found exactly, each once and shortest first.
@@ -269,7 +274,8 @@ position is a chosen one.
 - That a pipe's chunks are reused, so a lag's input is held once, on one to four cores.
 - That a lag which can't have a trial costs no memory.
 - That each of several files' lines says what the file's own report would at its share of the odds,
-  and is written as soon as it's known. A run of 1,200 files is tried with room for 64 to be open.
+  unless it was cut off, and is written as soon as it's known. A run of 1,200 files is tried with
+  room for 64 to be open.
 - That a file which shrinks or changes is said to have, and one that's only busy, renamed or removed
   isn't. Each kind of change is simulated before each file operation, and tried on real files.
 - Reading the options and the list of bits, and the printed text, including when the hint appears.

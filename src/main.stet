@@ -22,6 +22,7 @@ import ./verdicts { Odds, Verdict }
 // A pass needs 288 words, 256 more than each --lag, and all of --max-bytes if that's given.
 // Leave out --max-bytes to test an input of any length.
 // Without -k, a failure ends the reading once it's traced to a bit, or at 256 times its length.
+// That limit also cuts off any later pipe or device, unless --max-bytes is given.
 // A file that changes while it's read is an error, unless one of its tests has failed.
 // With --bits, distances count chosen bits, but lengths and --lag are still in the input's words.
 data Options {
@@ -114,6 +115,12 @@ fn has_read_enough(inspection: Inspection) -> Bool {
     or (inspection.first_failed is some(first) and inspection.would_go_too_far(first.bytes))
 }
 
+// Says that an earlier input's failure limits this one, which has none of its own and may never
+// end.
+spec fn can_be_cut_off(inspection: Inspection, options: Options) -> Bool {
+  not options.keep_going and inspection.first_failed is none and Input.may_never_end returned true
+}
+
 // Says that this was just opened, or is what an earlier count left of it.
 spec fn is_read_from_start(input: Input) -> Bool {
   (any Input.open returned opened { identical(input, opened) and input.bytes_read == 0 })
@@ -128,7 +135,8 @@ spec fn has_had_no_error() -> Bool {
 }
 
 // If it's the only input, each round is written as soon as it's known, since it may never end.
-fn run_rounds(options: Options, file: cli.FileOrDash?) -> Inspection {
+// `failed_at` is the first length that failed in the run's earlier inputs.
+fn run_rounds(options: Options, file: cli.FileOrDash?, failed_at: Size?) -> Inspection {
   // It reads the input that was named, and takes the standard measures and every --lag.
   claim before Input.open(path, opened_for, _, most) {
     identical(path, file?.path())
@@ -193,6 +201,13 @@ fn run_rounds(options: Options, file: cli.FileOrDash?) -> Inspection {
     }
   }
 
+  // Nor is one read for ever after an earlier input has failed.
+  claim before Inspection.add_round(inspection, bytes, _) {
+    if can_be_cut_off(inspection, options) and failed_at is some(earlier) {
+      inspection.outcomes.is_empty() or bytes <= 256 * earlier
+    }
+  }
+
   // The last round covers all that was read.
   claim if succeeds {
     every Input.count_up_to returned counted {
@@ -200,11 +215,19 @@ fn run_rounds(options: Options, file: cli.FileOrDash?) -> Inspection {
     }
   }
 
-  // It only stops when a failure is settled, at --max-bytes, or when the input runs out.
+  // It only stops when a failure is settled, at --max-bytes, or when the input runs out. Or else it
+  // was cut off, which takes an earlier input's failure.
   claim if succeeds {
     is_settled(result, options)
+      or result.was_cut_off
       or (options.max_bytes is some(most) and result.outcomes.last()?.bytes == most.bytes)
       or any Input.count_up_to(_, goal) returned counted { counted.1.bytes_read < goal }
+  }
+
+  claim if succeeds and result.was_cut_off {
+    can_be_cut_off(result, options)
+      and failed_at is some(earlier)
+      and length_of_round(options.word_bits, result.outcomes.size) > 256 * earlier
   }
 
   // The harm: a verdict on a mixture of two versions of a file. Unless a test has failed, the input
@@ -221,6 +244,7 @@ fn run_rounds(options: Options, file: cli.FileOrDash?) -> Inspection {
   var input = Input.open(file?.path(), plan, max_bytes: request.max_bytes)
   suite = Suite.new(options.selection(), options.lags)
   var inspection = Inspection.new(suite, options.odds, request, options.inputs())
+  cut_off_by = if input.may_never_end() { failed_at } else { none }
 
   loop {
     invariant inspection.suite == suite and inspection.odds == options.odds
@@ -235,7 +259,11 @@ fn run_rounds(options: Options, file: cli.FileOrDash?) -> Inspection {
       outcome.bytes == length_of_round(options.word_bits, index) <= input.bytes_read
     }
 
-    invariant not is_settled(inspection, options)
+    invariant not is_settled(inspection, options) and not inspection.was_cut_off
+    invariant if can_be_cut_off(inspection, options) and failed_at is some(earlier) {
+      inspection.outcomes.is_empty()
+        or length_of_round(options.word_bits, inspection.outcomes.size) <= 256 * earlier
+    }
 
     length = inspection.next_length()
     goal = if options.max_bytes is some(most) { min(length, most.bytes) } else { length }
@@ -248,18 +276,27 @@ fn run_rounds(options: Options, file: cli.FileOrDash?) -> Inspection {
     inspection.add_round(input.bytes_read, suite.tallies(plan, totals))
     if options.inputs() == 1 { io.write_stdout(progress(inspection, options)) }
     if input.bytes_read < length { break }
-    if not options.keep_going and has_read_enough(inspection) { break }
+    if options.keep_going { continue }
+    if has_read_enough(inspection) { break }
+
+    // A run that has already failed mustn't wait for ever on an input that stays good.
+    if inspection.first_failed is none
+        and cut_off_by is some(earlier)
+        and inspection.would_go_too_far(earlier) {
+      inspection.cut_off()
+      break
+    }
   }
 
   if inspection.first_failed is none { input.check_unchanged() }
   inspection
 }
 
-// Reads standard input if there's no file.
-fn inspect_input(options: Options, file: cli.FileOrDash?) -> Verdict {
+// Reads standard input if there's no file. `failed_at` keeps the run's first length that failed.
+fn inspect_input(options: Options, file: cli.FileOrDash?, edit failed_at: Size?) -> Verdict {
   claim run_rounds.calls.size == 1
   claim if succeeds { has_had_no_error() }
-  claim before run_rounds(given, named) { identical(given, options) and identical(named, file) }
+  claim before run_rounds(given, named, _) { identical(given, options) and identical(named, file) }
   claim if succeeds {
     last run_rounds returned inspection and result == inspection.verdict()
   }
@@ -275,7 +312,8 @@ fn inspect_input(options: Options, file: cli.FileOrDash?) -> Verdict {
     }
   }
 
-  inspection = run_rounds(options, file)
+  inspection = run_rounds(options, file, failed_at)
+  if failed_at is none { failed_at = inspection.first_failed?.bytes }
   if options.inputs() > 1 and file is some(named) {
     io.write_stdout(system.raw_name_bytes("{named.text()}: {report.summary(inspection)}\n"))
   } else if not options.tallies {
@@ -287,7 +325,7 @@ fn inspect_input(options: Options, file: cli.FileOrDash?) -> Verdict {
 
 fn inspect(options: Options) -> Verdict {
   // Each file is tested in its turn, with the same options, until one can't be read.
-  claim before inspect_input(given, file) {
+  claim before inspect_input(given, file, _) {
     identical(given, options)
       and identical(file, options.files.get(inspect_input.calls.size))
       and inspect_input never failed
@@ -312,7 +350,10 @@ fn inspect(options: Options) -> Verdict {
       and every inspect_input returned verdict { of_files.has(verdict) }
   }
 
-  if options.inputs() == 1 { return inspect_input(options, options.files.first()) }
+  var failed_at: Size? = none
+  if options.inputs() == 1 {
+    return inspect_input(options, options.files.first(), edit failed_at)
+  }
 
   suite = Suite.new(options.selection(), options.lags)
   io.write_stdout("{report.first_line(suite, options.odds)}\n")
@@ -324,7 +365,7 @@ fn inspect(options: Options) -> Verdict {
       any inspect_input returned own { own == verdict }
     }
 
-    of_files.push(inspect_input(options, file))
+    of_files.push(inspect_input(options, file, edit failed_at))
   }
 
   io.write_stdout(report.conclusion_of_files(of_files, suite.selection))

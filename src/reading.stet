@@ -123,6 +123,9 @@ pub fn Input.count_up_to(take self, goal: Size) -> (Tallies, Input) {
   )
 }
 
+// Says that neither a file's size nor `max_bytes` puts an end to it.
+pub fn Input.may_never_end(self) -> Bool { @most_bytes == system.no_limit }
+
 // Fails if this is a regular file whose size or modification time isn't what it was when it was
 // opened.
 pub fn Input.check_unchanged(self) {

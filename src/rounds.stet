@@ -287,6 +287,7 @@ pub type Inspection {
   pub readonly inputs: InputCount,
   pub readonly request: Request,
   pub readonly outcomes: List<Outcome> = [],
+  pub readonly was_cut_off: Bool = false,
 
   // The report only explains these two rounds.
   pub readonly last: Round? = none,
@@ -358,7 +359,7 @@ pub fn Inspection.add_round(edit self, bytes: Size, totals: Tallies) {
     and round.selection == @suite.selection
     and are_tests_of(round.tests, @suite, totals)
   claim @suite == old @suite and @odds == old @odds and @request == old @request
-  claim @inputs == old @inputs
+  claim @inputs == old @inputs and @was_cut_off == old @was_cut_off
 
   // The first round to fail is kept whole, and is never replaced.
   claim @first_failed
@@ -397,6 +398,9 @@ pub fn Inspection.next_length(self) -> Size {
 pub fn Inspection.would_go_too_far(self, failed_at: Size) -> Bool {
   @next_length() > most_growth_after_failure * failed_at
 }
+
+// Records that the rest of the input is left unread, so it can't pass.
+pub fn Inspection.cut_off(edit self) { @was_cut_off = true }
 
 pub fn Inspection.latest(self) -> read Round { @last else panic("the inspection has had a round") }
 
@@ -443,11 +447,12 @@ pub fn Inspection.verdict(self) -> Verdict {
   claim if result != :failed {
     (result == :passed)
       == ((any outcome in @outcomes { outcome.has_passed })
-        and @request.is_met_by(@bytes(), @width()))
+        and @request.is_met_by(@bytes(), @width())
+        and not @was_cut_off)
   }
 
   if @first_trouble() is not none { return :failed }
-  is_all_tested = @skipped_lags().is_empty() and @unreached_size() is none
+  is_all_tested = @skipped_lags().is_empty() and @unreached_size() is none and not @was_cut_off
   if @has_passed_a_round() and is_all_tested { :passed } else { :skipped }
 }
 
