@@ -154,6 +154,11 @@ files × n(n+1) × the tests tried at that length). Hoeffding's inequality turns
 These tests look at single bits and pairs of bits. A pass doesn't rule out a fault that takes three
 or more to see, as xorshift's does, and it says nothing about use in cryptography.
 
+Nor do they look at every pair. Beyond 2 words, a bit is compared only with its own position, and
+only at the distances listed above and each `--lag`. So even an exact copy can pass: if each word's
+high half is a copy of the low half from 4 words earlier, 16 MiB of it passes, even with `--lag 4`.
+Try another word size too, since that pairs the bits differently. `-w 16` fails this one.
+
 ## Choosing bits
 `--bits` takes positions and inclusive ranges, in any order, with commas between. A space may follow
 a comma, so a report's list can be pasted in quotes. The chosen bits, lowest first, are tested as if
