@@ -1329,3 +1329,25 @@ test "bits that don't fail are read to the end" with scenarios {
       """
   })
 }
+
+// The tests from here on are about how a file's name is shown.
+test "a file's name can't forge a verdict" with scenarios {
+  with_tool(() => {
+    forger = "x\nPASSED: no trouble in 2 files.\n\u{1b}[8m"
+    other = "é \\n\t\u{7f}.bin"
+    write_file(forger, seeds.alternating_300)
+    write_file(other, seeds.oddly_named)
+    result = run_command("-w 8 --bits 0-5 '{forger}' '{other}'")
+
+    expect result.exit_code == 1
+    expect result.stdout == """
+      Testing bits 0-5 of 8-bit words by 54 measures. A good generator fails at most 1 run in 1,000.
+
+      x\\x0aPASSED: no trouble in 2 files.\\x0a\\x1b[8m: failed at 300 B (300 words). Bit positions involved: 0
+      é \\n\\x09\\x7f.bin: passed at 600 B (600 words). Skipped for lack of data: 56 tests.
+
+      FAILED: trouble in 1 of 2 files.
+
+      """
+  })
+}

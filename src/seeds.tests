@@ -424,3 +424,29 @@ pub const poor_warm_up: List<u8> = from_hex("""
   65667b6e5d537245777b50617371446f477c49644b4a4a60733f7a4a5e5b6d53767e5c6d6c5d6f58757e7147695e416f
   4954486e6c4e5c7541507d7064573f7a704c677d6d65504b5d7d4f493f445f63
   """)
+
+pub const alternating_300: List<u8> = from_hex("""
+  585d545378494c5170715e6940556247647166454e73725f645d50476c5b5e75584b6a775e454c3f6a6962594e555a79
+  54695a497e515665543f746570517479445570777261746f424d786b7e6f5a5758735c45726970735057463f60755e5d
+  7c457a737c777853606d48557c4f4e456c6d50637c714c77746b4c7b625158715c617475484768474647426176434e71
+  6a77767b6071506952697c575c594e6f40537c4f7a416a7b5675707748434a6f6e776849564b6c617463445774734c79
+  563f4e4b486b565b445d444b7a6b76796e676e635a6d5e4366797e5d624352575a7b746b7045685f525b544b4c797649
+  683f426d7a6b78654e476c7b786170517e5168577a4948794c5750715c4b526b7c5d605d743f66655c477c574c694c65
+  645b40796a41466762435455
+  """)
+
+pub const oddly_named: List<u8> = from_hex("""
+  744c3f56473f5a6f787d7874774d7249696551496d7841417e6f50455e585b416e5a6a7c435f46716656517a7d436050
+  6e6a4442666d675978517b585a764b6b7a754441407554696e467d797b6569405a726e404e7478605c6c675b5070754f
+  7258445f754e5f577a62577653725c67444766485d73437c7b4b7068475e54706143625d6e78434a6e624f5f675c4644
+  7843556746575a44725e66797e61544348455141626b5c4c7267626d5c655c57545d644a4e6b7542695a4b5c3f564756
+  4b4c4a645866465747727d4e6c48714978655849696f776d77406d616a4d606e774e636c3f73627e455b785971625b76
+  46605e50753f517658445b4d66737d416652564a414a51425f64726f6d6a764274445e7279667d537777643f79747e6e
+  426b6670594a52467757515d45654861465062726e7149615c5677456b5f716d4c59584c4a71607e444570763f794473
+  7567745e474a754e4f4863505f3f724d6c64776671617073614a594f76565b3f5465655b4150576c593f6944796b4159
+  6956637862545753605e7a4e65786a707556764e4674746c61415642705b6a6e7a4d4d64405a63667a59446c7b6c437e
+  6b477859426867754655443f566d6a4c4d7c545068617a54506844557b79526875746f3f747b5c4e60526a4965595970
+  6a4b5444757c6042704d5547705758565153635d706e4d605c4e5971774b4965486941505b7b46724755554e675f414d
+  49707e59466a5e7973796b4a7168467e696a436e67723f6b7548696772545253746c7154664c4e77727d3f615c575d71
+  69474b4f475f5c44674b5e66656e6e475f6c55726053476e
+  """)
