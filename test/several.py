@@ -88,9 +88,28 @@ def many_files_pass():
 
 
 def names_are_as_given():
-    names = [save(name, rng.randbytes(1152)) for name in ("./a", 'b "c"', "é\t", "\udcff", "-k")]
+    names = [save(name, rng.randbytes(1152)) for name in ("./a", 'b "c"', "é", "\udcff", "-k")]
     report = inspect("--", *names)[1]
     assert report.splitlines()[2:-2] == [f"{name}: {PASSED_288}" for name in names]
+
+
+def no_name_has_a_control_character():
+    """Tries every byte that a name can hold, on each kind of line and in an error's message."""
+    shown = {byte: f"\\x{byte:02x}" for byte in [*range(32), 127]}
+    raw = [b"a%cb" % byte for byte in range(1, 256) if byte != ord("/")]
+    names = [os.fsdecode(name) for name in raw] + ["\x85\u2028\U0010fe0a\U0010feff", "\\x0a\r\n"]
+    for data, rest in [
+        (rng.randbytes(1152), PASSED_288),
+        (bytes(2048), "failed at 2 KiB (512 words). Bit positions involved: 0-31"),
+        (b"", "too little at 0 B (0 words)."),
+    ]:
+        report = inspect(*(save(name, data) for name in names))[1]
+        lines = [f"{name.translate(shown)}: {rest}" for name in names]
+        assert report.split("\n")[2:-3] == lines, report
+
+    missing = "".join(map(chr, range(1, 32))) + "\x7f"
+    error = subprocess.run([PROGRAM, missing], capture_output=True).stderr.decode()
+    assert error.endswith("\n") and not any(ord(char) in shown for char in error[:-1]), error
 
 
 def each_file_waits_its_turn():
@@ -140,5 +159,6 @@ with tempfile.TemporaryDirectory() as folder:
     lines_match_reports()
     many_files_pass()
     names_are_as_given()
+    no_name_has_a_control_character()
     each_file_waits_its_turn()
     a_failed_run_ends()
