@@ -68,8 +68,8 @@
 - With several files, the first line is written before any is opened, and each is opened only when
   its turn comes. One that can't be read gets no line, and the exit code is 2 even if an earlier one
   failed. An empty name is an error in the command line, so nothing is tested.
-- A file's line has its name byte for byte, even with control characters or bytes that aren't UTF-8.
-  It has no suspects and no hint, and doesn't say what fell short.
+- A file's line keeps a name's backslashes, and its bytes that aren't UTF-8, so two names can look
+  the same. It has no suspects and no hint, and doesn't say what fell short.
 - An input that fails a test before it's cut off goes by its own first failure from then on. A pipe
   that ends just at the cut-off has "too little", since its end isn't seen.
 - Of the verdicts on several files, only PASSED names the chosen bits.

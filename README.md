@@ -127,6 +127,8 @@ file passed.
 - A failed file shows its first length with trouble, and the positions involved there or at the last
   length tested. Any other file shows all that was tested. Only a passed file's line counts the
   tests that were skipped at its last length, if there were any.
+- A name's bytes 0 to 31 and 127 are shown as `\x` and two hex digits, such as `\x0a`, so a name
+  can't add a line to the report. Every other byte is as you gave it.
 - A failed file doesn't stop the later ones. But so that the run ends, a later pipe or device with no
   failure of its own is cut off at 256 times the run's first length that failed, and its line says
   "too little". With `-k` or `--max-bytes` it isn't, and nor is a regular file.
@@ -246,6 +248,8 @@ position is a chosen one.
 - The run passes exactly when every file passed, and fails exactly when some file failed. The
   verdict on several files is worded as PASSED only if every one passed. That a file's own line or
   report says "passed" only if it did is only tested.
+- Escaping a name leaves none of the bytes 0 to 31 or 127, and doesn't change a name that has none.
+  The form of the escapes, and that each line uses them, are only tested.
 - The positions found for a failed file's line are exactly those involved at its first length with
   trouble or at its last, each once and in order.
 - An input with no failed test is checked for changes after its last read, and one with a failed

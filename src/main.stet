@@ -315,7 +315,8 @@ fn inspect_input(options: Options, file: cli.FileOrDash?, edit failed_at: Size?)
   inspection = run_rounds(options, file, failed_at)
   if failed_at is none { failed_at = inspection.first_failed?.bytes }
   if options.inputs() > 1 and file is some(named) {
-    io.write_stdout(system.raw_name_bytes("{named.text()}: {report.summary(inspection)}\n"))
+    name = report.shown_name(system.raw_name_bytes(named.text()))
+    io.write_stdout(concat([name, ": {report.summary(inspection)}\n"]))
   } else if not options.tallies {
     io.write_stdout(report.conclusion(inspection))
   }

@@ -62,6 +62,19 @@ pub fn conclusion(inspection: Inspection) -> Text {
   }
 }
 
+// Escapes the control characters in a file's name, which could forge a line or hide one.
+pub fn shown_name(name: [u8]) -> List<u8> {
+  claim every byte in result { byte >= 32 and byte != 127 }
+  claim if every byte in name { byte >= 32 and byte != 127 } { result == name }
+
+  var shown = List<u8>()
+  for byte in name {
+    if byte < 32 or byte == 127 { shown.extend("\\x{byte.hex(2)}") } else { shown.push(byte) }
+  }
+
+  shown
+}
+
 // Returns what follows the name of one of several files, on its line.
 pub fn summary(inspection: Inspection) -> Text {
   match inspection.verdict() {

@@ -8,6 +8,8 @@ expect length(3 << 30) == "3 GiB"
 expect length((1 << 20) + 1024) == "1,025 KiB"
 expect length(1025) == "1,025 B"
 
+expect shown_name([0, 31, 32, '\\', 126, 127, 128]) == concat([`\x00\x1f \~\x7f`, [128]])
+
 fn event_at(
   measure: Measure,
   position: Position?,
