@@ -222,6 +222,4 @@ pub proof fn whole_words_are_packed(selection: Selection, input: [u8], size: Int
   claim packed(selection, input, size).size >= words * selection.size()
 
   packed_has_sources(selection, input, size)
-  source_in_word(selection, words - 1, selection.size() - 1)
-  source_keeps_order(selection, words * selection.size() - 1, packed(selection, input, size).size)
 }
