@@ -144,6 +144,8 @@ fn run_rounds(options: Options, file: cli.FileOrDash?, failed_at: Size?) -> Insp
       and most == options.max_bytes?.bytes
   }
 
+  claim if succeeds { has_had_no_error() }
+
   // The harm: bits of another file. It opens one input, and counts nothing but that.
   claim Input.open.calls.size <= 1
   claim before Input.count_up_to(input, _) { is_read_from_start(input) }
