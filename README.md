@@ -129,9 +129,9 @@ file passed.
   tests that were skipped at its last length, if there were any.
 - A name's bytes 0 to 31 and 127 are shown as `\x` and two hex digits, such as `\x0a`, so a name
   can't add a line to the report. Every other byte is as you gave it.
-- A failed file doesn't stop the later ones. But so that the run ends, a later pipe or device with no
-  failure of its own is cut off at 256 times the run's first length that failed, and its line says
-  "too little". With `-k` or `--max-bytes` it isn't, and nor is a regular file.
+- A failed file doesn't stop the later ones. But so that the run ends, a later pipe or device with
+  no failure of its own is cut off at 256 times the run's first length that failed, and its line
+  says "too little". With `-k` or `--max-bytes` it isn't, and nor is a regular file.
 - A file that can't be read, or that [changes](#files-that-change), ends the run in its turn, with
   exit code 2 and no verdict.
 - `--tallies`, and `-` for standard input, are errors with several files.
@@ -253,8 +253,8 @@ position is a chosen one.
 - The positions found for a failed file's line are exactly those involved at its first length with
   trouble or at its last, each once and in order.
 - An input with no failed test is checked for changes after its last read, and one with a failed
-  test isn't. The comparison succeeds only if the size and the time are the same. That each regular
-  file gets that comparison, with what it had when it was opened, is only tested.
+  test isn't. A file only gets through the check with the size and the time that it's compared with.
+  That every regular file is compared, and with what it had when it was opened, is only tested.
 - The exit code is 0, 1 or 3 as the run's verdict says. It's 2 if an input couldn't be opened, the
   cores report a failed read, the check for changes fails, or the report couldn't be written.
 

@@ -151,7 +151,8 @@ def a_failed_run_ends():
     assert lines("-n", "1M", "bad", "/dev/urandom") == [bad, f"/dev/urandom: {whole}"]
     assert lines("-k", "bad", "/dev/stdin", input=good) == [bad, f"/dev/stdin: {whole}"]
     assert lines("/dev/stdin", "bad", input=good) == [f"/dev/stdin: {whole}", bad]
-    assert lines("bad", "/dev/stdin", input=good[:4096])[1].endswith("passed at 4 KiB (1,024 words)")
+    short = "/dev/stdin: passed at 4 KiB (1,024 words)"
+    assert lines("bad", "/dev/stdin", input=good[:4096]) == [bad, short]
 
 
 with tempfile.TemporaryDirectory() as folder:
