@@ -6,13 +6,13 @@ import io
 import settings
 import system
 import ./listing
-import ./locating
 import ./measures { Lag, Plan, Position, Width }
 import ./packing { Suite }
 import ./reading { Input }
 import ./report
 import ./rounds { InputCount, Inspection, Request, length_of_round }
 import ./selection { BitList, Selection }
+import ./stopping { StoppingRule }
 import ./verdicts { Odds, Verdict }
 
 // Tests a random generator's raw binary output, from each FILE or from standard input.
@@ -99,28 +99,6 @@ spec fn goal_of_round(options: Options, index: Int) -> Int {
   if options.max_bytes is some(most) { min(length, most.bytes) } else { length }
 }
 
-// Says that a position is to blame, or that the next length is over 256 times the first that
-// failed.
-spec fn is_settled(inspection: Inspection, options: Options) -> Bool {
-  next = length_of_round(options.word_bits, inspection.outcomes.size)
-  not options.keep_going
-    and ((inspection.last is some(round) and locating.is_traced(round))
-      or (inspection.first_failed is some(first) and next > 256 * first.bytes))
-}
-
-// If only pooled tests have failed, more data may yet show which positions are to blame. But it may
-// not, and the input may never end.
-fn has_read_enough(inspection: Inspection) -> Bool {
-  not locating.involved(inspection.latest()).is_empty()
-    or (inspection.first_failed is some(first) and inspection.would_go_too_far(first.bytes))
-}
-
-// Says that an earlier input's failure limits this one, which has none of its own and may never
-// end.
-spec fn can_be_cut_off(inspection: Inspection, options: Options) -> Bool {
-  not options.keep_going and inspection.first_failed is none and Input.may_never_end returned true
-}
-
 // Says that this was just opened, or is what an earlier count left of it.
 spec fn is_read_from_start(input: Input) -> Bool {
   (any Input.open returned opened { identical(input, opened) and input.bytes_read == 0 })
@@ -135,8 +113,7 @@ spec fn has_had_no_error() -> Bool {
 }
 
 // If it's the only input, each round is written as soon as it's known, since it may never end.
-// `failed_at` is the first length that failed in the run's earlier inputs.
-fn run_rounds(options: Options, file: cli.FileOrDash?, failed_at: Size?) -> Inspection {
+fn run_rounds(options: Options, file: cli.FileOrDash?, rule: StoppingRule) -> Inspection {
   // It reads the input that was named, and takes the standard measures and every --lag.
   claim before Input.open(path, opened_for, _, most) {
     identical(path, file?.path())
@@ -191,21 +168,22 @@ fn run_rounds(options: Options, file: cli.FileOrDash?, failed_at: Size?) -> Insp
 
   // A round only follows one that had its full length, was shorter and left the matter open.
   claim before Inspection.add_round(inspection, bytes, _) {
-    not is_settled(inspection, options) and every index, outcome in inspection.outcomes {
+    not rule.settles(inspection) and every index, outcome in inspection.outcomes {
       outcome.bytes == length_of_round(options.word_bits, index) and outcome.bytes < bytes
     }
   }
 
   // The harm: an input that has failed is read for ever. The lengths double, so this bounds them.
   claim before Inspection.add_round(inspection, bytes, _) {
-    if not options.keep_going and inspection.first_failed is some(first) {
-      bytes <= 256 * first.bytes
-    }
+    if not rule.keep_going and inspection.first_failed is some(first) { bytes <= 256 * first.bytes }
   }
 
   // Nor is one read for ever after an earlier input has failed.
   claim before Inspection.add_round(inspection, bytes, _) {
-    if can_be_cut_off(inspection, options) and failed_at is some(earlier) {
+    if not rule.keep_going
+        and inspection.first_failed is none
+        and rule.first_failed_length is some(earlier)
+        and (any Input.open returned opened { opened.may_never_end() }) {
       inspection.outcomes.is_empty() or bytes <= 256 * earlier
     }
   }
@@ -220,16 +198,14 @@ fn run_rounds(options: Options, file: cli.FileOrDash?, failed_at: Size?) -> Insp
   // It only stops when a failure is settled, at --max-bytes, or when the input runs out. Or else it
   // was cut off, which takes an earlier input's failure.
   claim if succeeds {
-    is_settled(result, options)
-      or result.was_cut_off
-      or (options.max_bytes is some(most) and result.outcomes.last()?.bytes == most.bytes)
-      or any Input.count_up_to(_, goal) returned counted { counted.1.bytes_read < goal }
-  }
-
-  claim if succeeds and result.was_cut_off {
-    can_be_cut_off(result, options)
-      and failed_at is some(earlier)
-      and length_of_round(options.word_bits, result.outcomes.size) > 256 * earlier
+    match result.ending {
+      :settled => rule.settles(result)
+      :ran_out => (options.max_bytes is some(most) and result.bytes() == most.bytes)
+        or any Input.count_up_to(_, goal) returned counted { counted.1.bytes_read < goal }
+      :cut_off => rule.cuts_off(result)
+        and any Input.open returned opened { opened.may_never_end() }
+      none => false
+    }
   }
 
   // The harm: a verdict on a mixture of two versions of a file. Unless a test has failed, the input
@@ -246,7 +222,6 @@ fn run_rounds(options: Options, file: cli.FileOrDash?, failed_at: Size?) -> Insp
   var input = Input.open(file?.path(), plan, max_bytes: request.max_bytes)
   suite = Suite.new(options.selection(), options.lags)
   var inspection = Inspection.new(suite, options.odds, request, options.inputs())
-  cut_off_by = if input.may_never_end() { failed_at } else { none }
 
   loop {
     invariant inspection.suite == suite and inspection.odds == options.odds
@@ -261,10 +236,10 @@ fn run_rounds(options: Options, file: cli.FileOrDash?, failed_at: Size?) -> Insp
       outcome.bytes == length_of_round(options.word_bits, index) <= input.bytes_read
     }
 
-    invariant not is_settled(inspection, options) and not inspection.was_cut_off
-    invariant if can_be_cut_off(inspection, options) and failed_at is some(earlier) {
-      inspection.outcomes.is_empty()
-        or length_of_round(options.word_bits, inspection.outcomes.size) <= 256 * earlier
+    invariant not rule.settles(inspection) and inspection.ending is none
+    invariant every Input.open returned opened { opened.may_never_end() == input.may_never_end() }
+    invariant if input.may_never_end() {
+      inspection.outcomes.is_empty() or not rule.cuts_off(inspection)
     }
 
     length = inspection.next_length()
@@ -273,19 +248,13 @@ fn run_rounds(options: Options, file: cli.FileOrDash?, failed_at: Size?) -> Insp
     input = rest
 
     // An input that ends just where the last round did has nothing new to test.
-    if inspection.outcomes.last()?.bytes == input.bytes_read { break }
+    if inspection.outcomes.last()?.bytes != input.bytes_read {
+      inspection.add_round(input.bytes_read, suite.tallies(plan, totals))
+      if options.inputs() == 1 { io.write_stdout(progress(inspection, options)) }
+    }
 
-    inspection.add_round(input.bytes_read, suite.tallies(plan, totals))
-    if options.inputs() == 1 { io.write_stdout(progress(inspection, options)) }
-    if input.bytes_read < length { break }
-    if options.keep_going { continue }
-    if has_read_enough(inspection) { break }
-
-    // A run that has already failed mustn't wait for ever on an input that stays good.
-    if inspection.first_failed is none
-        and cut_off_by is some(earlier)
-        and inspection.would_go_too_far(earlier) {
-      inspection.cut_off()
+    if rule.ending(inspection, length, input.may_never_end()) is some(ending) {
+      inspection.end(ending)
       break
     }
   }
@@ -294,11 +263,15 @@ fn run_rounds(options: Options, file: cli.FileOrDash?, failed_at: Size?) -> Insp
   inspection
 }
 
-// Reads standard input if there's no file. `failed_at` keeps the run's first length that failed.
-fn inspect_input(options: Options, file: cli.FileOrDash?, edit failed_at: Size?) -> Verdict {
+// Reads standard input if there's no file.
+fn inspect_input(options: Options, file: cli.FileOrDash?, edit rule: StoppingRule) -> Verdict {
+  claim rule.keep_going == old rule.keep_going
   claim run_rounds.calls.size == 1
   claim if succeeds { has_had_no_error() }
-  claim before run_rounds(given, named, _) { identical(given, options) and identical(named, file) }
+  claim before run_rounds(given, named, stopping) {
+    identical(given, options) and identical(named, file) and stopping == old rule
+  }
+
   claim if succeeds {
     last run_rounds returned inspection and result == inspection.verdict()
   }
@@ -314,8 +287,8 @@ fn inspect_input(options: Options, file: cli.FileOrDash?, edit failed_at: Size?)
     }
   }
 
-  inspection = run_rounds(options, file, failed_at)
-  if failed_at is none { failed_at = inspection.first_failed?.bytes }
+  inspection = run_rounds(options, file, rule)
+  rule.remember(inspection)
   if options.inputs() > 1 and file is some(named) {
     name = report.shown_name(system.raw_name_bytes(named.text()))
     io.write_stdout(concat([name, ": {report.summary(inspection)}\n"]))
@@ -328,8 +301,9 @@ fn inspect_input(options: Options, file: cli.FileOrDash?, edit failed_at: Size?)
 
 fn inspect(options: Options) -> Verdict {
   // Each file is tested in its turn, with the same options, until one can't be read.
-  claim before inspect_input(given, file, _) {
+  claim before inspect_input(given, file, rule) {
     identical(given, options)
+      and rule.keep_going == options.keep_going
       and identical(file, options.files.get(inspect_input.calls.size))
       and inspect_input never failed
   }
@@ -353,9 +327,9 @@ fn inspect(options: Options) -> Verdict {
       and every inspect_input returned verdict { of_files.has(verdict) }
   }
 
-  var failed_at: Size? = none
+  var rule = StoppingRule { keep_going: options.keep_going }
   if options.inputs() == 1 {
-    return inspect_input(options, options.files.first(), edit failed_at)
+    return inspect_input(options, options.files.first(), edit rule)
   }
 
   suite = Suite.new(options.selection(), options.lags)
@@ -368,7 +342,7 @@ fn inspect(options: Options) -> Verdict {
       any inspect_input returned own { own == verdict }
     }
 
-    of_files.push(inspect_input(options, file, edit failed_at))
+    of_files.push(inspect_input(options, file, edit rule))
   }
 
   io.write_stdout(report.conclusion_of_files(of_files, suite.selection))

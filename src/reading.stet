@@ -80,7 +80,10 @@ fn method_for(take source: Source, arrangement: Arrangement, chunk_bytes: ChunkS
 pub fn Input.count_up_to(take self, goal: Size) -> (Tallies, Input) {
   require goal >= @bytes_read
   claim if succeeds { @bytes_read <= result.1.bytes_read <= goal }
-  claim if succeeds { result.1.plan == @plan }
+  claim if succeeds {
+    result.1.plan == @plan and result.1.may_never_end() == @may_never_end()
+  }
+
   claim if succeeds { Split.count never failed and Stream.count_up_to never failed }
   claim before Split.count(_, _, from, to) { from == @bytes_read and to == goal }
   claim before Stream.count_up_to(_, _, to) { to == goal }

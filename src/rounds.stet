@@ -13,9 +13,6 @@ pub type InputCount = Size where it >= 1
 // A pass takes enough whole words to test transitions, and agreement at every lag up to 32 words.
 pub const words_for_a_pass = measures.every_lag_up_to + verdicts.min_trials
 
-// Without --keep-going, the last length is at most this many times the first that failed.
-const most_growth_after_failure = 256
-
 // One measure at one chosen position. If the position is none, the test pools them all, which
 // finds a faint and widespread fault sooner.
 pub data Test { measure: Measure, position: Position?, tally: Tally }
@@ -281,13 +278,19 @@ pub spec fn Request.is_met_by(self, bytes: Int, width: Width) -> Bool {
 // chosen.
 pub fn words_needed(lag: Lag) -> Size { lag + verdicts.min_trials }
 
+// Why no more of an input was read.
+pub type Ending =
+  | ran_out  // the input ended, or --max-bytes did
+  | settled  // it has failed, and reading on isn't worth it
+  | cut_off  // an earlier input failed, and the rest of this one is untested, so it can't pass
+
 pub type Inspection {
   pub readonly suite: Suite,
   pub readonly odds: Odds,
   pub readonly inputs: InputCount,
   pub readonly request: Request,
   pub readonly outcomes: List<Outcome> = [],
-  pub readonly was_cut_off: Bool = false,
+  pub readonly ending: Ending? = none,
 
   // The report only explains these two rounds.
   pub readonly last: Round? = none,
@@ -303,6 +306,8 @@ pub type Inspection {
   claim every outcome in @outcomes {
     if outcome.has_passed { 8 * outcome.bytes >= 288 * @suite.selection.width }
   }
+
+  claim if @last is some(round) { @outcomes.last() == round.outcome() }
 
   // The round that's kept as the first to fail is the earliest that did.
   claim match @first_failed {
@@ -359,7 +364,7 @@ pub fn Inspection.add_round(edit self, bytes: Size, totals: Tallies) {
     and round.selection == @suite.selection
     and are_tests_of(round.tests, @suite, totals)
   claim @suite == old @suite and @odds == old @odds and @request == old @request
-  claim @inputs == old @inputs and @was_cut_off == old @was_cut_off
+  claim @inputs == old @inputs and @ending == old @ending
 
   // The first round to fail is kept whole, and is never replaced.
   claim @first_failed
@@ -394,13 +399,7 @@ pub fn Inspection.next_length(self) -> Size {
   (2 * verdicts.min_trials * @width() / 8) << @outcomes.size
 }
 
-// Says whether the next length is more than is worth reading after a failure at this one.
-pub fn Inspection.would_go_too_far(self, failed_at: Size) -> Bool {
-  @next_length() > most_growth_after_failure * failed_at
-}
-
-// Records that the rest of the input is left unread, so it can't pass.
-pub fn Inspection.cut_off(edit self) { @was_cut_off = true }
+pub fn Inspection.end(edit self, ending: Ending) { @ending = ending }
 
 pub fn Inspection.latest(self) -> read Round { @last else panic("the inspection has had a round") }
 
@@ -448,11 +447,11 @@ pub fn Inspection.verdict(self) -> Verdict {
     (result == :passed)
       == ((any outcome in @outcomes { outcome.has_passed })
         and @request.is_met_by(@bytes(), @width())
-        and not @was_cut_off)
+        and @ending != :cut_off)
   }
 
   if @first_trouble() is not none { return :failed }
-  is_all_tested = @skipped_lags().is_empty() and @unreached_size() is none and not @was_cut_off
+  is_all_tested = @skipped_lags().is_empty() and @unreached_size() is none and @ending != :cut_off
   if @has_passed_a_round() and is_all_tested { :passed } else { :skipped }
 }
 
