@@ -82,15 +82,17 @@ table exit_code(verdict: Verdict) -> u8 {
   :skipped => 3
 }
 
-// Returns what to print about the latest round.
-fn progress(inspection: Inspection, options: Options) -> Text {
-  (heading, rows) = if options.tallies {
-    (copy listing.heading, listing.rows(inspection.latest()))
-  } else {
-    (report.heading(inspection), report.row(inspection))
+// What's written about each round as soon as it's known, since the input may never end.
+type Progress = rows | tallies | quiet
+
+fn Progress.show(self, inspection: Inspection) {
+  (heading, rows) = match self {
+    :rows => (report.heading(inspection), report.row(inspection))
+    :tallies => (copy listing.heading, listing.rows(inspection.latest()))
+    :quiet => return
   }
 
-  if inspection.outcomes.size == 1 { heading + rows } else { rows }
+  io.write_stdout(if inspection.outcomes.size == 1 { heading + rows } else { rows })
 }
 
 // A round is for its doubling length, or for --max-bytes if that's less.
@@ -112,8 +114,13 @@ spec fn has_had_no_error() -> Bool {
     and io.write_stdout never failed
 }
 
-// If it's the only input, each round is written as soon as it's known, since it may never end.
-fn run_rounds(options: Options, file: cli.FileOrDash?, rule: StoppingRule) -> Inspection {
+// Reads standard input if there's no file.
+fn run_rounds(
+  options: Options,
+  file: cli.FileOrDash?,
+  rule: StoppingRule,
+  progress: Progress,
+) -> Inspection {
   // It reads the input that was named, and takes the standard measures and every --lag.
   claim before Input.open(path, opened_for, _, most) {
     identical(path, file?.path())
@@ -138,9 +145,9 @@ fn run_rounds(options: Options, file: cli.FileOrDash?, rule: StoppingRule) -> In
     every outcome in result.outcomes { outcome.bytes <= result.bytes() }
   }
 
-  // Every round of a single input is written, and none of several.
+  // Every round is written, or none is.
   claim if succeeds {
-    io.write_stdout.calls.size == if options.files.size <= 1 { result.outcomes.size } else { 0 }
+    io.write_stdout.calls.size == if progress == :quiet { 0 } else { result.outcomes.size }
   }
 
   // It asks for each length in turn.
@@ -208,6 +215,17 @@ fn run_rounds(options: Options, file: cli.FileOrDash?, rule: StoppingRule) -> In
     }
   }
 
+  // The harm: a pass for under 288 whole words, or less than --max-bytes or some --lag needs.
+  claim if succeeds and result.verdict() == :passed {
+    any Input.count_up_to returned counted {
+      counted.1.bytes_read / (options.word_bits / 8) >= 288
+        and (if options.max_bytes is some(most) { counted.1.bytes_read >= most.bytes })
+        and every lag in options.lags {
+          counted.1.bytes_read / (options.word_bits / 8) - lag >= 256
+        }
+    }
+  }
+
   // The harm: a verdict on a mixture of two versions of a file. Unless a test has failed, the input
   // is checked for changes, and nothing is read after that.
   claim if succeeds {
@@ -229,7 +247,7 @@ fn run_rounds(options: Options, file: cli.FileOrDash?, rule: StoppingRule) -> In
     invariant input.plan == plan and is_read_from_start(input)
     invariant Inspection.add_round.calls.size == inspection.outcomes.size
     invariant io.write_stdout.calls.size
-      == if options.inputs() == 1 { inspection.outcomes.size } else { 0 }
+      == if progress == :quiet { 0 } else { inspection.outcomes.size }
     invariant input.bytes_read == (inspection.outcomes.last()?.bytes else 0)
     invariant every Input.count_up_to returned counted { counted.1.bytes_read <= input.bytes_read }
     invariant every index, outcome in inspection.outcomes {
@@ -250,7 +268,7 @@ fn run_rounds(options: Options, file: cli.FileOrDash?, rule: StoppingRule) -> In
     // An input that ends just where the last round did has nothing new to test.
     if inspection.outcomes.last()?.bytes != input.bytes_read {
       inspection.add_round(input.bytes_read, suite.tallies(plan, totals))
-      if options.inputs() == 1 { io.write_stdout(progress(inspection, options)) }
+      progress.show(inspection)
     }
 
     if rule.ending(inspection, length, input.may_never_end()) is some(ending) {
@@ -263,90 +281,98 @@ fn run_rounds(options: Options, file: cli.FileOrDash?, rule: StoppingRule) -> In
   inspection
 }
 
-// Reads standard input if there's no file.
-fn inspect_input(options: Options, file: cli.FileOrDash?, edit rule: StoppingRule) -> Verdict {
-  claim rule.keep_going == old rule.keep_going
+// Writes the full report, or the tallies.
+fn inspect_one(options: Options) -> Verdict {
   claim run_rounds.calls.size == 1
+  claim before run_rounds(given, file, rule, progress) {
+    identical(given, options)
+      and identical(file, options.files.first())
+      and rule == StoppingRule { keep_going: options.keep_going, first_failed_length: none }
+      and progress != :quiet
+  }
+
   claim if succeeds { has_had_no_error() }
-  claim before run_rounds(given, named, stopping) {
-    identical(given, options) and identical(named, file) and stopping == old rule
-  }
-
   claim if succeeds {
-    last run_rounds returned inspection and result == inspection.verdict()
+    every run_rounds returned inspection { result == inspection.verdict() }
   }
 
-  // The harm: a pass for under 288 whole words, or less than --max-bytes or some --lag needs.
-  claim if succeeds and result == :passed {
-    any Input.count_up_to returned counted {
-      counted.1.bytes_read / (options.word_bits / 8) >= 288
-        and (if options.max_bytes is some(most) { counted.1.bytes_read >= most.bytes })
-        and every lag in options.lags {
-          counted.1.bytes_read / (options.word_bits / 8) - lag >= 256
-        }
-    }
-  }
-
-  inspection = run_rounds(options, file, rule)
-  rule.remember(inspection)
-  if options.inputs() > 1 and file is some(named) {
-    name = report.shown_name(system.raw_name_bytes(named.text()))
-    io.write_stdout(concat([name, ": {report.summary(inspection)}\n"]))
-  } else if not options.tallies {
-    io.write_stdout(report.conclusion(inspection))
-  }
-
+  rule = StoppingRule { keep_going: options.keep_going }
+  progress: Progress = if options.tallies { :tallies } else { :rows }
+  inspection = run_rounds(options, options.files.first(), rule, progress)
+  if not options.tallies { io.write_stdout(report.conclusion(inspection)) }
   inspection.verdict()
 }
 
-fn inspect(options: Options) -> Verdict {
-  // Each file is tested in its turn, with the same options, until one can't be read.
-  claim before inspect_input(given, file, rule) {
+// Writes a line for each file, and then one conclusion.
+fn inspect_several(options: Options) -> Verdict {
+  // Each file is tested in its turn, with the same options, until there's an error.
+  claim before run_rounds(given, file, rule, progress) {
     identical(given, options)
+      and identical(file, options.files.get(run_rounds.calls.size))
       and rule.keep_going == options.keep_going
-      and identical(file, options.files.get(inspect_input.calls.size))
-      and inspect_input never failed
+      and progress == :quiet
+      and run_rounds never failed
+      and has_had_no_error()
   }
 
   claim if succeeds {
-    inspect_input.calls.size == max(options.files.size, 1) and inspect_input never failed
+    run_rounds.calls.size == options.files.size and run_rounds never failed and has_had_no_error()
   }
 
-  claim if succeeds { has_had_no_error() }
-  claim if succeeds { (result == :failed) == (inspect_input returned :failed) }
+  claim if succeeds { sums_up_inputs(result) }
 
-  // The harm: a pass, by the exit code or in words, although some file didn't pass.
-  claim if succeeds {
-    (result == :passed) == every inspect_input returned verdict { verdict == :passed }
-  }
-
+  // The harm: a pass in words, although some file didn't pass.
   claim before report.conclusion_of_files(of_files, _) {
     of_files.size == options.files.size
-      and inspect_input.calls.size == options.files.size
-      and inspect_input never failed
-      and every inspect_input returned verdict { of_files.has(verdict) }
-  }
-
-  var rule = StoppingRule { keep_going: options.keep_going }
-  if options.inputs() == 1 {
-    return inspect_input(options, options.files.first(), edit rule)
+      and run_rounds.calls.size == options.files.size
+      and run_rounds never failed
+      and every run_rounds returned inspection { of_files.has(inspection.verdict()) }
   }
 
   suite = Suite.new(options.selection(), options.lags)
   io.write_stdout("{report.first_line(suite, options.odds)}\n")
-  var of_files = List<Verdict>()
+
+  var rule = StoppingRule { keep_going: options.keep_going }, of_files = List<Verdict>()
   for done, file in options.files {
-    invariant of_files.size == done and inspect_input.calls.size == done
-    invariant every inspect_input returned verdict { of_files.has(verdict) }
+    invariant of_files.size == done and run_rounds.calls.size == done
+    invariant every run_rounds returned inspection { of_files.has(inspection.verdict()) }
     invariant every verdict in of_files {
-      any inspect_input returned own { own == verdict }
+      any run_rounds returned inspection { inspection.verdict() == verdict }
     }
 
-    of_files.push(inspect_input(options, file, edit rule))
+    inspection = run_rounds(options, file, rule, :quiet)
+    name = report.shown_name(system.raw_name_bytes(file.text()))
+    io.write_stdout(concat([name, ": {report.summary(inspection)}\n"]))
+    rule.remember(inspection)
+    of_files.push(inspection.verdict())
   }
 
   io.write_stdout(report.conclusion_of_files(of_files, suite.selection))
   verdicts.overall(of_files)
+}
+
+// Says that the run failed just if some input did, and passed just if every input did.
+spec fn sums_up_inputs(verdict: Verdict) -> Bool {
+  (verdict == :failed) == (any run_rounds returned inspection { inspection.verdict() == :failed })
+    and (verdict == :passed)
+      == every run_rounds returned inspection { inspection.verdict() == :passed }
+}
+
+fn inspect(options: Options) -> Verdict {
+  claim before run_rounds(given, file, _, progress) {
+    identical(given, options)
+      and identical(file, options.files.get(run_rounds.calls.size))
+      and (progress == :quiet) == (options.files.size > 1)
+  }
+
+  claim if succeeds {
+    run_rounds.calls.size == max(options.files.size, 1) and has_had_no_error()
+  }
+
+  // The harm: a pass by the exit code, although some file didn't pass.
+  claim if succeeds { sums_up_inputs(result) }
+
+  if options.files.size > 1 { inspect_several(options) } else { inspect_one(options) }
 }
 
 fn main() -> u8 {
