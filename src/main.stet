@@ -5,12 +5,12 @@ import cli
 import io
 import settings
 import system
-import ./listing
 import ./measures { Lag, Plan, Position, Width }
 import ./packing { Suite }
 import ./reading { Input }
 import ./report
-import ./rounds { InputCount, Inspection, Request, length_of_round }
+import ./rounds { InputCount, Inspection, Request }
+import ./running { Progress }
 import ./selection { BitList, Selection }
 import ./stopping { StoppingRule }
 import ./verdicts { Odds, Verdict }
@@ -62,6 +62,18 @@ fn Options.selection(self) -> Selection {
   Selection.new(@word_bits, list.positions)
 }
 
+fn Options.suite(self) -> Suite { Suite.new(@selection(), @lags) }
+
+// Says that an inspection has the measures and the odds that were asked for, which all the files
+// share, and holds its verdict to every --lag and to --max-bytes.
+spec fn Options.ask_for(self, inspection: Inspection) -> Bool {
+  inspection.suite == Suite.new(@selection(), @lags)
+    and inspection.width() == @word_bits
+    and inspection.odds == @odds
+    and inspection.inputs == max(@files.size, 1)
+    and inspection.request == Request { lags: @lags, max_bytes: @max_bytes?.bytes }
+}
+
 data ByteCount { bytes: Size }
 
 ByteCount is Shown {
@@ -82,25 +94,6 @@ table exit_code(verdict: Verdict) -> u8 {
   :skipped => 3
 }
 
-// What's written about each round as soon as it's known, since the input may never end.
-type Progress = rows | tallies | quiet
-
-fn Progress.show(self, inspection: Inspection) {
-  (heading, rows) = match self {
-    :rows => (report.heading(inspection), report.row(inspection))
-    :tallies => (copy listing.heading, listing.rows(inspection.latest()))
-    :quiet => return
-  }
-
-  io.write_stdout(if inspection.outcomes.size == 1 { heading + rows } else { rows })
-}
-
-// A round is for its doubling length, or for --max-bytes if that's less.
-spec fn goal_of_round(options: Options, index: Int) -> Int {
-  length = length_of_round(options.word_bits, index)
-  if options.max_bytes is some(most) { min(length, most.bytes) } else { length }
-}
-
 // Says that this was just opened, or is what an earlier count left of it.
 spec fn is_read_from_start(input: Input) -> Bool {
   (any Input.open returned opened { identical(input, opened) and input.bytes_read == 0 })
@@ -114,8 +107,8 @@ spec fn has_had_no_error() -> Bool {
     and io.write_stdout never failed
 }
 
-// Reads standard input if there's no file.
-fn run_rounds(
+// Opens and tests one input, which is standard input if there's no file.
+fn inspect_input(
   options: Options,
   file: cli.FileOrDash?,
   rule: StoppingRule,
@@ -128,101 +121,32 @@ fn run_rounds(
       and most == options.max_bytes?.bytes
   }
 
+  // It runs the rounds once, as it was asked to, and nothing else here counts, judges or writes.
+  claim if succeeds { running.run_rounds.calls.size == 1 }
+  claim before running.run_rounds(_, _, given, shown) { given == rule and shown == progress }
+  claim before Inspection.add_round(so_far, _, _) { options.ask_for(so_far) }
+  claim never uses Input.count_up_to except [running.run_rounds]
+  claim never uses Inspection.add_round except [running.run_rounds]
+  claim never uses io.write_stdout except [running.run_rounds]
+
+  // It returns what they found, unless there was an error.
   claim if succeeds { has_had_no_error() }
+  claim if succeeds { options.ask_for(result) }
+  claim if succeeds {
+    every running.run_rounds(_, inspection) returned _ { identical(result, inspection) }
+  }
 
   // The harm: bits of another file. It opens one input, and counts nothing but that.
   claim Input.open.calls.size <= 1
   claim before Input.count_up_to(input, _) { is_read_from_start(input) }
 
-  // The verdict will be held to every --lag and to --max-bytes, and to what was really read.
-  claim if succeeds {
-    result.request == Request { lags: options.lags, max_bytes: options.max_bytes?.bytes }
-      and result.width() == options.word_bits
-      and any Input.count_up_to returned counted { counted.1.bytes_read == result.bytes() }
-  }
-
-  claim if succeeds {
-    every outcome in result.outcomes { outcome.bytes <= result.bytes() }
-  }
-
-  // Every round is written, or none is.
-  claim if succeeds {
-    io.write_stdout.calls.size == if progress == :quiet { 0 } else { result.outcomes.size }
-  }
-
-  // It asks for each length in turn.
-  claim before Input.count_up_to(_, goal) {
-    goal == goal_of_round(options, Inspection.add_round.calls.size)
-  }
-
-  // Each round judges the chosen bits' part of what was counted for it, and nothing else, by the
-  // measures and at the odds that were asked for, which all the files share.
-  claim before Inspection.add_round(inspection, bytes, totals) {
-    inspection.odds == options.odds
-      and inspection.inputs == max(options.files.size, 1)
-      and inspection.suite == Suite.new(options.selection(), options.lags)
-      and any Input.count_up_to(_, goal) returned counted {
-        goal == goal_of_round(options, inspection.outcomes.size)
-          and any Suite.tallies(suite, plan, given) returned packed {
-            suite == inspection.suite
-              and plan == counted.1.plan
-              and identical(given, counted.0)
-              and identical(totals, packed)
-          }
-          and bytes == counted.1.bytes_read
-      }
-  }
-
-  // A round only follows one that had its full length, was shorter and left the matter open.
-  claim before Inspection.add_round(inspection, bytes, _) {
-    not rule.settles(inspection) and every index, outcome in inspection.outcomes {
-      outcome.bytes == length_of_round(options.word_bits, index) and outcome.bytes < bytes
-    }
-  }
-
-  // The harm: an input that has failed is read for ever. The lengths double, so this bounds them.
-  claim before Inspection.add_round(inspection, bytes, _) {
-    if not rule.keep_going and inspection.first_failed is some(first) { bytes <= 256 * first.bytes }
-  }
-
-  // Nor is one read for ever after an earlier input has failed.
-  claim before Inspection.add_round(inspection, bytes, _) {
-    if not rule.keep_going
-        and inspection.first_failed is none
-        and rule.first_failed_length is some(earlier)
-        and (any Input.open returned opened { opened.may_never_end() }) {
-      inspection.outcomes.is_empty() or bytes <= 256 * earlier
-    }
-  }
-
-  // The last round covers all that was read.
-  claim if succeeds {
-    every Input.count_up_to returned counted {
-      result.outcomes.last() is some(outcome) and counted.1.bytes_read <= outcome.bytes
-    }
-  }
-
-  // It only stops when a failure is settled, at --max-bytes, or when the input runs out. Or else it
-  // was cut off, which takes an earlier input's failure.
-  claim if succeeds {
-    match result.ending {
-      :settled => rule.settles(result)
-      :ran_out => (options.max_bytes is some(most) and result.bytes() == most.bytes)
-        or any Input.count_up_to(_, goal) returned counted { counted.1.bytes_read < goal }
-      :cut_off => rule.cuts_off(result)
-        and any Input.open returned opened { opened.may_never_end() }
-      none => false
-    }
-  }
-
   // The harm: a pass for under 288 whole words, or less than --max-bytes or some --lag needs.
   claim if succeeds and result.verdict() == :passed {
     any Input.count_up_to returned counted {
-      counted.1.bytes_read / (options.word_bits / 8) >= 288
+      words = counted.1.bytes_read / (options.word_bits / 8)
+      words >= 288
         and (if options.max_bytes is some(most) { counted.1.bytes_read >= most.bytes })
-        and every lag in options.lags {
-          counted.1.bytes_read / (options.word_bits / 8) - lag >= 256
-        }
+        and every lag in options.lags { words - lag >= 256 }
     }
   }
 
@@ -235,56 +159,20 @@ fn run_rounds(
   claim before Input.check_unchanged(input) { is_read_from_start(input) }
   claim before Input.count_up_to { Input.check_unchanged never called }
 
-  plan = Plan.new(options.word_bits, options.lags)
   request = Request { lags: options.lags, max_bytes: options.max_bytes?.bytes }
-  var input = Input.open(file?.path(), plan, max_bytes: request.max_bytes)
-  suite = Suite.new(options.selection(), options.lags)
-  var inspection = Inspection.new(suite, options.odds, request, options.inputs())
+  plan = Plan.new(options.word_bits, options.lags)
+  input = Input.open(file?.path(), plan, max_bytes: request.max_bytes)
+  var inspection = Inspection.new(options.suite(), options.odds, request, options.inputs())
 
-  loop {
-    invariant inspection.suite == suite and inspection.odds == options.odds
-    invariant inspection.inputs == options.inputs()
-    invariant input.plan == plan and is_read_from_start(input)
-    invariant Inspection.add_round.calls.size == inspection.outcomes.size
-    invariant io.write_stdout.calls.size
-      == if progress == :quiet { 0 } else { inspection.outcomes.size }
-    invariant input.bytes_read == (inspection.outcomes.last()?.bytes else 0)
-    invariant every Input.count_up_to returned counted { counted.1.bytes_read <= input.bytes_read }
-    invariant every index, outcome in inspection.outcomes {
-      outcome.bytes == length_of_round(options.word_bits, index) <= input.bytes_read
-    }
-
-    invariant not rule.settles(inspection) and inspection.ending is none
-    invariant every Input.open returned opened { opened.may_never_end() == input.may_never_end() }
-    invariant if input.may_never_end() {
-      inspection.outcomes.is_empty() or not rule.cuts_off(inspection)
-    }
-
-    length = inspection.next_length()
-    goal = if options.max_bytes is some(most) { min(length, most.bytes) } else { length }
-    (totals, rest) = input.count_up_to(goal)
-    input = rest
-
-    // An input that ends just where the last round did has nothing new to test.
-    if inspection.outcomes.last()?.bytes != input.bytes_read {
-      inspection.add_round(input.bytes_read, suite.tallies(plan, totals))
-      progress.show(inspection)
-    }
-
-    if rule.ending(inspection, length, input.may_never_end()) is some(ending) {
-      inspection.end(ending)
-      break
-    }
-  }
-
-  if inspection.first_failed is none { input.check_unchanged() }
+  finished = running.run_rounds(input, edit inspection, rule, progress)
+  if inspection.first_failed is none { finished.check_unchanged() }
   inspection
 }
 
 // Writes the full report, or the tallies.
 fn inspect_one(options: Options) -> Verdict {
-  claim run_rounds.calls.size == 1
-  claim before run_rounds(given, file, rule, progress) {
+  claim inspect_input.calls.size == 1
+  claim before inspect_input(given, file, rule, progress) {
     identical(given, options)
       and identical(file, options.files.first())
       and rule == StoppingRule { keep_going: options.keep_going, first_failed_length: none }
@@ -293,12 +181,12 @@ fn inspect_one(options: Options) -> Verdict {
 
   claim if succeeds { has_had_no_error() }
   claim if succeeds {
-    every run_rounds returned inspection { result == inspection.verdict() }
+    every inspect_input returned inspection { result == inspection.verdict() }
   }
 
   rule = StoppingRule { keep_going: options.keep_going }
   progress: Progress = if options.tallies { :tallies } else { :rows }
-  inspection = run_rounds(options, options.files.first(), rule, progress)
+  inspection = inspect_input(options, options.files.first(), rule, progress)
   if not options.tallies { io.write_stdout(report.conclusion(inspection)) }
   inspection.verdict()
 }
@@ -306,17 +194,19 @@ fn inspect_one(options: Options) -> Verdict {
 // Writes a line for each file, and then one conclusion.
 fn inspect_several(options: Options) -> Verdict {
   // Each file is tested in its turn, with the same options, until there's an error.
-  claim before run_rounds(given, file, rule, progress) {
+  claim before inspect_input(given, file, rule, progress) {
     identical(given, options)
-      and identical(file, options.files.get(run_rounds.calls.size))
+      and identical(file, options.files.get(inspect_input.calls.size))
       and rule.keep_going == options.keep_going
       and progress == :quiet
-      and run_rounds never failed
+      and inspect_input never failed
       and has_had_no_error()
   }
 
   claim if succeeds {
-    run_rounds.calls.size == options.files.size and run_rounds never failed and has_had_no_error()
+    inspect_input.calls.size == options.files.size
+      and inspect_input never failed
+      and has_had_no_error()
   }
 
   claim if succeeds { sums_up_inputs(result) }
@@ -324,23 +214,23 @@ fn inspect_several(options: Options) -> Verdict {
   // The harm: a pass in words, although some file didn't pass.
   claim before report.conclusion_of_files(of_files, _) {
     of_files.size == options.files.size
-      and run_rounds.calls.size == options.files.size
-      and run_rounds never failed
-      and every run_rounds returned inspection { of_files.has(inspection.verdict()) }
+      and inspect_input.calls.size == options.files.size
+      and inspect_input never failed
+      and every inspect_input returned inspection { of_files.has(inspection.verdict()) }
   }
 
-  suite = Suite.new(options.selection(), options.lags)
+  suite = options.suite()
   io.write_stdout("{report.first_line(suite, options.odds)}\n")
 
   var rule = StoppingRule { keep_going: options.keep_going }, of_files = List<Verdict>()
   for done, file in options.files {
-    invariant of_files.size == done and run_rounds.calls.size == done
-    invariant every run_rounds returned inspection { of_files.has(inspection.verdict()) }
+    invariant of_files.size == done and inspect_input.calls.size == done
+    invariant every inspect_input returned inspection { of_files.has(inspection.verdict()) }
     invariant every verdict in of_files {
-      any run_rounds returned inspection { inspection.verdict() == verdict }
+      any inspect_input returned inspection { inspection.verdict() == verdict }
     }
 
-    inspection = run_rounds(options, file, rule, :quiet)
+    inspection = inspect_input(options, file, rule, :quiet)
     name = report.shown_name(system.raw_name_bytes(file.text()))
     io.write_stdout(concat([name, ": {report.summary(inspection)}\n"]))
     rule.remember(inspection)
@@ -353,20 +243,21 @@ fn inspect_several(options: Options) -> Verdict {
 
 // Says that the run failed just if some input did, and passed just if every input did.
 spec fn sums_up_inputs(verdict: Verdict) -> Bool {
-  (verdict == :failed) == (any run_rounds returned inspection { inspection.verdict() == :failed })
+  (verdict == :failed)
+      == (any inspect_input returned inspection { inspection.verdict() == :failed })
     and (verdict == :passed)
-      == every run_rounds returned inspection { inspection.verdict() == :passed }
+      == every inspect_input returned inspection { inspection.verdict() == :passed }
 }
 
 fn inspect(options: Options) -> Verdict {
-  claim before run_rounds(given, file, _, progress) {
+  claim before inspect_input(given, file, _, progress) {
     identical(given, options)
-      and identical(file, options.files.get(run_rounds.calls.size))
+      and identical(file, options.files.get(inspect_input.calls.size))
       and (progress == :quiet) == (options.files.size > 1)
   }
 
   claim if succeeds {
-    run_rounds.calls.size == max(options.files.size, 1) and has_had_no_error()
+    inspect_input.calls.size == max(options.files.size, 1) and has_had_no_error()
   }
 
   // The harm: a pass by the exit code, although some file didn't pass.

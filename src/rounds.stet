@@ -353,6 +353,13 @@ pub fn Inspection.new(
   Inspection { suite, odds, inputs, request }
 }
 
+pub spec fn Inspection.is_set_up_as(self, other: Inspection) -> Bool {
+  @suite == other.suite
+    and @odds == other.odds
+    and @inputs == other.inputs
+    and @request == other.request
+}
+
 pub fn Inspection.width(self) -> Width { @suite.selection.width }
 
 // Judges the chosen bits' tallies in the input's first `bytes` bytes.
@@ -363,8 +370,7 @@ pub fn Inspection.add_round(edit self, bytes: Size, totals: Tallies) {
   claim @last is some(round)
     and round.selection == @suite.selection
     and are_tests_of(round.tests, @suite, totals)
-  claim @suite == old @suite and @odds == old @odds and @request == old @request
-  claim @inputs == old @inputs and @ending == old @ending
+  claim @is_set_up_as(old self) and @ending == old @ending
 
   // The first round to fail is kept whole, and is never replaced.
   claim @first_failed
