@@ -3,8 +3,7 @@ import file_details
 import random
 import sim
 import server/scenarios { CommandResult, main_host, run_command, write_file }
-import ./samples { from_hex }
-import ./seeds
+import ./samples { six_bits }
 
 fn with_tool(scene: fn()) {
   scenarios.run(main, autostart: false, files: [("good.bin", samples.good(1024))], scene)
@@ -198,39 +197,8 @@ test "errors exit with 2, and give no verdict" with scenarios {
 // owner's samples of text can pass for random bytes.
 const lenient: Str = "-w 8 --odds 1000000000000"
 
-const fair_300: List<u8> = from_hex("""
-  73307e73235b4778cdbdd1a15065ca9fc3a2c89551342931dba13836db91765ac2a7795e3778df87d8b469754153dcab
-  c89e4b28dcad2365d1bad1bec38f4d53dbaecaa57a58c893392f5b4cc89cd3b54f457d3bd2bb324bd8bf4777c88c7033
-  475dc484d5af693dd5a1caa1d6a052282e7b307d3070cca3ce9c3424d291c8ba625a787dcb92cf9b287464365f4bd290
-  d99f2c29d689786b474e75434178ce855e5ed4814975d88672764c437e54dd9fde907b294f27ce866b697c75356ecebd
-  307c43275c33d0a87c3937705c3cdf83d780c3a5555bd7ad6b3ad1924220cb9b2e784f243c66d2bad586cdb1db9cca8d
-  332fceb039314c20db86dfb532496850c9b0d4913864346c7e46cfb3cc96cbabc391d69a3f45c6b86268cb99243fdda1
-  cbaad5be536fc78646444b6e
-  """)
-
-const fair_512: List<u8> = from_hex("""
-  c7a77956dca07c6dd399cfbac6a2c5807e67ce88435057416e2272562e4ddfb6c5847d2ccca54f4cceb66928cbb05b6c
-  dd8c7c40d2aa6c20d1bb7726d1bc526ed490525bd5a246673e4e336fcc93445f4775d3ae4d7b77472e78cab2d1817747
-  d6bf6f37da8ccfa87b517853dca17867c8ad624cdf9c4444cc9a6e6a7b546941da8c5b207546df90444fcd943e4b3c33
-  c2a74c2ac59b6e496145de8346253b45c7957037d7a54953cf867c59d8bbd39b7c41c9937546d28e7b75c488ccbc6573
-  3638d9a8c393d3aa745f2541d4bc4a7ed3976b2a456a3150377b737bd6a9d9b9576660582a3fd3ba4668d5a76f74c6a5
-  675e7b3fc8847140da90702a72793a67dca66e20da957634637bd4804e73c99a497c3d5cc58c5d3ad79e41204352d19f
-  d4975c347448c9b17761d5874457716b3b60c683ca865750cdb54c35d8b17d5addb9da87407a2b2e354f4e6dc98a6a2c
-  c99b4956cca6dca45d7170692a427848dbabc8b67e6bde87c38652346763cc8a5f55d98c685bd1bacb894823d2a94d34
-  dfadc4b9cbb77940deaf79637b6ad797d4ab7729316d327b2954cf8bd4aa784331773a68cb8825444655dba5ccbfcbbc
-  7040d18b6e5c6f396c294d67d087d4b65368da91cfae7d273c642e7ada907648c8a976605e552f535043df8a497c5f5b
-  de8f5841df857656db8554402254d1a7d5a9527a205bce8d6749c5bf5035476c
-  """)
-
-const ascii_300: List<u8> = from_hex("""
-  2f266c4923772e283432792244765871574c245d603e65365d626b6b6d2c612b3a3047353323546d646e376022466c38
-  656a532d432c2a4244332d392d23293026677a65704054594f79595b674523236f4d283658793f6d686f3a346a442164
-  724d5c5c485945473d482a2620315f3778446a61337362482c3a4d275e4b78706867286f324c445b5e6f295f53744668
-  67577c24474c5c593d5d336c6a7272354d326d5c2a433e4c27445d773f422062274057276a606a6b332046546673553d
-  5f562c3d432172356a48542c24222449792025682d3c60266964316f50374b6d3264772e7a712f6d5d546c46722c675e
-  5a245c3837362b623d623d545e7c2b4778425c3d233646273e2641387d5730742e726d6061684879356744724c63205a
-  6f775b6c3f2734433327392d
-  """)
+const utf8_300: [u8] = embed "command/inputs/utf8_300.txt"
+const utf8_512: [u8] = embed "command/inputs/utf8_512.txt"
 
 fn lenient_report(exit_code: u8, measures: Int, rest: Str) -> CommandResult {
   stdout = """
@@ -247,7 +215,7 @@ fn lenient_report(exit_code: u8, measures: Int, rest: Str) -> CommandResult {
 
 test "just enough for a lag and for --max-bytes is a pass" with scenarios {
   with_tool(() => {
-    result = run_command("{lenient} --lag 44 --max-bytes 300", fair_300)
+    result = run_command("{lenient} --lag 44 --max-bytes 300", utf8_300)
 
     expect result == lenient_report(0, 59, """
                     300 B      432        0       99      432     8.41     7.58
@@ -260,7 +228,7 @@ test "just enough for a lag and for --max-bytes is a pass" with scenarios {
 
 test "a lag that's one word short isn't a pass" with scenarios {
   with_tool(() => {
-    result = run_command("{lenient} --lag 45", fair_300)
+    result = run_command("{lenient} --lag 45", utf8_300)
 
     expect result == lenient_report(3, 59, """
                     300 B      423        0      108      423     8.41     7.58
@@ -274,7 +242,7 @@ test "a lag that's one word short isn't a pass" with scenarios {
 
 test "a standard distance can't be skipped once it's named" with scenarios {
   with_tool(() => {
-    write_file("out.bin", fair_300)
+    write_file("out.bin", utf8_300)
     result = run_command("{lenient} --lag 64 --lag 2 out.bin")
 
     expect result == lenient_report(3, 58, """
@@ -316,7 +284,7 @@ test "a lag that --max-bytes leaves no room for isn't a pass" with scenarios {
 
 test "a file that's one byte short of --max-bytes isn't a pass" with scenarios {
   with_tool(() => {
-    write_file("out.bin", fair_300)
+    write_file("out.bin", utf8_300)
     result = run_command("{lenient} --max-bytes 301 out.bin")
 
     expect result == lenient_report(3, 58, """
@@ -331,7 +299,7 @@ test "a file that's one byte short of --max-bytes isn't a pass" with scenarios {
 
 test "nor is a pipe that ends early, just at one of the lengths" with scenarios {
   with_tool(() => {
-    result = run_command("{lenient} --max-bytes 1G", fair_512)
+    result = run_command("{lenient} --max-bytes 1G", utf8_512)
 
     expect result == lenient_report(3, 58, """
                     512 B      450        0       72      450     8.41     7.69
@@ -346,7 +314,7 @@ test "nor is a pipe that ends early, just at one of the lengths" with scenarios 
 test "each lag that fell short is listed once, shortest first, and then the size" with scenarios {
   with_tool(() => {
     result =
-      run_command("{lenient} --lag 1000 --lag 45 --lag 44 --lag 1000 --max-bytes 1K", fair_300)
+      run_command("{lenient} --lag 1000 --lag 45 --lag 44 --lag 1000 --max-bytes 1K", utf8_300)
 
     expect result == lenient_report(3, 61, """
                     300 B      432        0      117      432     8.41     7.58
@@ -359,6 +327,9 @@ test "each lag that fell short is listed once, shortest first, and then the size
       """)
   })
 }
+
+// This is ASCII, so bit 7 is always 0, and bit 5 is mostly 1.
+const ascii_300: [u8] = embed "command/inputs/ascii_300.txt"
 
 test "a failure is reported as one, however short the input fell" with scenarios {
   with_tool(() => {
@@ -383,7 +354,7 @@ test "a failure is reported as one, however short the input fell" with scenarios
 
 test "under 288 words, the report only says that there's too little to test" with scenarios {
   with_tool(() => {
-    result = run_command("{lenient} --lag 1000 --max-bytes 1K", fair_512[..130])
+    result = run_command("{lenient} --lag 1000 --max-bytes 1K", utf8_512[..130])
 
     expect result == lenient_report(3, 59, """
                     130 B        0        0      531        0        -        -
@@ -415,93 +386,13 @@ test "with --keep-going, a failure's report is the same when the input falls sho
 
 // The tests from here on are about --bits. In the owner's samples, only each byte's low six bits
 // are fair.
-const six_bits_600: List<u8> = from_hex("""
-  69537246494c6e475b444b7775485e4b76474f5c4772465c45516575524f67574d586f4c48475a3f76687b7a6e665f57
-  5f4a663f6b7964494f75556b537e754549686b6c3f7a484b627c4847677964716c427b6d554e3f475b64505f72723f4a
-  55797363517763756d705d534a56535d5d417e5761644052756f6850467a727273724d7d734758485a78544e6b464d40
-  534c6e43495a7053606c6e7c4f4e7e7b7d7d674a524d6b617d54425a6e5243664b616e556d5c6a5c585e735d593f6d43
-  43637c61586c796c6e4a5c4d5d7c596b5a7d407d6c4a4f71597d56776a4b727b734a54555043537b527c6c535042414d
-  5177585b43605b655e69617550476d7a755053427857405356527c4f47697d4d475f5863454c79434878695963797d5f
-  61597951754f727868495e76495b664f536e5260517b5c4c727e545c5477736b75596d684b6e426b7a7842716a65484e
-  5d4d4a616245576250766173533f694b634757764962424b614a5c48614f7a416b756250455e4e546146575967675a65
-  7956626c4260444142587c5f794d773f72675b5d6b5951736c46504149607754474a70645f65457a5754627940616e6a
-  695f44675b6d57406a704a7c63595f404b614b527345724266665d4a5371693f536452457651425d4a4345516e4d7079
-  46425f7e61407a484b487c6049615e5a5d7a3f70497d64455949526a606651417d477e624c5b7e65647b7b7b4f59674a
-  7c42657a497962715a5a494b52616e50634e6e5d3f7e724354407e79736652756c70684f6a40696b724f594165606f48
-  7271496e766346634d4664535f627768586f7643735a4a46
-  """)
-
-const copies_across_gaps: List<u8> = from_hex("""
-  747851647e4750547c756a65666060725e677c734e5554485b3f5d796b797750585f4b576a4b695f6f6158437470745a
-  71626a477e636e515a4b635e7172787766425044767c3f4148737a795f4d5d53524c7b4b4540505c45665060764e4d49
-  675871605c4140667a63685f7d5f5f4374664642583f754a615c776e5d3f456a756e73584164485b3f5967585d7b5d61
-  644c3f575c3f75465272465a4352744646567278694f4b556a59577a4566706e6b79554c414a634a6d754e5b716c6776
-  4a477c596f7959696f7d43745e734470447a49476058496b6f636a45606863664048435c4d7d7b7160767e517e574066
-  525e69697b6f4b5973545e7548457c6955764c49614a5b4d757e79575c51747a5f4f656462626e616058795f575e5f53
-  6458694973605e5d4d7b454c417c5d796f45645c4f475859496f577861404c6d5b456e6b53445a61445a4168756e5766
-  485b457e7d49754c73524a5572627464667446666c7574426e5973725a417654764e4b736e7b5550404652724a6f5552
-  6c655454484d717e596750447c6947704a555c73587d575a457254706c4f535e594544684f717a6774665e77706e7979
-  5742407e7b5f797b577c734c49516c776e4b794544504a694b47705042484f59517e65545c496d615468637a53607c5b
-  615e696f455857725462687154604e476e794d61726e61706e536e6b4b795d57466460666841445c536476746e47507e
-  5d454246406c674c6d5d7566505a6f7d5550405e53784d495362726040466c793f5f554044464272565e55464c415853
-  74587556664867467c4170767a4b79575c4d615c454e6b61
-  """)
-
-const six_bits_521: List<u8> = from_hex("""
-  486c58797142465c724578465e5f5c45545668407a6675603f485f715c7467737e425f4b56556d70574065726e4e6a71
-  6a73484f766c5f71587b646c5e774463436b535e504b596250787b5e546f6d5b73705a667c5a5d795061786f5f735b50
-  4f4b627143526741714b565d69584d486e665848674b5c645073646d737b506356436e6c74437b5f736d4c57654e625c
-  4573455477596653704567565d3f60776c404e6445465f4e44685a6c4b75725c634b6c76786b79465a76507e58456156
-  545e615f47556d6c744b596751517e7d5e5e4078516c6651525e6a4f7655537b735a4e65416e7e5a45476366594e6779
-  4e5469787b6e65554945417b7e4a6a614d7e777e5869416d4b64605f4a5143437252656f57554d676970576d685d6f51
-  6f605e47454d73465b3f763f54664a525d545178734b45787d585b6f40447652644947756b4878415655706540786c59
-  7c4a697a7653734a476a66756f7d51666b43585c794a526f756e5e7872614e5d57594e5c604c58607e5d7a5c4e4a7449
-  78514e4d7a7255587c4b516f47735e466f45415b7a664f51764b594e6d556e6b41604f5e6f6d7e456d4c6d694e445f60
-  6d587942784e427e4e4961575365705260627841436b537e7d44444957727c5479725d496e6a5b6750455b556e7b6a7b
-  716d68406a7d6a5d425f7a45525262716248616d51444c59764c6e645e5249666b6e5f6c736a476b69
-  """)
-
-const six_bits_511: List<u8> = from_hex("""
-  7d6f5f5e6c53515a407a737972665548526667606b49584a56666d7b6d76487e685663604255625e425b46737959644c
-  595e4750464a496b514058624169435b6969437e736b564775454b6a3f73607b4143686847756a544b42535a524b6d6e
-  766c536a5d617d44677a636e635060417c4c6e535d734b43514f475a57616e535654436c5f783f5b6c717a5b69434d41
-  48736c475d7074705c43604261775e5d6d5a697663663f5b547d625166644b6a407e5f5468795b465a6e457857775166
-  434e53415166536d4c557b724b756b726a445e594144515d774d424668484e4f7e517640565c524e6d3f496c5b5c4962
-  5641616248455946746e624169457a646a746273766875715371717452405e60705e594e4b4446736978687a407c7c6b
-  705e706d48726269495c61617c6c7d5c52486e5a556e5e56537a564569706e764f745360704d6e6d66794b637265794e
-  797d565340506e7e5e6f6b7060425940614756676369605e61784b3f4b595076656f4578706e45657477606d5e715058
-  6f485a6a494a797072753f434d7b7b77757c564878727e51415d597345656a717a4f4b5c49414d3f4b5b7a47596a7d47
-  7551744652696a58405763614b6871606672754667665f707760675950465a6f7b7e526e6b597a46684148746944635c
-  7865595a7a73785a5a4757774f4651493f5741553f5c655b54525a4c7b4c59
-  """)
-
-const six_bits_1200: List<u8> = from_hex("""
-  4b46755c607876534751455479655d68536761695b535d7244697053655c4b597b5357776a734e446d4f5a49657e6c42
-  3f4b597e63664b59517c625d66444c406c58536646566a6c797d5f6a6e564e66487a4c4e54727b4444454c7450756d49
-  6f546e554b6a407d6653614c4d5e4e533f624f697b5f5445606e5964735a505e5e4c414d467e5a5d4b5553614376724e
-  654f4a5b5d5f475f496b4c455b56666b4a7b5741687474444b5f5255536c515a595c6a48407d443f6a484859466e744b
-  6c543f3f516166467b557771664e48605d5e597a5e3f4672726b70734b5d6b766740667e424e7c7574667a526a5b4a6d
-  727b44656a4b625778745e4f5b45705771626a536e555c6c72673f685854724140564d5f7a606d4c70516075496a7862
-  656e6770473f3f6e42474f707967537a44697d5140625258457256635e654375744a703f6e6369543f466c5159475467
-  55674666716e5762677c596978734d616e7268717c624e5a797454684553637c744963726e72644f61794145676d6e61
-  5f484c744e6755564f73726b73723f6b6c57527464515b6b487448405e77735b6350535c5e4f6444706450716348625b
-  5c674c6e4a6e42494f695b407a517963477944457b4e7d5c656b6a5d5b5a64435c564362766f48634b4e7371745c476f
-  6a60497d51777a7a586b584e7355645849427859596159654242486d5a7541616d54686d674d45566d75437a4d6b4d53
-  6e7c7e4a6b687c504d60715a6d60425863777154775151414e5b7043414b7b455a49696b7b7e5a405f5a6d704d4c5059
-  787a7848467c55735e7c7c524f3f70485e5d40725c445f4c5940447b46735e5c45746145537b427d4d4c575254694d70
-  4049434a4946657a72405a43577a5a4f5a764e4b6d4c4b5e4c4b6f63666765523f6a58404a49454e5b717a745a4a4247
-  43517747576578605160666c4369704c5478547c69635f4174426b5d6d6a405e6b4a544d4468766b6e484f7a545b465f
-  744b5b5b644161774f56785564725f6b60434b5a61524848726649484841496e49524e3f6379564c6066727456784c7a
-  6b695a43715c4d5a6c6a634158494b5467615745527d4c4771604b5c4748654162506d6e56516f606f6e554e5f556470
-  435c585c716e5e7c6140464c706f5e64437c787e4e4e7a7e4b734f7e7d565d7678474f5848626e787c5e6b47495c7d5b
-  704e4777475e55685b4c4a7d617b7a504979684c5a636e484f7c7d605741437c445d3f516e527169456f575d427a4a79
-  5b446478515866685948734355416e7d5d487d6f7e5b5b587c59677a625c694474566b74426f545e4053617a7c715161
-  5e4f63755351516947555d76554a7974605c5362744c46774d426549645651754970664e795f3f6f587749607057605e
-  746e6049477c5b6941787c6b577b695d774b5a7473515d6f6e703f6e505c5b624e44517375497c7a6a6d6c7768567d42
-  54726f4e655a5f596f666054487a4559417462434840564a5f40565d56615e42434e4a4b59537c6a496c6865757d616a
-  474a6154614b484661506a6b7e52584653767165425d67497c4c485358797b5d4b7c775141585b4d7a5e61766a47435d
-  435c655b7a58575a67615054475c7b6b6772686747684b6546695e53565f7b4359694f6e7c67494d4871777d48605c79
-  """)
+const six_bits_511: [u8] = embed "command/inputs/six_bits_511.txt"
+const six_bits_521: [u8] = embed "command/inputs/six_bits_521.txt"
+const six_bits_575: [u8] = embed "command/inputs/six_bits_575.txt"
+const six_bits_600: [u8] = embed "command/inputs/six_bits_600.txt"
+const six_bits_1061: [u8] = embed "command/inputs/six_bits_1061.txt"
+const six_bits_1152: [u8] = embed "command/inputs/six_bits_1152.txt"
+const six_bits_1200: [u8] = embed "command/inputs/six_bits_1200.txt"
 
 test "a stuck bit that's left out doesn't prevent a pass" with scenarios {
   with_tool(() => {
@@ -522,6 +413,9 @@ test "a stuck bit that's left out doesn't prevent a pass" with scenarios {
       """
   })
 }
+
+// In 16-bit words, bit 8 is a copy of bit 3, and bit 0 is a copy of bit 11 of the word before.
+const copies_across_gaps: [u8] = embed "command/inputs/copies_across_gaps.txt"
 
 test "distances count chosen bits, and positions keep their own numbers" with scenarios {
   with_tool(() => {
@@ -726,32 +620,6 @@ test "a bit that's always 0 gets a hint, and still fails" with scenarios {
   })
 }
 
-const six_bits_1061: List<u8> = from_hex("""
-  46627761655b4a4155615e59546958716a5e707c7c4043775d675b7249555244434e4d546c5243434551454845486e59
-  48714d5f5a5a4e44444b647d4c504c5a65686b7661426c6064466f697c64437443774c6c7c465b4b6455774059644640
-  6c7e4c7e573f6c6154645b5d3f554e4a7e4d696d4c73724b76436f5a66617655705d7a50446c69537969557b78605d50
-  6a7b5e58626653535f696c545e6958614d554d5971535266667763594d4d635a717b444173775c657b42526073405f77
-  755d5d574f7a7768614c755f735460767d7a4274576941717e4d44605b54596c4c7a5a7c426f6b747a5a57724f6d4760
-  63707347414975756d614d5c66735c727b5b555048587c5c526d747b65507c6d5d62706076577d40636d5f66697d7e76
-  4a6e536671474a69516c41415a4965604c525d57796c535a73554b66593f5b4a784e4f61755d517c3f477d7b527e5f3f
-  554054697b3f657b6f767549576e4342456a4c7d7e52445b75506b4c6e6b7c5a64776b76604665656d3f736a626c5a3f
-  4f6a586866504b4573734673664d4045587c4770524a5b457a564c5744754c416f51676166577544684277463f454f75
-  7379484171537c744d4a7c5b53417640414f4b5b4f507c42635f7957466e524a653f7a6046444147414a716767557e47
-  686f787c55524e6e54757d7179626a6563476a415367765f7071705d796440696162765445645252633f6c4a7e70595d
-  6747727b5a6041717a4b6d485d7261697d59585b584b57656e6d73535f453f6f4d6f7b4a5368436c63424c445a7e5b61
-  63764c795060446b5957704a4346446f7a7e48724f4b60685d4b725779546f5e5c5644606d474346617d474c52684059
-  66784d7c696f60714f6f7d7055785e52417b5844545c496f51794c714249796b695d7d4e6e526a5c4757795278536275
-  745f534362656a55617e4d687a7d4e53475b7d644f60596e77615e5e4c7165755447655242786b51784064576e774574
-  5b635751575d56594a4b3f63565a51586759414874476c6a643f4b41747d51625f576e44546f406d79494f6d5f697047
-  654d3f794351425f4b5c57554d676043424c5861427b5e784d6c4c5645624f7b3f634e4f4f73515d5d527b7255427175
-  4472466e6b735e6a7769734669526d5f76416e4d5748697759425c5175727a4545446262444c604f41775e45644e676c
-  554f47624a7b52784f50657464635f4b647a5c71596e7a667d7c67435f6a5c587172416d545e69697e62645b65474254
-  486c784771786d4d5c53756b6d5159634c7c6250744d40744f3f725375634e70797a646d656d727169403f7078665766
-  5277705d4b6a695f695a76414346603f66677777717b6d456c7941485d4c746f735358757e73786b4b556e686e496756
-  4e656b7554655a587457474d6d45744140674066724c414359563f625259744f52544d434c49557e7b77474169525e6d
-  635544624c
-  """)
-
 test "the hint comes once, after the last table, and suggests chosen bits" with scenarios {
   with_tool(() => {
     result = run_command("-w 16 --bits 0-3,7-9,15 -k", six_bits_1061)
@@ -935,9 +803,9 @@ test "several files can't go with --tallies or standard input" with scenarios {
 // These are the owner's cases for several files.
 test "each file has its own length, and is named as it was given" with scenarios {
   with_tool(() => {
-    write_file("seed2.bin", seeds.fair_1024)
-    write_file("runs/seed1.bin", seeds.fair_600)
-    write_file("seed3.bin", seeds.fair_256)
+    write_file("seed2.bin", six_bits(1024))
+    write_file("runs/seed1.bin", six_bits(600, seed: 2))
+    write_file("seed3.bin", six_bits(256, seed: 3))
     result = run_command("-w 8 --bits 0-5 seed2.bin runs/seed1.bin seed3.bin")
 
     expect result.exit_code == 3
@@ -954,12 +822,18 @@ test "each file has its own length, and is named as it was given" with scenarios
   })
 }
 
+// Bit 2 of all 700 bytes is 0.
+const bit_2_stuck: [u8] = embed "command/inputs/bit_2_stuck.txt"
+
+// These 1,124 bytes repeat after 512.
+const period_512: [u8] = embed "command/inputs/period_512.txt"
+
 test "a file that fails doesn't stop the later ones" with scenarios {
   with_tool(() => {
-    write_file("a.bin", seeds.bit_2_stuck)
-    write_file("b.bin", seeds.after_failure)
-    write_file("c.bin", seeds.fair_100)
-    write_file("d.bin", seeds.period_512)
+    write_file("a.bin", bit_2_stuck)
+    write_file("b.bin", six_bits(600))
+    write_file("c.bin", six_bits(100, seed: 2))
+    write_file("d.bin", period_512)
     result = run_command("-w 8 --bits 0-5 a.bin b.bin c.bin d.bin")
 
     expect result.exit_code == 1
@@ -979,8 +853,8 @@ test "a file that fails doesn't stop the later ones" with scenarios {
 
 test "a file of under 288 words, or an empty one, prevents a pass" with scenarios {
   with_tool(() => {
-    write_file("a.bin", seeds.fair_255)
-    write_file("b.bin", seeds.after_short)
+    write_file("a.bin", six_bits(255))
+    write_file("b.bin", six_bits(600, seed: 2))
     write_file("empty.bin", "")
     result = run_command("-w 8 --bits 0-5 a.bin b.bin empty.bin")
 
@@ -1000,9 +874,9 @@ test "a file of under 288 words, or an empty one, prevents a pass" with scenario
 
 test "--max-bytes and --lag ask their amount of each file" with scenarios {
   with_tool(() => {
-    write_file("a.bin", seeds.over_limit)
-    write_file("b.bin", seeds.at_limit)
-    write_file("c.bin", seeds.under_limit)
+    write_file("a.bin", six_bits(700))
+    write_file("b.bin", six_bits(512, seed: 2))
+    write_file("c.bin", six_bits(500, seed: 3))
     result = run_command("-w 8 --bits 0-5 -n 512 --lag 200 a.bin b.bin c.bin")
 
     expect result.exit_code == 3
@@ -1021,8 +895,8 @@ test "--max-bytes and --lag ask their amount of each file" with scenarios {
 
 test "a file that's named twice is tested and counted twice" with scenarios {
   with_tool(() => {
-    write_file("a.bin", seeds.named_twice)
-    write_file("copy.bin", seeds.named_twice)
+    write_file("a.bin", six_bits(512))
+    write_file("copy.bin", six_bits(512))
     result = run_command("-w 8 --bits 0-5 a.bin copy.bin a.bin")
 
     expect result.exit_code == 0
@@ -1039,12 +913,15 @@ test "a file that's named twice is tested and counted twice" with scenarios {
   })
 }
 
+// Bit 1 is always 0, which fails at 512 B. Bit 4 repeats after 512 B, which only fails at 1 KiB.
+const bit_1_stuck_bit_4_repeats: [u8] = embed "command/inputs/bit_1_stuck_bit_4_repeats.txt"
+
 test "with --keep-going, the positions are those of the first trouble and the last length"
     with scenarios {
   with_tool(() => {
-    write_file("a.bin", seeds.bit_1_then_4)
-    write_file("b.bin", seeds.short_of_lag)
-    write_file("c.bin", seeds.enough_for_lag)
+    write_file("a.bin", bit_1_stuck_bit_4_repeats)
+    write_file("b.bin", six_bits(655))
+    write_file("c.bin", six_bits(656, seed: 2))
     result = run_command("-w 8 --bits 0-5 -k --lag 400 a.bin b.bin c.bin")
 
     expect result.exit_code == 1
@@ -1063,8 +940,8 @@ test "with --keep-going, the positions are those of the first trouble and the la
 
 test "a missing file ends the run after the lines of those before it" with scenarios {
   with_tool(() => {
-    write_file("a.bin", seeds.before_missing)
-    write_file("c.bin", seeds.after_missing)
+    write_file("a.bin", six_bits(600))
+    write_file("c.bin", six_bits(600, seed: 2))
     result = run_command("-w 8 --bits 0-5 a.bin gone.bin c.bin")
 
     expect result.exit_code == 2 and result.stderr.contains("gone.bin")
@@ -1079,8 +956,8 @@ test "a missing file ends the run after the lines of those before it" with scena
 
 test "--tallies with several files prints nothing" with scenarios {
   with_tool(() => {
-    write_file("a.bin", seeds.unlisted_a)
-    write_file("b.bin", seeds.unlisted_b)
+    write_file("a.bin", six_bits(300))
+    write_file("b.bin", six_bits(300, seed: 2))
     result = run_command("-w 8 --bits 0-5 --tallies a.bin b.bin")
 
     expect result.exit_code == 2 and result.stdout == ""
@@ -1088,11 +965,16 @@ test "--tallies with several files prints nothing" with scenarios {
 }
 
 // These are the owner's cases for the least input that can pass.
+// In each of these, bit 0 just alternates, but that takes 257 words to test.
+const alternating_256_a: [u8] = embed "command/inputs/alternating_256_a.txt"
+const alternating_256_b: [u8] = embed "command/inputs/alternating_256_b.txt"
+const alternating_256_c: [u8] = embed "command/inputs/alternating_256_c.txt"
+
 test "files of 256 words are too little to test" with scenarios {
   with_tool(() => {
-    write_file("s1.bin", seeds.uncompared_1)
-    write_file("s2.bin", seeds.uncompared_2)
-    write_file("s3.bin", seeds.uncompared_3)
+    write_file("s1.bin", alternating_256_a)
+    write_file("s2.bin", alternating_256_b)
+    write_file("s3.bin", alternating_256_c)
     result = run_command("-w 8 --bits 0-5 s1.bin s2.bin s3.bin")
 
     expect result.exit_code == 3
@@ -1111,7 +993,7 @@ test "files of 256 words are too little to test" with scenarios {
 
 test "an unfinished 288th word is too little, though it's enough for the lag" with scenarios {
   with_tool(() => {
-    result = run_command("-w 16 --bits 0-5 --lag 2", seeds.fair_575)
+    result = run_command("-w 16 --bits 0-5 --lag 2", six_bits_575)
 
     expect result.exit_code == 3
     expect result.stdout == """
@@ -1129,7 +1011,7 @@ test "an unfinished 288th word is too little, though it's enough for the lag" wi
 
 test "288 whole words can pass" with scenarios {
   with_tool(() => {
-    result = run_command("--bits 0-5", seeds.fair_1152)
+    result = run_command("--bits 0-5", six_bits_1152)
 
     expect result.exit_code == 0
     expect result.stdout == """
@@ -1146,12 +1028,15 @@ test "288 whole words can pass" with scenarios {
   })
 }
 
+// Bit 0 just alternates, and there are just enough words to test that.
+const alternating_257: [u8] = embed "command/inputs/alternating_257.txt"
+
 test "a shorter file can still fail, and only a passed one counts its skipped tests"
     with scenarios {
   with_tool(() => {
-    write_file("a.bin", seeds.fair_288)
-    write_file("b.bin", seeds.fair_287)
-    write_file("c.bin", seeds.alternating_257)
+    write_file("a.bin", six_bits(288))
+    write_file("b.bin", six_bits(287, seed: 2))
+    write_file("c.bin", alternating_257)
     result = run_command("-w 8 --bits 0-5 a.bin b.bin c.bin")
 
     expect result.exit_code == 1
@@ -1281,7 +1166,9 @@ test "a file that changes ends the run as an unreadable one does, even if it was
 
 // The tests from here on are about a failure that only pooled tests show. The owner's sample is
 // 131,372 B. These are its first 512, which fail, and then good bytes in place of the rest.
-fn warm_sample() -> List<u8> { seeds.poor_warm_up + samples.good(32_715) }
+const poor_warm_up: [u8] = embed "command/inputs/poor_warm_up.txt"
+
+fn warm_sample() -> List<u8> { poor_warm_up + samples.good(32_715) }
 
 test "without -k, the last length is at most 256 times the first that failed" with scenarios {
   (options, last, rows) = each(
@@ -1331,12 +1218,15 @@ test "bits that don't fail are read to the end" with scenarios {
 }
 
 // The tests from here on are about how a file's name is shown.
+// Bit 0 just alternates.
+const alternating_300: [u8] = embed "command/inputs/alternating_300.txt"
+
 test "a file's name can't forge a verdict" with scenarios {
   with_tool(() => {
     forger = "x\nPASSED: no trouble in 2 files.\n\u{1b}[8m"
     other = "é \\n\t\u{7f}.bin"
-    write_file(forger, seeds.alternating_300)
-    write_file(other, seeds.oddly_named)
+    write_file(forger, alternating_300)
+    write_file(other, six_bits(600))
     result = run_command("-w 8 --bits 0-5 '{forger}' '{other}'")
 
     expect result.exit_code == 1

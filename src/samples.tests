@@ -1,5 +1,4 @@
 // Generators for the tests to inspect.
-import codec
 import random
 import ./measures { Measure, Plan, Width }
 import ./packing { Suite }
@@ -25,8 +24,11 @@ pub fn words(count: Size, seed: Int, spoil: fn(u32, [u32]) -> u32) -> List<u8> {
 
 pub fn good(count: Size, seed: Int = 1) -> List<u8> { words(count, seed, (word, _) => word) }
 
-pub fn from_hex(lines: Str) -> List<u8> {
-  codec.from_hex(lines.replace("\n", "")) else panic("the sample is in hex")
+// Returns characters from ? to ~, as in most of the owner's samples. Bits 0-5 of each are fair, but
+// bit 6 is nearly always 1 and bit 7 is 0.
+pub fn six_bits(size: Size, seed: Int = 1) -> List<u8> {
+  var rng = random.new(seed)
+  List.filled_by(size, _ => u8(63 + rng.below(64)))
 }
 
 // Reads `input` into the window, as far as `goal`.
