@@ -9,10 +9,31 @@ fn with_tool(scene: fn()) {
   scenarios.run(main, autostart: false, files: [("good.bin", samples.good(1024))], scene)
 }
 
-// Returns the lengths in the table's first column.
-fn lengths(report: Str) -> List<Text> {
-  rows = report.lines().filter(line => line.size == 73 and line.starts_with("    "))
-  rows[1..].map(row => copy row[..19].trim())
+fn first_line(tested: Str = "32-bit words", measures: Int = 106, odds: Str = "1,000") -> Text {
+  "Testing {tested} by {measures} measures. A good generator fails at most 1 run in {odds}.\n"
+}
+
+// Most of the owner's samples are run with -w 8 --bits 0-5.
+const six_bits_line: Text = first_line("bits 0-5 of 8-bit words", 54)
+
+const column_names: Str =
+  "             length   passed   failed  skipped    tried    limit    worst\n"
+
+// Returns the result of a run on one input. `rest` begins with the table's first row.
+fn full_report(exit_code: u8, first: Str, rest: Str) -> CommandResult {
+  legend = "The limit and the worst result are in standard deviations (sd).\n"
+  CommandResult { exit_code, stdout: "{first}{legend}\n{column_names}{rest}\n" }
+}
+
+// Returns the result of a run on several files. `rest` begins with the first file's line.
+fn short_report(exit_code: u8, first: Str, rest: Str) -> CommandResult {
+  CommandResult { exit_code, stdout: "{first}\n{rest}\n" }
+}
+
+// Returns the first column of a full report's table, which ends at a blank line.
+fn lengths(stdout: Str) -> List<Text> {
+  (_, some(rest)) = stdout.cut_text(column_names) else panic("there's no table in {stdout}")
+  rest.cut_text("\n\n").0.lines().map(row => row.words().list()[..2].join(" "))
 }
 
 test "a good generator passes, from a file or from standard input" with scenarios {
@@ -201,16 +222,7 @@ const utf8_300: [u8] = embed "command/inputs/utf8_300.txt"
 const utf8_512: [u8] = embed "command/inputs/utf8_512.txt"
 
 fn lenient_report(exit_code: u8, measures: Int, rest: Str) -> CommandResult {
-  stdout = """
-    Testing 8-bit words by {measures} measures. A good generator fails at most 1 run in 1,000,000,000,000.
-    The limit and the worst result are in standard deviations (sd).
-
-                 length   passed   failed  skipped    tried    limit    worst
-    {rest}
-
-    """
-
-  CommandResult { exit_code, stdout }
+  full_report(exit_code, first_line("8-bit words", measures, "1,000,000,000,000"), rest)
 }
 
 test "just enough for a lag and for --max-bytes is a pass" with scenarios {
@@ -398,19 +410,13 @@ test "a stuck bit that's left out doesn't prevent a pass" with scenarios {
   with_tool(() => {
     result = run_command("-w 8 --bits 0-5", six_bits_600)
 
-    expect result.exit_code == 0
-    expect result.stdout == """
-      Testing bits 0-5 of 8-bit words by 54 measures. A good generator fails at most 1 run in 1,000.
-      The limit and the worst result are in standard deviations (sd).
-
-                   length   passed   failed  skipped    tried    limit    worst
+    expect result == full_report(0, six_bits_line, """
                     512 B      322        0       56      322     5.40     3.26
                     600 B      322        0       56      644     5.52     3.17
 
       PASSED: no trouble in bits 0-5 of 600 B (600 words).
       Skipped for lack of data: 56 tests, starting with agreement at 512 words.
-
-      """
+      """)
   })
 }
 
@@ -422,12 +428,7 @@ test "distances count chosen bits, and positions keep their own numbers" with sc
     write_file("out.bin", copies_across_gaps)
     result = run_command("-w 16 --bits '8-11, 0-3,2' out.bin")
 
-    expect result.exit_code == 1
-    expect result.stdout == """
-      Testing bits 0-3, 8-11 of 16-bit words by 58 measures. A good generator fails at most 1 run in 1,000.
-      The limit and the worst result are in standard deviations (sd).
-
-                   length   passed   failed  skipped    tried    limit    worst
+    expect result == full_report(1, first_line("bits 0-3, 8-11 of 16-bit words", 58), """
                     600 B      420        3       99      423     5.40    17.32
 
       FAILED: trouble first appears at 600 B (300 words).
@@ -441,8 +442,7 @@ test "distances count chosen bits, and positions keep their own numbers" with sc
             11        1    17.29  bit 0 differs from bit 11 from 1 word earlier: 0 of 299 (0.000%)
         pooled        1    12.64  transitions: 890 of 2,399 (37.099%)
       Skipped for lack of data: 99 tests, starting with agreement at 64 words.
-
-      """
+      """)
   })
 }
 
@@ -474,17 +474,11 @@ test "a pass takes 288 whole words, whichever bits are chosen" with scenarios {
   with_tool(() => {
     result = run_command("-w 16 --bits 0-4", six_bits_511)
 
-    expect result.exit_code == 3
-    expect result.stdout == """
-      Testing bits 0-4 of 16-bit words by 52 measures. A good generator fails at most 1 run in 1,000.
-      The limit and the worst result are in standard deviations (sd).
-
-                   length   passed   failed  skipped    tried    limit    worst
+    expect result == full_report(3, first_line("bits 0-4 of 16-bit words", 52), """
                     511 B       16        0      296       16     4.71     3.38
 
       SKIPPED: 511 B is too little to test. It takes at least 288 words.
-
-      """
+      """)
   })
 }
 
@@ -493,20 +487,14 @@ test "--lag and --max-bytes are still in the input's own words and bytes" with s
     write_file("out.bin", six_bits_1200)
     result = run_command("--bits 25 --lag 45 --max-bytes 2K out.bin")
 
-    expect result.exit_code == 3
-    expect result.stdout == """
-      Testing bit 25 of 32-bit words by 45 measures. A good generator fails at most 1 run in 1,000.
-      The limit and the worst result are in standard deviations (sd).
-
-                   length   passed   failed  skipped    tried    limit    worst
+    expect result == full_report(3, first_line("bit 25 of 32-bit words", 45), """
                   1,200 B       66        0       24       66     5.13     1.85
 
       SKIPPED: no trouble in 1,200 B (300 words), but that is too little for what was asked.
       Agreement at 45 words takes at least 301 words.
       The input ended before the 2 KiB of --max-bytes.
       Skipped for lack of data: 24 tests, starting with agreement at 45 words.
-
-      """
+      """)
   })
 }
 
@@ -597,12 +585,7 @@ test "a bit that's always 0 gets a hint, and still fails" with scenarios {
   with_tool(() => {
     result = run_command("-w 8 {each("--bits 4-7,0-3", "")}", six_bits_600)
 
-    expect result.exit_code == 1
-    expect result.stdout == """
-      Testing 8-bit words by 58 measures. A good generator fails at most 1 run in 1,000.
-      The limit and the worst result are in standard deviations (sd).
-
-                   length   passed   failed  skipped    tried    limit    worst
+    expect result == full_report(1, first_line("8-bit words", 58), """
                     512 B      335      115       72      450     5.40    22.63
 
       FAILED: trouble first appears at 512 B (512 words).
@@ -615,8 +598,7 @@ test "a bit that's always 0 gets a hint, and still fails" with scenarios {
         pooled       39    17.98  agreement at 15 words: 2,555 of 3,976 (64.261%)
       Bit positions that are always 0: 7. If that's by design, try --bits 0-6.
       Skipped for lack of data: 72 tests, starting with agreement at 512 words.
-
-      """
+      """)
   })
 }
 
@@ -624,12 +606,7 @@ test "the hint comes once, after the last table, and suggests chosen bits" with 
   with_tool(() => {
     result = run_command("-w 16 --bits 0-3,7-9,15 -k", six_bits_1061)
 
-    expect result.exit_code == 1
-    expect result.stdout == """
-      Testing bits 0-3, 7-9, 15 of 16-bit words by 58 measures. A good generator fails at most 1 run in 1,000.
-      The limit and the worst result are in standard deviations (sd).
-
-                   length   passed   failed  skipped    tried    limit    worst
+    expect result == full_report(1, first_line("bits 0-3, 7-9, 15 of 16-bit words", 58), """
                     1 KiB      334      116       72      450     5.40    22.63
                   1,061 B      334      116       72      900     5.65    23.04
 
@@ -650,8 +627,7 @@ test "the hint comes once, after the last table, and suggests chosen bits" with 
         pooled       40    17.78  agreement at 7 words: 2,670 of 4,189 (63.738%)
       Bit positions that are always 0: 7, 15. If that's by design, try --bits 0-3,8-9.
       Skipped for lack of data: 72 tests, starting with agreement at 512 words.
-
-      """
+      """)
   })
 }
 
@@ -692,27 +668,19 @@ test "the hint doesn't name a position whose balance was skipped" with scenarios
 }
 
 // The tests from here on are about several files.
-const first_line: Str =
-  "Testing 32-bit words by 106 measures. A good generator fails at most 1 run in 1,000.\n"
-
 test "several files get a line each, and one verdict" with scenarios {
   with_tool(() => {
     write_file("a.bin", samples.good(2048))
     write_file("b.bin", samples.words(2048, 2, (word, _) => word & 0x7fff_fff0))
     write_file("c.bin", samples.good(100, 3))
 
-    expect run_command("a.bin b.bin c.bin") == CommandResult {
-      exit_code: 1,
-      stdout: first_line + """
+    expect run_command("a.bin b.bin c.bin") == short_report(1, first_line(), """
+      a.bin: passed at 8 KiB (2,048 words). Skipped for lack of data: 198 tests.
+      b.bin: failed at 2 KiB (512 words). Bit positions involved: 0-3, 31
+      c.bin: too little at 400 B (100 words).
 
-        a.bin: passed at 8 KiB (2,048 words). Skipped for lack of data: 198 tests.
-        b.bin: failed at 2 KiB (512 words). Bit positions involved: 0-3, 31
-        c.bin: too little at 400 B (100 words).
-
-        FAILED: trouble in 1 of 3 files.
-
-        """,
-    }
+      FAILED: trouble in 1 of 3 files.
+      """)
   })
 }
 
@@ -772,28 +740,35 @@ test "the odds are for the whole run, so the limit allows for every file's tests
 }
 
 test "a file that can't be read ends the run in its turn, even after a failure" with scenarios {
-  stderr = "bit-inspector: \"x\": no such file or folder\n"
+  (before, line) = each(
+    ("", ""),
+    ("a.bin", "a.bin: passed at 600 B (600 words). Skipped for lack of data: 56 tests.\n"),
+    ("bad.bin", "bad.bin: failed at 256 B (256 words). Bit positions involved: 3\n"),
+  )
 
   with_tool(() => {
-    write_file("bad.bin", samples.words(256, 1, (word, _) => word | 8))
-    line = "bad.bin: failed at 1 KiB (256 words). Bit positions involved: 3\n"
+    write_file("a.bin", six_bits(600))
+    write_file("bad.bin", six_bits(256).map(byte => byte | 8))
 
-    expect run_command("x good.bin")
-      == CommandResult { exit_code: 2, stdout: "{first_line}\n", stderr }
-    expect run_command("bad.bin x good.bin")
-      == CommandResult { exit_code: 2, stdout: "{first_line}\n{line}", stderr }
+    expect run_command("-w 8 --bits 0-5 {before} gone.bin a.bin") == CommandResult {
+      exit_code: 2,
+      stdout: "{six_bits_line}\n{line}",
+      stderr: "bit-inspector: \"gone.bin\": no such file or folder\n",
+    }
   })
 }
 
 test "several files can't go with --tallies or standard input" with scenarios {
   (command, message) = each(
     ("--tallies good.bin good.bin", "--tallies can't be used with several files"),
+    ("-w 8 --bits 0-5 --tallies good.bin other.bin", "--tallies can't be used with several files"),
     ("good.bin -", "- can't be one of several files"),
     ("- good.bin", "- can't be one of several files"),
     ("- -", "- can't be one of several files"),
   )
 
   with_tool(() => {
+    write_file("other.bin", six_bits(300))
     result = run_command(command, samples.good(1024))
 
     expect result.exit_code == 2 and result.stdout == "" and result.stderr.contains(message)
@@ -808,17 +783,13 @@ test "each file has its own length, and is named as it was given" with scenarios
     write_file("seed3.bin", six_bits(256, seed: 3))
     result = run_command("-w 8 --bits 0-5 seed2.bin runs/seed1.bin seed3.bin")
 
-    expect result.exit_code == 3
-    expect result.stdout == """
-      Testing bits 0-5 of 8-bit words by 54 measures. A good generator fails at most 1 run in 1,000.
-
+    expect result == short_report(3, six_bits_line, """
       seed2.bin: passed at 1 KiB (1,024 words). Skipped for lack of data: 49 tests.
       runs/seed1.bin: passed at 600 B (600 words). Skipped for lack of data: 56 tests.
       seed3.bin: too little at 256 B (256 words).
 
       SKIPPED: no trouble, but too little in 1 of 3 files.
-
-      """
+      """)
   })
 }
 
@@ -836,18 +807,14 @@ test "a file that fails doesn't stop the later ones" with scenarios {
     write_file("d.bin", period_512)
     result = run_command("-w 8 --bits 0-5 a.bin b.bin c.bin d.bin")
 
-    expect result.exit_code == 1
-    expect result.stdout == """
-      Testing bits 0-5 of 8-bit words by 54 measures. A good generator fails at most 1 run in 1,000.
-
+    expect result == short_report(1, six_bits_line, """
       a.bin: failed at 512 B (512 words). Bit positions involved: 2
       b.bin: passed at 600 B (600 words). Skipped for lack of data: 56 tests.
       c.bin: too little at 100 B (100 words).
       d.bin: failed at 1 KiB (1,024 words). Bit positions involved: 0-5
 
       FAILED: trouble in 2 of 4 files.
-
-      """
+      """)
   })
 }
 
@@ -858,17 +825,13 @@ test "a file of under 288 words, or an empty one, prevents a pass" with scenario
     write_file("empty.bin", "")
     result = run_command("-w 8 --bits 0-5 a.bin b.bin empty.bin")
 
-    expect result.exit_code == 3
-    expect result.stdout == """
-      Testing bits 0-5 of 8-bit words by 54 measures. A good generator fails at most 1 run in 1,000.
-
+    expect result == short_report(3, six_bits_line, """
       a.bin: too little at 255 B (255 words).
       b.bin: passed at 600 B (600 words). Skipped for lack of data: 56 tests.
       empty.bin: too little at 0 B (0 words).
 
       SKIPPED: no trouble, but too little in 2 of 3 files.
-
-      """
+      """)
   })
 }
 
@@ -879,17 +842,13 @@ test "--max-bytes and --lag ask their amount of each file" with scenarios {
     write_file("c.bin", six_bits(500, seed: 3))
     result = run_command("-w 8 --bits 0-5 -n 512 --lag 200 a.bin b.bin c.bin")
 
-    expect result.exit_code == 3
-    expect result.stdout == """
-      Testing bits 0-5 of 8-bit words by 55 measures. A good generator fails at most 1 run in 1,000.
-
+    expect result == short_report(3, first_line("bits 0-5 of 8-bit words", 55), """
       a.bin: passed at 512 B (512 words). Skipped for lack of data: 56 tests.
       b.bin: passed at 512 B (512 words). Skipped for lack of data: 56 tests.
       c.bin: too little at 500 B (500 words).
 
       SKIPPED: no trouble, but too little in 1 of 3 files.
-
-      """
+      """)
   })
 }
 
@@ -899,17 +858,13 @@ test "a file that's named twice is tested and counted twice" with scenarios {
     write_file("copy.bin", six_bits(512))
     result = run_command("-w 8 --bits 0-5 a.bin copy.bin a.bin")
 
-    expect result.exit_code == 0
-    expect result.stdout == """
-      Testing bits 0-5 of 8-bit words by 54 measures. A good generator fails at most 1 run in 1,000.
-
+    expect result == short_report(0, six_bits_line, """
       a.bin: passed at 512 B (512 words). Skipped for lack of data: 56 tests.
       copy.bin: passed at 512 B (512 words). Skipped for lack of data: 56 tests.
       a.bin: passed at 512 B (512 words). Skipped for lack of data: 56 tests.
 
       PASSED: no trouble in bits 0-5 of 3 files.
-
-      """
+      """)
   })
 }
 
@@ -924,43 +879,13 @@ test "with --keep-going, the positions are those of the first trouble and the la
     write_file("c.bin", six_bits(656, seed: 2))
     result = run_command("-w 8 --bits 0-5 -k --lag 400 a.bin b.bin c.bin")
 
-    expect result.exit_code == 1
-    expect result.stdout == """
-      Testing bits 0-5 of 8-bit words by 55 measures. A good generator fails at most 1 run in 1,000.
-
+    expect result == short_report(1, first_line("bits 0-5 of 8-bit words", 55), """
       a.bin: failed at 512 B (512 words). Bit positions involved: 1, 4
       b.bin: too little at 655 B (655 words).
       c.bin: passed at 656 B (656 words). Skipped for lack of data: 56 tests.
 
       FAILED: trouble in 1 of 3 files.
-
-      """
-  })
-}
-
-test "a missing file ends the run after the lines of those before it" with scenarios {
-  with_tool(() => {
-    write_file("a.bin", six_bits(600))
-    write_file("c.bin", six_bits(600, seed: 2))
-    result = run_command("-w 8 --bits 0-5 a.bin gone.bin c.bin")
-
-    expect result.exit_code == 2 and result.stderr.contains("gone.bin")
-    expect result.stdout == """
-      Testing bits 0-5 of 8-bit words by 54 measures. A good generator fails at most 1 run in 1,000.
-
-      a.bin: passed at 600 B (600 words). Skipped for lack of data: 56 tests.
-
-      """
-  })
-}
-
-test "--tallies with several files prints nothing" with scenarios {
-  with_tool(() => {
-    write_file("a.bin", six_bits(300))
-    write_file("b.bin", six_bits(300, seed: 2))
-    result = run_command("-w 8 --bits 0-5 --tallies a.bin b.bin")
-
-    expect result.exit_code == 2 and result.stdout == ""
+      """)
   })
 }
 
@@ -977,17 +902,13 @@ test "files of 256 words are too little to test" with scenarios {
     write_file("s3.bin", alternating_256_c)
     result = run_command("-w 8 --bits 0-5 s1.bin s2.bin s3.bin")
 
-    expect result.exit_code == 3
-    expect result.stdout == """
-      Testing bits 0-5 of 8-bit words by 54 measures. A good generator fails at most 1 run in 1,000.
-
+    expect result == short_report(3, six_bits_line, """
       s1.bin: too little at 256 B (256 words).
       s2.bin: too little at 256 B (256 words).
       s3.bin: too little at 256 B (256 words).
 
       SKIPPED: no trouble, but too little in 3 of 3 files.
-
-      """
+      """)
   })
 }
 
@@ -995,17 +916,11 @@ test "an unfinished 288th word is too little, though it's enough for the lag" wi
   with_tool(() => {
     result = run_command("-w 16 --bits 0-5 --lag 2", six_bits_575)
 
-    expect result.exit_code == 3
-    expect result.stdout == """
-      Testing bits 0-5 of 16-bit words by 54 measures. A good generator fails at most 1 run in 1,000.
-      The limit and the worst result are in standard deviations (sd).
-
-                   length   passed   failed  skipped    tried    limit    worst
+    expect result == full_report(3, first_line("bits 0-5 of 16-bit words", 54), """
                     575 B      301        0       77      301     5.40     2.80
 
       SKIPPED: 575 B is too little to test. It takes at least 288 words.
-
-      """
+      """)
   })
 }
 
@@ -1013,18 +928,12 @@ test "288 whole words can pass" with scenarios {
   with_tool(() => {
     result = run_command("--bits 0-5", six_bits_1152)
 
-    expect result.exit_code == 0
-    expect result.stdout == """
-      Testing bits 0-5 of 32-bit words by 54 measures. A good generator fails at most 1 run in 1,000.
-      The limit and the worst result are in standard deviations (sd).
-
-                   length   passed   failed  skipped    tried    limit    worst
+    expect result == full_report(0, first_line("bits 0-5 of 32-bit words", 54), """
                   1,152 B      301        0       77      301     5.40     3.23
 
       PASSED: no trouble in bits 0-5 of 1,152 B (288 words).
       Skipped for lack of data: 77 tests, starting with agreement at 64 words.
-
-      """
+      """)
   })
 }
 
@@ -1039,17 +948,13 @@ test "a shorter file can still fail, and only a passed one counts its skipped te
     write_file("c.bin", alternating_257)
     result = run_command("-w 8 --bits 0-5 a.bin b.bin c.bin")
 
-    expect result.exit_code == 1
-    expect result.stdout == """
-      Testing bits 0-5 of 8-bit words by 54 measures. A good generator fails at most 1 run in 1,000.
-
+    expect result == short_report(1, six_bits_line, """
       a.bin: passed at 288 B (288 words). Skipped for lack of data: 77 tests.
       b.bin: too little at 287 B (287 words).
       c.bin: failed at 257 B (257 words). Bit positions involved: 0
 
       FAILED: trouble in 1 of 3 files.
-
-      """
+      """)
   })
 }
 
@@ -1160,7 +1065,7 @@ test "a file that changes ends the run as an unreadable one does, even if it was
   with_tool(() => {
     results = results_when_meddled("a.bin good.bin", samples.good(each(0, 1024)), :grow)
 
-    expect results[0] == CommandResult { exit_code: 2, stdout: "{first_line}\n", stderr }
+    expect results[0] == CommandResult { exit_code: 2, stdout: "{first_line()}\n", stderr }
   })
 }
 
@@ -1204,16 +1109,12 @@ test "bits that don't fail are read to the end" with scenarios {
     write_file("warm.bin", warm_sample())
     result = run_command("-w 8 --bits 5 warm.bin warm.bin")
 
-    expect result.exit_code == 0
-    expect result.stdout == """
-      Testing bit 5 of 8-bit words by 44 measures. A good generator fails at most 1 run in 1,000.
-
+    expect result == short_report(0, first_line("bit 5 of 8-bit words", 44), """
       warm.bin: passed at 131,372 B (131,372 words).
       warm.bin: passed at 131,372 B (131,372 words).
 
       PASSED: no trouble in bit 5 of 2 files.
-
-      """
+      """)
   })
 }
 
@@ -1229,15 +1130,11 @@ test "a file's name can't forge a verdict" with scenarios {
     write_file(other, six_bits(600))
     result = run_command("-w 8 --bits 0-5 '{forger}' '{other}'")
 
-    expect result.exit_code == 1
-    expect result.stdout == """
-      Testing bits 0-5 of 8-bit words by 54 measures. A good generator fails at most 1 run in 1,000.
-
+    expect result == short_report(1, six_bits_line, """
       x\\x0aPASSED: no trouble in 2 files.\\x0a\\x1b[8m: failed at 300 B (300 words). Bit positions involved: 0
       é \\n\\x09\\x7f.bin: passed at 600 B (600 words). Skipped for lack of data: 56 tests.
 
       FAILED: trouble in 1 of 2 files.
-
-      """
+      """)
   })
 }
