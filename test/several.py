@@ -155,6 +155,21 @@ def a_failed_run_ends():
     assert lines("bad", "/dev/stdin", input=good[:4096]) == [bad, short]
 
 
+def a_file_after_a_cut_off_can_pass():
+    bad = save("bad.bin", bytes(byte & ~4 for byte in rng.randbytes(512)))
+    good = save("good.bin", rng.randbytes(300))
+    options = ["-w", "8", "--bits", "0-5", "--odds", "1000000000000"]
+    assert inspect(*options, bad, "/dev/urandom", good) == (1, """\
+Testing bits 0-5 of 8-bit words by 54 measures. A good generator fails at most 1 run in 1,000,000,000,000.
+
+bad.bin: failed at 512 B (512 words). Bit positions involved: 2
+/dev/urandom: too little at 128 KiB (131,072 words).
+good.bin: passed at 300 B (300 words). Skipped for lack of data: 77 tests.
+
+FAILED: trouble in 1 of 3 files.
+""")
+
+
 with tempfile.TemporaryDirectory() as folder:
     os.chdir(folder)
     lines_match_reports()
@@ -163,3 +178,4 @@ with tempfile.TemporaryDirectory() as folder:
     no_name_has_a_control_character()
     each_file_waits_its_turn()
     a_failed_run_ends()
+    a_file_after_a_cut_off_can_pass()

@@ -5,6 +5,7 @@ import ../samples
 
 const six_bits_600: [u8] = embed "inputs/six_bits_600.txt"
 const six_bits_1200: [u8] = embed "inputs/six_bits_1200.txt"
+const six_bits_2400: [u8] = embed "inputs/six_bits_2400.txt"
 
 test "a stuck bit that's left out doesn't prevent a pass" with scenarios {
   with_tool(() => {
@@ -66,6 +67,19 @@ test "--lag and --max-bytes are still in the input's own words and bytes" with s
       Agreement at 45 words takes at least 301 words.
       The input ended before the 2 KiB of --max-bytes.
       Skipped for lack of data: 24 tests, starting with agreement at 45 words.
+      """)
+  })
+}
+
+test "the last list counts, and a position may have leading zeros" with scenarios {
+  with_tool(() => {
+    result = run_command("-w 64 --bits 7 --bits 00-05,56-61 -", six_bits_2400)
+
+    expect result == full_report(0, first_line("bits 0-5, 56-61 of 64-bit words", 66), """
+                  2,400 B      715        0      143      715     5.52     3.16
+
+      PASSED: no trouble in bits 0-5, 56-61 of 2,400 B (300 words).
+      Skipped for lack of data: 143 tests, starting with agreement at 64 words.
       """)
   })
 }

@@ -16,6 +16,14 @@ test "errors exit with 2, and give no verdict" with scenarios {
   })
 }
 
+test "odds of 1 in 1 are an error that names --odds" with scenarios {
+  with_tool(() => {
+    result = run_command("--odds 1", six_bits(40))
+
+    expect result.exit_code == 2 and result.stdout == "" and result.stderr.contains("--odds")
+  })
+}
+
 test "a bad list is an error that names --bits" with scenarios {
   command = each(
     "--bits 0-16 -w 16",

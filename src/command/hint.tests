@@ -1,7 +1,7 @@
 // The hint to leave out the bits that are always 0.
 import server/scenarios { run_command }
 import ../main { first_line, full_report, with_tool }
-import ../samples
+import ../samples { six_bits }
 
 const six_bits_600: [u8] = embed "inputs/six_bits_600.txt"
 const six_bits_1061: [u8] = embed "inputs/six_bits_1061.txt"
@@ -52,6 +52,25 @@ test "the hint comes once, after the last table, and suggests chosen bits" with 
         pooled       40    17.78  agreement at 7 words: 2,670 of 4,189 (63.738%)
       Bit positions that are always 0: 7, 15. If that's by design, try --bits 0-3,8-9.
       Skipped for lack of data: 72 tests, starting with agreement at 512 words.
+      """)
+  })
+}
+
+test "a single chosen bit that's always 0 fails every test, and gets no hint" with scenarios {
+  with_tool(() => {
+    result = run_command("-w 8 --bits 7", six_bits(300))
+
+    expect result == full_report(1, first_line("bit 7 of 8-bit words", 44), """
+                    300 B        0       66       22       66     5.13    17.32
+
+      FAILED: trouble first appears at 300 B (300 words).
+
+      At 300 B, 66 tests fail.
+      Bit positions involved: 7
+           bit   failed    worst  the worst test
+             7       33    17.32  bit 7 is 1: 0 of 300 (0.000%)
+        pooled       33    17.32  balance: 0 of 300 (0.000%)
+      Skipped for lack of data: 22 tests, starting with agreement at 64 words.
       """)
   })
 }

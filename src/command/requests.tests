@@ -27,6 +27,28 @@ test "--lag finds a repeat at a distance that isn't a standard one" with scenari
   })
 }
 
+// Bit 2 repeats after 100 bytes.
+const bit_2_period_100: [u8] = embed "inputs/bit_2_period_100.txt"
+
+test "a lag's failure names the bit and the distance" with scenarios {
+  with_tool(() => {
+    result = run_command("-w 8 --bits 0-5 --lag 100", bit_2_period_100)
+
+    expect result == full_report(1, first_line("bits 0-5 of 8-bit words", 55), """
+                    400 B      320        2       63      322     5.40    17.32
+
+      FAILED: trouble first appears at 400 B (400 words).
+
+      At 400 B, 2 tests fail.
+      Bit positions involved: 2
+           bit   failed    worst  the worst test
+             2        1    17.32  bit 2 equals itself from 100 words earlier: 300 of 300 (100.000%)
+        pooled        1     7.35  agreement at 100 words: 1,056 of 1,800 (58.667%)
+      Skipped for lack of data: 63 tests, starting with agreement at 256 words.
+      """)
+  })
+}
+
 test "just enough for a lag and for --max-bytes is a pass" with scenarios {
   with_tool(() => {
     result = run_command("{lenient} --lag 44 --max-bytes 300", utf8_300)

@@ -1,7 +1,7 @@
 // How far an input is read once it has failed. test/several.py has the cut-off of later devices.
 import random
 import server/scenarios { run_command, write_file }
-import ../main { first_line, lengths, short_report, with_tool }
+import ../main { first_line, full_report, lengths, short_report, six_bits_line, with_tool }
 import ../samples
 
 test "it stops once a position is to blame, unless it's told to keep going" with scenarios {
@@ -37,6 +37,40 @@ test "it reads on after a pooled test fails, to find the positions" with scenari
     expect first.contains("trouble first appears at 2 KiB")
     expect last.contains("Bit positions involved: ")
     expect not lengths(report).has("128 KiB")
+  })
+}
+
+// Bits 0-5 of all 2,500 bytes are 1 about 56% of the time.
+const faint_bias: [u8] = embed "inputs/faint_bias.txt"
+
+test "it stops at the first length that shows a position, and names the suspects there"
+    with scenarios {
+  with_tool(() => {
+    result = run_command("-w 8 --bits 0-5", faint_bias)
+
+    expect result == full_report(1, six_bits_line, """
+                    512 B      321        1       56      322     5.40     6.82
+                    1 KiB      328        1       49      651     5.52     9.54
+                    2 KiB      331        5       42      987     5.65    14.33
+
+      FAILED: trouble first appears at 512 B (512 words).
+
+      At 512 B, 1 test fails.
+      No bit position fails by itself.
+           bit   failed    worst  the worst test
+        pooled        1     6.82  balance: 1,725 of 3,072 (56.152%)
+
+      At 2 KiB, 5 tests fail.
+      Bit positions involved: 0-3
+      Suspects, still within the limit: 4-5
+           bit   failed    worst  the worst test
+             0        1     6.94  bit 0 is 1: 1,181 of 2,048 (57.666%)
+             1        1     5.97  bit 1 is 1: 1,159 of 2,048 (56.592%)
+             2        1     6.72  bit 2 is 1: 1,176 of 2,048 (57.422%)
+             3        1     5.92  bit 3 is 1: 1,158 of 2,048 (56.543%)
+        pooled        1    14.33  balance: 6,938 of 12,288 (56.462%)
+      Skipped for lack of data: 42 tests, starting with agreement at 2,048 words.
+      """)
   })
 }
 
