@@ -1,6 +1,6 @@
 // Adds up the chances of a false alarm, a round at a time, and then an input at a time. Then finds
 // how much input is enough for the near measures.
-part of rounds
+part of harms
 
 proof fn risks_add_up(outcomes: [Outcome], odds: Int) {
   require odds > 0
