@@ -1,8 +1,9 @@
 // The harms that a verdict must never do, each stated of the input or of the tests themselves, and
 // not of the rule that prevents it. Nothing here runs.
+import ./inspections { Inspection, words_needed }
 import ./measures { Lag, Measure }
 import ./packing { Suite }
-import ./rounds { Inspection, Outcome, Round, Test, are_tests_of, are_tests_of_row, words_needed }
+import ./rounds { Outcome, Round, Test, are_tests_of, are_tests_of_row }
 import ./tallies { Tallies, Tally }
 import ./verdicts { Odds }
 

@@ -1,6 +1,7 @@
 // Finds the bit positions behind a round's failures.
+import ./inspections { Inspection }
 import ./measures { Measure, Position }
-import ./rounds { Inspection, Round, Test }
+import ./rounds { Round, Test }
 import ./selection { Selection }
 
 // Says whether a test looked at the chosen bit of this rank. A comparison can't tell which of its

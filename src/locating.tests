@@ -1,4 +1,4 @@
-import ./rounds { Inspection }
+import ./inspections { Inspection }
 import ./samples
 import ./tallies { Tallies, Tally }
 

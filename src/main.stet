@@ -5,11 +5,12 @@ import cli
 import io
 import settings
 import system
+import ./inspections { Inspection, Request }
 import ./measures { Lag, Plan, Position, Width }
 import ./packing { Suite }
 import ./reading { Input }
 import ./report
-import ./rounds { InputCount, Inspection, Request }
+import ./rounds { InputCount }
 import ./running { Progress }
 import ./selection { BitList, Selection }
 import ./stopping { StoppingRule }

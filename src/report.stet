@@ -1,9 +1,10 @@
 // The report for people: a table with a row for each length, and then the conclusion. Several
 // files get just a line each, and one conclusion.
+import ./inspections { Inspection }
 import ./locating
 import ./measures { Measure, PackedWidth, Position }
 import ./packing { Suite }
-import ./rounds { Inspection, Round, Test }
+import ./rounds { Round, Test }
 import ./selection { Selection }
 import ./verdicts { Odds, Verdict }
 
@@ -111,7 +112,7 @@ fn shortfall(inspection: Inspection) -> Text {
   var text = "SKIPPED: no trouble in {length_and_words(inspection.latest())}, "
     + "but that is too little for what was asked.\n"
   for lag in inspection.skipped_lags() {
-    text.add("Agreement at {words(lag)} takes at least {words(rounds.words_needed(lag))}.\n")
+    text.add("Agreement at {words(lag)} takes at least {words(inspections.words_needed(lag))}.\n")
   }
 
   if inspection.unreached_size() is some(size) {

@@ -1,10 +1,10 @@
 // Tests an open input at each length in turn, and writes the results as they come.
 import io
+import ./inspections { Inspection, length_of_round }
 import ./listing
 import ./packing { Suite }
 import ./reading { Input }
 import ./report
-import ./rounds { Inspection, length_of_round }
 import ./stopping { StoppingRule }
 
 // What's written about each round as soon as it's known, since the input may never end.

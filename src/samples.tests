@@ -1,12 +1,12 @@
 // Generators for the tests to inspect.
 import random
-import ./measures { Measure, Plan, Width }
-import ./packing { Suite }
-import ./selection { Selection }
-import ./rounds { Inspection }
 import ./counting { Counting }
 import ./groups { Arrangement }
+import ./inspections { Inspection }
+import ./measures { Measure, Plan, Width }
+import ./packing { Suite }
 import ./popcount { tile_bytes }
+import ./selection { Selection }
 import ./tallies { Tallies }
 import ./window { Window }
 

@@ -1,6 +1,6 @@
 // Decides when enough of an input has been read.
+import ./inspections { Ending, Inspection, length_of_round }
 import ./locating
-import ./rounds { Ending, Inspection, length_of_round }
 
 // Without --keep-going, the last length is at most this many times the first that failed.
 const most_growth_after_failure = 256
