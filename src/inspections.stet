@@ -124,18 +124,6 @@ pub fn Inspection.end(edit self, ending: Ending) { @ending = ending }
 
 pub fn Inspection.latest(self) -> read Round { @last else panic("the inspection has had a round") }
 
-// Returns the index of the first round in which a test failed.
-pub fn Inspection.first_trouble(self) -> Size? {
-  claim match result {
-    some(first) => first < @outcomes.size
-      and @outcomes[first].has_failed
-      and every earlier in 0..first { not @outcomes[earlier].has_failed }
-    none => every outcome in @outcomes { not outcome.has_failed }
-  }
-
-  @outcomes.find_where(outcome => outcome.has_failed)
-}
-
 // Returns the last length, which is all that was read.
 pub fn Inspection.bytes(self) -> Size { @outcomes.last()?.bytes else 0 }
 
@@ -164,6 +152,7 @@ pub fn Inspection.has_passed_a_round(self) -> Bool { @outcomes.any(outcome => ou
 
 pub fn Inspection.verdict(self) -> Verdict {
   claim (result == :failed) == any outcome in @outcomes { outcome.has_failed }
+  claim (result == :failed) == (@first_failed is not none)
   claim if result != :failed {
     (result == :passed)
       == ((any outcome in @outcomes { outcome.has_passed })
@@ -171,7 +160,7 @@ pub fn Inspection.verdict(self) -> Verdict {
         and @ending != :cut_off)
   }
 
-  if @first_trouble() is not none { return :failed }
+  if @first_failed is not none { return :failed }
   is_all_tested = @skipped_lags().is_empty() and @unreached_size() is none and @ending != :cut_off
   if @has_passed_a_round() and is_all_tested { :passed } else { :skipped }
 }

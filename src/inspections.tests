@@ -40,6 +40,6 @@ test "passing later doesn't clear a failure, and nor does falling short" {
   }
 
   expect inspection.outcomes.map(round => round.has_failed) == [false, true, false]
-  expect inspection.first_trouble() == 1 and inspection.verdict() == :failed
+  expect inspection.verdict() == :failed
   expect inspection.first_failed?.bytes == 4096 and inspection.latest().bytes == 8192
 }

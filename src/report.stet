@@ -53,12 +53,14 @@ fn columns(first: Str, others: [Text]) -> Text {
 
 pub fn conclusion(inspection: Inspection) -> Text {
   last = inspection.latest()
-  match inspection.verdict() {
-    :passed =>
-      "\nPASSED: no trouble in {bits_of(last.selection)}{length_and_words(last)}.\n" + skipped(last)
-    :failed => "\n{trouble(inspection)}{hint(last)}{skipped(last)}"
-    :skipped if inspection.has_passed_a_round() => "\n{shortfall(inspection)}{skipped(last)}"
-    :skipped => "\nSKIPPED: {length(last.bytes)} is too little to test. "
+  if inspection.first_failed is some(first) {
+    "\n{trouble(first, last)}{hint(last)}{skipped(last)}"
+  } else if inspection.verdict() == :passed {
+    "\nPASSED: no trouble in {bits_of(last.selection)}{length_and_words(last)}.\n" + skipped(last)
+  } else if inspection.has_passed_a_round() {
+    "\n{shortfall(inspection)}{skipped(last)}"
+  } else {
+    "\nSKIPPED: {length(last.bytes)} is too little to test. "
       + "It takes at least {rounds.words_for_a_pass} words.\n"
   }
 }
@@ -78,19 +80,16 @@ pub fn shown_name(name: [u8]) -> List<u8> {
 
 // Returns what follows the name of one of several files, on its line.
 pub fn summary(inspection: Inspection) -> Text {
-  match inspection.verdict() {
-    :passed => {
-      last = inspection.latest()
-      "passed at {length_and_words(last)}."
-        + if last.has(:skipped) { " {skipped_count(last)}." } else { "" }
-    }
-    :skipped => "too little at {length_and_words(inspection.latest())}."
-    :failed => {
-      first = inspection.first_failed else panic("a failed inspection has a failed round")
-      involved = locating.involved_first_or_last(inspection)
-      "failed at {length_and_words(first)}."
-        + if involved.is_empty() { "" } else { " Bit positions involved: {ranges(involved)}" }
-    }
+  last = inspection.latest()
+  if inspection.first_failed is some(first) {
+    involved = locating.involved_first_or_last(inspection)
+    "failed at {length_and_words(first)}."
+      + if involved.is_empty() { "" } else { " Bit positions involved: {ranges(involved)}" }
+  } else if inspection.verdict() == :passed {
+    "passed at {length_and_words(last)}."
+      + if last.has(:skipped) { " {skipped_count(last)}." } else { "" }
+  } else {
+    "too little at {length_and_words(last)}."
   }
 }
 
@@ -123,11 +122,9 @@ fn shortfall(inspection: Inspection) -> Text {
 }
 
 // Explains the first round that failed, and the last round too if the inspection went on.
-fn trouble(inspection: Inspection) -> Text {
-  first = inspection.first_failed else panic("a failed inspection has a failed round")
-  went_on = inspection.first_trouble() != inspection.outcomes.size - 1
+fn trouble(first: Round, last: Round) -> Text {
   var text = "FAILED: trouble first appears at {length_and_words(first)}.\n\n{findings(first)}"
-  if went_on { text.add("\n{findings(inspection.latest())}") }
+  if last.bytes > first.bytes { text.add("\n{findings(last)}") }
   text
 }
 

@@ -4,7 +4,7 @@ test "a good generator passes, and the distances that are out of reach are skipp
   inspection = samples.inspected(samples.good(512))
   round = inspection.latest()
 
-  expect inspection.verdict() == :passed and inspection.first_trouble() is none
+  expect inspection.verdict() == :passed and inspection.first_failed is none
   for test in round.tests {
     expect round.verdict(test)
       == if test.measure.distance() > 256 * 32 { :skipped } else { :passed }
