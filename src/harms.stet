@@ -49,7 +49,7 @@ pub proof fn stuck_bit_earns_no_pass(
   require are_tests_of(round.tests, suite, totals)
   require tallies.never_changes(selection.positions[rank], selection.width, input, 8 * round.bytes)
 
-  claim round.outcome().has_failed or not round.outcome().has_passed
+  claim round.outcome().verdict != :passed
 
   if suite.measures.find(:balance) is some(index) {
     tests = round.tests[index * (1 + selection.size())..][..1 + selection.size()]

@@ -44,7 +44,7 @@ pub type Inspection {
 
   // No length of under 288 whole words counts toward a pass.
   claim every outcome in @outcomes {
-    if outcome.has_passed { 8 * outcome.bytes >= 288 * @suite.selection.width }
+    if outcome.verdict == :passed { 8 * outcome.bytes >= 288 * @suite.selection.width }
   }
 
   claim if @last is some(round) { @outcomes.last() == round.outcome() }
@@ -53,10 +53,10 @@ pub type Inspection {
   claim match @first_failed {
     some(round) => any first in 0..@outcomes.size {
       @outcomes[first] == round.outcome()
-        and @outcomes[first].has_failed
-        and every earlier in 0..first { not @outcomes[earlier].has_failed }
+        and @outcomes[first].verdict == :failed
+        and every earlier in 0..first { @outcomes[earlier].verdict != :failed }
     }
-    none => every outcome in @outcomes { not outcome.has_failed }
+    none => every outcome in @outcomes { outcome.verdict != :failed }
   }
 
 pub fn Inspection.new(
@@ -89,7 +89,7 @@ pub fn Inspection.add_round(edit self, bytes: Size, totals: Tallies) {
 
   // The first round to fail is kept whole, and is never replaced.
   claim @first_failed
-    == if old @first_failed is none and @outcomes[@outcomes.size - 1].has_failed {
+    == if old @first_failed is none and @outcomes[@outcomes.size - 1].verdict == :failed {
       @last
     } else {
       old @first_failed
@@ -99,7 +99,7 @@ pub fn Inspection.add_round(edit self, bytes: Size, totals: Tallies) {
   tests = rounds.tests_of(@suite, totals)
   round = Round.new(@suite.selection, @odds, @inputs, @outcomes.size + 1, bytes, tests)
   outcome = round.outcome()
-  if outcome.has_failed and @first_failed is none { @first_failed = round }
+  if outcome.verdict == :failed and @first_failed is none { @first_failed = round }
   @outcomes.push(outcome)
   @last = round
 }
@@ -148,14 +148,16 @@ pub fn Inspection.unreached_size(self) -> Size? {
 }
 
 // Says whether some length would do for a pass, if nothing more had been asked for.
-pub fn Inspection.has_passed_a_round(self) -> Bool { @outcomes.any(outcome => outcome.has_passed) }
+pub fn Inspection.has_passed_a_round(self) -> Bool {
+  @outcomes.any(outcome => outcome.verdict == :passed)
+}
 
 pub fn Inspection.verdict(self) -> Verdict {
-  claim (result == :failed) == any outcome in @outcomes { outcome.has_failed }
+  claim (result == :failed) == any outcome in @outcomes { outcome.verdict == :failed }
   claim (result == :failed) == (@first_failed is not none)
   claim if result != :failed {
     (result == :passed)
-      == ((any outcome in @outcomes { outcome.has_passed })
+      == ((any outcome in @outcomes { outcome.verdict == :passed })
         and @request.is_met_by(@bytes(), @width())
         and @ending != :cut_off)
   }

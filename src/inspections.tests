@@ -39,7 +39,7 @@ test "passing later doesn't clear a failure, and nor does falling short" {
     samples.add_round(edit inspection, input[..inspection.next_length()])
   }
 
-  expect inspection.outcomes.map(round => round.has_failed) == [false, true, false]
+  expect inspection.outcomes.map(round => round.verdict) == [:passed, :failed, :passed]
   expect inspection.verdict() == :failed
   expect inspection.first_failed?.bytes == 4096 and inspection.latest().bytes == 8192
 }

@@ -72,31 +72,38 @@ pub fn Round.tried(self) -> Size { @tests.count(test => @verdict(test) != :skipp
 pub fn Round.has(self, verdict: Verdict) -> Bool { @tests.any(test => @verdict(test) == verdict) }
 
 // What's remembered of every round. Its tests take half a megabyte, so they aren't all kept.
-//
-// An unfinished word can give some positions enough data and not others, or all the chosen ones. So
-// `has_passed` says that some test passed, that no position was skipped for balance, and also that
-// there were 288 whole words.
-pub data Outcome { bytes: Size, limit: Limit, tried: Size, has_failed: Bool, has_passed: Bool }
+pub data Outcome { bytes: Size, limit: Limit, tried: Size, verdict: Verdict }
 
 pub fn Round.outcome(self) -> Outcome {
   claim result.bytes == @bytes and result.limit == @limit and result.tried == @tried()
-  claim result.has_failed == any test in @tests { @verdict(test) == :failed }
-  claim result.has_passed
-    == (8 * @bytes >= 288 * @selection.width
-      and (any test in @tests { @verdict(test) == :passed })
-      and every test in @tests {
-        if test.measure is :balance { @verdict(test) != :skipped }
-      })
-
-  Outcome {
-    bytes: @bytes,
-    limit: @limit,
-    tried: @tried(),
-    has_failed: @has(:failed),
-    has_passed: @words() >= words_for_a_pass
-      and @has(:passed)
-      and not @tests.any(test => test.measure is :balance and @verdict(test) == :skipped),
+  claim (result.verdict == :failed) == any test in @tests { @verdict(test) == :failed }
+  claim if result.verdict != :failed {
+    (result.verdict == :passed)
+      == (8 * @bytes >= 288 * @selection.width
+        and (any test in @tests { @verdict(test) == :passed })
+        and every test in @tests {
+          if test.measure is :balance { @verdict(test) != :skipped }
+        })
   }
+
+  verdict: Verdict = if @has(:failed) {
+    :failed
+  } else if @is_enough_for_a_pass() {
+    :passed
+  } else {
+    :skipped
+  }
+
+  Outcome { bytes: @bytes, limit: @limit, tried: @tried(), verdict }
+}
+
+// If the tallies are right, the number of words settles this, since 288 leave no balance test
+// skipped (harms.pass_skips_nothing_near). But the tallies pass between cores, which isn't proved.
+// Looking at the tests too means that even a miscount can't pass a position that was never tested.
+fn Round.is_enough_for_a_pass(self) -> Bool {
+  @words() >= words_for_a_pass
+    and @has(:passed)
+    and not @tests.any(test => test.measure is :balance and @verdict(test) == :skipped)
 }
 
 // Says that these are one measure's tests. The pooled one comes first, and has the sums of the row.

@@ -40,3 +40,18 @@ test "a pooled test has the sum of its positions' tallies" {
     == Test { measure: :balance, position: none, tally: Tally { trials: 40, hits: 12 } }
   expect tests[1] == Test { measure: :balance, position: 0, tally: Tally { trials: 2, hits: 2 } }
 }
+
+test "a round with a failed test hasn't passed, however many of the others did" {
+  round = samples.inspected(samples.words(512, 1, (word, _) => word | 8)).latest()
+
+  expect round.has(:passed) and round.outcome().verdict == :failed
+}
+
+test "enough words don't make a pass if a position's tally is too short for balance" {
+  var row = List.filled(8, Tally { trials: 512, hits: 256 })
+  row[3] = Tally { trials: 255, hits: 128 }
+  suite = samples.suite_of(8, [:balance])
+  round = Round.new(suite.selection, 1000, 1, 1, 512, tests_of(suite, Tallies { rows: [row] }))
+
+  expect round.has(:passed) and round.outcome().verdict == :skipped
+}
