@@ -4,8 +4,9 @@ import ./bits
 import ./counting { Differences, last_edge }
 import ./groups { Arrangement }
 import ./measures { Plan }
+import ./sources { Source }
 import ./splitting { Split }
-import ./streaming { Source, Stream }
+import ./streaming { Stream }
 import ./tallies { Tallies }
 import ./window { ChunkSize, Window }
 
