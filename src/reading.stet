@@ -68,12 +68,11 @@ pub fn Input.open(
 }
 
 fn method_for(take source: Source, arrangement: Arrangement, chunk_bytes: ChunkSize) -> Method {
-  if source.size() is some(size) and splitting.is_worthwhile(size, arrangement, chunk_bytes) {
-    :regular(file, opened, _) = take source else panic("only a regular file has a size")
-    return :split(Split.new(file, opened, size, chunk_bytes))
+  match take source {
+    :regular(file, _) if splitting.is_worthwhile(file.size, arrangement, chunk_bytes) =>
+      :split(Split { file, chunk_bytes })
+    whole => :stream(Stream.new(whole, arrangement, chunk_bytes))
   }
-
-  :stream(Stream.new(source, arrangement, chunk_bytes))
 }
 
 // Reads on until `goal` bytes have been read in all, or the input ends. Returns the tallies of all
@@ -134,8 +133,8 @@ pub fn Input.may_never_end(self) -> Bool { @most_bytes == system.no_limit }
 // opened.
 pub fn Input.check_unchanged(self) {
   match @method {
-    :split(split) => split.check_unchanged()
-    :stream(stream) => stream.check_unchanged()
+    :split(split) => split.file.check_unchanged()
+    :stream(stream) => if stream.source.file() is some(file) { file.check_unchanged() }
   }
 }
 

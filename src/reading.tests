@@ -2,10 +2,10 @@ import io
 import random
 import system { FakeDisk, FakeStdin, FsError }
 import tasks
-import ./changes { Changed, Shrank }
 import ./measures { Distance, Width }
 import ./model
 import ./popcount { tile_bytes }
+import ./regular { Changed, Shrank }
 
 with Fs, Disk, FileInfo, FileControl = FakeDisk.new(), Stdin = FakeStdin.new([])
 

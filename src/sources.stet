@@ -1,27 +1,31 @@
 // Opens an input of any kind, and reads it in order.
 import io
-import ./changes
+import ./regular { RegularFile }
 
 // A pipe on standard input is read straight into the window, which saves a Reader's copy.
-pub type Source = piped | regular(io.File, opened: io.Stat, io.Reader) | other(io.Reader)
+pub type Source = piped | regular(RegularFile, io.Reader) | other(io.Reader)
 
 // Reads standard input if there's no path.
 pub fn Source.open(path: Path?) -> Source {
-  opened = if path is some(named) { some(io.open(named)) } else { io.open_stdin() }
-  file = take opened else return :piped
+  file = if path is some(named) { some(io.open(named)) } else { io.open_stdin() }
+  handle = take file else return :piped
 
   // This comes before the Reader fixes its size, so that no change can fall between the two unseen.
-  stat = file.stat()
-  reader = file.reader()
-  if reader.size() is none { :other(file.into_reader()) } else { :regular(file, stat, reader) }
+  opened = handle.stat()
+  reader = handle.reader()
+  size = reader.size() else return :other(handle.into_reader())
+  :regular(RegularFile { handle, opened, size }, reader)
+}
+
+pub fn Source.file(self) -> read RegularFile? {
+  if self is :regular(file, _) { file } else { none }
 }
 
 // Returns the most that can be read, if that's known. A size of 0 says nothing, since the files in
 // /proc have it too.
 pub fn Source.size(self) -> Size? {
-  :regular(_, _, reader) = self else return none
-  size = try reader.size()
-  if size > 0 { size } else { none }
+  file = try @file()
+  if file.size > 0 { file.size } else { none }
 }
 
 // Fills as much of the buffer as there's input for, and returns how much that is.
@@ -34,8 +38,7 @@ pub fn Source.fill(edit self, edit buffer: [u8]) -> Size {
   while filled < buffer.size {
     size = match edit self {
       :piped => read_piped(edit buffer[filled..])
-      :regular(file, opened, reader) =>
-        read_regular(file, opened, edit reader, edit buffer[filled..])
+      :regular(file, reader) => read_regular(file, edit reader, edit buffer[filled..])
       :other(reader) => read_buffered(edit reader, edit buffer[filled..])
     }
 
@@ -62,11 +65,11 @@ fn read_piped(edit buffer: [u8]) -> Size {
 
 // A Reader says that a file is busy if it has shrunk, and also if it really is busy. One that's
 // being saved again may have grown back by now.
-fn read_regular(file: io.File, opened: io.Stat, edit reader: io.Reader, edit buffer: [u8]) -> Size {
+fn read_regular(file: RegularFile, edit reader: io.Reader, edit buffer: [u8]) -> Size {
   require buffer.size > 0
 
   read_buffered(edit reader, edit buffer) catch e {
-    if e.reason is :busy { changes.check_unchanged(file, opened) }
+    if e.reason is :busy { file.check_unchanged() }
     fail e
   }
 }

@@ -2,10 +2,10 @@
 // cache.
 import cores
 import io
-import ./changes { Shrank }
 import ./counting { Counting, Differences }
 import ./groups { Arrangement }
 import ./popcount { tile_bytes }
+import ./regular { RegularFile, Shrank }
 import ./window { ChunkSize, Window }
 
 // Each span has to read its history again, so it's at least this many chunks long.
@@ -13,19 +13,12 @@ const least_span_chunks = 32
 
 data Span { from: Size, to: Size } where from <= to
 
-// `size` is what the file had when it was opened. Anything that's added later is left out.
-pub type Split { file: io.File, opened: io.Stat, size: Size, chunk_bytes: ChunkSize }
+pub data Split { file: RegularFile, chunk_bytes: ChunkSize }
 
 // Says whether a file is long enough to split, and its history short enough for each core to hold.
 pub fn is_worthwhile(size: Size, arrangement: Arrangement, chunk_bytes: ChunkSize) -> Bool {
   arrangement.history_bytes <= least_span_chunks * chunk_bytes < size
 }
-
-pub fn Split.new(take file: io.File, opened: io.Stat, size: Size, chunk_bytes: ChunkSize) -> Split {
-  Split { file, opened, size, chunk_bytes }
-}
-
-pub fn Split.check_unchanged(self) { changes.check_unchanged(@file, @opened) }
 
 // Reads on from `from` to `goal` or the end of the file. Returns the counts of the tiles that this
 // completes, and a window that ends there.
@@ -35,12 +28,12 @@ pub fn Split.count(
   from: Size,
   goal: Size,
 ) -> (Differences, Window) {
-  claim if succeeds { result.1.end == min(goal, @size) }
+  claim if succeeds { result.1.end == min(goal, @file.size) }
   claim every contents: List<u8> {
-    if succeeds and io.holds(@file.name, contents) { result.1.is_part_of(contents) }
+    if succeeds and io.holds(@file.handle.name, contents) { result.1.is_part_of(contents) }
   }
 
-  end = min(goal, @size)
+  end = min(goal, @file.size)
   last_edge = end.round_down(tile_bytes)
   differences = cores.fold(
     spans(from.round_down(tile_bytes), last_edge, @chunk_bytes, cores.count()),
@@ -82,7 +75,7 @@ fn Split.count_span(self, arrangement: Arrangement, span: Span) -> Differences {
   claim never uses files except [files.read]
   claim if succeeds { io.File.read_at never failed }
   claim every contents: List<u8> {
-    if succeeds and io.holds(@file.name, contents) {
+    if succeeds and io.holds(@file.handle.name, contents) {
       result.are_of_tiles(arrangement, contents, span.from, span.to)
     }
   }
@@ -91,7 +84,7 @@ fn Split.count_span(self, arrangement: Arrangement, span: Span) -> Differences {
   while window.end < span.to {
     invariant window.end <= span.to and io.File.read_at never failed
     invariant every contents: List<u8> {
-      if io.holds(@file.name, contents) {
+      if io.holds(@file.handle.name, contents) {
         window.is_part_of(contents)
           and counted.is_of_tiles(arrangement, contents, span.from, window.end)
       }
@@ -101,7 +94,7 @@ fn Split.count_span(self, arrangement: Arrangement, span: Span) -> Differences {
     @advance(edit window, span.to)
     counted.add(arrangement, window, from, window.end)
     prove every contents: List<u8> {
-      if io.holds(@file.name, contents) {
+      if io.holds(@file.handle.name, contents) {
         counted.is_of_tiles(arrangement, contents, span.from, window.end)
       }
     } by {
@@ -116,7 +109,7 @@ fn Split.count_span(self, arrangement: Arrangement, span: Span) -> Differences {
 fn Split.window_before(self, arrangement: Arrangement, at: Size) -> Window {
   claim if succeeds { result.end == at and io.File.read_at never failed }
   claim every contents: List<u8> {
-    if succeeds and io.holds(@file.name, contents) { result.is_part_of(contents) }
+    if succeeds and io.holds(@file.handle.name, contents) { result.is_part_of(contents) }
   }
 
   history = arrangement.history_bytes
@@ -131,7 +124,7 @@ fn Split.read_up_to(self, edit window: Window, goal: Size) {
   }
 
   claim every contents: List<u8> {
-    if succeeds and io.holds(@file.name, contents) and (old window).is_part_of(contents) {
+    if succeeds and io.holds(@file.handle.name, contents) and (old window).is_part_of(contents) {
       window.is_part_of(contents)
     }
   }
@@ -143,12 +136,12 @@ fn Split.advance(self, edit window: Window, goal: Size) {
   claim old window.end <= window.end <= goal
   claim if succeeds { io.File.read_at never failed }
   claim every contents: List<u8> {
-    if succeeds and io.holds(@file.name, contents) and (old window).is_part_of(contents) {
+    if succeeds and io.holds(@file.handle.name, contents) and (old window).is_part_of(contents) {
       window.is_part_of(contents)
     }
   }
 
-  if not window.advance(goal, (at, edit buffer) => @file.read_at(at, edit buffer)) {
-    fail Shrank { name: @file.name }
+  if not window.advance(goal, (at, edit buffer) => @file.handle.read_at(at, edit buffer)) {
+    fail Shrank { name: @file.handle.name }
   }
 }

@@ -1,7 +1,6 @@
 // Counts an input that has to be read in order, such as a pipe. One core reads, and the rest count.
 import cores
 import queue
-import ./changes
 import ./counting { Counting, Differences, last_edge }
 import ./groups { Arrangement }
 import ./popcount { tile_bytes }
@@ -44,7 +43,11 @@ fn Handover.take_total(edit self) -> Differences { replace(edit @total, Differen
 fn Handover.return_job(edit self, take job: Job) { @done.push(job) }
 fn Handover.drop_jobs(edit self) { @done.clear() }
 
-pub type Stream { source: Source, pub readonly window: Window, polls: Size = polls_before_sleep }
+pub type Stream {
+  pub readonly source: Source,
+  pub readonly window: Window,
+  polls: Size = polls_before_sleep,
+}
 
 pub fn Stream.new(take source: Source, arrangement: Arrangement, chunk_bytes: ChunkSize) -> Stream {
   // Each job takes a share of every chunk in its history, so a long history needs larger ones.
@@ -54,10 +57,6 @@ pub fn Stream.new(take source: Source, arrangement: Arrangement, chunk_bytes: Ch
   // A chunk isn't due to be reused until every job that's waiting or under way is done with it.
   in_use = (queued_per_core + 1) * useful_cores()
   Stream { source, window: Window.new(size, history + in_use * size) }
-}
-
-pub fn Stream.check_unchanged(self) {
-  if @source is :regular(file, opened, _) { changes.check_unchanged(file, opened) }
 }
 
 // Reads on until `goal` bytes have been read in all, or the input ends. Returns the counts of the
