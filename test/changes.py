@@ -5,9 +5,9 @@ import os
 import random
 import socket
 import subprocess
-import tempfile
 
-PROGRAM = os.path.abspath(os.environ["PROGRAM"])
+from harness import PROGRAM, inspect, run_checks, save
+
 rng = random.Random(1)
 
 
@@ -18,7 +18,7 @@ def overwrite(data, mode="r+b"):
 
 def inspect_during(change, data, *arguments):
     """Calls `change` once 512 KiB has been tested. Returns the exit code and the message."""
-    overwrite(data, "wb")
+    save("in.bin", data)
     os.utime("in.bin", (1e9, 1e9))  # So any write changes the time, however coarse the clock is.
 
     # One length's tallies are far more than the socket holds, so the program waits there. A pipe
@@ -44,8 +44,7 @@ def two_bad_versions_make_no_pass():
     good = rng.randbytes(64 << 20)
     first, second = good[: 32 << 20] + bytes(32 << 20), bytes(2048) + good[2048:]
     for version in (first, second):
-        overwrite(version, "wb")
-        assert subprocess.run([PROGRAM, "in.bin"], capture_output=True).returncode == 1
+        assert inspect(save("in.bin", version))[0] == 1
     result = inspect_during(lambda: overwrite(second), first, "in.bin")
     assert result == complaint("in.bin"), result
 
@@ -70,7 +69,7 @@ def each_change_is_noticed():
         assert inspect_during(lambda: overwrite(b"x", "ab"), bytes(size), argument, "-k") == (1, "")
 
 
-with tempfile.TemporaryDirectory() as folder:
-    os.chdir(folder)
-    two_bad_versions_make_no_pass()
-    each_change_is_noticed()
+run_checks(
+    two_bad_versions_make_no_pass,
+    each_change_is_noticed,
+)

@@ -1,21 +1,15 @@
 #!/usr/bin/env python3
 """Feeds the built program real generators, good and bad, through files and pipes."""
 import contextlib
-import os
 import random
 import struct
 import subprocess
 
-PROGRAM = os.environ["PROGRAM"]
-
-
-def inspect(data, *options):
-    result = subprocess.run([PROGRAM, *options], input=data, stdout=subprocess.PIPE, timeout=60)
-    return result.returncode, result.stdout.decode()
+from harness import PROGRAM, inspect
 
 
 def expect_failure(words, *lines):
-    code, report = inspect(struct.pack(f"<{len(words)}I", *words))
+    code, report = inspect(input=struct.pack(f"<{len(words)}I", *words))
     assert code == 1 and all(line in report for line in lines), report
 
 
@@ -30,16 +24,16 @@ expect_failure(lcg, "first appears at 2 KiB", "Bit positions involved: 0-8\n")
 # This one makes only 31 bits.
 minstd = iterate(lambda x: 48271 * x % (2**31 - 1), 1, 4096)
 expect_failure(minstd, "Bit positions involved: 31\n", "bit 31 is 1: 0 of 512", "--bits 0-30.\n")
-code, report = inspect(struct.pack("<4096I", *minstd), "--bits", "0-30")
+code, report = inspect("--bits", "0-30", input=struct.pack("<4096I", *minstd))
 assert code == 0 and "PASSED: no trouble in bits 0-30 of 16 KiB" in report, report
 
 # The first one's high bits would do, at this length.
-assert inspect(struct.pack("<4096I", *lcg), "--bits", "16-31")[0] == 0
+assert inspect("--bits", "16-31", input=struct.pack("<4096I", *lcg))[0] == 0
 
 # This one makes only 15 bits, and they're flawed too. That shows once the top bit is left out.
 states = iterate(lambda x: (214013 * x + 2531011) % 2**31, 1, 1 << 17)
 rand = struct.pack(f"<{len(states)}H", *(state >> 16 for state in states))
-code, report = inspect(rand, "-w", "16", "--bits", "0-14")
+code, report = inspect("-w", "16", "--bits", "0-14", input=rand)
 assert code == 1 and "bit 0 equals itself from 65,536 words earlier: 0 of" in report, report
 
 # A shift register that's read after each step hands most of its bits on to the next word.
@@ -54,21 +48,21 @@ expect_failure(cycle * 3, "first appears at 512 KiB", "itself from 65,536 words 
 # A period that's named can't pass for want of the words to test it.
 cycle = [rng.getrandbits(32) for _ in range(100_003)] * 2
 for words, expected in [(100_125, 3), (100_258, 3), (100_259, 1)]:
-    code, report = inspect(struct.pack(f"<{words}I", *cycle[:words]), "--lag", "100003")
+    code, report = inspect("--lag", "100003", input=struct.pack(f"<{words}I", *cycle[:words]))
     assert code == expected and ("takes at least 100,259 words" in report) == (code == 3), report
 
 # A generator that crashes early looks finished, so only --max-bytes can tell.
 crashed = random.Random(2).randbytes(20_004)
-code, report = inspect(crashed, "--max-bytes", "1G")
+code, report = inspect("--max-bytes", "1G", input=crashed)
 assert code == 3 and "The input ended before the 1 GiB of --max-bytes.\n" in report, report
-assert inspect(crashed)[0] == 0
+assert inspect(input=crashed)[0] == 0
 
 # Even at odds that are this short, at most 1 good run in 10 may fail.
-codes = [inspect(rng.randbytes(1 << 16), "--odds", "10")[0] for _ in range(100)]
+codes = [inspect("--odds", "10", input=rng.randbytes(1 << 16))[0] for _ in range(100)]
 assert set(codes) <= {0, 1} and sum(codes) <= 10, codes
 
 # An endless input is left as soon as it's found out.
-code, report = inspect(b"", "/dev/zero")
+code, report = inspect("/dev/zero")
 assert code == 1 and "Bit positions involved: 0-31\n" in report, report
 
 # So is one that warms up badly. Its first bits are 1 about 53% of the time, and then it's good.
@@ -91,5 +85,5 @@ with open("/dev/full", "wb") as full:
 assert lost.returncode == 2 and b"standard output" in lost.stderr, lost
 
 # Over a gibibyte of zeros, the pooled counts go past 2^32.
-code, listing = inspect(b"", "/dev/zero", "-w", "8", "-k", "-n", "1G", "--tallies")
+code, listing = inspect("/dev/zero", "-w", "8", "-k", "-n", "1G", "--tallies")
 assert code == 1 and f"{2**30}\tagreement\t8\tpooled\t{2**33 - 8}\t{2**33 - 8}\tfailed\n" in listing

@@ -5,13 +5,13 @@ Only the built program runs real vector instructions, on several cores and full-
 """
 import math
 import multiprocessing
-import os
 import random
 import subprocess
 import tempfile
 from collections import defaultdict
 
-PROGRAM = os.environ["PROGRAM"]
+from harness import PROGRAM
+
 ODDS = 1000
 
 

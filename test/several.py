@@ -6,24 +6,12 @@ import re
 import resource
 import struct
 import subprocess
-import tempfile
 
-PROGRAM = os.path.abspath(os.environ["PROGRAM"])
+from harness import PROGRAM, inspect, run_checks, save
+
 rng = random.Random(1)
 PASSED_288 = "passed at 1,152 B (288 words). Skipped for lack of data: 363 tests."
 PASSED_512 = "passed at 2 KiB (512 words). Skipped for lack of data: 264 tests."
-
-
-def inspect(*arguments, **settings):
-    result = subprocess.run([PROGRAM, *arguments], stdout=subprocess.PIPE, timeout=120, **settings)
-    return result.returncode, os.fsdecode(result.stdout)
-
-
-def save(name, data):
-    os.makedirs(os.path.dirname(name) or ".", exist_ok=True)
-    with open(name, "wb") as file:
-        file.write(data)
-    return name
 
 
 def spoiled(count, spoil):
@@ -170,12 +158,12 @@ FAILED: trouble in 1 of 3 files.
 """)
 
 
-with tempfile.TemporaryDirectory() as folder:
-    os.chdir(folder)
-    lines_match_reports()
-    many_files_pass()
-    names_are_as_given()
-    no_name_has_a_control_character()
-    each_file_waits_its_turn()
-    a_failed_run_ends()
-    a_file_after_a_cut_off_can_pass()
+run_checks(
+    lines_match_reports,
+    many_files_pass,
+    names_are_as_given,
+    no_name_has_a_control_character,
+    each_file_waits_its_turn,
+    a_failed_run_ends,
+    a_file_after_a_cut_off_can_pass,
+)

@@ -5,7 +5,8 @@ import os
 import subprocess
 import tempfile
 
-PROGRAM = os.environ["PROGRAM"]
+from harness import PROGRAM
+
 SIZE = 256 << 20
 
 
