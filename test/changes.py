@@ -1,5 +1,6 @@
 #!/usr/bin/env python3
 """Changes real files while the built program reads them."""
+import functools
 import itertools
 import os
 import random
@@ -9,6 +10,9 @@ import subprocess
 from harness import PROGRAM, inspect, run_checks, save
 
 rng = random.Random(1)
+
+# The two ways to give it the file, and what a message calls each.
+INPUTS = [("in.bin", "in.bin"), ("-", "standard input")]
 
 
 def overwrite(data, mode="r+b"):
@@ -21,8 +25,8 @@ def inspect_during(change, data, *arguments):
     save("in.bin", data)
     os.utime("in.bin", (1e9, 1e9))  # So any write changes the time, however coarse the clock is.
 
-    # One length's tallies are far more than the socket holds, so the program waits there. A pipe
-    # wouldn't do, since the program enlarges it.
+    # One length's tallies are about 130 KB, far more than the socket holds, so the program waits
+    # there. A pipe wouldn't do, since the program enlarges it to 256 KiB.
     ours, theirs = socket.socketpair()
     theirs.setsockopt(socket.SOL_SOCKET, socket.SO_SNDBUF, 4096)
     with open("in.bin", "rb") as source, theirs:
@@ -51,8 +55,7 @@ def two_bad_versions_make_no_pass():
 
 def each_change_is_noticed():
     """The smaller file is read in order, and the larger is split among the cores."""
-    inputs = [("in.bin", "in.bin"), ("-", "standard input")]
-    for size, (argument, name) in itertools.product((2 << 20, 8 << 20), inputs):
+    for size, (argument, name) in itertools.product((2 << 20, 8 << 20), INPUTS):
         good = rng.randbytes(size)
         for change, expected in [
             (lambda: overwrite(b"x"), complaint(name)),
@@ -69,7 +72,16 @@ def each_change_is_noticed():
         assert inspect_during(lambda: overwrite(b"x", "ab"), bytes(size), argument, "-k") == (1, "")
 
 
+def a_short_read_is_an_error_even_after_a_failure():
+    """Zeros fail at once. The smaller file is read in order, and the larger is split."""
+    for size, (argument, name) in itertools.product((1 << 20, 16 << 20), INPUTS):
+        halve = functools.partial(os.truncate, "in.bin", size // 2)
+        result = inspect_during(halve, bytes(size), argument, "-k")
+        assert result == complaint(name, "shrank"), (size, name, result)
+
+
 run_checks(
     two_bad_versions_make_no_pass,
     each_change_is_noticed,
+    a_short_read_is_an_error_even_after_a_failure,
 )

@@ -1,6 +1,5 @@
 #!/usr/bin/env python3
 """Gives the built program real files, whose size it can know from the start."""
-import itertools
 import os
 import subprocess
 import tempfile
@@ -30,20 +29,6 @@ with tempfile.NamedTemporaryFile() as file:
         assert peak_mib("/dev/zero", "-n", "256M", lag) < for_device + 32
         with open(file.name, "rb") as source:
             assert peak_mib(lag, stdin=source) < for_file + 32
-
-# A file that shrinks is named, whether it's split or read in order. Each length's tallies are more
-# than a pipe holds, so the program can't read far before the file is cut.
-for size, is_named in itertools.product((1 << 20, 16 << 20), (True, False)):
-    with tempfile.NamedTemporaryFile() as file, open(file.name, "rb") as source:
-        file.truncate(size)
-        command = [PROGRAM, "-k", "--tallies", file.name if is_named else "-"]
-        run = subprocess.Popen(command, stdin=source, stdout=subprocess.PIPE, stderr=subprocess.PIPE)
-        run.stdout.read(1)
-        file.truncate(size // 2)
-        error = run.communicate(timeout=60)[1].decode()
-        name = file.name if is_named else "standard input"
-        assert error == f'bit-inspector: "{name}": it shrank while it was being read\n', error
-        assert run.returncode == 2
 
 # These files have more, and less, than the size that they give.
 for path in filter(os.path.exists, ["/proc/version", "/sys/devices/system/cpu/possible"]):
