@@ -20,24 +20,31 @@
 
 ## Other rules
 ### Options
-- In `--bits`, one space may follow a comma, and there can be no others. A position may have leading
-  zeros. If the option is repeated, the last list counts, as with `-w`.
-- With one chosen bit, transitions stands in for agreement at 1 word, also for `--lag 1`.
-- A `--lag` that's too long to have a trial still has its tests, which are listed as skipped.
+- `--bits` takes positions and inclusive ranges in any order, with leading zeros or without. One
+  space may follow a comma, and there can be no others. If the option is repeated, the last list
+  counts, as with `-w`.
+- The bit before the lowest chosen bit is the highest chosen bit of the word before. With one chosen
+  bit, transitions stands in for agreement at 1 word, also for `--lag 1`.
+- A pass may skip the standard distances of over 32 words, unless a `--lag` names them.
+- A `--lag` that's at least as long as `--max-bytes`, or as the regular file being read, costs no
+  memory, and its tests are listed as skipped. Each core holds a file's lag of up to 4 MiB.
 - `--tallies` has no hint, and exits with the code that the report would.
 
 ### Reading
 - The chosen bits of an unfinished last word are counted, at their own positions. They can give a
   test its 256th trial, and it can then fail, but the word doesn't count toward a pass.
-- A file is read as far as it went when it was opened. One that gives its size as 0, as in /proc, is
-  read to its end.
+- A regular file, whether named or redirected, is read as far as it went when it was opened. One
+  that gives its size as 0, as in /proc, is read to its end.
 - With `--max-bytes`, a named pipe or a device may be read up to 64 KiB further than is counted.
 - A file is checked for changes after its last length's row or tallies are written, and before its
-  verdict or its line. That includes a file that was empty, or too short to test.
-- A file that's now shorter "shrank", even if the lost part lay past `--max-bytes` or had been read
-  already. If a read found it short and it has grown back since, the message may say "changed".
-- If the input can't be read to its end or the output can't be written, there's no overall verdict,
-  and the exit code is 2. If a check of the program's own counting fails, the code is 101.
+  verdict or its line, even if it was empty or too short to test. Renaming or removing it, or
+  renaming another over it, isn't a change.
+- The message names the file, and says "it changed while it was being read". It says "shrank" if the
+  file is now shorter, even if the lost part lay past `--max-bytes` or had been read already.
+- A read that finds a file short is an error even after a test has failed. If the file has grown
+  back by then, the message may say "changed" for "shrank".
+- An input that can't be read to its end, or output that can't be written, is an error, and an error
+  leaves no overall verdict. A failed check of the program's own counting exits with 101.
 
 ### The report on one input
 - "Tried" counts the tests that weren't skipped, at this length and all the earlier ones.
@@ -45,16 +52,21 @@
   one.
 - A report on too little input lists each `--lag` that fell short once, shortest first, and then an
   end before `--max-bytes`. Under 288 whole words, it only says that there's too little to test.
-- The hint doesn't name a position whose balance test was skipped, so that one is among those that
-  it suggests.
+- The hint names the chosen positions that fail balance at the last length without a single 1,
+  unless that's all of them. It suggests the others, including any whose balance was skipped.
 
 ### Several files
-- They get equal shares of `--odds`, whatever their sizes.
-- The first line is written before any is opened, and each is opened only when its turn comes. One
-  that can't be read gets no line, and the exit code is 2 even if an earlier one failed. An empty
-  name is an error in the command line, so nothing is tested.
-- A file's line has no suspects and no hint, and doesn't say what fell short. Of the verdicts, only
-  PASSED names the chosen bits.
-- Two names can look the same, since a name's own backslashes aren't escaped.
+- They get equal shares of `--odds`, whatever their sizes, and one that's named twice counts twice.
+- `--tallies`, `-` and an empty name are errors in the command line, so nothing is tested.
+- The first line is written before any file is opened. Each is opened in its turn, even after a
+  failure, and its line is written as soon as it's finished. One that can't be read, or that
+  changes, gets no line and ends the run with exit code 2, even if an earlier one failed.
+- A failed file's line shows its first length with trouble, and the positions involved there or at
+  the last length. Any other shows all that was tested, and only a passed one counts the tests that
+  were skipped at its last length, if any were. No line has suspects or a hint, or says what fell
+  short.
+- A name's bytes 0 to 31 and 127 are shown as `\x` and two hex digits. Every other byte is as it was
+  given, even a backslash or one that isn't UTF-8, so two names can look the same.
+- Of the verdicts, only PASSED names the chosen bits.
 - An input that fails a test before it's cut off goes by its own first failure from then on. A pipe
   that ends just at the cut-off has "too little", since its end isn't seen.
