@@ -224,8 +224,7 @@ fn inspect_several(options: Options) -> Verdict {
   io.write_stdout("{report.first_line(suite, options.odds)}\n")
 
   var rule = StoppingRule { keep_going: options.keep_going }, of_files = List<Verdict>()
-  for done, file in options.files {
-    invariant of_files.size == done and inspect_input.calls.size == done
+  for file in options.files {
     invariant every inspect_input returned inspection { of_files.has(inspection.verdict()) }
     invariant every verdict in of_files {
       any inspect_input returned inspection { inspection.verdict() == verdict }
